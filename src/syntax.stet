@@ -1,0 +1,29 @@
+// What a user can say about a language.
+
+// Every marker begins with something visible and stays on one line, so a line that has a marker is
+// never blank, and the end of a line settles any marker that was only partly read.
+pub type Marker = Text where is_marker(it)
+
+pub fn is_marker(text: Str) -> Bool {
+  text.size > 0 and not is_whitespace(text[0]) and not text.has('\n') and not text.has('\r')
+}
+
+// A space, a tab, a line feed, a vertical tab, a form feed or a carriage return.
+pub fn is_whitespace(byte: u8) -> Bool { byte is ' ' | '\t'..='\r' }
+
+pub data BlockComment { open: Marker, close: Marker, is_nested: Bool = false }
+
+pub data Quotes { open: Marker, close: Marker, escape: Marker? = none, is_one_line: Bool = false }
+
+pub data Language {
+  name: Text,
+  file_patterns: List<Text> = [],  // Each is an ending such as .ql, or else a whole name.
+  line_comments: List<Marker> = [],
+  block_comments: List<BlockComment> = [],
+  strings: List<Quotes> = [],
+  escapes: List<Marker> = [],  // These apply in code. Each kind of string has its own.
+}
+
+pub fn find_by_name(languages: [Language], name: Str) -> Size? {
+  languages.find_where(language => language.name == name)
+}

@@ -1,0 +1,66 @@
+// Decides what each line counts as, and keeps the counts. A language is known here by its position
+// in the description.
+
+pub type Kind = blank | comment | code
+
+pub data Counts { code: Int = 0, comment: Int = 0, blank: Int = 0 }
+
+pub fn Counts.lines(self) -> Int { @code + @comment + @blank }
+
+pub fn Counts.add(edit self, other: Counts) {
+  @code += other.code
+  @comment += other.comment
+  @blank += other.blank
+}
+
+spec fn Counts.of_kind(self, kind: Kind) -> Int {
+  match kind {
+    :code => @code
+    :comment => @comment
+    :blank => @blank
+  }
+}
+
+// What a line counts as, going by the parts of it that have been read.
+pub data Line { kind: Kind = :blank, language: Size = 0 }
+
+// The first code on a line decides its language, or failing that the first comment.
+pub fn Line.followed_by(self, part: Line) -> Line {
+  claim (result.kind == :code) == (@kind == :code or part.kind == :code)
+  claim (result.kind == :blank) == (@kind == :blank and part.kind == :blank)
+
+  // One language's code is never credited to another that only has a comment on the line.
+  claim result == self or result == part
+
+  match @kind {
+    :code => self
+    :comment => if part.kind == :code { part } else { self }
+    :blank => part
+  }
+}
+
+pub type Tally { pub readonly by_language: List<Counts> }
+
+pub fn Tally.new(language_count: Size) -> Tally {
+  Tally { by_language: List.filled(language_count, Counts {}) }
+}
+
+pub fn Tally.count(edit self, line: Line) {
+  require line.language < @by_language.size
+
+  // The line is counted once, under its own language and kind, and nowhere else.
+  claim @by_language.size == old @by_language.size
+  claim every language, counts in @by_language {
+    every kind: Kind {
+      counts.of_kind(kind)
+        == (old @by_language)[language].of_kind(kind) + Int(line == Line { kind, language })
+    }
+  }
+
+  edit counts = @by_language[line.language]
+  match line.kind {
+    :code => counts.code += 1
+    :comment => counts.comment += 1
+    :blank => counts.blank += 1
+  }
+}

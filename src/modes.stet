@@ -1,0 +1,104 @@
+// The meaning of a language's syntax: which markers count in which places, and where they lead.
+import ./syntax { Language, Quotes }
+import ./tally { Kind }
+
+// A place in a file. The numbers are positions in the language's lists.
+pub type Mode =
+  | code
+  | code_escape
+  | line_comment
+  | block_comment(Size)
+  | string(Size)
+  | string_escape(Size)
+
+pub type Action = go(Mode) | stack(StackAction)
+
+// What a finite table can't do by itself, since it depends on all that's open.
+pub type StackAction = nest_comment | close_nested_comment
+
+// What a marker does, and what its own bytes count as.
+pub data Rule { marker: Text, kind: Kind, action: Action }
+
+// Lists a language's modes, beginning with the one that a file starts in.
+pub fn of(language: Language) -> List<Mode> {
+  var all: List<Mode> = [:code, :code_escape, :line_comment]
+  for i in 0..language.block_comments.size { all.push(:block_comment(i)) }
+  for i in 0..language.strings.size { all.extend([:string(i), :string_escape(i)]) }
+  all
+}
+
+// What the visible text in this mode counts as.
+pub fn Mode.kind(self) -> Kind {
+  match self {
+    :code | :code_escape | :string(_) | :string_escape(_) => :code
+    :line_comment | :block_comment(_) => :comment
+  }
+}
+
+// Lists the markers that mean something in a mode. Where several match at one place, the longest
+// applies, and of equal ones the first.
+pub fn rules(language: Language, mode: Mode) -> List<Rule> {
+  // No marker in a string counts as a comment, or leads anywhere but to an escape or back to code.
+  claim if mode is :string(i) {
+    every rule in result {
+      rule.kind == :code
+        and (rule.action == :go(mode)
+          or rule.action == :go(:string_escape(i))
+          or (rule.action == :go(:code) and rule.marker == language.strings[i].close))
+    }
+  }
+
+  match mode {
+    :code => code_rules(language)
+    :block_comment(i) => block_comment_rules(language.block_comments[i])
+    :string(i) => string_rules(language.strings[i], i)
+    :code_escape | :line_comment | :string_escape(_) => []
+  }
+}
+
+fn code_rules(language: Language) -> List<Rule> {
+  var all = language.escapes.map(marker => leading_to(:code_escape, marker))
+  for marker in language.line_comments { all.push(leading_to(:line_comment, marker)) }
+  for i, block in language.block_comments { all.push(leading_to(:block_comment(i), block.open)) }
+  for i, quotes in language.strings { all.push(leading_to(:string(i), quotes.open)) }
+  all
+}
+
+fn block_comment_rules(block: syntax.BlockComment) -> List<Rule> {
+  if not block.is_nested {
+    return [Rule { marker: block.close, kind: :comment, action: :go(:code) }]
+  }
+
+  [
+    Rule { marker: block.close, kind: :comment, action: :stack(:close_nested_comment) },
+    Rule { marker: block.open, kind: :comment, action: :stack(:nest_comment) },
+  ]
+}
+
+fn string_rules(quotes: Quotes, index: Size) -> List<Rule> {
+  close = leading_to(:code, quotes.close)
+  escape = quotes.escape else return [close]
+
+  // If the escape is the closing quote itself, as in 'it''s', the close wins unless it's doubled.
+  [close, leading_to(:string_escape(index), escape), leading_to(:string(index), escape + escape)]
+}
+
+fn leading_to(mode: Mode, marker: Str) -> Rule {
+  Rule { marker, kind: mode.kind(), action: :go(mode) }
+}
+
+// Returns the mode after a byte that's no part of a marker.
+pub fn after_plain_byte(language: Language, mode: Mode, byte: u8) -> Mode {
+  // It takes a marker to start a comment, or to end a block comment.
+  claim if result is :line_comment | :block_comment(_) { result == mode }
+  claim if mode is :block_comment(_) { result == mode }
+
+  // An escape passes over a CR, so that it can take in the whole of a CR LF.
+  match mode {
+    :code | :block_comment(_) => mode
+    :code_escape => if byte == '\r' { mode } else { :code }
+    :string_escape(i) => if byte == '\r' { mode } else { :string(i) }
+    :line_comment => if byte == '\n' { :code } else { mode }
+    :string(i) => if byte == '\n' and language.strings[i].is_one_line { :code } else { mode }
+  }
+}

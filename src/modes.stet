@@ -14,7 +14,7 @@ pub type Mode =
 pub type Action = go(Mode) | stack(StackAction)
 
 // What a finite table can't do by itself, since it depends on all that's open.
-pub type StackAction = nest_comment | close_nested_comment
+pub type StackAction = nest_comment(Size) | close_nested_comment(Size)
 
 // What a marker does, and what its own bytes count as.
 pub data Rule { marker: Text, kind: Kind, action: Action }
@@ -50,7 +50,7 @@ pub fn rules(language: Language, mode: Mode) -> List<Rule> {
 
   match mode {
     :code => code_rules(language)
-    :block_comment(i) => block_comment_rules(language.block_comments[i])
+    :block_comment(i) => block_comment_rules(language.block_comments[i], i)
     :string(i) => string_rules(language.strings[i], i)
     :code_escape | :line_comment | :string_escape(_) => []
   }
@@ -64,14 +64,14 @@ fn code_rules(language: Language) -> List<Rule> {
   all
 }
 
-fn block_comment_rules(block: syntax.BlockComment) -> List<Rule> {
+fn block_comment_rules(block: syntax.BlockComment, index: Size) -> List<Rule> {
   if not block.is_nested {
     return [Rule { marker: block.close, kind: :comment, action: :go(:code) }]
   }
 
   [
-    Rule { marker: block.close, kind: :comment, action: :stack(:close_nested_comment) },
-    Rule { marker: block.open, kind: :comment, action: :stack(:nest_comment) },
+    Rule { marker: block.close, kind: :comment, action: :stack(:close_nested_comment(index)) },
+    Rule { marker: block.open, kind: :comment, action: :stack(:nest_comment(index)) },
   ]
 }
 

@@ -1,0 +1,15 @@
+# Some invented languages. The tests use them too.
+
+language Quill
+  files .ql Quillfile
+  line_comment //
+  block_comment /* */ nested
+  string " " escape \ one_line
+  string ''' '''
+
+language Moth
+  files .moth
+  line_comment --
+  block_comment --[[ ]]
+  string [ ] escape ]
+  escape \

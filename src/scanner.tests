@@ -1,0 +1,88 @@
+import ./description
+
+const samples: [u8] = embed "../examples/languages.txt"
+
+fn sample_languages() -> Compiled { Compiled(description.parse(samples.utf8_lossy())) }
+
+fn scan_in_chunks(compiled: Compiled, language: Size, text: [u8], chunk_size: Size) -> Scan {
+  var scanner = Scanner(compiled, language)
+  for chunk in text.chunks(chunk_size) { scanner.add(chunk) }
+  scanner.finish()
+}
+
+// Scans the text whole, and expects the same result from small chunks.
+fn scan(name: Str, text: Str) -> Scan {
+  compiled = sample_languages()
+  language = syntax.find_by_name(compiled.languages, name) else panic("no such sample")
+  whole = scan_in_chunks(compiled, language, text, text.size + 1)
+  for size in 1..=3 {
+    expect scan_in_chunks(compiled, language, text, size) == whole
+  }
+
+  whole
+}
+
+// Returns the code, comment and blank lines, of all languages together.
+fn counted(name: Str, text: Str) -> (Int, Int, Int) {
+  var total = Counts {}
+  for counts in scan(name, text).by_language { total.add(counts) }
+  (total.code, total.comment, total.blank)
+}
+
+test "every line is counted once, however it ends" {
+  expect counted("Quill", "") == (0, 0, 0)
+  expect counted("Quill", "\n") == (0, 0, 1)
+  expect counted("Quill", "a\r\n// b\r\n \t\r\n") == (1, 1, 1)
+  expect counted("Quill", "a\n ") == (1, 0, 1)
+  expect counted("Quill", "/") == (1, 0, 0)
+  expect counted("Quill", "//") == (0, 1, 0)
+  expect counted("Quill", "/*\n\n*/\n'''\n\n'''") == (2, 2, 2)
+}
+
+test "a line with any code on it is code" {
+  line = each("a // b", "/* a */ b", "a /* b */", "/**/ / /**/", `/**/""`, "/**//", "\u{0}", "é")
+  expect counted("Quill", line) == (1, 0, 0)
+}
+
+test "a comment marker in a string starts no comment" {
+  first = each(`"/*"`, `"\"/*"`, `"\\" "/*"`, `'''"'/*'''`, `"unclosed /*`)
+  expect counted("Quill", "{first}\ncode\n// comment") == (2, 1, 0)
+  expect counted("Quill", "'''\n// a\n'''") == (3, 0, 0)
+}
+
+test "an escaped line ending continues a one-line string" {
+  expect counted("Quill", "\"a\\{each("\n", "\r\n")}// b\"\n// c") == (2, 1, 0)
+}
+
+test "a closing quote that's its own escape is doubled" {
+  expect counted("Moth", "[a]]\n-- b]\n-- c") == (2, 1, 0)
+}
+
+test "an escape in code hides a marker" { expect counted("Moth", "\\[\n-- a") == (1, 1, 0) }
+
+test "a quote in a comment starts no string" {
+  expect counted("Quill", "// '''\n/* ''' */\n// a") == (0, 3, 0)
+}
+
+test "a nested comment ends only at its matching close" {
+  expect counted("Quill", "/* /* /**/ */\na\n*/\nb") == (1, 3, 0)
+  expect counted("Quill", "/*/\na") == (0, 2, 0)
+  expect counted("Quill", "/* // */\na") == (1, 1, 0)
+}
+
+test "any other comment ends at its first close" {
+  expect counted("Moth", "--[[\n--[[ ]]\na") == (1, 2, 0)
+}
+
+test "what's left open is reported with the line on which it began" {
+  expect scan("Quill", "/**/\n/*\n/* /* */\n").unclosed
+    == [Unclosed { construct: :comment, line_number: 2, close: "*/", depth: 2 }]
+  expect scan("Quill", "/*\n*/ '''").unclosed
+    == [Unclosed { construct: :string, line_number: 2, close: "'''" }]
+  expect scan("Quill", `"a\`).unclosed
+    == [Unclosed { construct: :string, line_number: 1, close: `"` }]
+}
+
+test "a file's last bytes can close what's open" {
+  expect scan("Quill", each("/**/", `""`, "// a")).unclosed == []
+}

@@ -1,0 +1,83 @@
+// Invents languages and files for them. The markers use so few characters that they often begin,
+// end or contain one another, which is where a table is most likely to be wrong.
+import random { Rng }
+import ./model
+import ./scanner { Compiled, Scanner }
+import ./syntax { BlockComment, Language, Marker, Quotes }
+
+fn pick(edit rng: Rng, choices: [Text]) -> Text { choices[rng.below(choices.size)] }
+
+type Inventor { rng: Rng, markers: List<Text> = [] }
+
+fn Inventor.flip(edit self) -> Bool { @rng.below(2) == 0 }
+
+fn Inventor.marker(edit self) -> Marker {
+  var marker = pick(edit @rng, ["<", "*", "/"])
+  for _ in 0..@rng.below(5) {
+    marker.add(pick(edit @rng, ["<", "<", "*", "*", "/", " ", "é", ""]))
+  }
+
+  @markers.push(marker)
+  marker
+}
+
+fn Inventor.language(edit self) -> Language {
+  var language = Language { name: "Invented" }
+  for _ in 0..@rng.below(2) { language.escapes.push(@marker()) }
+  for _ in 0..@rng.below(3) { language.line_comments.push(@marker()) }
+  for _ in 0..@rng.below(3) {
+    block = BlockComment { open: @marker(), close: @marker(), is_nested: @flip() }
+    language.block_comments.push(block)
+  }
+
+  for _ in 0..@rng.below(3) {
+    var quotes = Quotes { open: @marker(), close: @marker(), is_one_line: @flip() }
+    if @flip() { quotes.escape = @marker() }
+    language.strings.push(quotes)
+  }
+
+  language
+}
+
+fn Inventor.file(edit self) -> List<u8> {
+  var text = List<u8>()
+  for _ in 0..@rng.below(40) {
+    if @markers.is_empty() or @flip() {
+      text.extend(pick(edit @rng, ["\n", "\n", "\n", "\r\n", "\r", " ", "x", "<", "*", "/"]))
+    } else {
+      marker = pick(edit @rng, @markers)
+      size = if @rng.below(4) == 0 { @rng.below(marker.size) } else { marker.size }
+      text.extend(marker.bytes[..size])
+    }
+
+    if @rng.below(20) == 0 { text.push(u8(@rng.below(256))) }
+  }
+
+  text
+}
+
+test "the scanner agrees with the model, wherever the chunks are cut" (seed: u64) {
+  var rng = random.new(seed)
+  for _ in 0..5 {
+    var inventor = Inventor { rng: random.new(u64(rng.below(1 << 60))) }
+    languages = [inventor.language()]
+    compiled = Compiled(languages)
+    for _ in 0..10 {
+      text = inventor.file()
+      var real = Scanner(compiled, 0), at = 0
+      longest_chunk = 1 + rng.below(40)
+      while at < text.size {
+        end = min(at + rng.below(longest_chunk + 1), text.size)
+        real.add(text[at..end])
+        at = end
+      }
+
+      found = real.finish()
+      expect found == model.scan(languages, 0, text)
+
+      // This holds whatever the model makes of the markers.
+      lines = text.count(byte => byte == '\n') + Int((text.last() else '\n') != '\n')
+      expect found.by_language.sum(counts => counts.lines()) == lines
+    }
+  }
+}

@@ -27,3 +27,17 @@ pub data Language {
 pub fn find_by_name(languages: [Language], name: Str) -> Size? {
   languages.find_where(language => language.name == name)
 }
+
+// Returns the language with the longest pattern that fits the last name in the path.
+pub fn find_by_path(languages: [Language], path: Str) -> Size? {
+  name = path.cut_last('/').1 else path
+  var found: Size? = none, longest = 0
+  for index, language in languages {
+    for pattern in language.file_patterns {
+      fits = if pattern.starts_with(".") { name.ends_with(pattern) } else { name == pattern }
+      if fits and pattern.size > longest { (found, longest) = (index, pattern.size) }
+    }
+  }
+
+  found
+}

@@ -64,3 +64,19 @@ pub fn Tally.count(edit self, line: Line) {
     :blank => counts.blank += 1
   }
 }
+
+// Adds another file's counts.
+pub fn Tally.add(edit self, by_language: [Counts]) {
+  require by_language.size == @by_language.size
+
+  // No line is lost, repeated or moved to another language or kind.
+  claim @by_language.size == old @by_language.size
+  claim every language, counts in @by_language {
+    every kind: Kind {
+      counts.of_kind(kind)
+        == (old @by_language)[language].of_kind(kind) + by_language[language].of_kind(kind)
+    }
+  }
+
+  for language, counts in by_language { @by_language[language].add(counts) }
+}

@@ -13,3 +13,10 @@ language Moth
   block_comment --[[ ]]
   string [ ] escape ]
   escape \
+  embed Page page{ }page
+
+language Page
+  files .page
+  block_comment <!-- -->
+  embed Quill <% %>
+  embed Moth <moth> </moth>

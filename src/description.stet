@@ -1,5 +1,5 @@
 // Reads the file in which a user describes languages. README.md gives its format.
-import ./syntax { BlockComment, Language, Marker, Quotes }
+import ./syntax { BlockComment, Embedding, Language, Marker, Quotes }
 
 pub table Directive | usage: Str {
   language          | "language NAME"
@@ -8,6 +8,7 @@ pub table Directive | usage: Str {
   block_comment     | "block_comment OPEN CLOSE [nested]"
   string            | "string OPEN CLOSE [escape MARKER] [one_line]"
   escape            | "escape MARKER"
+  embed             | "embed LANGUAGE OPEN CLOSE"
 }
 
 pub type Problem =
@@ -19,6 +20,7 @@ pub type Problem =
   | repeated_pattern(Text)
   | repeated_marker(Text)
   | cannot_nest
+  | unknown_language(Text)
 
 pub fn Problem.message(self) -> Text {
   match self {
@@ -32,6 +34,7 @@ pub fn Problem.message(self) -> Text {
     :repeated_pattern(pattern) => "`{pattern}` files already have a language"
     :repeated_marker(marker) => "`{marker}` already starts something in this language"
     :cannot_nest => "a comment can't nest if the same marker opens and closes it"
+    :unknown_language(name) => "there's no language named {name}"
   }
 }
 
@@ -42,8 +45,15 @@ pub fn parse(text: Str) -> List<Language> fails Invalid {
   for index, line in text.trim_prefix("\u{feff}").lines() {
     words = line.words().list()
     if words.is_empty() or words[0].starts_with("#") { continue }
-    parser.add_line(words[0], words[1..]) catch problem {
+    parser.add_line(index + 1, words[0], words[1..]) catch problem {
       fail Invalid { line_number: index + 1, problem }
+    }
+  }
+
+  // This waits until the end, since a language can embed one that's described after it.
+  for (line_number, name) in parser.guests {
+    if syntax.find_by_name(parser.languages, name) is none {
+      fail Invalid { line_number, problem: :unknown_language(name) }
     }
   }
 
@@ -54,9 +64,10 @@ type Parser {
   languages: List<Language> = [],
   patterns: Set<Text> = Set(),
   openers: Set<Text> = Set(),  // The markers that start something in the latest language's code.
+  guests: List<(Int, Text)> = [],  // Each embedded language, with the line that names it.
 }
 
-fn Parser.add_line(edit self, keyword: Str, words: [Str]) fails Problem {
+fn Parser.add_line(edit self, line_number: Int, keyword: Str, words: [Str]) fails Problem {
   directive = Directive.from_name(keyword) else fail :unknown_directive(keyword)
   if directive is :language {
     [name] = words else fail :wrong_words(directive)
@@ -81,6 +92,15 @@ fn Parser.add_line(edit self, keyword: Str, words: [Str]) fails Problem {
     (:string, [open, close, ..]) => language.strings.push(
       parse_quotes(new_opener(edit @openers, open), parse_marker(close), words[2..])
     )
+    (:embed, [guest, open, close]) => {
+      language.embeddings.push(Embedding {
+        guest,
+        open: new_opener(edit @openers, open),
+        close: parse_marker(close),
+      })
+
+      @guests.push((line_number, guest))
+    }
     else => fail :wrong_words(directive)
   }
 }

@@ -11,6 +11,7 @@ test "every directive is read" {
     `  string " " escape \ one_line`,
     "  string « »",
     `  escape \`,
+    "  embed Quill <% %>",
   ].join("\r\n")
 
   quill = Language {
@@ -26,6 +27,7 @@ test "every directive is read" {
       Quotes { open: "«", close: "»" },
     ],
     escapes: [`\`],
+    embeddings: [Embedding { guest: "Quill", open: "<%", close: "%>" }],
   }
 
   expect parse(text) == [quill]
@@ -42,6 +44,8 @@ fn verdict(text: Str) -> Text {
 }
 
 test verdict {
+  "language A\nembed B < >\nlanguage B"        => "valid"
+  "language A\nembed B < >\nlanguage C"        => "2: there's no language named B"
   "files .a"                                   => "1: expected `language NAME` first"
   "language"                                   => "1: expected `language NAME`"
   "language A\n\nlanguage A"                   => "3: there's already a language named A"

@@ -1,9 +1,12 @@
 // Invents languages and files for them. The markers use so few characters that they often begin,
 // end or contain one another, which is where a table is most likely to be wrong.
 import random { Rng }
+import ./compiled { Compiled }
 import ./model
-import ./scanner { Compiled, Scanner }
-import ./syntax { BlockComment, Language, Marker, Quotes }
+import ./scanner { Scanner }
+import ./syntax { BlockComment, Embedding, Language, Marker, Quotes }
+
+const names: List<Text> = ["A", "B", "C"]
 
 fn pick(edit rng: Rng, choices: [Text]) -> Text { choices[rng.below(choices.size)] }
 
@@ -21,8 +24,8 @@ fn Inventor.marker(edit self) -> Marker {
   marker
 }
 
-fn Inventor.language(edit self) -> Language {
-  var language = Language { name: "Invented" }
+fn Inventor.language(edit self, name: Str) -> Language {
+  var language = Language { name }
   for _ in 0..@rng.below(2) { language.escapes.push(@marker()) }
   for _ in 0..@rng.below(3) { language.line_comments.push(@marker()) }
   for _ in 0..@rng.below(3) {
@@ -34,6 +37,11 @@ fn Inventor.language(edit self) -> Language {
     var quotes = Quotes { open: @marker(), close: @marker(), is_one_line: @flip() }
     if @flip() { quotes.escape = @marker() }
     language.strings.push(quotes)
+  }
+
+  for _ in 0..@rng.below(3) {
+    embedding = Embedding { guest: pick(edit @rng, names), open: @marker(), close: @marker() }
+    language.embeddings.push(embedding)
   }
 
   language
@@ -60,7 +68,7 @@ test "the scanner agrees with the model, wherever the chunks are cut" (seed: u64
   var rng = random.new(seed)
   for _ in 0..5 {
     var inventor = Inventor { rng: random.new(u64(rng.below(1 << 60))) }
-    languages = [inventor.language()]
+    languages = names.map(name => inventor.language(name))
     compiled = Compiled(languages)
     for _ in 0..10 {
       text = inventor.file()

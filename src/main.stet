@@ -2,9 +2,10 @@
 import cli
 import io
 import printf
+import ./compiled { Compiled }
 import ./description
 import ./report
-import ./scanner { Compiled, Scan, Scanner }
+import ./scanner { Scan, Scanner }
 import ./syntax { Language }
 import ./tally { Tally }
 

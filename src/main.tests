@@ -83,3 +83,11 @@ test "lost output ends the tool with 3" with scenarios {
     expect process.wait_for_exit(1m) == 3
   })
 }
+
+test "an embedded language that's left open gets a warning" with scenarios {
+  with_tool(() => {
+    write_file("c.page", "\n<% a")
+    expect run_command("-l all c.page").stderr
+      == "c.page:2: warning: embedded Quill is still open at the end of the file (expected `%>`)\n"
+  })
+}

@@ -1,10 +1,16 @@
 // A slow, plain counter, written from README.md's words. It has the whole text, tries every marker
 // at every position, and shares only types with the real one.
 import ./scanner { Scan, Unclosed }
-import ./syntax { BlockComment, Language, Quotes }
+import ./syntax { BlockComment, Embedding, Language, Quotes }
 import ./tally { Counts, Kind }
 
-type Opener = line_comment | block_comment(BlockComment) | string(Quotes) | escape
+type Opener =
+  | line_comment
+  | block_comment(BlockComment)
+  | string(Quotes)
+  | escape
+  | guest(Embedding)
+  | close
 
 // The model first labels each byte with a kind and a language, and then looks at each line.
 type Labeler {
@@ -17,7 +23,7 @@ type Labeler {
 
 pub fn scan(languages: [Language], language: Size, text: [u8]) -> Scan {
   var labeler = Labeler { languages, text, language }
-  labeler.read_code()
+  _ = labeler.read_code(none)
 
   var by_language = List.filled(languages.size, Counts {}), start = 0
   while start < text.size {
@@ -53,13 +59,16 @@ fn Labeler.longest(self, markers: [Text]) -> Size? {
   })
 }
 
-fn Labeler.read_code(edit self) {
+// Returns true if it stopped at the closing marker, and false at the end of the text.
+fn Labeler.read_code(edit self, close: Str?) -> Bool {
   language = @languages[@language]
   var openers = List<(Text, Opener)>()
+  if close is some(marker) { openers.push((marker, :close)) }
   for marker in language.escapes { openers.push((marker, :escape)) }
   for marker in language.line_comments { openers.push((marker, :line_comment)) }
   for block in language.block_comments { openers.push((block.open, :block_comment(block))) }
   for quotes in language.strings { openers.push((quotes.open, :string(quotes))) }
+  for embedding in language.embeddings { openers.push((embedding.open, :guest(embedding))) }
   markers = openers.map(opener => opener.0)
 
   while not @is_done() {
@@ -71,11 +80,31 @@ fn Labeler.read_code(edit self) {
     (marker, opener) = openers[found]
     match opener {
       :escape => @read_escape(marker)
-      :line_comment => @read_line_comment(marker)
+      :line_comment => if @read_line_comment(marker, close) { return true }
       :block_comment(block) => @read_block_comment(block)
       :string(quotes) => @read_string(quotes)
+      :guest(embedding) => @read_guest(embedding)
+      :close => return true
     }
   }
+
+  false
+}
+
+fn Labeler.read_guest(edit self, embedding: Embedding) {
+  (host, line_number) = (@language, @line_number())
+  @label(embedding.open.size, :code)
+  @language = @languages.find_where(each => each.name == embedding.guest) else panic("no guest")
+  if @read_code(embedding.close) {
+    @language = host
+    return @label(embedding.close.size, :code)
+  }
+
+  var open = Unclosed { construct: :embedded(embedding.guest), line_number, close: embedding.close }
+  alike =
+    @unclosed.find_where(inner => inner.construct == open.construct and inner.close == open.close)
+  if alike is some(at) { open.depth += @unclosed.remove(at).depth }
+  @unclosed.insert(0, open)
 }
 
 fn Labeler.read_escape(edit self, marker: Str) {
@@ -84,9 +113,15 @@ fn Labeler.read_escape(edit self, marker: Str) {
   if not @is_done() { @label(1, :code) }
 }
 
-fn Labeler.read_line_comment(edit self, marker: Str) {
+// Returns true if it stopped at the closing marker.
+fn Labeler.read_line_comment(edit self, marker: Str, close: Str?) -> Bool {
   @label(marker.size, :comment)
-  while not @is_done() and not @is_at("\n") { @label(1, :comment) }
+  while not @is_done() and not @is_at("\n") {
+    if close is some(end) and @is_at(end) { return true }
+    @label(1, :comment)
+  }
+
+  false
 }
 
 fn Labeler.read_block_comment(edit self, block: BlockComment) {

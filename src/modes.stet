@@ -1,5 +1,5 @@
 // The meaning of a language's syntax: which markers count in which places, and where they lead.
-import ./syntax { Language, Quotes }
+import ./syntax { Language, Marker, Quotes }
 import ./tally { Kind }
 
 // A place in a file. The numbers are positions in the language's lists.
@@ -14,7 +14,11 @@ pub type Mode =
 pub type Action = go(Mode) | stack(StackAction)
 
 // What a finite table can't do by itself, since it depends on all that's open.
-pub type StackAction = nest_comment(Size) | close_nested_comment(Size)
+pub type StackAction =
+  | nest_comment(Size)
+  | close_nested_comment(Size)
+  | enter_guest(Size)
+  | leave_guest
 
 // What a marker does, and what its own bytes count as.
 pub data Rule { marker: Text, kind: Kind, action: Action }
@@ -36,8 +40,9 @@ pub fn Mode.kind(self) -> Kind {
 }
 
 // Lists the markers that mean something in a mode. Where several match at one place, the longest
-// applies, and of equal ones the first.
-pub fn rules(language: Language, mode: Mode) -> List<Rule> {
+// applies, and of equal ones the first. `close` is the marker that ends the language, if it's
+// embedded in another.
+pub fn rules(language: Language, close: Marker?, mode: Mode) -> List<Rule> {
   // No marker in a string counts as a comment, or leads anywhere but to an escape or back to code.
   claim if mode is :string(i) {
     every rule in result {
@@ -49,11 +54,18 @@ pub fn rules(language: Language, mode: Mode) -> List<Rule> {
   }
 
   match mode {
-    :code => code_rules(language)
+    :code => leaving_rules(close) + code_rules(language)
+    :line_comment => leaving_rules(close)
     :block_comment(i) => block_comment_rules(language.block_comments[i], i)
     :string(i) => string_rules(language.strings[i], i)
-    :code_escape | :line_comment | :string_escape(_) => []
+    :code_escape | :string_escape(_) => []
   }
+}
+
+// The marker is code of the outer language, so it adds nothing to this one's part of the line.
+fn leaving_rules(close: Marker?) -> List<Rule> {
+  marker = close else return []
+  [Rule { marker, kind: :blank, action: :stack(:leave_guest) }]
 }
 
 fn code_rules(language: Language) -> List<Rule> {
@@ -61,6 +73,10 @@ fn code_rules(language: Language) -> List<Rule> {
   for marker in language.line_comments { all.push(leading_to(:line_comment, marker)) }
   for i, block in language.block_comments { all.push(leading_to(:block_comment(i), block.open)) }
   for i, quotes in language.strings { all.push(leading_to(:string(i), quotes.open)) }
+  for i, embedding in language.embeddings {
+    all.push(Rule { marker: embedding.open, kind: :code, action: :stack(:enter_guest(i)) })
+  }
+
   all
 }
 

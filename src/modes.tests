@@ -5,11 +5,13 @@ fn quill() -> Language {
   description.parse(text)[0]
 }
 
-fn markers(mode: Mode) -> Text { rules(quill(), mode).map(rule => rule.marker).join(" ") }
+fn markers(mode: Mode) -> Text {
+  rules(quill(), "%>", mode).map(rule => rule.marker).join(" ")
+}
 
 test markers {
-  :code             => "# ( '"
-  :line_comment     => ""
+  :code             => "%> # ( '"
+  :line_comment     => "%>"
   :block_comment(0) => ") ("
   :string(0)        => "' ^ ^^"
   :string_escape(0) => ""

@@ -26,7 +26,13 @@ pub fn counts_table(languages: [Language], by_language: [Counts]) -> Text {
 }
 
 pub fn warning(file_name: Str, open: Unclosed) -> Text {
+  construct = match open.construct {
+    :string => "string"
+    :comment => "comment"
+    :embedded(language) => "embedded {language}"
+  }
+
   levels = if open.depth > 1 { " {open.depth} times" } else { "" }
-  "{file_name}:{open.line_number}: warning: {open.construct} is still open at the end of the file"
+  "{file_name}:{open.line_number}: warning: {construct} is still open at the end of the file"
     + " (expected `{open.close}`{levels})"
 }

@@ -1,26 +1,25 @@
 // Runs a file through its language's table, a chunk at a time.
+import ./compiled { Compiled }
 import ./modes { Mode, StackAction }
-import ./syntax { Language, Marker }
+import ./syntax { Marker }
 import ./tables { Table, ends_line, flag_bits, has_event, saw_opening }
 import ./tally { Counts, Line, Tally }
 
-// A description's languages, with their tables.
-pub type Compiled { pub readonly languages: List<Language>, tables: List<Table> }
-
-pub fn Compiled.new(take languages: List<Language>) -> Compiled {
-  Compiled { tables: languages.map(language => Table(language)), languages }
-}
-
-pub type Construct = string | comment
+pub type Construct = string | comment | embedded(language: Text)
 
 // Something that was still open at the end of a file, and the marker that it was waiting for.
+// `depth` says how many of its kind were open, and `line_number` is where the outermost began.
 pub data Unclosed { construct: Construct, line_number: Int, close: Marker, depth: Int = 1 }
 
 pub data Scan { by_language: List<Counts>, unclosed: List<Unclosed> }
 
+// An embedded language that hasn't ended yet. `host` and `guest` are contexts.
+type Frame { host: u32, guest: u32, line_number: Int }
+
 pub type Scanner {
   compiled: read Compiled,
-  language: Size,
+  context: Size,
+  frames: List<Frame> = [],
   tally: Tally,
   cell: u32 = 0,  // The current row, and the flags that `line` doesn't yet reflect.
   line: Line = Line {},
@@ -33,7 +32,7 @@ pub type Scanner {
 pub fn Scanner.new(compiled: Compiled, language: Size) -> Scanner {
   require language < compiled.languages.size
 
-  Scanner { compiled, language, tally: Tally(compiled.languages.size) }
+  Scanner { compiled, context: language, tally: Tally(compiled.languages.size) }
 }
 
 pub fn Scanner.add(edit self, chunk: [u8]) {
@@ -45,10 +44,15 @@ pub fn Scanner.finish(take self) -> Scan {
   // No marker has a CR in it, so one settles any pending bytes, and it changes nothing else.
   @run("\r")
   if @is_mid_line { @end_line() }
-  Scan { unclosed: @unclosed(), by_language: @tally.by_language }
+  Scan {
+    unclosed: @unclosed_guests() + @unclosed_string_or_comment(),
+    by_language: @tally.by_language,
+  }
 }
 
-fn Scanner.current(self) -> read Table { @compiled.tables[@language] }
+fn Scanner.current(self) -> read Table { @compiled.tables[@context] }
+
+fn Scanner.language(self) -> Size { @compiled.contexts[@context].language }
 
 fn Scanner.run(edit self, bytes: [u8]) {
   var at = 0
@@ -56,7 +60,7 @@ fn Scanner.run(edit self, bytes: [u8]) {
     (at, @cell) = advance(@current().cells, @cell, bytes, at)
     if (@cell & has_event) != 0 {
       compiled = @compiled
-      event = compiled.tables[@language].event_at(@cell & ~flag_bits)
+      event = compiled.tables[@context].event_at(@cell & ~flag_bits)
       @apply(event.action)
 
       // The unread bytes come just before the one that raised the event, unless they began in an
@@ -82,7 +86,7 @@ fn advance(cells: [u32], start: u32, bytes: [u8], from: Size) -> (Int, u32) {
 }
 
 fn Scanner.collect_flags(edit self) {
-  @line = @line.followed_by(Line { kind: tables.kind_seen(@cell), language: @language })
+  @line = @line.followed_by(Line { kind: tables.kind_seen(@cell), language: @language() })
   if (@cell & saw_opening) != 0 { @opened_on = @line_number }
   @cell &= ~flag_bits
 }
@@ -106,13 +110,44 @@ fn Scanner.apply(edit self, action: StackAction) {
       @inner_comments -= 1
       :block_comment(i)
     }
+    :enter_guest(i) => {
+      guest = @compiled.guest_context(@context, i)
+      @frames.push(Frame { host: u32(@context), guest: u32(guest), line_number: @line_number })
+      @context = guest
+      :code
+    }
+    :leave_guest => {
+      @context = (@frames.pop() else panic("only a guest's table has a way to leave")).host
+      @line = @line.followed_by(Line { kind: :code, language: @language() })
+      :code
+    }
   }
 
   @cell = @current().row_of(next)
 }
 
-fn Scanner.unclosed(self) -> List<Unclosed> {
-  language = @compiled.languages[@language]
+// Frames of the same context are reported together, since a file can have millions.
+fn Scanner.unclosed_guests(self) -> List<Unclosed> {
+  var by_context = Map<u32, Unclosed>()
+  for frame in @frames {
+    if edit by_context.get(frame.guest) is some(outermost) {
+      outermost.depth += 1
+      continue
+    }
+
+    context = @compiled.contexts[frame.guest]
+    by_context[frame.guest] = Unclosed {
+      construct: :embedded(@compiled.languages[context.language].name),
+      line_number: frame.line_number,
+      close: context.close else panic("a guest has a closing marker"),
+    }
+  }
+
+  by_context.values()
+}
+
+fn Scanner.unclosed_string_or_comment(self) -> List<Unclosed> {
+  language = @compiled.languages[@language()]
   (construct, close) = match @current().mode_at(@cell & ~flag_bits) {
     :code | :code_escape | :line_comment => return []
     :block_comment(i) => (Construct.comment, language.block_comments[i].close)

@@ -1,4 +1,5 @@
 import ./description
+import ./model
 
 const samples: [u8] = embed "../examples/languages.txt"
 
@@ -85,4 +86,55 @@ test "what's left open is reported with the line on which it began" {
 
 test "a file's last bytes can close what's open" {
   expect scan("Quill", each("/**/", `""`, "// a")).unclosed == []
+}
+
+// Returns the code, comment and blank lines of each language that has any.
+fn page(text: Str) -> Text {
+  var parts = List<Text>()
+  for index, counts in scan("Page", text).by_language {
+    name = ["Quill", "Moth", "Page"][index]
+    if counts.lines() > 0 {
+      parts.push("{name} {counts.code} {counts.comment} {counts.blank}")
+    }
+  }
+
+  parts.join(", ")
+}
+
+test "embedded lines count under their own language, and the markers under the outer one" {
+  expect page("<%\na\n// b\n\n%>\n// c") == "Quill 1 1 1, Page 3 0 0"
+}
+
+test "a shared line belongs to the language of its first code" {
+  expect page("<% a %>") == "Page 1 0 0"
+  expect page("<%\na %> b") == "Quill 1 0 0, Page 1 0 0"
+  expect page("<%\n/* a */ %>") == "Page 2 0 0"
+}
+
+test "an embedded language ends in a line comment, but not in a string or a block comment" {
+  expect page("<% // %>\n// a") == "Page 2 0 0"
+  expect page("<% {each(`"%>"`, "/* %> */")}\n// a") == "Quill 0 1 0, Page 1 0 0"
+}
+
+test "nothing is embedded in a comment" { expect page("<!-- <% -->\n// a") == "Page 1 1 0" }
+
+test "languages can be embedded in one another" {
+  text = "<moth>\npage\{\n<%\n//\n%>\n<!---->\n}page\n--\n</moth>"
+  expect page(text) == "Quill 0 1 0, Moth 2 1 0, Page 4 1 0"
+  expect scan("Page", text).unclosed == []
+}
+
+test "open embedded languages are reported from the outside in" {
+  expect scan("Page", "<moth>\npage\{\n<moth>\n[").unclosed == [
+    Unclosed { construct: :embedded("Moth"), line_number: 1, close: "</moth>", depth: 2 },
+    Unclosed { construct: :embedded("Page"), line_number: 2, close: "}page" },
+    Unclosed { construct: :string, line_number: 4, close: "]" },
+  ]
+}
+
+test "in a line comment, a guest's close doesn't compete with the markers of its code" {
+  compiled = Compiled(description.parse("language A\nline_comment #\nembed A << <"))
+  text = "<< # <<"
+  expect scan_in_chunks(compiled, 0, text, 1).unclosed == []
+  expect model.scan(compiled.languages, 0, text).unclosed == []
 }

@@ -15,6 +15,9 @@ pub data BlockComment { open: Marker, close: Marker, is_nested: Bool = false }
 
 pub data Quotes { open: Marker, close: Marker, escape: Marker? = none, is_one_line: Bool = false }
 
+// The text between these markers is in the language named `guest`.
+pub data Embedding { guest: Text, open: Marker, close: Marker }
+
 pub data Language {
   name: Text,
   file_patterns: List<Text> = [],  // Each is an ending such as .ql, or else a whole name.
@@ -22,6 +25,7 @@ pub data Language {
   block_comments: List<BlockComment> = [],
   strings: List<Quotes> = [],
   escapes: List<Marker> = [],  // These apply in code. Each kind of string has its own.
+  embeddings: List<Embedding> = [],
 }
 
 pub fn find_by_name(languages: [Language], name: Str) -> Size? {

@@ -4,7 +4,7 @@
 // one for each byte that could come next. A marker takes effect on the byte after it, which shows
 // that it wasn't the start of a longer one.
 import ./modes { Mode, Rule, StackAction }
-import ./syntax { Language }
+import ./syntax { Language, Marker }
 import ./tally { Kind }
 
 pub const row_size = 256
@@ -59,9 +59,9 @@ pub fn Table.row_of(self, mode: Mode) -> u32 {
 // A state with bytes pending, whose row is still to be filled in.
 type Pending { row: u32, mode_index: Size, bytes: [u8] }
 
-pub fn Table.new(language: Language) -> Table {
+pub fn Table.new(language: Language, close: Marker?) -> Table {
   all_modes = modes.of(language)
-  rules_by_mode = all_modes.map(mode => modes.rules(language, mode))
+  rules_by_mode = all_modes.map(mode => modes.rules(language, close, mode))
   var built = Table { modes: all_modes }, pending = List<Pending>()
   for _ in all_modes { _ = built.add_row() }
 

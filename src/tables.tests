@@ -1,6 +1,8 @@
 import ./description
 
-fn compiled(directives: Str) -> Table { Table(description.parse("language A\n{directives}")[0]) }
+fn compiled(directives: Str) -> Table {
+  Table(description.parse("language A\n{directives}")[0], none)
+}
 
 fn Table.cell_after(self, text: Str) -> u32 {
   var cell: u32 = 0

@@ -1,0 +1,35 @@
+// All the tables that a description needs.
+import ./syntax { Language, Marker }
+import ./tables { Table }
+
+// A language, and the marker that ends it if it's embedded in another. That marker competes with
+// the language's own, so each context has its own table.
+pub data Context { language: Size, close: Marker? = none }
+
+// The first contexts are the languages by themselves, in the description's order.
+pub type Compiled {
+  pub readonly languages: List<Language>,
+  pub readonly contexts: List<Context>,
+  pub readonly tables: List<Table>,  // There's one for each context.
+  guests: List<List<Size>>,          // For each language, the context that each embedding starts.
+}
+
+pub fn Compiled.new(take languages: List<Language>) -> Compiled {
+  var numbers = Map<Context, Size>(), guests = List.filled(languages.size, List<Size>())
+  for language in 0..languages.size { numbers[Context { language }] = language }
+  for host, language in languages {
+    for embedding in language.embeddings {
+      guest = syntax.find_by_name(languages, embedding.guest) else panic("guests are described")
+      context = Context { language: guest, close: embedding.close }
+      guests[host].push(numbers.get_or_insert(context, numbers.size))
+    }
+  }
+
+  contexts = numbers.keys()
+  built = contexts.map(context => Table(languages[context.language], context.close))
+  Compiled { languages, contexts, tables: built, guests }
+}
+
+pub fn Compiled.guest_context(self, host: Size, embedding: Size) -> Size {
+  @guests[@contexts[host].language][embedding]
+}

@@ -4,6 +4,7 @@ import io
 import printf
 import ./compiled { Compiled }
 import ./description
+import ./inputs
 import ./report
 import ./scanner { Scan, Scanner }
 import ./syntax { Language }
@@ -16,7 +17,7 @@ const byte_order_mark = "\u{feff}"
 data Options {
   languages: cli.File,          // the file that describes the languages
   language: Text?,              // read every file as this language, whatever its name
-  paths: List<cli.FileOrDash>,  // what to count, or - for standard input
+  paths: List<cli.FileOrDash>,  // files and folders, or - for standard input
 } where paths.size > 0, "name at least one PATH to count"
 
 Options is cli.Cli {
@@ -54,20 +55,17 @@ fn scan_file(compiled: Compiled, language: Size, path: Path?) -> Scan {
 }
 
 fn count(compiled: Compiled, chosen: Size?, paths: [cli.FileOrDash]) -> Outcome {
+  found = inputs.find(compiled.languages, chosen, paths)
   var totals = Tally(compiled.languages.size), outcome = Outcome.all_counted
-  for file in paths {
-    language = (chosen else syntax.find_by_path(compiled.languages, file.text())) else {
-      outcome = complain(:some_not_counted, "{file.text()}: its language is unknown, so use --as")
-      continue
-    }
-
-    scan = scan_file(compiled, language, file.path()) catch e {
+  for problem in found.problems { outcome = complain(:some_not_counted, problem) }
+  for input in found.inputs {
+    scan = scan_file(compiled, input.language, input.path) catch e {
       outcome = complain(:some_not_counted, e.unquoted())
       continue
     }
 
     totals.add(scan.by_language)
-    for open in scan.unclosed { print_message(report.warning(file.text(), open)) }
+    for open in scan.unclosed { print_message(report.warning(input.name, open)) }
   }
 
   io.write_stdout(report.counts_table(compiled.languages, totals.by_language)) catch e {

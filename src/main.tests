@@ -91,3 +91,21 @@ test "an embedded language that's left open gets a warning" with scenarios {
       == "c.page:2: warning: embedded Quill is still open at the end of the file (expected `%>`)\n"
   })
 }
+
+test "a folder's files are found, apart from unknown ones and hidden folders" with scenarios {
+  with_tool(() => {
+    write_file("src/Quillfile", "a\n")
+    write_file("src/deep/b.ql", "// b\n\n")
+    write_file("src/notes.txt", "c\n")
+    write_file("src/deep/.cache/d.ql", "d\n")
+    expect run_command("-l all src") == CommandResult { stdout: quill_only }
+  })
+}
+
+test "a file that's reached twice is counted once" with scenarios {
+  with_tool(() => {
+    write_file("src/a.ql", "a\n// b\n\n")
+    expect run_command("-l all src/a.ql src ./src/a.ql src/")
+      == CommandResult { stdout: quill_only }
+  })
+}

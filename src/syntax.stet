@@ -32,9 +32,11 @@ pub fn find_by_name(languages: [Language], name: Str) -> Size? {
   languages.find_where(language => language.name == name)
 }
 
+pub fn last_name(path: Str) -> Str { path.cut_last('/').1 else path }
+
 // Returns the language with the longest pattern that fits the last name in the path.
 pub fn find_by_path(languages: [Language], path: Str) -> Size? {
-  name = path.cut_last('/').1 else path
+  name = last_name(path)
   var found: Size? = none, longest = 0
   for index, language in languages {
     for pattern in language.file_patterns {

@@ -33,3 +33,14 @@ grep -q ':1: warning: comment is still open' err
 # The first chunk ends in the middle of the marker.
 printf '%65535s/* a\n*/\n' '' > edge.ql
 expect_total 0 '2 0 2 0' edge.ql
+
+# In a folder, links aren't followed and pipes aren't read. A link that's named is followed.
+mkdir tree
+cp a.ql tree/a.ql
+cp a.ql "tree/$(printf 'not\377utf8').ql"
+ln tree/a.ql tree/hard.ql
+ln -s ../edge.ql tree/soft.ql
+ln -s . tree/loop
+mkfifo tree/pipe.ql
+expect_total 0 '6 2 2 2' tree
+expect_total 0 '2 0 2 0' tree/soft.ql

@@ -1,0 +1,75 @@
+// Finds the files that a command line asks for, and the language of each.
+import cli
+import io
+import ./syntax { Language }
+
+// A file to count, or standard input if there's no path.
+pub data Input { name: Text, path: Path?, language: Size }
+
+// `problems` has a message for each thing that was asked for and can't be counted.
+pub data Found { inputs: List<Input> = [], problems: List<Text> = [] }
+
+// `chosen` is the language of every file, if the user gave one.
+pub fn find(languages: [Language], chosen: Size?, arguments: [cli.FileOrDash]) -> Found {
+  var finder = Finder { languages, chosen }
+  for argument in arguments {
+    finder.add_argument(argument) catch e { finder.found.problems.push(e.unquoted()) }
+  }
+
+  finder.found
+}
+
+type Identity = standard_input | file(device: Int, inode: Int)
+
+type Finder {
+  languages: [Language],
+  chosen: Size?,
+  found: Found = Found {},
+  seen: Set<Identity> = Set(),
+}
+
+fn Finder.add_argument(edit self, argument: cli.FileOrDash) {
+  name = argument.text()
+  var identity = Identity.standard_input
+  if argument.path() is some(path) {
+    stat = io.stat(path) else fail io.error(path, :missing)
+    if stat.kind is :folder { return @add_folder(name, path) }
+    identity = :file(stat.device, stat.inode)
+  }
+
+  if @language_of(name) is some(language) {
+    @add_once(identity, Input { name, path: argument.path(), language })
+  } else {
+    @found.problems.push("{name}: its language is unknown, so use --as")
+  }
+}
+
+fn Finder.add_folder(edit self, folder_name: Str, folder: Path) {
+  entries = io.walk(
+    folder,
+    enter: below => not syntax.last_name(below).starts_with("."),
+    on_failure: (_, e) => @found.problems.push(e.unquoted()),
+  )
+
+  for entry in entries {
+    if entry.stat.kind is not :file { continue }
+    language = @language_of(entry.name) else continue
+    name = "{folder_name.trim_suffix("/")}/{entry.name}"
+    @add_once(:file(entry.stat.device, entry.stat.inode), Input {
+      name,
+      path: entry.path,
+      language,
+    })
+  }
+}
+
+fn Finder.language_of(self, name: Str) -> Size? {
+  @chosen else syntax.find_by_path(@languages, name)
+}
+
+// Arguments can overlap, as `src src/a.ql` do, and no line may be counted twice.
+fn Finder.add_once(edit self, identity: Identity, take input: Input) {
+  if @seen.has(identity) { return }
+  @seen.add(identity)
+  @found.inputs.push(input)
+}

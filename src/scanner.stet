@@ -76,13 +76,23 @@ fn Scanner.run(edit self, bytes: [u8]) {
 // Looks up bytes until one ends a line or raises an event. Returns the position after that byte,
 // and its cell with all the flags so far.
 fn advance(cells: [u32], start: u32, bytes: [u8], from: Size) -> (Int, u32) {
-  var cell = start
-  for at in from..bytes.size {
-    cell = cells[(cell & ~flag_bits) + bytes[at]] | (cell & flag_bits)
-    if (cell & (ends_line | has_event)) != 0 { return (at + 1, cell) }
+  var cell = start, at = from
+  while at < bytes.size and (cell & (ends_line | has_event)) == 0 {
+    offset = Int(cell & ~flag_bits)
+    row = cells[offset..offset + tables.row_size]
+    flags = cell & flag_bits
+
+    // Most bytes change nothing. While the row stays the same, no lookup has to wait for the one
+    // before it, so the processor can overlap them.
+    before = cell
+    while at < bytes.size {
+      cell = row[bytes[at]] | flags
+      at += 1
+      if cell != before { break }
+    }
   }
 
-  (bytes.size, cell)
+  (at, cell)
 }
 
 fn Scanner.collect_flags(edit self) {

@@ -1,10 +1,11 @@
 // codecount --languages FILE [--as NAME] PATH...
 import cli
+import cores
 import io
 import printf
 import ./compiled { Compiled }
 import ./description
-import ./inputs
+import ./inputs { Input }
 import ./report
 import ./scanner { Scan, Scanner }
 import ./syntax { Language }
@@ -39,9 +40,8 @@ fn complain(outcome: Outcome, message: Str) -> Outcome {
   outcome
 }
 
-// Reads standard input if there's no path.
-fn scan_file(compiled: Compiled, language: Size, path: Path?) -> Scan {
-  var input = io.reader_or_stdin(path), scan = Scanner(compiled, language)
+fn scan_file(compiled: Compiled, file: Input) -> Scan {
+  var input = io.reader_or_stdin(file.path), scan = Scanner(compiled, file.language)
   _ = input.fill(byte_order_mark.size)
   if input.buffered().starts_with(byte_order_mark) { input.skip(byte_order_mark.size) }
 
@@ -54,21 +54,37 @@ fn scan_file(compiled: Compiled, language: Size, path: Path?) -> Scan {
   scan.finish()
 }
 
+type FileResult = scanned(name: Text, Scan) | failed(io.Error)
+
+type Summary { totals: Tally, warnings: List<Text> = [], problems: List<Text> }
+
+fn Summary.add(edit self, file: FileResult) {
+  match file {
+    :scanned(name, scan) => {
+      @totals.add(scan.by_language)
+      for open in scan.unclosed { @warnings.push(report.warning(name, open)) }
+    }
+    :failed(e) => @problems.push(e.unquoted())
+  }
+}
+
 fn count(compiled: Compiled, chosen: Size?, paths: [cli.FileOrDash]) -> Outcome {
   found = inputs.find(compiled.languages, chosen, paths)
-  var totals = Tally(compiled.languages.size), outcome = Outcome.all_counted
-  for problem in found.problems { outcome = complain(:some_not_counted, problem) }
-  for input in found.inputs {
-    scan = scan_file(compiled, input.language, input.path) catch e {
-      outcome = complain(:some_not_counted, e.unquoted())
-      continue
-    }
 
-    totals.add(scan.by_language)
-    for open in scan.unclosed { print_message(report.warning(input.name, open)) }
-  }
+  // Files are read on all cores, and added up in order, so that the output is always the same.
+  summary = cores.fold(
+    found.inputs,
+    :in_order,
+    Summary { totals: Tally(compiled.languages.size), problems: found.problems },
+    input => FileResult.scanned(input.name, scan_file(compiled, input)) catch e { :failed(e) },
+    (edit so_far, take file) => so_far.add(file),
+  )
 
-  io.write_stdout(report.counts_table(compiled.languages, totals.by_language)) catch e {
+  for warning in summary.warnings { print_message(warning) }
+  var outcome = Outcome.all_counted
+  for problem in summary.problems { outcome = complain(:some_not_counted, problem) }
+
+  io.write_stdout(report.counts_table(compiled.languages, summary.totals.by_language)) catch e {
     return complain(:output_lost, e.unquoted())
   }
 

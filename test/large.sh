@@ -1,0 +1,48 @@
+#!/bin/sh
+set -e
+# Runs large inputs through the built program, $PROGRAM. It runs in an empty folder.
+
+cat > languages <<'END'
+language Quill
+  files .ql
+  line_comment //
+  block_comment /* */ nested
+  string " " escape \
+  embed Quill <% %>
+END
+
+# Takes the numbers that the total should have, and the path to count.
+expect_total() {
+  "$PROGRAM" -l languages --as Quill "$2" > out 2> err
+  found=$(tail -n 1 out | tr -s ' ')
+  [ "$found" = "Total $1" ] || { echo "expected $1, got $found"; head err; exit 1; }
+}
+
+repeat() { yes "$2" | head -n "$1"; }
+
+# Over a gigabyte of ordinary lines, and then one line of 300 MB.
+repeat 60000000 'total = price("/* per item") + tax;
+  // A comment, with "a quote.
+' | expect_total '60000000 20000000 20000000 20000000' -
+head -c 300000000 /dev/zero | expect_total '1 1 0 0' -
+
+# Comments and embedded languages that are a million deep.
+{ repeat 1000000 '/*'; repeat 1000000 '*/'; echo code; } | expect_total '2000001 1 2000000 0' -
+[ ! -s err ]
+{ repeat 1000000 '<%'; echo '%>'; } | expect_total '1000001 1000001 0 0' -
+[ "$(wc -l < err)" -eq 1 ]
+grep -q '999999 times' err
+
+# Files that are read at the same time don't affect one another, and their warnings stay in order.
+mkdir many
+for number in $(seq 10000 14999); do
+  printf 'code\n/* open\n' > "many/$number.ql"
+  echo "many/$number.ql:2"
+done > expected
+expect_total '10000 5000 5000 0' many
+cut -d : -f 1,2 err | cmp - expected
+
+# A marker of 5,001 bytes, which the text almost matches at every position.
+long=$(printf '%5000s' '' | tr ' ' =)
+echo "line_comment ${long}x" >> languages
+{ repeat 1000 "$long$long"; echo "${long}x"; } | expect_total '1001 1000 1 0' -

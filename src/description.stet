@@ -16,6 +16,7 @@ pub type Problem =
   | wrong_words(Directive)
   | outside_language
   | bad_marker(Text)
+  | bad_pattern(Text)
   | repeated_language(Text)
   | repeated_pattern(Text)
   | repeated_marker(Text)
@@ -30,6 +31,7 @@ pub fn Problem.message(self) -> Text {
     :wrong_words(directive) => "expected `{directive.usage}`"
     :outside_language => "expected `{Directive.language.usage}` first"
     :bad_marker(word) => "the marker `{word}` begins with whitespace"
+    :bad_pattern(word) => "`{word}` should be an ending such as .ql, or a name, with no * or /"
     :repeated_language(name) => "there's already a language named {name}"
     :repeated_pattern(pattern) => "`{pattern}` files already have a language"
     :repeated_marker(marker) => "`{marker}` already starts something in this language"
@@ -80,6 +82,7 @@ fn Parser.add_line(edit self, line_number: Int, keyword: Str, words: [Str]) fail
   edit language = @languages.last() else fail :outside_language
   match (directive, words) {
     (:files, [_, ..]) => for pattern in words {
+      if pattern.has('*') or pattern.has('/') { fail :bad_pattern(pattern) }
       if @patterns.has(pattern) { fail :repeated_pattern(pattern) }
       @patterns.add(pattern)
       language.file_patterns.push(pattern)

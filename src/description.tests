@@ -61,3 +61,10 @@ test verdict {
 
 expect parse("language A\nblock_comment | | nested") fails Invalid { problem: :cannot_nest, .. }
 expect verdict("language A\ncomment #").starts_with("2: `comment` isn't one of language, files,")
+
+test "a pattern that looks like a glob or a path is refused" {
+  expect parse("language A\nfiles {each("*.a", "src/Afile")}") fails Invalid {
+    line_number: 2,
+    problem: :bad_pattern(_),
+  }
+}

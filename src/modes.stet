@@ -44,12 +44,21 @@ pub fn Mode.kind(self) -> Kind {
 // embedded in another.
 pub fn rules(language: Language, close: Marker?, mode: Mode) -> List<Rule> {
   // No marker in a string counts as a comment, or leads anywhere but to an escape or back to code.
-  claim if mode is :string(i) {
+  claim if mode is :string(i) | :string_escape(i) {
     every rule in result {
       rule.kind == :code
         and (rule.action == :go(mode)
           or rule.action == :go(:string_escape(i))
           or (rule.action == :go(:code) and rule.marker == language.strings[i].close))
+    }
+  }
+
+  // In a nested comment, only its own two markers count, and each goes through the stack.
+  claim if mode is :block_comment(i) and language.block_comments[i].is_nested {
+    every rule in result {
+      (rule.marker == language.block_comments[i].open and rule.action == :stack(:nest_comment(i)))
+        or (rule.marker == language.block_comments[i].close
+          and rule.action == :stack(:close_nested_comment(i)))
     }
   }
 

@@ -138,3 +138,32 @@ test "in a line comment, a guest's close doesn't compete with the markers of its
   expect scan_in_chunks(compiled, 0, text, 1).unclosed == []
   expect model.scan(compiled.languages, 0, text).unclosed == []
 }
+
+table Piece      | text: Str {
+  line_comment   | "//"
+  open           | "/*"
+  close          | "*/"
+  guest_close    | "%>"
+  host_comment   | "<!--"
+  escaped_quote  | `\"`
+  escaped_escape | `\\`
+  continued      | "\\\n"
+}
+
+test "whatever a string holds, no line of it or after it is a comment" (pieces: List<Piece>) {
+  contents = pieces.map(piece => piece.text).join("")
+  lines = 2 + pieces.count(piece => piece == :continued)
+  expect counted("Page", "<% \"{contents}\"\ncode") == (lines, 0, 0)
+}
+
+test "however comments nest, code resumes just after the last close" (opens: List<Bool>) {
+  var lines: List<Text> = ["/*"], depth = 1
+  for is_open in opens {
+    if not is_open and depth == 1 { continue }
+    lines.push(if is_open { "a /* b" } else { "a */ b" })
+    depth += if is_open { 1 } else { -1 }
+  }
+
+  lines.grow_by(depth, "a */")
+  expect counted("Quill", "{lines.join("\n")}\ncode") == (1, lines.size, 0)
+}

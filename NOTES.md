@@ -16,3 +16,24 @@
 4. A nested comment ends only at its matching close.
 5. Anything left open at the end of a file gets a warning, and doesn't affect the next file.
 6. The counts don't depend on where a file is cut into chunks.
+
+## Other rules
+- Only LF ends a line, and a last line without one still counts. A CR is whitespace, as are a space, a
+  tab, a vertical tab and a form feed. Any other byte is visible, and files needn't be valid UTF-8.
+- A UTF-8 byte-order mark at the start of a file or a description is ignored.
+- Markers, names and file patterns match exactly, including their case. A marker matches even in the
+  middle of a word.
+- An escape passes over any CRs, so it hides the whole of a CR LF.
+- A `one_line` string that a line ending closed isn't open, and gets no warning.
+- If an embedded language's close is also one of its own markers, the close wins.
+- Open levels of one comment, or of one embedded language with the same close, share a warning, which
+  names the outermost one's line.
+- A description is refused if it has no language, repeats a language or a file pattern, starts two
+  things in one language with the same marker, begins a marker with a space, nests a comment whose
+  markers are the same, embeds an unknown language, or has `*` or `/` in a file pattern.
+- In a folder, only regular files of a known language are counted. Symbolic links, and subfolders whose
+  names begin with a dot, are passed over unless they're named on the command line.
+- A named file whose language is unknown is an error. The other files are still counted.
+- A file that's reached more than once, even by a hard link, is counted once, under its first name.
+- A file that fails partway through adds nothing to the counts.
+- Languages are listed with the most code first, and then by name. Those with no lines are left out.

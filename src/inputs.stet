@@ -1,5 +1,6 @@
 // Finds the files that a command line asks for, and the language of each.
 import cli
+import file_details
 import io
 import ./syntax { Language }
 
@@ -44,22 +45,21 @@ fn Finder.add_argument(edit self, argument: cli.FileOrDash) {
   }
 }
 
-fn Finder.add_folder(edit self, folder_name: Str, folder: Path) {
-  entries = io.walk(
-    folder,
-    enter: below => not syntax.last_name(below).starts_with("."),
-    on_failure: (_, e) => @found.problems.push(e.unquoted()),
-  )
+// This doesn't use `io.walk`, which gives up on a whole folder if one entry can't be looked up.
+fn Finder.add_folder(edit self, name: Str, folder: Path) {
+  for entry in io.list_names(folder) {
+    @add_entry("{name.trim_suffix("/")}/{entry}", "{folder}/{entry}") catch e {
+      @found.problems.push(e.unquoted())
+    }
+  }
+}
 
-  for entry in entries {
-    if entry.stat.kind is not :file { continue }
-    language = @language_of(entry.name) else continue
-    name = "{folder_name.trim_suffix("/")}/{entry.name}"
-    @add_once(:file(entry.stat.device, entry.stat.inode), Input {
-      name,
-      path: entry.path,
-      language,
-    })
+fn Finder.add_entry(edit self, name: Str, path: Path) {
+  details = file_details.metadata(path, follow: false) else fail io.error(path, :missing)
+  if details.kind is :folder and not syntax.last_name(name).starts_with(".") {
+    @add_folder(name, path)
+  } else if details.kind is :file and @language_of(name) is some(language) {
+    @add_once(:file(details.device, details.inode), Input { name, path, language })
   }
 }
 

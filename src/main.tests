@@ -1,5 +1,6 @@
 // These tests run the real main on a simulated machine.
-import server/scenarios { CommandResult, run_command, start_command, write_file }
+import file_details
+import server/scenarios { CommandResult, main_host, run_command, start_command, write_file }
 
 const samples: [u8] = embed "../examples/languages.txt"
 
@@ -107,5 +108,35 @@ test "a file that's reached twice is counted once" with scenarios {
     write_file("src/a.ql", "a\n// b\n\n")
     expect run_command("-l all src/a.ql src ./src/a.ql src/")
       == CommandResult { stdout: quill_only }
+  })
+}
+
+test "a file or a subfolder that can't be read is reported" with scenarios {
+  with_tool(() => {
+    write_file("src/a.ql", "a\n// b\n\n")
+    write_file("src/b.ql", "b\n")
+    write_file("src/locked/c.ql", "c\n")
+    main_host().edit_disk(disk => { disk.denied = ["src/b.ql", "src/locked"] })
+    expect run_command("-l all src") == CommandResult {
+      exit_code: 1,
+      stdout: quill_only,
+      stderr: "codecount: src/b.ql: access is denied\ncodecount: src/locked: access is denied\n",
+    }
+  })
+}
+
+test "a file that's found and then can't be opened is reported" with scenarios {
+  with_tool(() => {
+    main_host().edit_disk(disk => {
+      with Fs, Disk, FileInfo, FileControl = edit disk {
+        file_details.chmod("b.moth", 0) catch e { panic("{e}") }
+      }
+    })
+
+    expect run_command("-l all b.moth a.ql") == CommandResult {
+      exit_code: 1,
+      stdout: quill_only,
+      stderr: "codecount: b.moth: access is denied\n",
+    }
   })
 }

@@ -1,4 +1,5 @@
 // All the tables that a description needs.
+import ./modes
 import ./syntax { Language, Marker }
 import ./tables { Table }
 
@@ -32,4 +33,23 @@ pub fn Compiled.new(take languages: List<Language>) -> Compiled {
 
 pub fn Compiled.guest_context(self, host: Size, embedding: Size) -> Size {
   @guests[@contexts[host].language][embedding]
+}
+
+// Lists every marker that can count in a file of this language, whatever is embedded in it.
+pub fn Compiled.markers_within(self, language: Size) -> List<Text> {
+  var markers = Set<Text>(), reached = Set.of([language]), waiting: List<Size> = [language]
+  while waiting.pop() is some(number) {
+    context = @contexts[number]
+    described = @languages[context.language]
+    for mode in modes.of(described) {
+      for rule in modes.rules(described, context.close, mode) { markers.add(rule.marker) }
+    }
+
+    for guest in @guests[context.language] {
+      if not reached.has(guest) { waiting.push(guest) }
+      reached.add(guest)
+    }
+  }
+
+  markers.keys()
 }

@@ -4,6 +4,7 @@ import random { Rng }
 import ./compiled { Compiled }
 import ./model
 import ./scanner { Scanner }
+import ./sieve { Sieve, Symbol }
 import ./syntax { BlockComment, Embedding, Language, Marker, Quotes }
 
 const names: List<Text> = ["A", "B", "C"]
@@ -87,5 +88,41 @@ test "the scanner agrees with the model, wherever the chunks are cut" (seed: u64
       lines = text.count(byte => byte == '\n') + Int((text.last() else '\n') != '\n')
       expect found.by_language.sum(counts => counts.lines()) == lines
     }
+  }
+}
+
+// Joins several files, with runs of plain bytes that are long enough to fill the sieve's rows.
+fn Inventor.long_file(edit self, parts: Size) -> List<u8> {
+  var text = List<u8>()
+  for _ in 0..parts {
+    text.append(@file())
+    text.extend(pick(edit @rng, [" ", "\t", "\r", "x", "\n", ""]).repeat(@rng.below(80)))
+  }
+
+  text
+}
+
+// Cuts a text into chunks of random sizes, and passes on the symbols of each.
+fn sift_in_chunks(edit rng: Rng, sieve: Sieve, text: [u8], add: fn([Symbol])) {
+  longest_chunk = 1 + (text.size >> rng.below(6))
+  var at = 0
+  while at < text.size {
+    end = min(at + rng.below(longest_chunk + 1), text.size)
+    var symbols = List<Symbol>()
+    sieve.sift(text[at..end], edit symbols)
+    add(symbols)
+    at = end
+  }
+}
+
+test "the sieve drops nothing that the model would notice" (seed: u64) {
+  var inventor = Inventor { rng: random.new(seed) }
+  languages = names.map(name => inventor.language(name))
+  sieve = Sieve(Compiled(languages), 0)
+  for parts in 1..6 {
+    text = inventor.long_file(parts)
+    var spelled = List<u8>()
+    sift_in_chunks(edit inventor.rng, sieve, text, symbols => spelled.append(sieve.spell(symbols)))
+    expect model.scan(languages, 0, spelled) == model.scan(languages, 0, text)
   }
 }

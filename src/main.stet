@@ -8,6 +8,7 @@ import ./description
 import ./inputs { Input }
 import ./report
 import ./scanner { Scan, Scanner }
+import ./sieve { Sieve, Symbol }
 import ./syntax { Language }
 import ./tally { Tally }
 
@@ -40,14 +41,17 @@ fn complain(outcome: Outcome, message: Str) -> Outcome {
   outcome
 }
 
-fn scan_file(compiled: Compiled, file: Input) -> Scan {
+fn scan_file(compiled: Compiled, sieve: Sieve, file: Input) -> Scan {
   var input = io.reader_or_stdin(file.path), scan = Scanner(compiled, file.language)
   _ = input.fill(byte_order_mark.size)
   if input.buffered().starts_with(byte_order_mark) { input.skip(byte_order_mark.size) }
 
+  var symbols = List<Symbol>()
   while input.fill(chunk_size) > 0 {
     chunk = input.buffered().first_items(chunk_size)
-    scan.add(chunk)
+    symbols.clear()
+    sieve.sift(chunk, edit symbols)
+    scan.add(sieve.spell(symbols))
     input.skip(chunk.size)
   }
 
@@ -70,13 +74,19 @@ fn Summary.add(edit self, file: FileResult) {
 
 fn count(compiled: Compiled, chosen: Size?, paths: [cli.FileOrDash]) -> Outcome {
   found = inputs.find(compiled.languages, chosen, paths)
+  sieves = List.filled_by(compiled.languages.size, language => Sieve(compiled, language))
 
   // Files are read on all cores, and added up in order, so that the output is always the same.
   summary = cores.fold(
     found.inputs,
     :in_order,
     Summary { totals: Tally(compiled.languages.size), problems: found.problems },
-    input => FileResult.scanned(input.name, scan_file(compiled, input)) catch e { :failed(e) },
+    input => FileResult.scanned(
+      input.name,
+      scan_file(compiled, sieves[input.language], input),
+    ) catch e {
+      :failed(e)
+    },
     (edit so_far, take file) => so_far.add(file),
   )
 

@@ -1,0 +1,238 @@
+// Boils text down to the few bytes that can change a count, 64 bytes at a time.
+//
+// The bytes that are kept are the line feeds and whatever may be part of a marker. Each becomes a
+// symbol, which also says what kind of gap came before it. A scanner that's given the symbols
+// spelled out gets the same result as from the text.
+//
+// Keeping a byte too many is harmless. So the filters can be rough, and a chunk needs nothing from
+// its neighbors, since it keeps whatever at its edges could be part of a marker.
+import masks
+import cpu/filters
+import cpu/simd
+import cpu/simd512
+import ./compiled { Compiled }
+
+// This is the class of a kept byte times `gap_kinds`, plus the kind of its gap.
+pub type Symbol = u16
+
+const gap_kinds = 3
+const no_gap: u8 = 0
+const blank_gap: u8 = 1
+const visible_gap: u8 = 2
+
+// Each byte that's in some marker has a class of its own, as do CR and LF. The rest share these.
+const plain_visible: u8 = 0
+const plain_blank: u8 = 1
+
+// No marker can take in these spellings: UTF-8 has no 0xff, a marker has no CR, and none begins
+// with a space.
+const visible_spelling: u8 = 0xff
+const blank_spelling = "\r "
+
+// The bits of a filter. Markers that are longer than a byte are dealt into the other six.
+const is_whole_marker: u8 = 1
+const continues_marker: u8 = 128
+
+type Row = [u8; 64]
+
+pub type Sieve {
+  // A marker may start where the bits for a byte and for the next one meet. These are indexed by
+  // the byte's low 7 and 6 bits.
+  first: [u8; 128] = [0; 128],
+  second: Row = [is_whole_marker; 64],
+  classes: [u8; 256],
+  class_bytes: List<u8> = [visible_spelling, ' '],
+}
+
+// Makes the sieve for files of one language, which also serves every language that it leads to.
+pub fn Sieve.new(compiled: Compiled, language: Size) -> Sieve {
+  var sieve = Sieve { classes: [plain_visible; 256] }
+  for byte in " \t\u{b}\u{c}".bytes { sieve.classes[byte] = plain_blank }
+  sieve.give_class('\n')
+  sieve.give_class('\r')
+
+  // An escape passes over CRs, so a gap that follows one mustn't begin with them.
+  sieve.first['\r'] = continues_marker
+
+  var leaders = List<u8>()
+  for marker in compiled.markers_within(language) {
+    for byte in marker.bytes { sieve.give_class(byte) }
+    for byte in marker.bytes[1..] { sieve.first[byte & 127] |= continues_marker }
+    if marker.size == 1 {
+      sieve.first[marker[0] & 127] |= is_whole_marker
+    } else {
+      leaders.push_unique(marker[0])
+      bit = u8(2) << (leaders.find_or_end(marker[0]) % 6)
+      sieve.first[marker[0] & 127] |= bit
+      sieve.second[marker[1] & 63] |= bit
+    }
+  }
+
+  sieve
+}
+
+fn Sieve.give_class(edit self, byte: u8) {
+  if @classes[byte] > plain_blank { return }
+  @classes[byte] = u8(@class_bytes.size)  // UTF-8 leaves 13 bytes unused, so this fits.
+  @class_bytes.push(byte)
+}
+
+pub fn Sieve.symbol_count(self) -> Size { @class_bytes.size * gap_kinds }
+
+// Returns a text that means the same as the one that the symbols came from.
+pub fn Sieve.spell(self, symbols: [Symbol]) -> List<u8> {
+  var text = List<u8>()
+  for symbol in symbols {
+    (class, gap) = (symbol / gap_kinds, symbol % gap_kinds)
+    if gap == blank_gap { text.extend(blank_spelling) }
+    if gap == visible_gap { text.push(visible_spelling) }
+    if class == plain_blank { text.extend(blank_spelling) } else { text.push(@class_bytes[class]) }
+  }
+
+  text
+}
+
+// How many bytes are kept before they're turned into symbols together.
+const batch_size = 1024
+
+// Adds a chunk's symbols to the list.
+pub simd fn Sieve.sift(self, chunk: [u8], edit symbols: List<Symbol>) {
+  simd512.enable()
+  tests = Tests { low: row_at(@first, 0), high: row_at(@first, 64), second: @second }
+  var bytes = [u8(0); batch_size + 128], gaps = [u8(0); batch_size + 128]
+  var carry = Carry {}, at: Size = 0
+  while at < chunk.size {
+    var count: Size = 0
+    while count <= batch_size and at + 65 <= chunk.size {
+      row = row_at(chunk, at)
+      kept = tests.mark(row, row_at(chunk, at + 1), edit carry)
+      count = keep(row, kept, edit carry, edit bytes, edit gaps, count)
+      at += 64
+    }
+
+    if count <= batch_size {
+      var padded = [u8(0); 65]
+      rest = chunk[at..]
+      padded[..rest.size].copy_from(rest)
+      row = row_at(padded, 0)
+
+      // The last byte is always kept, since it may start a marker, and no gap must be lost.
+      last = u64(1) << (rest.size - 1)
+      kept = (tests.mark(row, row_at(padded, 1), edit carry) & (last - 1)) | last
+      count = keep(row, kept, edit carry, edit bytes, edit gaps, count)
+      at = chunk.size
+    }
+
+    @add_symbols(bytes, gaps, count, edit symbols)
+  }
+}
+
+inline fn row_at(bytes: [u8], at: Size) -> Row {
+  require at + 64 <= bytes.size
+
+  var row: Row = [0; 64]
+  for k in 0..64 { row[k] = bytes[at + k] }
+  row
+}
+
+// Looks up the low 7 bits of each byte, in a table that's held in two rows.
+inline fn look_up(low: Row, high: Row, bytes: Row) -> Row {
+  var found: Row = [0; 64]
+  for k in 0..64 {
+    found[k] = if (bytes[k] & 64) == 0 { low[bytes[k] & 63] } else { high[bytes[k] & 63] }
+  }
+
+  found
+}
+
+// The filters, as rows that can stay in registers.
+type Tests { low: Row, high: Row, second: Row }
+
+// What a row needs to know about the one before it. Each is 0 or 1.
+type Carry { in_marker: u64 = 1, was_kept: u64 = 1, gap_is_visible: u64 = 0 }
+
+// Returns a mask of the bytes to keep. `next` is the row that begins one byte later.
+inline fn Tests.mark(self, row: Row, next: Row, edit carry: Carry) -> u64 {
+  first = look_up(@low, @high, row)
+  var second: Row = [0; 64]
+  for k in 0..64 { second[k] = @second[next[k] & 63] }
+  starts = masks.bitmask_x64(k => (first[k] & second[k]) != 0)
+  tails = masks.bitmask_x64(k => first[k] >= continues_marker) | starts
+
+  // Adding a bit to a run of ones flips the rest of that run.
+  seeds = starts | (carry.in_marker & tails)
+  marked = (((tails +% seeds) ^ tails) & tails) | seeds
+  carry.in_marker = marked >> 63
+  marked | masks.bitmask_x64(k => row[k] == '\n')
+}
+
+// Each whitespace byte is at the position of its own low 4 bits, in each 16 bytes.
+const whitespace: Row = whitespace_row()
+
+fn whitespace_row() -> Row {
+  var row: Row = [0; 64]
+  for start in 0..64 by 16 {
+    for byte in " \t\n\u{b}\u{c}\r".bytes { row[start + (byte & 15)] = byte }
+  }
+
+  row
+}
+
+// Stores the bytes that `kept` selects, and their gaps, from `count` on. Returns the new count.
+inline fn keep(
+  row: Row,
+  kept: u64,
+  edit carry: Carry,
+  edit bytes: [u8],
+  edit gaps: [u8],
+  count: Size,
+) -> Size {
+  require count + 64 <= bytes.size, count + 64 <= gaps.size
+
+  nearest_blank = simd.shuffle_u8x64(whitespace, row)
+  dropped = ~kept
+  visible = masks.bitmask_x64(k => nearest_blank[k] != row[k]) & dropped
+  after_gap = ~((kept <<% 1) | carry.was_kept)
+  carry.was_kept = kept >> 63
+
+  // A visible byte in a gap makes the sum carry into the kept byte that ends it.
+  after_visible = dropped +% visible +% carry.gap_is_visible
+  carry.gap_is_visible = (visible | (dropped & ~after_visible)) >> 63
+
+  var gap: Row = [0; 64]
+  for k in 0..64 {
+    gap[k] = if ((after_gap >> k) & 1) != 0 { blank_gap } else { no_gap }
+  }
+
+  for k in 0..64 {
+    gap[k] = if ((after_visible >> k) & 1) != 0 { visible_gap } else { gap[k] }
+  }
+
+  _ = filters.append_selected_u8(gap, kept, edit gaps, count)
+  filters.append_selected_u8(row, kept, edit bytes, count)
+}
+
+// Works in whole rows, and then drops what was made from the bytes past `count`.
+inline fn Sieve.add_symbols(
+  self,
+  bytes: [u8],
+  gaps: [u8],
+  count: Size,
+  edit symbols: List<Symbol>,
+) {
+  end = symbols.size + count
+  for at in 0..count by 64 {
+    (row, gap) = (row_at(bytes, at), row_at(gaps, at))
+    ascii = look_up(row_at(@classes, 0), row_at(@classes, 64), row)
+    other = look_up(row_at(@classes, 128), row_at(@classes, 192), row)
+    var class: Row = [0; 64], made = [Symbol(0); 64]
+    for k in 0..64 {
+      class[k] = if row[k] < 128 { ascii[k] } else { other[k] }
+    }
+
+    for k in 0..64 { made[k] = u16(class[k]) * gap_kinds + gap[k] }
+    symbols.extend(made)
+  }
+
+  symbols.truncate(end)
+}

@@ -2,6 +2,7 @@
 // end or contain one another, which is where a table is most likely to be wrong.
 import random { Rng }
 import ./compiled { Compiled }
+import ./machine { Machine }
 import ./model
 import ./scanner { Scanner }
 import ./sieve { Sieve, Symbol }
@@ -77,11 +78,11 @@ test "the scanner agrees with the model, wherever the chunks are cut" (seed: u64
       longest_chunk = 1 + rng.below(40)
       while at < text.size {
         end = min(at + rng.below(longest_chunk + 1), text.size)
-        real.add(text[at..end])
+        real.add(compiled, text[at..end])
         at = end
       }
 
-      found = real.finish()
+      found = real.finish(compiled)
       expect found == model.scan(languages, 0, text)
 
       // This holds whatever the model makes of the markers.
@@ -124,5 +125,22 @@ test "the sieve drops nothing that the model would notice" (seed: u64) {
     var spelled = List<u8>()
     sift_in_chunks(edit inventor.rng, sieve, text, symbols => spelled.append(sieve.spell(symbols)))
     expect model.scan(languages, 0, spelled) == model.scan(languages, 0, text)
+  }
+}
+
+// One machine reads all the files, so the later ones mostly use cells that it has already learned.
+test "the machine agrees with the scanner, on files that are long or deeply nested" (seed: u64) {
+  var inventor = Inventor { rng: random.new(seed) }
+  compiled = Compiled(names.map(name => inventor.language(name)))
+  var machine = Machine(compiled, 0)
+  for _ in 0..8 {
+    text = inventor.long_file(1 << inventor.rng.below(8))
+    var plain = Scanner(compiled, 0), fast = Scanner(compiled, 0)
+    plain.add(compiled, text)
+    sift_in_chunks(edit inventor.rng, Sieve(compiled, 0), text, symbols => {
+      machine.run(compiled, symbols, edit fast)
+    })
+
+    expect fast.finish(compiled) == plain.finish(compiled)
   }
 }

@@ -6,9 +6,10 @@ import printf
 import ./compiled { Compiled }
 import ./description
 import ./inputs { Input }
+import ./machine { Machine }
 import ./report
 import ./scanner { Scan, Scanner }
-import ./sieve { Sieve, Symbol }
+import ./sieve { Symbol }
 import ./syntax { Language }
 import ./tally { Tally }
 
@@ -41,21 +42,21 @@ fn complain(outcome: Outcome, message: Str) -> Outcome {
   outcome
 }
 
-fn scan_file(compiled: Compiled, sieve: Sieve, file: Input) -> Scan {
+fn scan_file(compiled: Compiled, file: Input) -> Scan {
   var input = io.reader_or_stdin(file.path), scan = Scanner(compiled, file.language)
   _ = input.fill(byte_order_mark.size)
   if input.buffered().starts_with(byte_order_mark) { input.skip(byte_order_mark.size) }
 
-  var symbols = List<Symbol>()
+  var machine = Machine(compiled, file.language), symbols = List<Symbol>()
   while input.fill(chunk_size) > 0 {
     chunk = input.buffered().first_items(chunk_size)
     symbols.clear()
-    sieve.sift(chunk, edit symbols)
-    scan.add(sieve.spell(symbols))
+    machine.sieve.sift(chunk, edit symbols)
+    machine.run(compiled, symbols, edit scan)
     input.skip(chunk.size)
   }
 
-  scan.finish()
+  scan.finish(compiled)
 }
 
 type FileResult = scanned(name: Text, Scan) | failed(io.Error)
@@ -74,19 +75,13 @@ fn Summary.add(edit self, file: FileResult) {
 
 fn count(compiled: Compiled, chosen: Size?, paths: [cli.FileOrDash]) -> Outcome {
   found = inputs.find(compiled.languages, chosen, paths)
-  sieves = List.filled_by(compiled.languages.size, language => Sieve(compiled, language))
 
   // Files are read on all cores, and added up in order, so that the output is always the same.
   summary = cores.fold(
     found.inputs,
     :in_order,
     Summary { totals: Tally(compiled.languages.size), problems: found.problems },
-    input => FileResult.scanned(
-      input.name,
-      scan_file(compiled, sieves[input.language], input),
-    ) catch e {
-      :failed(e)
-    },
+    input => FileResult.scanned(input.name, scan_file(compiled, input)) catch e { :failed(e) },
     (edit so_far, take file) => so_far.add(file),
   )
 

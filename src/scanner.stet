@@ -3,7 +3,7 @@ import ./compiled { Compiled }
 import ./modes { Mode, StackAction }
 import ./syntax { Marker }
 import ./tables { Table, ends_line, flag_bits, has_event, saw_opening }
-import ./tally { Counts, Line, Tally }
+import ./tally { Counts, Kind, Line, Tally }
 
 pub type Construct = string | comment | embedded(language: Text)
 
@@ -16,15 +16,15 @@ pub data Scan { by_language: List<Counts>, unclosed: List<Unclosed> }
 // An embedded language that hasn't ended yet. `host` and `guest` are contexts.
 type Frame { host: u32, guest: u32, line_number: Int }
 
+// It's given the tables with each call, and doesn't borrow them, so that it can move between cores.
 pub type Scanner {
-  compiled: read Compiled,
   context: Size,
   frames: List<Frame> = [],
   tally: Tally,
   cell: u32 = 0,  // The current row, and the flags that `line` doesn't yet reflect.
   line: Line = Line {},
   line_number: Int = 1,
-  is_mid_line: Bool = false,
+  pub is_mid_line: Bool = false,
   opened_on: Int = 0,       // The line on which the latest string or block comment began.
   inner_comments: Int = 0,  // How many comments are open inside the outermost one.
 }
@@ -32,43 +32,42 @@ pub type Scanner {
 pub fn Scanner.new(compiled: Compiled, language: Size) -> Scanner {
   require language < compiled.languages.size
 
-  Scanner { compiled, context: language, tally: Tally(compiled.languages.size) }
+  Scanner { context: language, tally: Tally(compiled.languages.size) }
 }
 
-pub fn Scanner.add(edit self, chunk: [u8]) {
+pub fn Scanner.add(edit self, compiled: Compiled, chunk: [u8]) {
   if chunk.last() is some(byte) { @is_mid_line = byte != '\n' }
-  @run(chunk)
+  @run(compiled, chunk)
 }
 
-pub fn Scanner.finish(take self) -> Scan {
+pub fn Scanner.finish(take self, compiled: Compiled) -> Scan {
   // No marker has a CR in it, so one settles any pending bytes, and it changes nothing else.
-  @run("\r")
-  if @is_mid_line { @end_line() }
+  @run(compiled, "\r")
+  if @is_mid_line { @end_line(compiled) }
   Scan {
-    unclosed: @unclosed_guests() + @unclosed_string_or_comment(),
+    unclosed: @unclosed_guests(compiled) + @unclosed_string_or_comment(compiled),
     by_language: @tally.by_language,
   }
 }
 
-fn Scanner.current(self) -> read Table { @compiled.tables[@context] }
+fn Scanner.current(self, compiled: Compiled) -> read Table { compiled.tables[@context] }
 
-fn Scanner.language(self) -> Size { @compiled.contexts[@context].language }
+fn Scanner.language(self, compiled: Compiled) -> Size { compiled.contexts[@context].language }
 
-fn Scanner.run(edit self, bytes: [u8]) {
+fn Scanner.run(edit self, compiled: Compiled, bytes: [u8]) {
   var at = 0
   while at < bytes.size {
-    (at, @cell) = advance(@current().cells, @cell, bytes, at)
+    (at, @cell) = advance(@current(compiled).cells, @cell, bytes, at)
     if (@cell & has_event) != 0 {
-      compiled = @compiled
       event = compiled.tables[@context].event_at(@cell & ~flag_bits)
-      @apply(event.action)
+      @apply(compiled, event.action)
 
       // The unread bytes come just before the one that raised the event, unless they began in an
       // earlier chunk. While those are run again none can be missing, so this recurses only once.
       at -= 1
-      if event.unread.size <= at { at -= event.unread.size } else { @run(event.unread) }
+      if event.unread.size <= at { at -= event.unread.size } else { @run(compiled, event.unread) }
     } else if (@cell & ends_line) != 0 {
-      @end_line()
+      @end_line(compiled)
     }
   }
 }
@@ -95,21 +94,21 @@ fn advance(cells: [u32], start: u32, bytes: [u8], from: Size) -> (Int, u32) {
   (at, cell)
 }
 
-fn Scanner.collect_flags(edit self) {
-  @line = @line.followed_by(Line { kind: tables.kind_seen(@cell), language: @language() })
+fn Scanner.collect_flags(edit self, compiled: Compiled) {
+  @line = @line.followed_by(Line { kind: tables.kind_seen(@cell), language: @language(compiled) })
   if (@cell & saw_opening) != 0 { @opened_on = @line_number }
   @cell &= ~flag_bits
 }
 
-fn Scanner.end_line(edit self) {
-  @collect_flags()
+fn Scanner.end_line(edit self, compiled: Compiled) {
+  @collect_flags(compiled)
   @tally.count(@line)
   @line = Line {}
   @line_number += 1
 }
 
-fn Scanner.apply(edit self, action: StackAction) {
-  @collect_flags()
+fn Scanner.apply(edit self, compiled: Compiled, action: StackAction) {
+  @collect_flags(compiled)
   next: Mode = match action {
     :nest_comment(i) => {
       @inner_comments += 1
@@ -121,23 +120,23 @@ fn Scanner.apply(edit self, action: StackAction) {
       :block_comment(i)
     }
     :enter_guest(i) => {
-      guest = @compiled.guest_context(@context, i)
+      guest = compiled.guest_context(@context, i)
       @frames.push(Frame { host: u32(@context), guest: u32(guest), line_number: @line_number })
       @context = guest
       :code
     }
     :leave_guest => {
       @context = (@frames.pop() else panic("only a guest's table has a way to leave")).host
-      @line = @line.followed_by(Line { kind: :code, language: @language() })
+      @line = @line.followed_by(Line { kind: :code, language: @language(compiled) })
       :code
     }
   }
 
-  @cell = @current().row_of(next)
+  @cell = @current(compiled).row_of(next)
 }
 
 // Frames of the same context are reported together, since a file can have millions.
-fn Scanner.unclosed_guests(self) -> List<Unclosed> {
+fn Scanner.unclosed_guests(self, compiled: Compiled) -> List<Unclosed> {
   var by_context = Map<u32, Unclosed>()
   for frame in @frames {
     if edit by_context.get(frame.guest) is some(outermost) {
@@ -145,9 +144,9 @@ fn Scanner.unclosed_guests(self) -> List<Unclosed> {
       continue
     }
 
-    context = @compiled.contexts[frame.guest]
+    context = compiled.contexts[frame.guest]
     by_context[frame.guest] = Unclosed {
-      construct: :embedded(@compiled.languages[context.language].name),
+      construct: :embedded(compiled.languages[context.language].name),
       line_number: frame.line_number,
       close: context.close else panic("a guest has a closing marker"),
     }
@@ -156,13 +155,90 @@ fn Scanner.unclosed_guests(self) -> List<Unclosed> {
   by_context.values()
 }
 
-fn Scanner.unclosed_string_or_comment(self) -> List<Unclosed> {
-  language = @compiled.languages[@language()]
-  (construct, close) = match @current().mode_at(@cell & ~flag_bits) {
+fn Scanner.unclosed_string_or_comment(self, compiled: Compiled) -> List<Unclosed> {
+  language = compiled.languages[@language(compiled)]
+  (construct, close) = match @current(compiled).mode_at(@cell & ~flag_bits) {
     :code | :code_escape | :line_comment => return []
     :block_comment(i) => (Construct.comment, language.block_comments[i].close)
     :string(i) | :string_escape(i) => (Construct.string, language.strings[i].close)
   }
 
   [Unclosed { construct, line_number: @opened_on, close, depth: 1 + @inner_comments }]
+}
+
+// The rest of this file lets a caller remember what the scanner did, and skip it the next time.
+
+// A scanner that's nested more deeply has no Place, so that there are only so many of them.
+pub const max_place_frames = 4
+const max_place_comments = 7
+
+// All that decides what a scanner does next. `guests` has the context of each frame.
+pub data Place { guests: List<u32> = [], row: u32 = 0, inner_comments: Int = 0, line: Line }
+
+pub fn Scanner.place(edit self, compiled: Compiled) -> Place? {
+  if @frames.size > max_place_frames or @inner_comments > max_place_comments { return none }
+  @collect_flags(compiled)
+  Place {
+    guests: @frames.map(frame => frame.guest),
+    row: @cell,
+    inner_comments: @inner_comments,
+    line: @line,
+  }
+}
+
+// What a few bytes did. `has_opened` says whether a string or a block comment began, and the first
+// `old_frames` of the frames were there all along.
+pub data Step { to: Place, ended: Line?, has_opened: Bool, old_frames: Size }
+
+// Runs bytes that end at most one line, from a place in a file of the given language.
+pub fn step(compiled: Compiled, language: Size, from: Place, bytes: [u8]) -> Step? {
+  var scanner = Scanner(compiled, language)
+  scanner.jump(from, _ => 1)  // Whatever is open began on line 0.
+  scanner.add(compiled, bytes)
+  to = try scanner.place(compiled)
+
+  var ended: Line? = none
+  for owner, counts in scanner.tally.by_language {
+    if counts.lines() == 0 { continue }
+    kind: Kind = if counts.code > 0 {
+      :code
+    } else if counts.comment > 0 {
+      :comment
+    } else {
+      :blank
+    }
+
+    ended = Line { kind, language: owner }
+  }
+
+  old_frames = scanner.frames.count(frame => frame.line_number == 0)
+  Step { to, ended, has_opened: scanner.opened_on > 0, old_frames }
+}
+
+// Counts lines that the scanner didn't read itself.
+pub fn Scanner.skip_lines(edit self, line: Line, count: Size) {
+  @tally.count(line, count)
+  @line_number += count
+}
+
+// Something whose line a warning would name.
+pub type Opening = string_or_comment | frame(Size)
+
+// Moves to the place that some skipped text led to. `lines_since` says how many lines have ended
+// since the latest such opening in that text, if it had one.
+pub fn Scanner.jump(edit self, place: Place, lines_since: fn(Opening) -> Size?) {
+  if lines_since(:string_or_comment) is some(lines) { @opened_on = @line_number - lines }
+
+  @context = @frames.first()?.host else @context
+  @frames.truncate(place.guests.size)
+  for depth, guest in place.guests {
+    if lines_since(:frame(depth)) is some(lines) {
+      @frames.truncate(depth)
+      @frames.push(Frame { host: u32(@context), guest, line_number: @line_number - lines })
+    }
+
+    @context = guest
+  }
+
+  (@cell, @inner_comments, @line) = (place.row, place.inner_comments, place.line)
 }

@@ -7,8 +7,8 @@ fn sample_languages() -> Compiled { Compiled(description.parse(samples.utf8_loss
 
 fn scan_in_chunks(compiled: Compiled, language: Size, text: [u8], chunk_size: Size) -> Scan {
   var scanner = Scanner(compiled, language)
-  for chunk in text.chunks(chunk_size) { scanner.add(chunk) }
-  scanner.finish()
+  for chunk in text.chunks(chunk_size) { scanner.add(compiled, chunk) }
+  scanner.finish(compiled)
 }
 
 // Scans the text whole, and expects the same result from small chunks.

@@ -45,23 +45,24 @@ pub fn Tally.new(language_count: Size) -> Tally {
   Tally { by_language: List.filled(language_count, Counts {}) }
 }
 
-pub fn Tally.count(edit self, line: Line) {
+pub fn Tally.count(edit self, line: Line, times: Size = 1) {
   require line.language < @by_language.size
 
-  // The line is counted once, under its own language and kind, and nowhere else.
+  // Each such line is counted once, under its own language and kind, and nowhere else.
   claim @by_language.size == old @by_language.size
   claim every language, counts in @by_language {
     every kind: Kind {
       counts.of_kind(kind)
-        == (old @by_language)[language].of_kind(kind) + Int(line == Line { kind, language })
+        == (old @by_language)[language].of_kind(kind)
+          + if line == (Line { kind, language }) { times } else { 0 }
     }
   }
 
   edit counts = @by_language[line.language]
   match line.kind {
-    :code => counts.code += 1
-    :comment => counts.comment += 1
-    :blank => counts.blank += 1
+    :code => counts.code += times
+    :comment => counts.comment += times
+    :blank => counts.blank += times
   }
 }
 

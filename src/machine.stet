@@ -4,6 +4,7 @@
 // branches here. There are too many such states to compile, and files reach few of them. So each
 // cell is learned from the scanner when it's first needed, and the scanner takes over wherever the
 // table has no room.
+import hint
 import masks
 import cpu/simd512
 import ./compiled { Compiled }
@@ -29,30 +30,42 @@ fn flag_for(opening: Opening) -> Tag {
 }
 
 const max_cells = 1 << 18
-const batch_size = 2048
+
+// Each lookup waits for the one before it, so a batch is cut into lanes that run side by side.
+const lane_count = 8
+const batch_size = lane_count * 256
+
+// A lane that doesn't know its state waits for the next line, and then assumes a place.
+type Meaning = at(Place) | waiting(then: State)
 
 pub type Machine {
   pub readonly sieve: Sieve,
   language: Size,
-  cells: List<u32>,          // The first row belongs to no place, and stays empty.
-  places: List<Place> = [],  // There's one for each of the other rows.
-  states: Map<Place, State> = Map(),
+  cells: List<u32>,              // The first row means nothing, and stays empty.
+  meanings: List<Meaning> = [],  // There's one for each of the other rows.
+  states: Map<Meaning, State> = Map(),
   lines: List<Line> = [],  // Each kind of line that some cell ends.
 }
 
 pub fn Machine.new(compiled: Compiled, language: Size) -> Machine {
-  sieve = Sieve(compiled, language)
-  Machine { language, cells: List.filled(sieve.symbol_count(), u32(0)), sieve }
+  var machine = Machine { sieve: Sieve(compiled, language), language, cells: [] }
+  machine.cells.grow_by(machine.row_size(), 0)
+  machine
 }
+
+// A row has one more cell than there are symbols. That one fills out a batch, and changes nothing.
+fn Machine.filler(self) -> Symbol { Symbol(@sieve.symbol_count()) }
+fn Machine.row_size(self) -> Size { @sieve.symbol_count() + 1 }
 
 // Leaves the scanner as if it had read the text that the symbols came from.
 pub fn Machine.run(edit self, compiled: Compiled, symbols: [Symbol], edit scanner: Scanner) {
   var tags = [Tag(0); batch_size]
   for batch in symbols.chunks(batch_size) {
     var done: Size = 0
-    if scanner.place(compiled) is some(place) and @state_of(place) is some(start) {
+    if scanner.place(compiled) is some(place) and @state_of(:at(place)) is some(start) {
+      lanes = @run_lanes(start, @waiting_state(scanner.likely_place(compiled)), batch, edit tags)
       var end = start
-      (done, end) = @trace(compiled, start, batch, edit tags)
+      (done, end) = @join_lanes(compiled, lanes, batch, edit tags)
       @catch_up(tags[..done], end, edit scanner)
     }
 
@@ -60,23 +73,84 @@ pub fn Machine.run(edit self, compiled: Compiled, symbols: [Symbol], edit scanne
   }
 }
 
-// Gives each symbol its tag, until one leads out of the table. Returns how many it did, and the
-// state after those.
-fn Machine.trace(
-  edit self,
-  compiled: Compiled,
-  start: State,
-  symbols: [Symbol],
-  edit tags: [Tag],
-) -> (Size, State) {
-  var state = start
-  for at, symbol in symbols {
-    cell = @cell(compiled, state, symbol)
-    if cell == 0 { return (at, state) }
-    (tags[at], state) = (Tag.wrap(cell), cell >> tag_size)
+fn Machine.waiting_state(edit self, place: Place) -> State {
+  then = @state_of(:at(place)) else return 0
+  @state_of(:waiting(then)) else 0
+}
+
+// The first lane ran from `start`, and the others from `guess`. One that came to a cell which
+// wasn't learned yet ends at 0.
+type Lanes { size: Size, start: State, guess: State, ends: [State; lane_count] }
+
+fn Machine.run_lanes(self, start: State, guess: State, batch: [Symbol], edit tags: [Tag]) -> Lanes {
+  if batch.size == batch_size {
+    return run_full_lanes<256>(@cells, start, guess, batch, edit tags)
   }
 
-  (symbols.size, state)
+  var filled = [@filler(); batch_size]
+  filled[..batch.size].copy_from(batch)
+  match batch.size.ceil_div(lane_count) {
+    0..=32 => run_full_lanes<32>(@cells, start, guess, filled, edit tags)
+    33..=64 => run_full_lanes<64>(@cells, start, guess, filled, edit tags)
+    65..=128 => run_full_lanes<128>(@cells, start, guess, filled, edit tags)
+    129..=192 => run_full_lanes<192>(@cells, start, guess, filled, edit tags)
+    else => run_full_lanes<256>(@cells, start, guess, filled, edit tags)
+  }
+}
+
+// The size is a constant, so that the lanes need no registers for their positions.
+fn run_full_lanes<size>(
+  cells: [u32],
+  start: State,
+  guess: State,
+  symbols: [Symbol],
+  edit tags: [Tag],
+) -> Lanes {
+  require symbols.size >= lane_count * size, tags.size >= lane_count * size
+
+  hint.no_inline()
+  var states = [guess; lane_count]
+  states[0] = start
+  for at in 0..size {
+    for lane in 0..lane_count {
+      cell = cells[Int(states[lane]) + symbols[lane * size + at]]
+      tags[lane * size + at] = Tag.wrap(cell)
+      states[lane] = cell >> tag_size
+    }
+  }
+
+  Lanes { size, start, guess, ends: states }
+}
+
+// Redoes the start of each lane from its true state, until that meets the state that the lane was
+// in. From there on the lane was right. Returns how many symbols have their tags, which is all of
+// them unless one leads out of the table, and the state after those.
+fn Machine.join_lanes(
+  edit self,
+  compiled: Compiled,
+  lanes: Lanes,
+  batch: [Symbol],
+  edit tags: [Tag],
+) -> (Size, State) {
+  var state = lanes.start
+  for lane, end in lanes.ends {
+    var guess = if lane == 0 { lanes.start } else { lanes.guess }
+    for at in lane * lanes.size..min((lane + 1) * lanes.size, batch.size) {
+      if state == guess and end != 0 {
+        state = end
+        break
+      }
+
+      cell = @cell(compiled, state, batch[at])
+      if cell == 0 { return (at, state) }
+      (tags[at], state) = (Tag.wrap(cell), cell >> tag_size)
+
+      // Wrong guesses learn their cells too, or lanes would keep ending there.
+      guess = @cell(compiled, guess, batch[at]) >> tag_size
+    }
+  }
+
+  (batch.size, state)
 }
 
 // Returns 0 if the table has no room for the cell.
@@ -87,11 +161,18 @@ inline fn Machine.cell(edit self, compiled: Compiled, state: State, symbol: Symb
 }
 
 fn Machine.learn(edit self, compiled: Compiled, state: State, symbol: Symbol) -> u32? {
-  step = try scanner.step(compiled, @language, @place_of(state), @sieve.spell([symbol]))
+  if state == 0 { return none }
+  bytes = @sieve.spell([symbol])
+  place = match @meaning_of(state) {
+    :at(place) => place
+    :waiting(then) => return (if bytes.has('\n') { then } else { state }) << tag_size
+  }
+
+  step = try scanner.step(compiled, @language, place, bytes)
   var tag: Tag = if step.has_opened { flag_for(:string_or_comment) } else { 0 }
   for depth in step.old_frames..step.to.guests.size { tag |= flag_for(:frame(depth)) }
   if step.ended is some(line) { tag |= try @number_of(line) }
-  ((try @state_of(step.to)) << tag_size) | tag
+  ((try @state_of(:at(step.to))) << tag_size) | tag
 }
 
 fn Machine.number_of(edit self, line: Line) -> Tag? {
@@ -101,16 +182,17 @@ fn Machine.number_of(edit self, line: Line) -> Tag? {
   Tag(@lines.size)
 }
 
-fn Machine.place_of(self, state: State) -> read Place { @places[state / @sieve.symbol_count() - 1] }
+fn Machine.meaning_of(self, state: State) -> read Meaning { @meanings[state / @row_size() - 1] }
 
-// Adds a row if the place is new.
-fn Machine.state_of(edit self, place: Place) -> State? {
-  if @states.get(place) is some(state) { return state }
+// Adds a row if the meaning is new.
+fn Machine.state_of(edit self, take meaning: Meaning) -> State? {
+  if @states.get(meaning) is some(state) { return state }
   if @cells.size >= max_cells { return none }
   state = State(@cells.size)
   @cells.grow_by(@sieve.symbol_count(), 0)
-  @places.push(place)
-  @states[place] = state
+  @cells.push(state << tag_size)
+  @meanings.push(meaning)
+  @states[meaning] = state
   state
 }
 
@@ -119,7 +201,8 @@ fn Machine.catch_up(self, tags: [Tag], end: State, edit scanner: Scanner) {
   last = tags.last() else return
   for index, line in @lines { scanner.skip_lines(line, count_lines(tags, Tag(index + 1))) }
   scanner.is_mid_line = (last & line_bits) == 0
-  scanner.jump(@place_of(end), opening => {
+  :at(place) = @meaning_of(end) else panic("only a guess waits")
+  scanner.jump(place, opening => {
     since = tags[(try find_last_with(tags, flag_for(opening)))..]
     since.size - count_lines(since, 0)
   })

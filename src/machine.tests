@@ -52,3 +52,13 @@ test "the scanner takes over when the table is full" {
   text = "{marker}\n{marker[..1000]}\n{marker}\n".repeat(2)
   expect checked_scan("language A\nline_comment {marker}", text).by_language[0].comment == 4
 }
+
+test "a lane that starts inside a long string or comment is put right" {
+  (open, close) = each(("'", "'"), ("(", ")"), ("<", ">"))
+  lines = each(100, 250, 500, 750, 1000, 5000)
+
+  // The second time, every cell is known, so each lane runs to its end on a wrong guess.
+  text = "{open}\n{"x\n\n".repeat(lines)}{close}\n".repeat(2)
+  counts = checked_scan(nesting, text).by_language[0]
+  expect counts.comment == if open == "(" { 2 * (lines + 2) } else { 0 }
+}

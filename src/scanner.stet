@@ -186,6 +186,19 @@ pub fn Scanner.place(edit self, compiled: Compiled) -> Place? {
   }
 }
 
+// An embedded language that has lasted this many lines will probably go on.
+const lasting_lines = 100
+
+// Guesses the place at the start of some later line. Only speed depends on this.
+pub fn Scanner.likely_place(self, compiled: Compiled) -> Place {
+  lasting = @frames.count(frame => @line_number - frame.line_number >= lasting_lines)
+  context = @frames.get(lasting)?.host else @context
+  Place {
+    guests: @frames[..lasting].map(frame => frame.guest),
+    line: Line { language: compiled.contexts[context].language },
+  }
+}
+
 // What a few bytes did. `has_opened` says whether a string or a block comment began, and the first
 // `old_frames` of the frames were there all along.
 pub data Step { to: Place, ended: Line?, has_opened: Bool, old_frames: Size }

@@ -2,19 +2,21 @@
 import cli
 import file_details
 import io
+import ./summary { Note, Origin }
 import ./syntax { Language }
 
 // A file to count, or standard input if there's no path.
-pub data Input { name: Text, path: Path?, language: Size }
+pub data Input { origin: Origin, path: Path?, language: Size }
 
 // `problems` has a message for each thing that was asked for and can't be counted.
-pub data Found { inputs: List<Input> = [], problems: List<Text> = [] }
+pub data Found { inputs: List<Input> = [], problems: List<Note> = [] }
 
 // `chosen` is the language of every file, if the user gave one.
 pub fn find(languages: [Language], chosen: Size?, arguments: [cli.FileOrDash]) -> Found {
   var finder = Finder { languages, chosen }
-  for argument in arguments {
-    finder.add_argument(argument) catch e { finder.found.problems.push(e.unquoted()) }
+  for index, argument in arguments {
+    finder.argument = index
+    finder.add_argument(argument) catch e { finder.complain(argument.text(), e.unquoted()) }
   }
 
   finder.found
@@ -25,8 +27,15 @@ type Identity = standard_input | file(device: Int, inode: Int)
 type Finder {
   languages: [Language],
   chosen: Size?,
+  argument: Size = 0,
   found: Found = Found {},
   seen: Set<Identity> = Set(),
+}
+
+fn Finder.origin(self, name: Str) -> Origin { Origin { argument: @argument, name } }
+
+fn Finder.complain(edit self, name: Str, message: Str) {
+  @found.problems.push(Note { origin: @origin(name), message })
 }
 
 fn Finder.add_argument(edit self, argument: cli.FileOrDash) {
@@ -39,18 +48,17 @@ fn Finder.add_argument(edit self, argument: cli.FileOrDash) {
   }
 
   if @language_of(name) is some(language) {
-    @add_once(identity, Input { name, path: argument.path(), language })
+    @add_once(identity, Input { origin: @origin(name), path: argument.path(), language })
   } else {
-    @found.problems.push("{name}: its language is unknown, so use --as")
+    @complain(name, "{name}: its language is unknown, so use --as")
   }
 }
 
 // This doesn't use `io.walk`, which gives up on a whole folder if one entry can't be looked up.
 fn Finder.add_folder(edit self, name: Str, folder: Path) {
   for entry in io.list_names(folder) {
-    @add_entry("{name.trim_suffix("/")}/{entry}", "{folder}/{entry}") catch e {
-      @found.problems.push(e.unquoted())
-    }
+    below = "{name.trim_suffix("/")}/{entry}"
+    @add_entry(below, "{folder}/{entry}") catch e { @complain(below, e.unquoted()) }
   }
 }
 
@@ -59,7 +67,7 @@ fn Finder.add_entry(edit self, name: Str, path: Path) {
   if details.kind is :folder and not syntax.last_name(name).starts_with(".") {
     @add_folder(name, path)
   } else if details.kind is :file and @language_of(name) is some(language) {
-    @add_once(:file(details.device, details.inode), Input { name, path, language })
+    @add_once(:file(details.device, details.inode), Input { origin: @origin(name), path, language })
   }
 }
 

@@ -1,20 +1,14 @@
 // codecount --languages FILE [--as NAME] PATH...
 import cli
-import cores
 import io
 import printf
 import ./compiled { Compiled }
 import ./description
-import ./inputs { Input }
-import ./machine { Machine }
+import ./inputs
+import ./reading
 import ./report
-import ./scanner { Scan, Scanner }
-import ./sieve { Symbol }
-import ./syntax { Language }
-import ./tally { Tally }
-
-const chunk_size = 64 * 1024
-const byte_order_mark = "\u{feff}"
+import ./summary
+import ./syntax
 
 // Counts the lines of code, comment and blank space in each language.
 data Options {
@@ -42,54 +36,18 @@ fn complain(outcome: Outcome, message: Str) -> Outcome {
   outcome
 }
 
-fn scan_file(compiled: Compiled, file: Input) -> Scan {
-  var input = io.reader_or_stdin(file.path), scan = Scanner(compiled, file.language)
-  _ = input.fill(byte_order_mark.size)
-  if input.buffered().starts_with(byte_order_mark) { input.skip(byte_order_mark.size) }
-
-  var machine = Machine(compiled, file.language), symbols = List<Symbol>()
-  while input.fill(chunk_size) > 0 {
-    chunk = input.buffered().first_items(chunk_size)
-    symbols.clear()
-    machine.sieve.sift(chunk, edit symbols)
-    machine.run(compiled, symbols, edit scan)
-    input.skip(chunk.size)
-  }
-
-  scan.finish(compiled)
-}
-
-type FileResult = scanned(name: Text, Scan) | failed(io.Error)
-
-type Summary { totals: Tally, warnings: List<Text> = [], problems: List<Text> }
-
-fn Summary.add(edit self, file: FileResult) {
-  match file {
-    :scanned(name, scan) => {
-      @totals.add(scan.by_language)
-      for open in scan.unclosed { @warnings.push(report.warning(name, open)) }
-    }
-    :failed(e) => @problems.push(e.unquoted())
-  }
-}
-
 fn count(compiled: Compiled, chosen: Size?, paths: [cli.FileOrDash]) -> Outcome {
   found = inputs.find(compiled.languages, chosen, paths)
+  var results = reading.count(compiled, found.inputs)
+  results.not_found.extend(found.problems)
 
-  // Files are read on all cores, and added up in order, so that the output is always the same.
-  summary = cores.fold(
-    found.inputs,
-    :in_order,
-    Summary { totals: Tally(compiled.languages.size), problems: found.problems },
-    input => FileResult.scanned(input.name, scan_file(compiled, input)) catch e { :failed(e) },
-    (edit so_far, take file) => so_far.add(file),
-  )
-
-  for warning in summary.warnings { print_message(warning) }
+  for warning in summary.in_order(results.warnings) { print_message(warning) }
   var outcome = Outcome.all_counted
-  for problem in summary.problems { outcome = complain(:some_not_counted, problem) }
+  for problem in summary.in_order(results.not_found) + summary.in_order(results.not_read) {
+    outcome = complain(:some_not_counted, problem)
+  }
 
-  io.write_stdout(report.counts_table(compiled.languages, summary.totals.by_language)) catch e {
+  io.write_stdout(report.counts_table(compiled.languages, results.totals.by_language)) catch e {
     return complain(:output_lost, e.unquoted())
   }
 

@@ -1,0 +1,40 @@
+// Gathers what the cores find, and puts it in an order that doesn't depend on their timing.
+import ./report
+import ./scanner { Scan }
+import ./tally { Tally }
+
+// How a file or a folder was reached: by which argument, and under what name.
+pub data Origin { argument: Size, name: Text }
+
+// Follows the command line, and lists a folder by name, with each subfolder's files in its place.
+pub fn Origin.sort_key(self) -> (Size, Text) { (@argument, @name.replace("/", "\u{0}")) }
+
+pub data Note { origin: Origin, message: Text }
+
+pub fn in_order(notes: [Note]) -> List<Text> {
+  keyed = notes.map(note => (note.origin.sort_key(), note.message[..]))
+  keyed.sorted_by(((key, _)) => key).map(((_, message)) => "{message}")
+}
+
+pub data Summary {
+  totals: Tally,
+  warnings: List<Note> = [],
+  not_found: List<Note> = [],  // What couldn't be looked up or listed, or has no language.
+  not_read: List<Note> = [],
+}
+
+pub fn Summary.new(language_count: Size) -> Summary { Summary { totals: Tally(language_count) } }
+
+pub fn Summary.add_scan(edit self, origin: Origin, scan: Scan) {
+  @totals.add(scan.by_language)
+  for open in scan.unclosed {
+    @warnings.push(Note { origin, message: report.warning(origin.name, open) })
+  }
+}
+
+pub fn Summary.add(edit self, take other: Summary) {
+  @totals.add(other.totals.by_language)
+  @warnings.append(take other.warnings)
+  @not_found.append(take other.not_found)
+  @not_read.append(take other.not_read)
+}

@@ -13,7 +13,7 @@ pub data Found { inputs: List<Input> = [], problems: List<Note> = [] }
 
 // `chosen` is the language of every file, if the user gave one.
 pub fn find(languages: [Language], chosen: Size?, arguments: [cli.FileOrDash]) -> Found {
-  var finder = Finder { languages, chosen }
+  var finder = Finder { patterns: syntax.Patterns(languages), chosen }
   for index, argument in arguments {
     finder.argument = index
     finder.add_argument(argument) catch e { finder.complain(argument.text(), e.unquoted()) }
@@ -25,7 +25,7 @@ pub fn find(languages: [Language], chosen: Size?, arguments: [cli.FileOrDash]) -
 type Identity = standard_input | file(device: Int, inode: Int)
 
 type Finder {
-  languages: [Language],
+  patterns: syntax.Patterns,
   chosen: Size?,
   argument: Size = 0,
   found: Found = Found {},
@@ -72,7 +72,7 @@ fn Finder.add_entry(edit self, name: Str, path: Path) {
 }
 
 fn Finder.language_of(self, name: Str) -> Size? {
-  @chosen else syntax.find_by_path(@languages, name)
+  @chosen else @patterns.find(syntax.last_name(name))
 }
 
 // Arguments can overlap, as `src src/a.ql` do, and no line may be counted twice.

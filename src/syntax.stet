@@ -34,16 +34,23 @@ pub fn find_by_name(languages: [Language], name: Str) -> Size? {
 
 pub fn last_name(path: Str) -> Str { path.cut_last('/').1 else path }
 
-// Returns the language with the longest pattern that fits the last name in the path.
-pub fn find_by_path(languages: [Language], path: Str) -> Size? {
-  name = last_name(path)
-  var found: Size? = none, longest = 0
+// The language of each file pattern.
+pub type Patterns { languages: Map<Text, Size> }
+
+pub fn Patterns.new(languages: [Language]) -> Patterns {
+  var patterns = Patterns { languages: Map() }
   for index, language in languages {
-    for pattern in language.file_patterns {
-      fits = if pattern.starts_with(".") { name.ends_with(pattern) } else { name == pattern }
-      if fits and pattern.size > longest { (found, longest) = (index, pattern.size) }
-    }
+    for pattern in language.file_patterns { patterns.languages[pattern] = index }
   }
 
-  found
+  patterns
+}
+
+// Returns the language with the longest pattern that fits a file's name.
+pub fn Patterns.find(self, name: Str) -> Size? {
+  for at, byte in name.bytes {
+    if (at == 0 or byte == '.') and @languages.get(name[at..]) is some(language) { return language }
+  }
+
+  none
 }

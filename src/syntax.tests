@@ -1,11 +1,9 @@
-fn language_of(path: Str) -> Size? {
-  languages = [
-    Language { name: "A", file_patterns: [".a", "Afile"] },
-    Language { name: "B", file_patterns: [".b.a", "only.a"] },
-  ]
+const languages: List<Language> = [
+  Language { name: "A", file_patterns: [".a", "Afile"] },
+  Language { name: "B", file_patterns: [".b.a", "only.a"] },
+]
 
-  find_by_path(languages, path)
-}
+fn language_of(path: Str) -> Size? { Patterns(languages).find(last_name(path)) }
 
 test language_of {
   "x.a"        => 0
@@ -15,4 +13,22 @@ test language_of {
   "not_only.a" => 0
   "x.A"        => none
   "x.a/y"      => none
+}
+
+// Tries every pattern in turn.
+fn plain_language_of(name: Str) -> Size? {
+  var found: Size? = none, longest = 0
+  for index, language in languages {
+    for pattern in language.file_patterns {
+      fits = if pattern.starts_with(".") { name.ends_with(pattern) } else { name == pattern }
+      if fits and pattern.size > longest { (found, longest) = (index, pattern.size) }
+    }
+  }
+
+  found
+}
+
+test "looking up a name's endings finds what trying every pattern does" {
+  name = each("", ".", "é", "only", "Afile") + each("", ".", ".a", ".b") + each("", ".", ".a", "a")
+  expect language_of(name) == plain_language_of(name)
 }

@@ -1,83 +1,70 @@
-// Finds the files that a command line asks for, and the language of each.
+// What a command line asks for, and the language of each file.
 import cli
-import file_details
 import io
 import ./summary { Note, Origin }
-import ./syntax { Language }
+import ./syntax { Language, Patterns }
 
-// A file to count, or standard input if there's no path.
-pub data Input { origin: Origin, path: Path?, language: Size }
+pub data FileId { device: Int, inode: Int }
 
-// `problems` has a message for each thing that was asked for and can't be counted.
-pub data Found { inputs: List<Input> = [], problems: List<Note> = [] }
+// A file to count, or standard input if there's no path and no id.
+pub data Input { origin: Origin, path: Path?, id: FileId?, language: Size }
+
+pub data Folder { origin: Origin, path: Path }
+
+pub fn Folder.origin_of(self, entry: Str) -> Origin {
+  Origin { argument: @origin.argument, name: "{@origin.name.trim_suffix("/")}/{entry}" }
+}
+
+pub fn Folder.path_of(self, entry: Str) -> Path { "{@path}/{entry}" }
 
 // `chosen` is the language of every file, if the user gave one.
-pub fn find(languages: [Language], chosen: Size?, arguments: [cli.FileOrDash]) -> Found {
-  var finder = Finder { patterns: syntax.Patterns(languages), chosen }
+pub type Chooser { patterns: Patterns, chosen: Size? }
+
+pub fn Chooser.new(languages: [Language], chosen: Size?) -> Chooser {
+  Chooser { patterns: Patterns(languages), chosen }
+}
+
+pub fn Chooser.language_of(self, file_name: Str) -> Size? { @chosen else @patterns.find(file_name) }
+
+// `problems` has a note for each thing that was named and can't be counted.
+pub data Named { files: List<Input> = [], folders: List<Folder> = [], problems: List<Note> = [] }
+
+pub fn named_by(arguments: [cli.FileOrDash], chooser: Chooser) -> Named {
+  var named = Named {}
   for index, argument in arguments {
-    finder.argument = index
-    finder.add_argument(argument) catch e { finder.complain(argument.text(), e.unquoted()) }
+    origin = Origin { argument: index, name: argument.text() }
+    named.add(origin, argument.path(), chooser) catch e {
+      named.problems.push(Note { origin, message: e.unquoted() })
+    }
   }
 
-  finder.found
+  named
 }
 
-type Identity = standard_input | file(device: Int, inode: Int)
-
-type Finder {
-  patterns: syntax.Patterns,
-  chosen: Size?,
-  argument: Size = 0,
-  found: Found = Found {},
-  seen: Set<Identity> = Set(),
-}
-
-fn Finder.origin(self, name: Str) -> Origin { Origin { argument: @argument, name } }
-
-fn Finder.complain(edit self, name: Str, message: Str) {
-  @found.problems.push(Note { origin: @origin(name), message })
-}
-
-fn Finder.add_argument(edit self, argument: cli.FileOrDash) {
-  name = argument.text()
-  var identity = Identity.standard_input
-  if argument.path() is some(path) {
+fn Named.add(edit self, origin: Origin, given: Path?, chooser: Chooser) {
+  var id: FileId? = none
+  if given is some(path) {
     stat = io.stat(path) else fail io.error(path, :missing)
-    if stat.kind is :folder { return @add_folder(name, path) }
-    identity = :file(stat.device, stat.inode)
+    if stat.kind is :folder { return @folders.push(Folder { origin, path }) }
+    id = FileId { device: stat.device, inode: stat.inode }
   }
 
-  if @language_of(name) is some(language) {
-    @add_once(identity, Input { origin: @origin(name), path: argument.path(), language })
+  if chooser.language_of(syntax.last_name(origin.name)) is some(language) {
+    @files.push(Input { origin, path: given, id, language })
   } else {
-    @complain(name, "{name}: its language is unknown, so use --as")
+    @problems.push(Note { origin, message: "{origin.name}: its language is unknown, so use --as" })
   }
 }
 
-// This doesn't use `io.walk`, which gives up on a whole folder if one entry can't be looked up.
-fn Finder.add_folder(edit self, name: Str, folder: Path) {
-  for entry in io.list_names(folder) {
-    below = "{name.trim_suffix("/")}/{entry}"
-    @add_entry(below, "{folder}/{entry}") catch e { @complain(below, e.unquoted()) }
+// Arguments can overlap, as `src src/a.ql` do, and no line may be counted twice. This keeps each
+// file under the first of its names.
+pub fn without_repeats(take inputs: List<Input>) -> List<Input> {
+  keys = inputs.map(input => input.origin.sort_key())
+  var seen = Set<FileId?>(), kept = List<Input>()
+  for index in List.filled_by(inputs.size, index => index).sorted_by(index => keys[index]) {
+    if not seen.has(inputs[index].id) { kept.push(inputs[index]) }
+    seen.add(inputs[index].id)
   }
-}
 
-fn Finder.add_entry(edit self, name: Str, path: Path) {
-  details = file_details.metadata(path, follow: false) else fail io.error(path, :missing)
-  if details.kind is :folder and not syntax.last_name(name).starts_with(".") {
-    @add_folder(name, path)
-  } else if details.kind is :file and @language_of(name) is some(language) {
-    @add_once(:file(details.device, details.inode), Input { origin: @origin(name), path, language })
-  }
-}
-
-fn Finder.language_of(self, name: Str) -> Size? {
-  @chosen else @patterns.find(syntax.last_name(name))
-}
-
-// Arguments can overlap, as `src src/a.ql` do, and no line may be counted twice.
-fn Finder.add_once(edit self, identity: Identity, take input: Input) {
-  if @seen.has(identity) { return }
-  @seen.add(identity)
-  @found.inputs.push(input)
+  kept
 }

@@ -9,6 +9,7 @@ import ./reading
 import ./report
 import ./summary
 import ./syntax
+import ./walk
 
 // Counts the lines of code, comment and blank space in each language.
 data Options {
@@ -37,9 +38,12 @@ fn complain(outcome: Outcome, message: Str) -> Outcome {
 }
 
 fn count(compiled: Compiled, chosen: Size?, paths: [cli.FileOrDash]) -> Outcome {
-  found = inputs.find(compiled.languages, chosen, paths)
-  var results = reading.count(compiled, found.inputs)
-  results.not_found.extend(found.problems)
+  chooser = inputs.Chooser(compiled.languages, chosen)
+  named = inputs.named_by(paths, chooser)
+  walk.Walked { summary: found, left } = take walk.search(compiled, chooser, named)
+  var results = reading.count(compiled, inputs.without_repeats(left))
+  results.add(found)
+  results.not_found.extend(named.problems)
 
   for warning in summary.in_order(results.warnings) { print_message(warning) }
   var outcome = Outcome.all_counted

@@ -140,3 +140,32 @@ test "a file that's found and then can't be opened is reported" with scenarios {
     }
   })
 }
+
+test "a file that's reached twice has its warning under the first name" with scenarios {
+  with_tool(() => {
+    write_file("src/deep/c.ql", "/*")
+    (paths, first) = each(
+      ("src ./src", "src/deep/c.ql"),
+      ("./src/deep src", "./src/deep/c.ql"),
+      ("src ./src/deep/c.ql", "src/deep/c.ql"),
+      ("./src/deep/c.ql src", "./src/deep/c.ql"),
+    )
+
+    expect run_command("-l all {paths}").stderr
+      == "{first}:1: warning: comment is still open at the end of the file (expected `*/`)\n"
+  })
+}
+
+test "a file with hard links is counted in the language of its first name" with scenarios {
+  with_tool(() => {
+    write_file("src/z.moth", "\u{feff}a\n// b\n\n")
+    write_file("src/a/empty.ql", "")
+    main_host().edit_disk(disk => {
+      with Fs, Disk, FileInfo, FileControl = edit disk {
+        file_details.make_hard_link("src/z.moth", "src/a/z.ql") catch e { panic("{e}") }
+      }
+    })
+
+    expect run_command("-l all src") == CommandResult { stdout: quill_only }
+  })
+}

@@ -22,12 +22,12 @@ pub fn count(compiled: Compiled, inputs: [Input]) -> Summary {
     cores.each(min(cores.count(), inputs.size), _ => {
       var counter = Counter(), part = Summary(compiled.languages.size)
       while inputs.get(Shared.take_number()) is some(input) {
-        part.add_scan(
-          input.origin,
-          counter.scan_path(compiled, input.language, input.path),
-        ) catch e {
+        scan = counter.scan_path(compiled, input.language, input.path) catch e {
           part.not_read.push(Note { origin: input.origin, message: e.unquoted() })
+          continue
         }
+
+        part.add_scan(scan, () => input.origin)
       }
 
       Shared.hand_in(part)

@@ -25,9 +25,11 @@ pub data Summary {
 
 pub fn Summary.new(language_count: Size) -> Summary { Summary { totals: Tally(language_count) } }
 
-pub fn Summary.add_scan(edit self, origin: Origin, scan: Scan) {
+// Few files have warnings, so the origin is only worked out for those.
+pub fn Summary.add_scan(edit self, scan: Scan, find_origin: fn() -> Origin) {
   @totals.add(scan.by_language)
   for open in scan.unclosed {
+    origin = find_origin()
     @warnings.push(Note { origin, message: report.warning(origin.name, open) })
   }
 }

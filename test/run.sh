@@ -44,3 +44,11 @@ ln -s . tree/loop
 mkfifo tree/pipe.ql
 expect_total 0 '6 2 2 2' tree
 expect_total 0 '2 0 2 0' tree/soft.ql
+
+# Files in a folder can have a byte-order mark, be empty, or have a marker at the edge of a chunk.
+mkdir direct
+printf '\357\273\277// a\n' > direct/mark.ql
+: > direct/empty.ql
+cp edge.ql direct
+expect_total 0 '3 0 3 0' direct
+expect_total 0 '9 2 5 2' direct tree direct/ ./tree

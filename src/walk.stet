@@ -1,0 +1,200 @@
+// Searches folders on all cores, and counts most files as soon as they're found.
+//
+// The cores come to files in no fixed order, yet a file with several names has to be counted under
+// its first. So those with hard links are left for later, and if any other file turns up twice, the
+// search starts again and leaves them all.
+import cores
+import file_details
+import io
+import system { Disk }
+import tasks
+import unix { FileInfo }
+import ./agenda { Agenda }
+import ./compiled { Compiled }
+import ./counter { Counter }
+import ./inputs { Chooser, FileId, Folder, Input }
+import ./summary { Note, Summary }
+
+// What has been counted, and the files that are still to be. Those may have repeats.
+pub data Walked { summary: Summary, left: List<Input> = [] }
+
+pub fn search(compiled: Compiled, chooser: Chooser, named: inputs.Named) -> Walked {
+  start = Walked { summary: Summary(compiled.languages.size), left: named.files }
+  if named.folders.is_empty() { return start }
+
+  search_once(compiled, chooser, named.folders, start, may_count: true)
+    else search_once(compiled, chooser, named.folders, start, may_count: false)
+    else panic("a search that counts nothing can't count anything twice")
+}
+
+// A file in a folder, which is named by the system's bytes.
+type Candidate { name: List<u8>, language: Size }
+
+type Job = list(Folder) | count(Folder, List<Candidate>)
+
+// A folder's files are shared out in groups of this many.
+const group_size = 32
+
+// A file this large is left for later, so that no group takes long.
+const max_counted_size = 1024 * 1024
+
+// Has a bit for each file, since the inodes in a tree tend to be close together.
+type FileSet { words: Map<(Int, Int), u64> = Map() }
+
+fn FileSet.has(self, id: FileId) -> Bool {
+  (((@words.get((id.device, id.inode >> 6)) else 0) >> (id.inode & 63)) & 1) != 0
+}
+
+fn FileSet.add(edit self, id: FileId) {
+  @words.get_or_insert((id.device, id.inode >> 6), 0) |= u64(1) << (id.inode & 63)
+}
+
+type Search { walked: Walked, counted: FileSet = FileSet {}, has_repeat: Bool = false }
+
+// Returns false if any file has been counted twice.
+fn Search.record(edit self, ids: [FileId]) -> Bool {
+  for id in ids {
+    if @counted.has(id) { @has_repeat = true }
+    @counted.add(id)
+  }
+
+  not @has_repeat
+}
+
+fn Search.hand_in(edit self, take part: Walked) {
+  @walked.summary.add(take part.summary)
+  @walked.left.append(take part.left)
+}
+
+fn Search.outcome(self) -> Walked? {
+  is_counted_again = @walked.left.any(input => input.id is some(id) and @counted.has(id))
+  if @has_repeat or is_counted_again { none } else { @walked }
+}
+
+locked port Jobs = Agenda<Job> { add, next_turn, end_turn, abandon }
+locked port Shared = Search { record, hand_in, outcome }
+
+// Returns none if some file would be counted twice.
+fn search_once(
+  compiled: Compiled,
+  chooser: Chooser,
+  folders: [Folder],
+  start: Walked,
+  may_count: Bool,
+) -> Walked? {
+  changed = tasks.Notify.new()
+  with Jobs = Agenda(folders.map(folder => Job.list(folder)), changed),
+      Shared = Search { walked: start } {
+    cores.each(cores.count(), _ => {
+      walked = Walked { summary: Summary(compiled.languages.size) }
+      var walker = Walker { compiled, chooser, may_count, walked }
+      while changed.wait_for_item(() => Jobs.next_turn()) is :ok(:run(job)) {
+        walker.run(job)
+        if not Shared.record(walker.counted) { Jobs.abandon() }
+        walker.counted.clear()
+        Jobs.end_turn()
+      }
+
+      Shared.hand_in(take walker.walked)
+    })
+
+    Shared.outcome()
+  }
+}
+
+// One core's part in a search.
+type Walker {
+  compiled: read Compiled,
+  chooser: read Chooser,
+  may_count: Bool,
+  walked: Walked,
+  counter: Counter = Counter(),
+  counted: List<FileId> = [],  // These are from the current job.
+}
+
+fn Walker.complain(edit self, origin: summary.Origin, e: io.Error) {
+  @walked.summary.not_found.push(Note { origin, message: e.unquoted() })
+}
+
+fn Walker.run(edit self, job: Job) {
+  match job {
+    :list(folder) => @list(folder) catch e { @complain(folder.origin, e) }
+    :count(folder, files) => {
+      opened = io.Folder.open_to_read(folder.path) catch _ {
+        for file in files { @look_up(folder, system.decode_file_name(file.name)) }
+        return
+      }
+
+      @count(folder, opened, files)
+    }
+  }
+}
+
+fn is_searched(folder_name: Str) -> Bool { not folder_name.starts_with(".") }
+
+fn Walker.list(edit self, folder: Folder) {
+  opened = io.Folder.open_to_read(folder.path)
+  entries = match take FileInfo.read_folder(opened.handle) {
+    :ok(all) => all
+    :failed(reason) => fail io.error(folder.path, reason)
+  }
+
+  // The listing says what each entry is. But if the folder lets none of them be looked up, each has
+  // to be reported.
+  first = entries.first() else return
+  trusts_listing = @may_count and FileInfo.stat(opened.handle.entry(first.name), false) is :ok(_)
+
+  var jobs = List<Job>(), files = List<Candidate>()
+  for entry in take entries {
+    name = entry.text()
+    if entry.kind is :unknown or not trusts_listing {
+      @look_up(folder, name)
+    } else if entry.kind is :folder and is_searched(name) {
+      jobs.push(:list(Folder { origin: folder.origin_of(name), path: folder.path_of(name) }))
+    } else if entry.kind is :file and @chooser.language_of(name) is some(language) {
+      if files.size == group_size { jobs.push(:count(folder, replace(edit files, []))) }
+      files.push(Candidate { name: take entry.name, language })
+    }
+  }
+
+  if not jobs.is_empty() { Jobs.add(jobs) }
+  @count(folder, opened, files)
+}
+
+fn Walker.count(edit self, folder: Folder, opened: io.Folder, files: [Candidate]) {
+  for file in files {
+    if not @try_to_count(folder, opened, file) {
+      @look_up(folder, system.decode_file_name(file.name))
+    }
+  }
+}
+
+// Returns false, having counted nothing, if there's anything unusual about the file.
+fn Walker.try_to_count(edit self, folder: Folder, opened: io.Folder, file: Candidate) -> Bool {
+  :ok(handle) = Disk.open(opened.handle.entry(file.name), :read, :default) else return false
+  :ok(details) = FileInfo.stat_of(handle) else return false
+  if details.kind is not :file or details.links != 1 or details.size > max_counted_size {
+    return false
+  }
+
+  scan = @counter.scan_whole(@compiled, file.language, handle, details.size) else return false
+  @walked.summary.add_scan(scan, () => folder.origin_of(system.decode_file_name(file.name)))
+  @counted.push(FileId { device: details.device, inode: details.inode })
+  true
+}
+
+// Finds out what an entry is by its path, and leaves it for later if it's a file to count.
+fn Walker.look_up(edit self, folder: Folder, name: Str) {
+  (origin, path) = (folder.origin_of(name), folder.path_of(name))
+  details = (file_details.metadata(path, follow: false)
+      else fail io.error(path, :missing)) catch e {
+    return @complain(origin, e)
+  }
+
+  if details.kind is :folder and is_searched(name) {
+    Jobs.add([:list(Folder { origin, path })])
+  } else if details.kind is :file and @chooser.language_of(name) is some(language) {
+    id = FileId { device: details.device, inode: details.inode }
+    @walked.left.push(Input { origin, path, id, language })
+  }
+}

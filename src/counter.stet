@@ -1,25 +1,24 @@
 // Reads files on one core, with buffers and tables that last from one file to the next.
 import io
-import system { Disk, OpenFile }
+import system { Disk, FsError, OpenFile }
 import ./compiled { Compiled }
 import ./machine { Machine }
 import ./scanner { Scan, Scanner }
 import ./sieve { Symbol }
 
 const chunk_size = 64 * 1024
-const byte_order_mark = "\u{feff}"
+pub const byte_order_mark = "\u{feff}"
 
-pub type Counter {
-  machines: Map<Size, Machine> = Map(),  // There's one for each language that has been met.
-  buffer: List<u8> = [],
-  symbols: List<Symbol> = [],
-}
+pub type Counter { machines: Machines = Machines {}, buffer: List<u8> = [] }
+
+// Has a machine for each language that has been met.
+type Machines { by_language: Map<Size, Machine> = Map(), symbols: List<Symbol> = [] }
 
 pub fn Counter.new() -> Counter { Counter {} }
 
 // Passes the scanner the next part of a file of this language.
-fn Counter.add(edit self, compiled: Compiled, language: Size, chunk: [u8], edit scanner: Scanner) {
-  edit machine = @machines.get_or_insert_by(language, () => Machine(compiled, language))
+fn Machines.add(edit self, compiled: Compiled, language: Size, chunk: [u8], edit scanner: Scanner) {
+  edit machine = @by_language.get_or_insert_by(language, () => Machine(compiled, language))
   @symbols.clear()
   machine.sieve.sift(chunk, edit @symbols)
   machine.run(compiled, @symbols, edit scanner)
@@ -33,11 +32,45 @@ pub fn Counter.scan_path(edit self, compiled: Compiled, language: Size, path: Pa
 
   while input.fill(1) > 0 {
     chunk = input.buffered().first_items(chunk_size)
-    @add(compiled, language, chunk, edit scanner)
+    @machines.add(compiled, language, chunk, edit scanner)
     input.skip(chunk.size)
   }
 
   scanner.finish(compiled)
+}
+
+// Fills the start of the buffer, and fails as a Reader does if the file has become too short.
+fn Counter.fill(edit self, file: OpenFile, at: Size, size: Size) {
+  @buffer.grow_to(size, 0)
+  match Disk.read_at(file, at, edit @buffer[..size]) {
+    :ok(count) => if count < size { fail FsError.busy }
+    :failed(reason) => fail reason
+  }
+}
+
+// Passes the scanner a range of a file's bytes.
+pub fn Counter.read(
+  edit self,
+  compiled: Compiled,
+  language: Size,
+  file: OpenFile,
+  start: Size,
+  end: Size,
+  edit scanner: Scanner,
+) {
+  for at in start..end by chunk_size {
+    size = min(end - at, chunk_size)
+    @fill(file, at, size)
+    chunk = @buffer[..size]
+    text = if at == 0 { chunk.strip_prefix(byte_order_mark) else chunk } else { chunk }
+    @machines.add(compiled, language, text, edit scanner)
+  }
+}
+
+// Returns the position after the first line feed in a range, or its start if it has none.
+pub fn Counter.next_line_start(edit self, file: OpenFile, start: Size, end: Size) -> Size {
+  @fill(file, start, end - start)
+  start + (@buffer[..end - start].find('\n').map(at => at + 1) else 0)
 }
 
 // Reads an open file in as few calls as it can. Returns none if that fails, or the size was wrong,
@@ -49,19 +82,11 @@ pub fn Counter.scan_whole(
   file: OpenFile,
   size: Size,
 ) -> Scan? {
-  var buffer = replace(edit @buffer, []), scanner = Scanner(compiled, language)
-  buffer.grow_to(chunk_size, 0)
-
   // Some of the system's own files have text, though their size is 0.
-  if size == 0 and Disk.read_at(file, 0, edit buffer) != :ok(0) { return none }
+  var first_byte = [u8(0)]
+  if size == 0 and Disk.read_at(file, 0, edit first_byte) != :ok(0) { return none }
 
-  for at in 0..size by chunk_size {
-    edit chunk = buffer[..min(size - at, chunk_size)]
-    if Disk.read_at(file, at, edit chunk) != :ok(chunk.size) { return none }
-    start = if at == 0 and chunk.starts_with(byte_order_mark) { byte_order_mark.size } else { 0 }
-    @add(compiled, language, chunk[start..], edit scanner)
-  }
-
-  @buffer = buffer
+  var scanner = Scanner(compiled, language)
+  @read(compiled, language, file, 0, size, edit scanner) catch _ { return none }
   scanner.finish(compiled)
 }

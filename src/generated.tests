@@ -12,7 +12,7 @@ const names: List<Text> = ["A", "B", "C"]
 
 fn pick(edit rng: Rng, choices: [Text]) -> Text { choices[rng.below(choices.size)] }
 
-type Inventor { rng: Rng, markers: List<Text> = [] }
+pub data Inventor { rng: Rng, markers: List<Text> = [] }
 
 fn Inventor.flip(edit self) -> Bool { @rng.below(2) == 0 }
 
@@ -49,6 +49,8 @@ fn Inventor.language(edit self, name: Str) -> Language {
   language
 }
 
+pub fn Inventor.languages(edit self) -> List<Language> { names.map(name => @language(name)) }
+
 fn Inventor.file(edit self) -> List<u8> {
   var text = List<u8>()
   for _ in 0..@rng.below(40) {
@@ -70,7 +72,7 @@ test "the scanner agrees with the model, wherever the chunks are cut" (seed: u64
   var rng = random.new(seed)
   for _ in 0..5 {
     var inventor = Inventor { rng: random.new(u64(rng.below(1 << 60))) }
-    languages = names.map(name => inventor.language(name))
+    languages = inventor.languages()
     compiled = Compiled(languages)
     for _ in 0..10 {
       text = inventor.file()
@@ -93,7 +95,7 @@ test "the scanner agrees with the model, wherever the chunks are cut" (seed: u64
 }
 
 // Joins several files, with runs of plain bytes that are long enough to fill the sieve's rows.
-fn Inventor.long_file(edit self, parts: Size) -> List<u8> {
+pub fn Inventor.long_file(edit self, parts: Size) -> List<u8> {
   var text = List<u8>()
   for _ in 0..parts {
     text.append(@file())
@@ -118,7 +120,7 @@ fn sift_in_chunks(edit rng: Rng, sieve: Sieve, text: [u8], add: fn([Symbol])) {
 
 test "the sieve drops nothing that the model would notice" (seed: u64) {
   var inventor = Inventor { rng: random.new(seed) }
-  languages = names.map(name => inventor.language(name))
+  languages = inventor.languages()
   sieve = Sieve(Compiled(languages), 0)
   for parts in 1..6 {
     text = inventor.long_file(parts)
@@ -131,7 +133,7 @@ test "the sieve drops nothing that the model would notice" (seed: u64) {
 // One machine reads all the files, so the later ones mostly use cells that it has already learned.
 test "the machine agrees with the scanner, on files that are long or deeply nested" (seed: u64) {
   var inventor = Inventor { rng: random.new(seed) }
-  compiled = Compiled(names.map(name => inventor.language(name)))
+  compiled = Compiled(inventor.languages())
   var machine = Machine(compiled, 0)
   for _ in 0..8 {
     text = inventor.long_file(1 << inventor.rng.below(8))

@@ -1,13 +1,14 @@
 // What a command line asks for, and the language of each file.
 import cli
 import io
+import system { Stdin }
 import ./summary { Note, Origin }
 import ./syntax { Language, Patterns }
 
 pub data FileId { device: Int, inode: Int }
 
-// A file to count, or standard input if there's no path and no id.
-pub data Input { origin: Origin, path: Path?, id: FileId?, language: Size }
+// A file to count, or standard input if there's no path and no id. A pipe or a device has no size.
+pub data Input { origin: Origin, path: Path?, id: FileId?, size: Size?, language: Size }
 
 pub data Folder { origin: Origin, path: Path }
 
@@ -42,15 +43,18 @@ pub fn named_by(arguments: [cli.FileOrDash], chooser: Chooser) -> Named {
 }
 
 fn Named.add(edit self, origin: Origin, given: Path?, chooser: Chooser) {
-  var id: FileId? = none
+  var id: FileId? = none, size: Size? = none
   if given is some(path) {
     stat = io.stat(path) else fail io.error(path, :missing)
     if stat.kind is :folder { return @folders.push(Folder { origin, path }) }
     id = FileId { device: stat.device, inode: stat.inode }
+    if stat.kind is :file { size = stat.size }
+  } else if Stdin.stat_file() is :ok(stat) {
+    size = stat.size
   }
 
   if chooser.language_of(syntax.last_name(origin.name)) is some(language) {
-    @files.push(Input { origin, path: given, id, language })
+    @files.push(Input { origin, path: given, id, size, language })
   } else {
     @problems.push(Note { origin, message: "{origin.name}: its language is unknown, so use --as" })
   }

@@ -186,12 +186,38 @@ pub fn Scanner.place(edit self, compiled: Compiled) -> Place? {
   }
 }
 
+// Starts partway through a file of this language. Whatever is open there began on line 0.
+pub fn Scanner.at(compiled: Compiled, language: Size, place: Place) -> Scanner {
+  var scanner = Scanner(compiled, language)
+  scanner.jump(place, _ => 1)
+  scanner
+}
+
+// Takes in what `later` has read, which is some text that followed from this scanner's place.
+pub fn Scanner.continue_with(edit self, later: Scanner) {
+  lines_before = @line_number - 1
+  @frames.truncate(later.old_frames())
+  for frame in later.frames[later.old_frames()..] {
+    @frames.push(Frame { ..frame, line_number: lines_before + frame.line_number })
+  }
+
+  if later.opened_on > 0 { @opened_on = lines_before + later.opened_on }
+  @line_number = lines_before + later.line_number
+  @tally.add(later.tally.by_language)
+  (@context, @cell, @inner_comments) = (later.context, later.cell, later.inner_comments)
+  (@line, @is_mid_line) = (later.line, later.is_mid_line)
+}
+
+// Counts the frames that have been open since `Scanner.at`.
+fn Scanner.old_frames(self) -> Size { @frames.partition_point(frame => frame.line_number == 0) }
+
 // An embedded language that has lasted this many lines will probably go on.
 const lasting_lines = 100
 
 // Guesses the place at the start of some later line. Only speed depends on this.
 pub fn Scanner.likely_place(self, compiled: Compiled) -> Place {
-  lasting = @frames.count(frame => @line_number - frame.line_number >= lasting_lines)
+  lasting = @frames.first_items(max_place_frames)
+    .count(frame => @line_number - frame.line_number >= lasting_lines)
   context = @frames.get(lasting)?.host else @context
   Place {
     guests: @frames[..lasting].map(frame => frame.guest),
@@ -205,8 +231,7 @@ pub data Step { to: Place, ended: Line?, has_opened: Bool, old_frames: Size }
 
 // Runs bytes that end at most one line, from a place in a file of the given language.
 pub fn step(compiled: Compiled, language: Size, from: Place, bytes: [u8]) -> Step? {
-  var scanner = Scanner(compiled, language)
-  scanner.jump(from, _ => 1)  // Whatever is open began on line 0.
+  var scanner = Scanner.at(compiled, language, from)
   scanner.add(compiled, bytes)
   to = try scanner.place(compiled)
 
@@ -224,8 +249,7 @@ pub fn step(compiled: Compiled, language: Size, from: Place, bytes: [u8]) -> Ste
     ended = Line { kind, language: owner }
   }
 
-  old_frames = scanner.frames.count(frame => frame.line_number == 0)
-  Step { to, ended, has_opened: scanner.opened_on > 0, old_frames }
+  Step { to, ended, has_opened: scanner.opened_on > 0, old_frames: scanner.old_frames() }
 }
 
 // Counts lines that the scanner didn't read itself.

@@ -195,6 +195,6 @@ fn Walker.look_up(edit self, folder: Folder, name: Str) {
     Jobs.add([:list(Folder { origin, path })])
   } else if details.kind is :file and @chooser.language_of(name) is some(language) {
     id = FileId { device: details.device, inode: details.inode }
-    @walked.left.push(Input { origin, path, id, language })
+    @walked.left.push(Input { origin, path, id, size: details.size, language })
   }
 }

@@ -33,6 +33,19 @@ head -c 300000000 /dev/zero | expect_total '1 1 0 0' -
 [ "$(wc -l < err)" -eq 1 ]
 grep -q '999999 times' err
 
+# A large file is read in pieces, and some of these begin inside a string, a comment or deep nesting.
+{
+  echo '<%'
+  repeat 1000000 'code'
+  echo '"'; repeat 1000000 '// a string'; echo '"'
+  repeat 1000000 '/* a'; repeat 1000000 'a */'
+  echo '<% /*'; repeat 1000000 'comment'
+} > pieces
+expect_total '5000004 2000004 3000000 0' pieces
+[ "$(cut -d : -f 2 err | paste -s -d ,)" = 1,4000004 ]
+expect_total '5000004 2000004 3000000 0' - < pieces
+[ "$(cut -d : -f 2 err | paste -s -d ,)" = 1,4000004 ]
+
 # Files that are read at the same time don't affect one another, and their warnings stay in order.
 mkdir many
 for number in $(seq 10000 14999); do

@@ -24,6 +24,10 @@ fn Machines.add(edit self, compiled: Compiled, language: Size, chunk: [u8], edit
   machine.run(compiled, @symbols, edit scanner)
 }
 
+pub fn without_mark(chunk: [u8], starts_file: Bool) -> [u8] {
+  if starts_file { chunk.strip_prefix(byte_order_mark) else chunk } else { chunk }
+}
+
 // Reads anything in order, or standard input if there's no path.
 pub fn Counter.scan_path(edit self, compiled: Compiled, language: Size, path: Path?) -> Scan {
   var input = io.reader_or_stdin(path), scanner = Scanner(compiled, language)
@@ -61,9 +65,7 @@ pub fn Counter.read(
   for at in start..end by chunk_size {
     size = min(end - at, chunk_size)
     @fill(file, at, size)
-    chunk = @buffer[..size]
-    text = if at == 0 { chunk.strip_prefix(byte_order_mark) else chunk } else { chunk }
-    @machines.add(compiled, language, text, edit scanner)
+    @machines.add(compiled, language, without_mark(@buffer[..size], at == 0), edit scanner)
   }
 }
 

@@ -5,6 +5,7 @@ import ./compiled { Compiled }
 import ./counter { Counter }
 import ./inputs { Input }
 import ./pieces
+import ./piped
 import ./scanner { Scan }
 import ./summary { Note, Summary }
 
@@ -23,14 +24,29 @@ locked port Shared = Progress { take_number, hand_in, outcome }
 // A file of this size is worth all the cores by itself.
 const large_size = 8 * 1024 * 1024
 
-fn is_large(input: Input) -> Bool { input.size is some(size) and size >= large_size }
+type Route = on_one_core | in_pieces | through_pipe
 
-pub fn count(compiled: Compiled, inputs: [Input]) -> Summary {
-  var found = count_side_by_side(compiled, inputs)
+// Several pipes are read at the same time, since one program may be writing to them all.
+fn route_of(input: Input, pipe_count: Size) -> Route {
+  match input.size {
+    some(size) => if size >= large_size { :in_pieces } else { :on_one_core }
+    none => if input.path is none and pipe_count == 1 { :through_pipe } else { :on_one_core }
+  }
+}
+
+pub fn count(compiled: Compiled, take inputs: List<Input>) -> Summary {
+  pipe_count = inputs.count(input => input.size is none)
+  var found = Summary(compiled.languages.size)
   for input in inputs {
-    if is_large(input) { record(edit found, input, () => scan_large(compiled, input)) }
+    match route_of(input, pipe_count) {
+      :in_pieces => record(edit found, input, () => scan_large(compiled, input))
+      :through_pipe => record(edit found, input, () => piped.scan(compiled, input.language))
+      :on_one_core => {}
+    }
   }
 
+  inputs.retain(input => route_of(input, pipe_count) is :on_one_core)
+  found.add(count_side_by_side(compiled, inputs))
   found
 }
 
@@ -40,13 +56,11 @@ fn record(edit found: Summary, input: Input, scan: fn() -> Scan fails io.Error) 
   }
 }
 
-// Counts all but the large files, each on one core.
 fn count_side_by_side(compiled: Compiled, inputs: [Input]) -> Summary {
   with Shared = Progress { summary: Summary(compiled.languages.size) } {
-    cores.each(min(cores.count(), inputs.count(input => not is_large(input))), _ => {
+    cores.each(min(cores.count(), inputs.size), _ => {
       var counter = Counter(), part = Summary(compiled.languages.size)
       while inputs.get(Shared.take_number()) is some(input) {
-        if is_large(input) { continue }
         record(edit part, input, () => counter.scan_path(compiled, input.language, input.path))
       }
 

@@ -52,3 +52,14 @@ printf '\357\273\277// a\n' > direct/mark.ql
 cp edge.ql direct
 expect_total 0 '3 0 3 0' direct
 expect_total 0 '9 2 5 2' direct tree direct/ ./tree
+
+# A pipe can end just where a block does, and a marker can lie across two blocks.
+printf '%131071s\n' '' | expect_total 0 '1 0 0 1' --as Quill -
+printf '%131071s/* a\n*/\n' '' | expect_total 0 '2 0 2 0' --as Quill -
+expect_total 0 '0 0 0 0' --as Quill - < /dev/null
+expect_total 1 '0 0 0 0' --as Quill - < direct
+grep -q "standard input: it's a folder" err
+
+# One program can write to two pipes at once.
+mkfifo both
+yes code | head -n 500000 | tee both | STET_CORES=2 expect_total 0 '1000000 1000000 0 0' --as Quill - both

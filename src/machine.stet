@@ -13,7 +13,7 @@ import ./sieve { Sieve, Symbol }
 import ./tally { Line }
 
 // The offset of a row. A cell has the next state above its tag, and is 0 until it's learned.
-type State = u32
+type State = u32 where it < 1 << 20
 
 // What happened on the way to the next state. Any bits above these mean nothing.
 type Tag = u16
@@ -113,7 +113,7 @@ fn run_full_lanes<size>(
   states[0] = start
   for at in 0..size {
     for lane in 0..lane_count {
-      cell = cells[Int(states[lane]) + symbols[lane * size + at]]
+      cell = cells[states[lane] + symbols[lane * size + at]]
       tags[lane * size + at] = Tag.wrap(cell)
       states[lane] = cell >> tag_size
     }
@@ -199,24 +199,37 @@ fn Machine.state_of(edit self, take meaning: Meaning) -> State? {
 // Tells the scanner what the symbols with these tags did.
 fn Machine.catch_up(self, tags: [Tag], end: State, edit scanner: Scanner) {
   last = tags.last() else return
-  for index, line in @lines { scanner.skip_lines(line, count_lines(tags, Tag(index + 1))) }
+  count_lines(tags, @lines, edit scanner)
   scanner.is_mid_line = (last & line_bits) == 0
   :at(place) = @meaning_of(end) else panic("only a guess waits")
   scanner.jump(place, opening => {
     since = tags[(try find_last_with(tags, flag_for(opening)))..]
-    since.size - count_lines(since, 0)
+    count_with(since, line_bits)
   })
 }
 
-// Counts the tags that have this number in their line bits.
-simd fn count_lines(tags: [Tag], number: Tag) -> Size {
+// There's a pass for each kind of line, so the lines' numbers are first narrowed to bytes.
+simd fn count_lines(tags: [Tag], lines: [Line], edit scanner: Scanner) {
   require tags.size <= batch_size
 
+  var numbers = [u8(0); batch_size]
+  for at, tag in tags { numbers[at] = u8(tag & line_bits) }
+  rows = numbers[..tags.size.round_up(64)]
+  for index, line in lines { scanner.skip_lines(line, count_in_rows(rows, u8(index + 1))) }
+}
+
+simd fn count_in_rows(rows: [u8], number: u8) -> Size {
   simd512.enable()
-  var count: u16 = 0
-  for tag in tags { count = count +% u16((tag & line_bits) == number) }
+  var count: Size = 0, at: Size = 0
+  while at + 64 <= rows.size {
+    count += masks.bitmask_x64(k => rows[at + k] == number).count_ones()
+    at += 64
+  }
+
   count
 }
+
+simd fn count_with(tags: [Tag], bits: Tag) -> Size { tags.count(tag => (tag & bits) != 0) }
 
 simd fn find_last_with(tags: [Tag], flag: Tag) -> Size? {
   var end = tags.size

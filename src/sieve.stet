@@ -29,15 +29,17 @@ const plain_blank: u8 = 1
 const visible_spelling: u8 = 0xff
 const blank_spelling = "\r "
 
-// The bits of a filter. Markers that are longer than a byte are dealt into the other six.
+// The bits of the filter. Pairs of bytes are dealt among several, so that fewer others match.
 const is_whole_marker: u8 = 1
-const continues_marker: u8 = 128
+const opening_pair_bits: [u8; 4] = [2, 4, 8, 16]
+const later_pair_bits: [u8; 3] = [32, 64, 128]
+const starts_marker: u8 = 31
 
 type Row = [u8; 64]
 
 pub type Sieve {
-  // A marker may start where the bits for a byte and for the next one meet. These are indexed by
-  // the byte's low 7 and 6 bits.
+  // The bits that a byte has in `first`, and the next one has in `second`, say what the pair may
+  // be. These are indexed by a byte's low 7 and 6 bits.
   first: [u8; 128] = [0; 128],
   second: Row = [is_whole_marker; 64],
   classes: [u8; 256],
@@ -51,24 +53,36 @@ pub fn Sieve.new(compiled: Compiled, language: Size) -> Sieve {
   sieve.give_class('\n')
   sieve.give_class('\r')
 
-  // An escape passes over CRs, so a gap that follows one mustn't begin with them.
-  sieve.first['\r'] = continues_marker
-
-  var leaders = List<u8>()
+  // An escape passes over CRs, so any that follow a marker are kept as if they were part of it.
+  var opening_pairs = List<(u8, u8)>(), later_pairs: List<(u8, u8)> = [('\r', '\r')]
   for marker in compiled.markers_within(language) {
     for byte in marker.bytes { sieve.give_class(byte) }
-    for byte in marker.bytes[1..] { sieve.first[byte & 127] |= continues_marker }
     if marker.size == 1 {
       sieve.first[marker[0] & 127] |= is_whole_marker
     } else {
-      leaders.push_unique(marker[0])
-      bit = u8(2) << (leaders.find_or_end(marker[0]) % 6)
-      sieve.first[marker[0] & 127] |= bit
-      sieve.second[marker[1] & 63] |= bit
+      opening_pairs.push((marker[0], marker[1]))
     }
+
+    for at in 1..marker.size { later_pairs.push((marker[at], marker.get(at + 1) else '\r')) }
+    if marker.size == 1 { later_pairs.push((marker[0], '\r')) }
   }
 
+  sieve.add_pairs(opening_pairs, opening_pair_bits)
+  sieve.add_pairs(later_pairs, later_pair_bits)
   sieve
+}
+
+// Pairs that end in the same byte share a bit. The first ending keeps its bit to itself, since
+// among the later pairs that's CR, which can follow so many bytes.
+fn Sieve.add_pairs(edit self, pairs: [(u8, u8)], bits: [u8]) {
+  var endings = List<u8>()
+  for (byte, next) in pairs {
+    endings.push_unique(next)
+    number = endings.find_or_end(next)
+    bit = bits[if number == 0 { 0 } else { 1 + (number - 1) % (bits.size - 1) }]
+    @first[byte & 127] |= bit
+    @second[next & 63] |= bit
+  }
 }
 
 fn Sieve.give_class(edit self, byte: u8) {
@@ -154,15 +168,14 @@ type Carry { in_marker: u64 = 1, was_kept: u64 = 1, gap_is_visible: u64 = 0 }
 // Returns a mask of the bytes to keep. `next` is the row that begins one byte later.
 inline fn Tests.mark(self, row: Row, next: Row, edit carry: Carry) -> u64 {
   first = look_up(@low, @high, row)
-  var second: Row = [0; 64]
-  for k in 0..64 { second[k] = @second[next[k] & 63] }
-  starts = masks.bitmask_x64(k => (first[k] & second[k]) != 0)
-  tails = masks.bitmask_x64(k => first[k] >= continues_marker) | starts
+  var pair: Row = [0; 64]
+  for k in 0..64 { pair[k] = first[k] & @second[next[k] & 63] }
+  starts = masks.bitmask_x64(k => (pair[k] & starts_marker) != 0) | carry.in_marker
+  links = masks.bitmask_x64(k => pair[k] > is_whole_marker)
 
-  // Adding a bit to a run of ones flips the rest of that run.
-  seeds = starts | (carry.in_marker & tails)
-  marked = (((tails +% seeds) ^ tails) & tails) | seeds
-  carry.in_marker = marked >> 63
+  // Adding a bit to a run of ones flips the rest of that run, and the zero that follows it.
+  marked = ((links +% (starts & links)) ^ links) | starts
+  carry.in_marker = (marked & links) >> 63
   marked | masks.bitmask_x64(k => row[k] == '\n')
 }
 

@@ -11,7 +11,7 @@ fn boiled(directives: Str, text: Str) -> Text {
 
 test "only line feeds and markers are kept, with the gaps before them" {
   slashes = "line_comment //\nstring ' ' escape ^"
-  expect boiled(slashes, "a = b / c\n  // it's\n\n \t\n") == ".\n_//.'.\n\n_\n"
+  expect boiled(slashes, "\na = b / c\n  // it's\n\n \t\n") == "\n.\n_//.'.\n\n_\n"
   expect boiled(slashes, "'a^\r\r\n^ \r\n") == "'.^\r\r\n^_\n"
 }
 
@@ -27,7 +27,7 @@ test "a chunk keeps whatever at its edges may be part of a marker" {
 
 test "gaps and markers carry over from one row to the next" {
   blanks = " ".repeat(each(1..200))
-  expect boiled("line_comment <!--", "{blanks}<!--{blanks}\nx{blanks}\n") == "_<!--_\n.\n"
+  expect boiled("line_comment <!--", "\n{blanks}<!--{blanks}\nx{blanks}\n") == "\n_<!--_\n.\n"
 }
 
 test "text that's all markers is kept whole" {

@@ -109,19 +109,31 @@ pub fn Sieve.spell(self, symbols: [Symbol]) -> List<u8> {
 // How many bytes are kept before they're turned into symbols together.
 const batch_size = 1024
 
+// Marking a row and then keeping its bytes is a long chain of steps, and the processor overlaps
+// more rows if each half has a loop of its own.
+const rows_at_once = 16
+const batch_room = batch_size + 64 * (rows_at_once + 1)
+
 // Adds a chunk's symbols to the list.
 pub simd fn Sieve.sift(self, chunk: [u8], edit symbols: List<Symbol>) {
   simd512.enable()
   tests = Tests { low: row_at(@first, 0), high: row_at(@first, 64), second: @second }
-  var bytes = [u8(0); batch_size + 128], gaps = [u8(0); batch_size + 128]
-  var carry = Carry {}, at: Size = 0
+  var bytes = [u8(0); batch_room], gaps = [u8(0); batch_room]
+  var marks = [u64(0); rows_at_once], carry = Carry {}, at: Size = 0
   while at < chunk.size {
     var count: Size = 0
     while count <= batch_size and at + 65 <= chunk.size {
-      row = row_at(chunk, at)
-      kept = tests.mark(row, row_at(chunk, at + 1), edit carry)
-      count = keep(row, kept, edit carry, edit bytes, edit gaps, count)
-      at += 64
+      rows = min((chunk.size - at - 1) / 64, rows_at_once)
+      text = chunk[at..at + 64 * rows + 1]
+      for i in 0..rows {
+        marks[i] = tests.mark(row_at(text, 64 * i), row_at(text, 64 * i + 1), edit carry)
+      }
+
+      for i in 0..rows {
+        count = keep(row_at(text, 64 * i), marks[i], edit carry, edit bytes, edit gaps, count)
+      }
+
+      at += 64 * rows
     }
 
     if count <= batch_size {

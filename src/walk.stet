@@ -171,7 +171,7 @@ fn Walker.count(edit self, folder: Folder, opened: io.Folder, files: [Candidate]
 
 // Returns false, having counted nothing, if there's anything unusual about the file.
 fn Walker.try_to_count(edit self, folder: Folder, opened: io.Folder, file: Candidate) -> Bool {
-  :ok(handle) = Disk.open(opened.handle.entry(file.name), :read, :default) else return false
+  :ok(handle) = Disk.open(opened.handle.entry(file.name), :read, :private) else return false
   :ok(details) = FileInfo.stat_of(handle) else return false
   if details.kind is not :file or details.links != 1 or details.size > max_counted_size {
     return false

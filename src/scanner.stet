@@ -57,7 +57,7 @@ fn Scanner.language(self, compiled: Compiled) -> Size { compiled.contexts[@conte
 fn Scanner.run(edit self, compiled: Compiled, bytes: [u8]) {
   var at = 0
   while at < bytes.size {
-    (at, @cell) = advance(@current(compiled).cells, @cell, bytes, at)
+    (at, @cell) = advance(@current(compiled), @cell, bytes, at)
     if (@cell & has_event) != 0 {
       event = compiled.tables[@context].event_at(@cell & ~flag_bits)
       @apply(compiled, event.action)
@@ -74,18 +74,17 @@ fn Scanner.run(edit self, compiled: Compiled, bytes: [u8]) {
 
 // Looks up bytes until one ends a line or raises an event. Returns the position after that byte,
 // and its cell with all the flags so far.
-fn advance(cells: [u32], start: u32, bytes: [u8], from: Size) -> (Int, u32) {
+fn advance(current: Table, start: u32, bytes: [u8], from: Size) -> (Int, u32) {
   var cell = start, at = from
   while at < bytes.size and (cell & (ends_line | has_event)) == 0 {
-    offset = Int(cell & ~flag_bits)
-    row = cells[offset..offset + tables.row_size]
+    row = current.row_at(cell)
     flags = cell & flag_bits
 
     // Most bytes change nothing. While the row stays the same, no lookup has to wait for the one
     // before it, so the processor can overlap them.
     before = cell
     while at < bytes.size {
-      cell = row[bytes[at]] | flags
+      cell = row[current.alphabet.classes[bytes[at]]] | flags
       at += 1
       if cell != before { break }
     }

@@ -10,6 +10,7 @@ import masks
 import cpu/filters
 import cpu/simd
 import cpu/simd512
+import ./alphabet { Alphabet, plain_blank, unmarked_byte }
 import ./compiled { Compiled }
 
 // This is the class of a kept byte times `gap_kinds`, plus the kind of its gap.
@@ -20,13 +21,7 @@ const no_gap: u8 = 0
 const blank_gap: u8 = 1
 const visible_gap: u8 = 2
 
-// Each byte that's in some marker has a class of its own, as do CR and LF. The rest share these.
-const plain_visible: u8 = 0
-const plain_blank: u8 = 1
-
-// No marker can take in these spellings: UTF-8 has no 0xff, a marker has no CR, and none begins
-// with a space.
-const visible_spelling: u8 = 0xff
+// No marker can take this in, since none has a CR or begins with a space.
 const blank_spelling = "\r "
 
 // The bits of the filter. Pairs of bytes are dealt among several, so that fewer others match.
@@ -42,21 +37,17 @@ pub type Sieve {
   // be. These are indexed by a byte's low 7 and 6 bits.
   first: [u8; 128] = [0; 128],
   second: Row = [is_whole_marker; 64],
-  classes: [u8; 256],
-  class_bytes: List<u8> = [visible_spelling, ' '],
+  alphabet: Alphabet,
 }
 
 // Makes the sieve for files of one language, which also serves every language that it leads to.
 pub fn Sieve.new(compiled: Compiled, language: Size) -> Sieve {
-  var sieve = Sieve { classes: [plain_visible; 256] }
-  for byte in " \t\u{b}\u{c}".bytes { sieve.classes[byte] = plain_blank }
-  sieve.give_class('\n')
-  sieve.give_class('\r')
+  markers = compiled.markers_within(language)
+  var sieve = Sieve { alphabet: Alphabet(markers) }
 
   // An escape passes over CRs, so any that follow a marker are kept as if they were part of it.
   var opening_pairs = List<(u8, u8)>(), later_pairs: List<(u8, u8)> = [('\r', '\r')]
-  for marker in compiled.markers_within(language) {
-    for byte in marker.bytes { sieve.give_class(byte) }
+  for marker in markers {
     if marker.size == 1 {
       sieve.first[marker[0] & 127] |= is_whole_marker
     } else {
@@ -85,13 +76,7 @@ fn Sieve.add_pairs(edit self, pairs: [(u8, u8)], bits: [u8]) {
   }
 }
 
-fn Sieve.give_class(edit self, byte: u8) {
-  if @classes[byte] > plain_blank { return }
-  @classes[byte] = u8(@class_bytes.size)  // UTF-8 leaves 13 bytes unused, so this fits.
-  @class_bytes.push(byte)
-}
-
-pub fn Sieve.symbol_count(self) -> Size { @class_bytes.size * gap_kinds }
+pub fn Sieve.symbol_count(self) -> Size { @alphabet.size() * gap_kinds }
 
 // Returns a text that means the same as the one that the symbols came from.
 pub fn Sieve.spell(self, symbols: [Symbol]) -> List<u8> {
@@ -99,8 +84,12 @@ pub fn Sieve.spell(self, symbols: [Symbol]) -> List<u8> {
   for symbol in symbols {
     (class, gap) = (symbol / gap_kinds, symbol % gap_kinds)
     if gap == blank_gap { text.extend(blank_spelling) }
-    if gap == visible_gap { text.push(visible_spelling) }
-    if class == plain_blank { text.extend(blank_spelling) } else { text.push(@class_bytes[class]) }
+    if gap == visible_gap { text.push(unmarked_byte) }
+    if class == plain_blank {
+      text.extend(blank_spelling)
+    } else {
+      text.push(@alphabet.examples[class])
+    }
   }
 
   text
@@ -248,8 +237,8 @@ inline fn Sieve.add_symbols(
   end = symbols.size + count
   for at in 0..count by 64 {
     (row, gap) = (row_at(bytes, at), row_at(gaps, at))
-    ascii = look_up(row_at(@classes, 0), row_at(@classes, 64), row)
-    other = look_up(row_at(@classes, 128), row_at(@classes, 192), row)
+    ascii = look_up(row_at(@alphabet.classes, 0), row_at(@alphabet.classes, 64), row)
+    other = look_up(row_at(@alphabet.classes, 128), row_at(@alphabet.classes, 192), row)
     var class: Row = [0; 64], made = [Symbol(0); 64]
     for k in 0..64 {
       class[k] = if row[k] < 128 { ascii[k] } else { other[k] }

@@ -6,7 +6,7 @@ fn boiled(directives: Str, text: Str) -> Text {
   sieve = Sieve(Compiled(description.parse("language A\n{directives}")), 0)
   var symbols = List<Symbol>()
   sieve.sift(text, edit symbols)
-  sieve.spell(symbols).replace([visible_spelling], ".").replace(blank_spelling, "_").utf8_lossy()
+  sieve.spell(symbols).replace([unmarked_byte], ".").replace(blank_spelling, "_").utf8_lossy()
 }
 
 test "only line feeds and markers are kept, with the gaps before them" {
@@ -40,7 +40,7 @@ test "every byte is blank or visible, as the scanner has it" {
   for byte in 0..=u8.max_value() {
     var symbols = List<Symbol>()
     sieve.sift(['\n', byte, '\n', byte], edit symbols)
-    visible_count = sieve.spell(symbols).count(each => each == visible_spelling)
+    visible_count = sieve.spell(symbols).count(each => each == unmarked_byte)
     expect visible_count == if syntax.is_whitespace(byte) { 0 } else { 2 }
   }
 }

@@ -1,16 +1,17 @@
 // Compiles a language's rules into a transition table.
 //
-// A state is a mode, and the bytes just read that may yet be a marker. It has a row of 256 cells,
-// one for each byte that could come next. A marker takes effect on the byte after it, which shows
-// that it wasn't the start of a longer one.
+// A state is a mode, and the bytes just read that may yet be a marker. It has a row of cells,
+// one for each class of byte that could come next. A marker takes effect on the byte after it,
+// which shows that it wasn't the start of a longer one.
+import ./alphabet { Alphabet }
 import ./modes { Mode, Rule, StackAction }
 import ./syntax { Language, Marker }
 import ./tally { Kind }
 
-pub const row_size = 256
+// A row is known by its number times this.
+const row_step = 256
 
-// A cell is the offset of the next state's row. That's a multiple of 256, which leaves its low byte
-// for these flags.
+// A cell has the next state's row, which leaves its low byte for these flags.
 pub const saw_comment: u32 = 1
 pub const saw_code: u32 = 2
 pub const saw_opening: u32 = 4  // A string or a block comment began.
@@ -23,7 +24,8 @@ pub const flag_bits: u32 = 0xff
 pub data Event { action: StackAction, unread: List<u8> }
 
 pub type Table {
-  pub readonly cells: List<u32> = [],
+  pub readonly alphabet: Alphabet,
+  cells: List<u32> = [],
   modes: List<Mode>,          // The first rows belong to these modes, with no bytes pending.
   events: List<Event?> = [],  // There's one for each row.
 }
@@ -44,16 +46,23 @@ table flag_for(kind: Kind) -> u32 {
   :code    => saw_code
 }
 
+// Returns the cells of the row that a cell leads to.
+pub fn Table.row_at(self, cell: u32) -> [u32] { @cells[@index(cell, 0)..][..@alphabet.size()] }
+
+fn Table.index(self, cell: u32, class: Size) -> Int {
+  Int(cell / row_step) * @alphabet.size() + class
+}
+
 // Returns the mode of a row that has no bytes pending.
-pub fn Table.mode_at(self, row: u32) -> Mode { @modes[row / row_size] }
+pub fn Table.mode_at(self, row: u32) -> Mode { @modes[row / row_step] }
 
 pub fn Table.event_at(self, row: u32) -> read Event {
-  @events[row / row_size] else panic("a cell with has_event points to a row that has one")
+  @events[row / row_step] else panic("a cell with has_event points to a row that has one")
 }
 
 // Returns the row of a mode with no bytes pending.
 pub fn Table.row_of(self, mode: Mode) -> u32 {
-  u32((@modes.find(mode) else panic("a rule leads to one of its language's modes")) * row_size)
+  u32((@modes.find(mode) else panic("a rule leads to one of its language's modes")) * row_step)
 }
 
 // A state with bytes pending, whose row is still to be filled in.
@@ -62,21 +71,23 @@ type Pending { row: u32, mode_index: Size, bytes: [u8] }
 pub fn Table.new(language: Language, close: Marker?) -> Table {
   all_modes = modes.of(language)
   rules_by_mode = all_modes.map(mode => modes.rules(language, close, mode))
-  var built = Table { modes: all_modes }, pending = List<Pending>()
+  markers = rules_by_mode.flat_map(rules => rules.map(rule => rule.marker))
+  var built = Table { alphabet: Alphabet(markers), modes: all_modes }, pending = List<Pending>()
   for _ in all_modes { _ = built.add_row() }
 
   // First link each mode's markers into a trie. Until the rest is filled in, 0 means an empty cell.
   for mode_index, rules in rules_by_mode {
     for rule in rules {
-      var row = u32(mode_index * row_size)
+      var row = u32(mode_index * row_step)
       for at, byte in rule.marker.bytes {
-        if built.cells[row + byte] == 0 {
+        index = built.index(row, built.alphabet.classes[byte])
+        if built.cells[index] == 0 {
           next = built.add_row()
-          built.cells[row + byte] = next
+          built.cells[index] = next
           pending.push(Pending { row: next, mode_index, bytes: rule.marker.bytes[..at + 1] })
         }
 
-        row = built.cells[row + byte]
+        row = built.cells[index]
       }
     }
   }
@@ -92,19 +103,19 @@ pub fn Table.new(language: Language, close: Marker?) -> Table {
 }
 
 fn Table.add_row(edit self) -> u32 {
-  row = u32(@cells.size)
-  @cells.grow_by(row_size, 0)
+  row = u32(@events.size * row_step)
+  @cells.grow_by(@alphabet.size(), 0)
   @events.push(none)
   row
 }
 
 fn Table.fill_plain_row(edit self, language: Language, mode: Mode) {
   row = @row_of(mode)
-  for column in 0..row_size {
-    if @cells[row + column] != 0 { continue }
-    byte = u8(column)
+  for class in 0..@alphabet.size() {
+    if @cells[@index(row, class)] != 0 { continue }
+    byte = @alphabet.examples[class]
     next = modes.after_plain_byte(language, mode, byte)
-    @cells[row + column] =
+    @cells[@index(row, class)] =
       (if next == mode { row } else { @row_of(next) }) | plain_flags(mode, byte)
   }
 }
@@ -123,19 +134,19 @@ fn plain_flags(mode: Mode, byte: u8) -> u32 {
 // out to mean, and then what its own byte does from there.
 fn Table.fill_pending_row(edit self, state: Pending, rules: [Rule]) {
   settled = @settle(state, rules)
-  for column in 0..row_size {
-    if @cells[state.row + column] != 0 { continue }
-    @cells[state.row + column] = if (settled & has_event) != 0 {
+  for class in 0..@alphabet.size() {
+    if @cells[@index(state.row, class)] != 0 { continue }
+    @cells[@index(state.row, class)] = if (settled & has_event) != 0 {
       settled
     } else {
-      @follow(settled, u8(column))
+      @follow(settled, class)
     }
   }
 }
 
 // Takes one more step from a cell, and keeps its flags.
-fn Table.follow(self, cell: u32, byte: u8) -> u32 {
-  @cells[(cell & ~flag_bits) + byte] | (cell & flag_bits)
+fn Table.follow(self, cell: u32, class: Size) -> u32 {
+  @cells[@index(cell, class)] | (cell & flag_bits)
 }
 
 // Returns the cell that a state's bytes lead to, given that no longer marker starts where they do.
@@ -154,7 +165,7 @@ fn Table.settle(edit self, state: Pending, rules: [Rule]) -> u32 {
   }
 
   for at, byte in rest {
-    cell = @follow(cell, byte)
+    cell = @follow(cell, @alphabet.classes[byte])
     if (cell & has_event) != 0 {
       inner = @event_at(cell & ~flag_bits)
       return @defer(state.row, cell, Event { ..inner, unread: inner.unread + rest[at..] })
@@ -165,7 +176,7 @@ fn Table.settle(edit self, state: Pending, rules: [Rule]) -> u32 {
 }
 
 fn Table.defer(edit self, row: u32, flags: u32, take event: Event) -> u32 {
-  @events[row / row_size] = event
+  @events[row / row_step] = event
   row | (flags & flag_bits) | has_event
 }
 

@@ -6,7 +6,7 @@ fn compiled(directives: Str) -> Table {
 
 fn Table.cell_after(self, text: Str) -> u32 {
   var cell: u32 = 0
-  for byte in text.bytes { cell = @follow(cell, byte) }
+  for byte in text.bytes { cell = @follow(cell, @alphabet.classes[byte]) }
   cell
 }
 
@@ -28,7 +28,8 @@ test "markers that begin alike take no extra lookups" {
 }
 
 test "there's a row for each mode and for each start of a marker" {
-  expect compiled("line_comment //\nblock_comment /* */").cells.size == (4 + 3 + 2) * row_size
+  // The columns are for the two bytes of the markers, CR, LF, and the other blank or visible bytes.
+  expect compiled("line_comment //\nblock_comment /* */").cells.size == (4 + 3 + 2) * 6
 }
 
 test "bytes that were read past a nested comment's close are handed back" {

@@ -7,6 +7,23 @@ import ./syntax { Language, Patterns }
 
 pub data FileId { device: Int, inode: Int }
 
+// Has a bit for each file, since the inodes in a tree tend to be close together.
+pub type FileSet { words: Map<(Int, Int), u64> }
+
+pub fn FileSet.new() -> FileSet { FileSet { words: Map() } }
+
+pub fn FileSet.has(self, id: FileId) -> Bool {
+  (((@words.get((id.device, id.inode >> 6)) else 0) >> (id.inode & 63)) & 1) != 0
+}
+
+// Returns false if the file was already there.
+pub fn FileSet.add(edit self, id: FileId) -> Bool {
+  edit word = @words.get_or_insert((id.device, id.inode >> 6), 0)
+  before = word
+  word |= u64(1) << (id.inode & 63)
+  word != before
+}
+
 // A file to count, or standard input if there's no path and no id. A pipe or a device has no size.
 pub data Input { origin: Origin, path: Path?, id: FileId?, size: Size?, language: Size }
 
@@ -63,12 +80,12 @@ fn Named.add(edit self, origin: Origin, given: Path?, chooser: Chooser) {
 // Arguments can overlap, as `src src/a.ql` do, and no line may be counted twice. This keeps each
 // file under the first of its names.
 pub fn without_repeats(take inputs: List<Input>) -> List<Input> {
-  keys = inputs.map(input => input.origin.sort_key())
-  var seen = Set<FileId?>(), kept = List<Input>()
-  for index in List.filled_by(inputs.size, index => index).sorted_by(index => keys[index]) {
-    if not seen.has(inputs[index].id) { kept.push(inputs[index]) }
-    seen.add(inputs[index].id)
-  }
+  inputs.sort_with((a, b) => a.origin.is_before(b.origin))
+  var seen = FileSet(), has_standard_input = false
+  inputs.retain(input => match input.id {
+    some(id) => seen.add(id)
+    none => not replace(edit has_standard_input, true)
+  })
 
-  kept
+  inputs
 }

@@ -7,13 +7,21 @@ import ./tally { Tally }
 pub data Origin { argument: Size, name: Text }
 
 // Follows the command line, and lists a folder by name, with each subfolder's files in its place.
-pub fn Origin.sort_key(self) -> (Size, Text) { (@argument, @name.replace("/", "\u{0}")) }
+pub fn Origin.is_before(self, other: Origin) -> Bool {
+  if @argument != other.argument { return @argument < other.argument }
+  for at in 0..min(@name.size, other.name.size) {
+    (own, others) = (@name[at], other.name[at])
+    if own != others { return own == '/' or (others != '/' and own < others) }
+  }
+
+  @name.size < other.name.size
+}
 
 pub data Note { origin: Origin, message: Text }
 
-pub fn in_order(notes: [Note]) -> List<Text> {
-  keyed = notes.map(note => (note.origin.sort_key(), note.message[..]))
-  keyed.sorted_by(((key, _)) => key).map(((_, message)) => "{message}")
+pub fn in_order(take notes: List<Note>) -> List<Text> {
+  notes.sort_with((a, b) => a.origin.is_before(b.origin))
+  notes.map(note => note.message)
 }
 
 pub data Summary {

@@ -12,8 +12,8 @@ import unix { FileInfo }
 import ./agenda { Agenda }
 import ./compiled { Compiled }
 import ./counter { Counter }
-import ./inputs { Chooser, FileId, Folder, Input }
-import ./summary { Note, Summary }
+import ./inputs { Chooser, FileId, FileSet, Folder, Input }
+import ./summary { Note, Origin, Summary }
 
 // What has been counted, and the files that are still to be. Those may have repeats.
 pub data Walked { summary: Summary, left: List<Input> = [] }
@@ -38,37 +38,24 @@ const group_size = 32
 // A file this large is left for later, so that no group takes long.
 const max_counted_size = 1024 * 1024
 
-// Has a bit for each file, since the inodes in a tree tend to be close together.
-type FileSet { words: Map<(Int, Int), u64> = Map() }
-
-fn FileSet.has(self, id: FileId) -> Bool {
-  (((@words.get((id.device, id.inode >> 6)) else 0) >> (id.inode & 63)) & 1) != 0
-}
-
-fn FileSet.add(edit self, id: FileId) {
-  @words.get_or_insert((id.device, id.inode >> 6), 0) |= u64(1) << (id.inode & 63)
-}
-
-type Search { walked: Walked, counted: FileSet = FileSet {}, has_repeat: Bool = false }
+type Search { walked: Walked, counted: FileSet = FileSet(), has_repeat: Bool = false }
 
 // Returns false if any file has been counted twice.
-fn Search.record(edit self, ids: [FileId]) -> Bool {
-  for id in ids {
-    if @counted.has(id) { @has_repeat = true }
-    @counted.add(id)
+fn Search.record(edit self, counted: [FileId], take left: List<Input>) -> Bool {
+  @walked.left.append(left)
+  for id in counted {
+    if not @counted.add(id) { @has_repeat = true }
   }
 
   not @has_repeat
 }
 
-fn Search.hand_in(edit self, take part: Walked) {
-  @walked.summary.add(take part.summary)
-  @walked.left.append(take part.left)
-}
+fn Search.hand_in(edit self, take part: Summary) { @walked.summary.add(part) }
 
-fn Search.outcome(self) -> Walked? {
+fn Search.outcome(edit self) -> Walked? {
   is_counted_again = @walked.left.any(input => input.id is some(id) and @counted.has(id))
-  if @has_repeat or is_counted_again { none } else { @walked }
+  if @has_repeat or is_counted_again { return none }
+  Walked { summary: @walked.summary, left: replace(edit @walked.left, []) }
 }
 
 locked port Jobs = Agenda<Job> { add, next_turn, end_turn, abandon }
@@ -86,16 +73,21 @@ fn search_once(
   with Jobs = Agenda(folders.map(folder => Job.list(folder)), changed),
       Shared = Search { walked: start } {
     cores.each(cores.count(), _ => {
-      walked = Walked { summary: Summary(compiled.languages.size) }
-      var walker = Walker { compiled, chooser, may_count, walked }
+      var walker = Walker {
+        compiled,
+        chooser,
+        may_count,
+        summary: Summary(compiled.languages.size),
+      }
+
       while changed.wait_for_item(() => Jobs.next_turn()) is :ok(:run(job)) {
         walker.run(job)
-        if not Shared.record(walker.counted) { Jobs.abandon() }
+        if not Shared.record(walker.counted, replace(edit walker.left, [])) { Jobs.abandon() }
         walker.counted.clear()
         Jobs.end_turn()
       }
 
-      Shared.hand_in(take walker.walked)
+      Shared.hand_in(take walker.summary)
     })
 
     Shared.outcome()
@@ -107,13 +99,16 @@ type Walker {
   compiled: read Compiled,
   chooser: read Chooser,
   may_count: Bool,
-  walked: Walked,
+  summary: Summary,
   counter: Counter = Counter(),
-  counted: List<FileId> = [],  // These are from the current job.
+
+  // These are from the current job.
+  counted: List<FileId> = [],
+  left: List<Input> = [],
 }
 
-fn Walker.complain(edit self, origin: summary.Origin, e: io.Error) {
-  @walked.summary.not_found.push(Note { origin, message: e.unquoted() })
+fn Walker.complain(edit self, origin: Origin, e: io.Error) {
+  @summary.not_found.push(Note { origin, message: e.unquoted() })
 }
 
 fn Walker.run(edit self, job: Job) {
@@ -178,7 +173,7 @@ fn Walker.try_to_count(edit self, folder: Folder, opened: io.Folder, file: Candi
   }
 
   scan = @counter.scan_whole(@compiled, file.language, handle, details.size) else return false
-  @walked.summary.add_scan(scan, () => folder.origin_of(system.decode_file_name(file.name)))
+  @summary.add_scan(scan, () => folder.origin_of(system.decode_file_name(file.name)))
   @counted.push(FileId { device: details.device, inode: details.inode })
   true
 }
@@ -195,6 +190,6 @@ fn Walker.look_up(edit self, folder: Folder, name: Str) {
     Jobs.add([:list(Folder { origin, path })])
   } else if details.kind is :file and @chooser.language_of(name) is some(language) {
     id = FileId { device: details.device, inode: details.inode }
-    @walked.left.push(Input { origin, path, id, size: details.size, language })
+    @left.push(Input { origin, path, id, size: details.size, language })
   }
 }

@@ -4,7 +4,6 @@
 // branches here. There are too many such states to compile, and files reach few of them. So each
 // cell is learned from the scanner when it's first needed, and the scanner takes over wherever the
 // table has no room.
-import hint
 import masks
 import cpu/simd512
 import ./compiled { Compiled }
@@ -108,7 +107,6 @@ fn run_full_lanes<size>(
 ) -> Lanes {
   require symbols.size >= lane_count * size, tags.size >= lane_count * size
 
-  hint.no_inline()
   var states = [guess; lane_count]
   states[0] = start
   for at in 0..size {

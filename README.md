@@ -2,7 +2,8 @@
 
 Counts code, comment and blank lines in languages that you describe, including languages embedded in
 one another. It compiles each description into a transition table, and runs files through that in
-64 KB chunks, at about one lookup per byte.
+fixed chunks. A vector pass first drops the bytes that can't change a count, and the rest take about
+one lookup each.
 
     $ stet build -o tmp/codecount
     $ tmp/codecount --languages examples/languages.txt examples
@@ -60,19 +61,40 @@ first comment. The markers of an `embed` are code of the outer language. NOTES.m
 These parts are proved:
 - When the parts of a line are put together, it's code exactly if one of them is, and it goes to the
   language of such a part.
-- Counting a line adds one to its own language and kind and to nothing else. Adding a file to each
-  language's counts loses and repeats nothing.
+- Counting some lines of one language and kind adds their number there and nowhere else. Adding a
+  file to each language's counts loses and repeats nothing.
 - In the rules that the tables are built from, nothing inside a string starts a comment, and the only
   markers in a nested comment are its own open and close, which step a level in or out.
 
-Building the tables and running files through them is only tested, and that includes finding where
-lines end, noticing their code, keeping the depth of nesting and warning of what's open. The tests
-compare it with a slow, plain counter, on invented languages whose markers overlap, with the chunks cut
-at random. Reading descriptions, finding files and printing the report are tested on examples.
+Building the tables and running files through them is only tested, and that includes choosing which
+bytes to drop, finding where lines end, noticing their code, keeping the depth of nesting and warning
+of what's open. The tests compare the scanner and the sieve with a slow, plain counter, and the machine
+and the pieces with the scanner, on invented languages whose markers overlap, with the chunks cut at
+random. Sharing work among cores is tested in simulations. Reading descriptions, finding files,
+counting each of them once and printing the report are tested on examples.
 
 ## Speed
 
-On one 2.1 GHz core, a 600 MB file of C headers takes 0.8 s and under 3 MB of memory. Text that's
-nearly all markers is about six times slower. Separate files are read on all cores. The tables for 300
-small languages take 20 ms and 25 MB. Memory doesn't grow with a file or a line, apart from 16 bytes
-for each embedded language that's open at once.
+- src/scanner.stet reads a byte at a time, and defines the result.
+- src/sieve.stet keeps only line feeds and possible markers, 64 bytes at a time.
+- src/machine.stet runs those through a table that it learns from the scanner, in eight lanes. It
+  hands back to the scanner inside more than 8 nested comments or 4 embedded languages.
+- src/walk.stet shares out folders among the cores, src/pieces.stet a large file, and src/piped.stet
+  a pipe.
+
+These times are for a description of 20 languages, on four cores, with the files in the system's cache.
+
+| Input | With AVX-512 | With AVX2 | Memory |
+|-|-|-|-|
+| A tree of 200,000 source files and 4 GB, with as many unknown files | 0.9 s | 1.3 s | 6 MB |
+| 4 GB on standard input, redirected from a file | 0.3 s | 0.9 s | 3 MB |
+| The same through `cat`, where the pipe is the limit | 1.6 s | 1.6 s | 3 MB |
+
+One line takes under 10 ms and 4 MB, even with 300 languages described.
+
+A large file gains little from more cores if it's deeply nested throughout, or is mostly one string or
+comment. 4 GB of one comment takes 1.4 s and 4 MB.
+
+A long file or line is never held whole in memory. Each embedded language that's open at once takes 16
+bytes, and warnings are kept until the end. Files with hard links are listed before they're read. If
+arguments overlap, all files are, and the tree above then takes 3 s and 100 MB.

@@ -1,4 +1,5 @@
 import ./description
+import ./model
 import ./scanner { Scan }
 
 // Reads the text as the first language, and expects the same result as from the scanner alone.
@@ -61,4 +62,13 @@ test "a lane that starts inside a long string or comment is put right" {
   text = "{open}\n{"x\n\n".repeat(lines)}{close}\n".repeat(2)
   counts = checked_scan(nesting, text).by_language[0]
   expect counts.comment == if open == "(" { 2 * (lines + 2) } else { 0 }
+}
+
+const real_source: [u8] = embed "sieve.stet"
+
+// Only the first description suits the file. The other finds plenty of nesting in it.
+test "real source code is counted as the model counts it" {
+  text = real_source.utf8_lossy()
+  described = each("language Stet\nline_comment //\nstring \" \" escape \\", nesting)
+  expect checked_scan(described, text) == model.scan(description.parse(described), 0, text)
 }

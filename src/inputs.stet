@@ -10,7 +10,11 @@ pub data FileId { device: Int, inode: Int }
 // Has a bit for each file, since the inodes in a tree tend to be close together.
 pub type FileSet { words: Map<(Int, Int), u64> }
 
-pub fn FileSet.new() -> FileSet { FileSet { words: Map() } }
+pub fn FileSet.new() -> FileSet {
+  claim every id: FileId { not result.has(id) }
+
+  FileSet { words: Map() }
+}
 
 pub fn FileSet.has(self, id: FileId) -> Bool {
   (((@words.get((id.device, id.inode >> 6)) else 0) >> (id.inode & 63)) & 1) != 0
@@ -18,13 +22,19 @@ pub fn FileSet.has(self, id: FileId) -> Bool {
 
 // Returns false if the file was already there.
 pub fn FileSet.add(edit self, id: FileId) -> Bool {
+  claim result == not (old self).has(id)
+
+  // No file is mistaken for another, even one whose bit is in the same word.
+  claim every other: FileId { @has(other) == (other == id or (old self).has(other)) }
+
   edit word = @words.get_or_insert((id.device, id.inode >> 6), 0)
   before = word
   word |= u64(1) << (id.inode & 63)
   word != before
 }
 
-// A file to count, or standard input if there's no path and no id. A pipe or a device has no size.
+// A file to count, or standard input if there's no path. That only has an id if it's redirected
+// from a file. A pipe or a device has no size.
 pub data Input { origin: Origin, path: Path?, id: FileId?, size: Size?, language: Size }
 
 pub data Folder { origin: Origin, path: Path }
@@ -67,6 +77,7 @@ fn Named.add(edit self, origin: Origin, given: Path?, chooser: Chooser) {
     id = FileId { device: stat.device, inode: stat.inode }
     if stat.kind is :file { size = stat.size }
   } else if Stdin.stat_file() is :ok(stat) {
+    id = FileId { device: stat.device, inode: stat.inode }
     size = stat.size
   }
 
@@ -80,12 +91,58 @@ fn Named.add(edit self, origin: Origin, given: Path?, chooser: Chooser) {
 // Arguments can overlap, as `src src/a.ql` do, and no line may be counted twice. This keeps each
 // file under the first of its names.
 pub fn without_repeats(take inputs: List<Input>) -> List<Input> {
-  inputs.sort_with((a, b) => a.origin.is_before(b.origin))
-  var seen = FileSet(), has_standard_input = false
-  inputs.retain(input => match input.id {
-    some(id) => seen.add(id)
-    none => not replace(edit has_standard_input, true)
-  })
+  // No file is kept twice, none is dropped, and none is made up.
+  claim every j in 0..result.size {
+    every i in 0..j { result[i].id != result[j].id }
+  }
 
+  claim every input in old inputs {
+    any kept in result { kept.id == input.id }
+  }
+
+  claim every kept in result { (old inputs).has(kept) }
+
+  inputs.sort_with((a, b) => a.origin.is_before(b.origin))
+  var seen = FileSet(), has_standard_input = false, count: Size = 0
+  spec sorted = inputs
+  for at in 0..inputs.size {
+    invariant count <= at and inputs.size == sorted.size
+    invariant every i in at..inputs.size { inputs[i].id == sorted[i].id }
+    invariant every id: FileId {
+      if seen.has(id) {
+        any i in 0..count { inputs[i].id == id }
+      }
+    }
+
+    invariant if has_standard_input {
+      any i in 0..count { inputs[i].id is none }
+    }
+
+    invariant every i in 0..count {
+      if inputs[i].id is some(id) { seen.has(id) } else { has_standard_input }
+    }
+
+    invariant every i in 0..at {
+      if sorted[i].id is some(id) { seen.has(id) } else { has_standard_input }
+    }
+
+    invariant every j in 0..count {
+      every i in 0..j { inputs[i].id != inputs[j].id }
+    }
+
+    invariant is_permutation(inputs, old inputs)
+
+    is_new = match inputs[at].id {
+      some(id) => seen.add(id)
+      none => not replace(edit has_standard_input, true)
+    }
+
+    if is_new {
+      inputs.swap(count, at)
+      count += 1
+    }
+  }
+
+  inputs.truncate(count)
   inputs
 }

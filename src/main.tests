@@ -169,3 +169,38 @@ test "a file with hard links is counted in the language of its first name" with 
     expect run_command("-l all src") == CommandResult { stdout: quill_only }
   })
 }
+
+// Each file has a different power of two of lines, so the total says just which were counted.
+table Tree       | path: Str          | files: u8 {
+  top            | "src"              | 0b01111
+  top_again      | "./src/"           | 0b01111
+  subfolder      | "src/deep"         | 0b01100
+  through_parent | "src/deep/../deep" | 0b01100
+  first_file     | "src/0.ql"         | 0b00001
+  deep_file      | "src/deep/2.ql"    | 0b00100
+  linked_file    | "src/deep/3.ql"    | 0b01000
+  hard_link      | "other/link.ql"    | 0b01000
+  other_folder   | "other"            | 0b11000
+}
+
+type Arguments = List<Tree> where 1 <= it.size <= 4
+
+test "however the arguments overlap, each file is counted once" (named: Arguments) with scenarios {
+  with_tool(() => {
+    for number, folder in ["src", "src", "src/deep", "src/deep", "other"] {
+      write_file("{folder}/{number}.ql", "a\n".repeat(1 << number))
+    }
+
+    main_host().edit_disk(disk => {
+      with Fs, Disk, FileInfo, FileControl = edit disk {
+        file_details.make_hard_link("src/deep/3.ql", "other/link.ql") catch e { panic("{e}") }
+      }
+    })
+
+    var reached: u8 = 0
+    for argument in named { reached |= argument.files }
+    counts = "{"{reached}".pad_start(10)}{"{reached}".pad_start(6)}        0      0"
+    expect run_command("-l all {named.map(argument => argument.path).join(" ")}")
+      == CommandResult { stdout: printed(["Quill{counts}", "Total{counts}"]) }
+  })
+}

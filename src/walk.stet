@@ -38,13 +38,30 @@ const group_size = 32
 // A file this large is left for later, so that no group takes long.
 const max_counted_size = 1024 * 1024
 
-type Search { walked: Walked, counted: FileSet = FileSet(), has_repeat: Bool = false }
+// `history` has an entry for each time that a file was counted.
+type Search {
+  walked: Walked,
+  counted: FileSet = FileSet(),
+  has_repeat: Bool = false,
+  history: ProofOnly<List<FileId>> = proof_only([]),
+}
+  claim every id: FileId { @counted.has(id) == @history.has(id) }
+  claim @has_repeat or every id: FileId { @history.count_of(id) <= 1 }
+  claim if @has_repeat { @history.size > 0 }
 
 // Returns false if any file has been counted twice.
 fn Search.record(edit self, counted: [FileId], take left: List<Input>) -> Bool {
+  claim @history == old @history + counted
+
   @walked.left.append(left)
-  for id in counted {
+  for at, id in counted {
+    invariant @history == old @history + counted[..at]
+    invariant every each: FileId { @counted.has(each) == @history.has(each) }
+    invariant @has_repeat or every each: FileId { @history.count_of(each) <= 1 }
+    invariant if @has_repeat { @history.size > 0 }
+
     if not @counted.add(id) { @has_repeat = true }
+    @history = proof_only(@history + [id])
   }
 
   not @has_repeat
@@ -53,6 +70,17 @@ fn Search.record(edit self, counted: [FileId], take left: List<Input>) -> Bool {
 fn Search.hand_in(edit self, take part: Summary) { @walked.summary.add(part) }
 
 fn Search.outcome(edit self) -> Walked? {
+  // A search only stands if it counted no file twice, and none that's also left for later.
+  claim if result is some(walked) {
+    every id: FileId { @history.count_of(id) <= 1 } and every input in walked.left {
+      if input.id is some(id) { not @history.has(id) }
+    }
+  }
+
+  // One that counted nothing always stands, and nothing that it found is lost.
+  claim if @history.is_empty() { result is not none }
+  claim if result is some(walked) { identical(walked, old @walked) }
+
   is_counted_again = @walked.left.any(input => input.id is some(id) and @counted.has(id))
   if @has_repeat or is_counted_again { return none }
   Walked { summary: @walked.summary, left: replace(edit @walked.left, []) }

@@ -45,6 +45,11 @@ mkfifo tree/pipe.ql
 expect_total 0 '6 2 2 2' tree
 expect_total 0 '2 0 2 0' tree/soft.ql
 
+# A file that standard input is redirected from is still counted only once.
+expect_total 0 '3 1 1 1' --as Quill a.ql - < a.ql
+expect_total 0 '3 1 1 1' --as Quill - /dev/stdin - < a.ql
+expect_total 0 '6 2 2 2' --as Quill tree - < tree/a.ql
+
 # Files in a folder can have a byte-order mark, be empty, or have a marker at the edge of a chunk.
 mkdir direct
 printf '\357\273\277// a\n' > direct/mark.ql

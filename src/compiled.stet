@@ -1,5 +1,6 @@
 // All the tables that a description needs.
 import ./modes
+import ./rulebook { Rulebook }
 import ./syntax { Language, Marker }
 import ./tables { Table }
 
@@ -27,12 +28,27 @@ pub fn Compiled.new(take languages: List<Language>) -> Compiled {
   }
 
   contexts = numbers.keys()
-  built = contexts.map(context => Table(languages[context.language], context.close))
+  built = contexts.map(context => Table(Rulebook(languages[context.language], context.close)))
   Compiled { languages, contexts, tables: built, guests }
 }
 
 pub fn Compiled.guest_context(self, host: Size, embedding: Size) -> Size {
+  claim result == @guest_of(host, embedding)
+
   @guests[@contexts[host].language][embedding]
+}
+
+// These have a value for any number, even one that isn't a context's.
+pub spec fn Compiled.rulebook(self, context: Size) -> Rulebook {
+  if context < @tables.size { @tables[context].book } else { Rulebook.empty() }
+}
+
+pub spec fn Compiled.language_of(self, context: Size) -> Size {
+  @contexts.get(context)?.language else 0
+}
+
+pub spec fn Compiled.guest_of(self, host: Size, embedding: Size) -> Size {
+  @guests.get(@language_of(host))?.get(embedding) else 0
 }
 
 // Lists every marker that can count in a file of this language, whatever is embedded in it.

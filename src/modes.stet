@@ -21,10 +21,12 @@ pub type StackAction =
   | leave_guest
 
 // What a marker does, and what its own bytes count as.
-pub data Rule { marker: Text, kind: Kind, action: Action }
+pub data Rule { marker: Marker, kind: Kind, action: Action }
 
 // Lists a language's modes, beginning with the one that a file starts in.
 pub fn of(language: Language) -> List<Mode> {
+  claim result.first() == :code
+
   var all: List<Mode> = [:code, :code_escape, :line_comment]
   for i in 0..language.block_comments.size { all.push(:block_comment(i)) }
   for i in 0..language.strings.size { all.extend([:string(i), :string_escape(i)]) }
@@ -43,24 +45,7 @@ pub fn Mode.kind(self) -> Kind {
 // applies, and of equal ones the first. `close` is the marker that ends the language, if it's
 // embedded in another.
 pub fn rules(language: Language, close: Marker?, mode: Mode) -> List<Rule> {
-  // No marker in a string counts as a comment, or leads anywhere but to an escape or back to code.
-  claim if mode is :string(i) | :string_escape(i) {
-    every rule in result {
-      rule.kind == :code
-        and (rule.action == :go(mode)
-          or rule.action == :go(:string_escape(i))
-          or (rule.action == :go(:code) and rule.marker == language.strings[i].close))
-    }
-  }
-
-  // In a nested comment, only its own two markers count, and each goes through the stack.
-  claim if mode is :block_comment(i) and language.block_comments[i].is_nested {
-    every rule in result {
-      (rule.marker == language.block_comments[i].open and rule.action == :stack(:nest_comment(i)))
-        or (rule.marker == language.block_comments[i].close
-          and rule.action == :stack(:close_nested_comment(i)))
-    }
-  }
+  claim are_fit(language, mode, result)
 
   match mode {
     :code => leaving_rules(close) + code_rules(language)
@@ -68,6 +53,35 @@ pub fn rules(language: Language, close: Marker?, mode: Mode) -> List<Rule> {
     :block_comment(i) => block_comment_rules(language.block_comments[i], i)
     :string(i) => string_rules(language.strings[i], i)
     :code_escape | :string_escape(_) => []
+  }
+}
+
+// What the rules for a mode may and must do.
+pub spec fn are_fit(language: Language, mode: Mode, rules: [Rule]) -> Bool {
+  match mode {
+    :code => true
+    :code_escape | :string_escape(_) => rules.is_empty()
+    :line_comment => every rule in rules { rule.action == :stack(:leave_guest) }
+
+    // No marker in a string counts as a comment, or leads anywhere but to an escape or back to
+    // code.
+    :string(i) => language.strings.get(i) is some(quotes) and every rule in rules {
+      rule.kind == :code
+        and (rule.action == :go(mode)
+          or rule.action == :go(:string_escape(i))
+          or (rule.action == :go(:code) and rule.marker == quotes.close))
+    }
+
+    // In a nested comment, just its own two markers count, and each goes through the stack.
+    :block_comment(i) => language.block_comments.get(i) is some(block)
+      and if block.is_nested {
+        rules == [
+          Rule { marker: block.close, kind: :comment, action: :stack(:close_nested_comment(i)) },
+          Rule { marker: block.open, kind: :comment, action: :stack(:nest_comment(i)) },
+        ]
+      } else {
+        rules == [Rule { marker: block.close, kind: :comment, action: :go(:code) }]
+      }
   }
 }
 
@@ -108,12 +122,14 @@ fn string_rules(quotes: Quotes, index: Size) -> List<Rule> {
   [close, leading_to(:string_escape(index), escape), leading_to(:string(index), escape + escape)]
 }
 
-fn leading_to(mode: Mode, marker: Str) -> Rule {
+fn leading_to(mode: Mode, marker: Marker) -> Rule {
   Rule { marker, kind: mode.kind(), action: :go(mode) }
 }
 
 // Returns the mode after a byte that's no part of a marker.
 pub fn after_plain_byte(language: Language, mode: Mode, byte: u8) -> Mode {
+  claim result == after_plain(language, mode, byte)
+
   // It takes a marker to start a comment, or to end a block comment.
   claim if result is :line_comment | :block_comment(_) { result == mode }
   claim if mode is :block_comment(_) { result == mode }
@@ -125,5 +141,15 @@ pub fn after_plain_byte(language: Language, mode: Mode, byte: u8) -> Mode {
     :string_escape(i) => if byte == '\r' { mode } else { :string(i) }
     :line_comment => if byte == '\n' { :code } else { mode }
     :string(i) => if byte == '\n' and language.strings[i].is_one_line { :code } else { mode }
+  }
+}
+
+pub spec fn after_plain(language: Language, mode: Mode, byte: u8) -> Mode {
+  match (mode, byte) {
+    (_, '\r') => mode
+    (:code_escape, _) | (:line_comment, '\n') => :code
+    (:string_escape(i), _) => :string(i)
+    (:string(i), '\n') if language.strings.get(i)?.is_one_line == true => :code
+    else => mode
   }
 }

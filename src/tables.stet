@@ -5,7 +5,8 @@
 // which shows that it wasn't the start of a longer one.
 import ./alphabet { Alphabet }
 import ./modes { Mode, Rule, StackAction }
-import ./syntax { Language, Marker }
+import ./rulebook { Rulebook }
+import ./syntax { Language }
 import ./tally { Kind }
 
 // A row is known by its number times this.
@@ -25,6 +26,7 @@ pub data Event { action: StackAction, unread: List<u8> }
 
 pub type Table {
   pub readonly alphabet: Alphabet,
+  pub readonly book: ProofOnly<Rulebook>,
   cells: List<u32> = [],
   modes: List<Mode>,          // The first rows belong to these modes, with no bytes pending.
   events: List<Event?> = [],  // There's one for each row.
@@ -68,11 +70,13 @@ pub fn Table.row_of(self, mode: Mode) -> u32 {
 // A state with bytes pending, whose row is still to be filled in.
 type Pending { row: u32, mode_index: Size, bytes: [u8] }
 
-pub fn Table.new(language: Language, close: Marker?) -> Table {
-  all_modes = modes.of(language)
-  rules_by_mode = all_modes.map(mode => modes.rules(language, close, mode))
+pub fn Table.new(book: Rulebook) -> Table {
+  claim result.book == book
+
+  (language, all_modes, rules_by_mode) = (book.language, book.modes, book.rules)
   markers = rules_by_mode.flat_map(rules => rules.map(rule => rule.marker))
-  var built = Table { alphabet: Alphabet(markers), modes: all_modes }, pending = List<Pending>()
+  var built = Table { alphabet: Alphabet(markers), modes: all_modes, book: proof_only(book) }
+  var pending = List<Pending>()
   for _ in all_modes { _ = built.add_row() }
 
   // First link each mode's markers into a trie. Until the rest is filled in, 0 means an empty cell.

@@ -1,7 +1,7 @@
 import ./description
 
 fn compiled(directives: Str) -> Table {
-  Table(description.parse("language A\n{directives}")[0], none)
+  Table(Rulebook(description.parse("language A\n{directives}")[0], none))
 }
 
 fn Table.cell_after(self, text: Str) -> u32 {

@@ -1,0 +1,102 @@
+// A language's rules for all of its modes, and which of them applies to some text.
+import ./modes { Action, Mode, Rule }
+import ./syntax { Language, Marker }
+import ./tally { Kind }
+
+// There's a list of rules for each mode.
+pub type Rulebook {
+  pub readonly language: Language,
+  pub readonly modes: List<Mode>,
+  pub readonly rules: List<List<Rule>>,
+}
+  claim @rules.size == @modes.size
+  claim every i, mode in @modes { modes.are_fit(@language, mode, @rules[i]) }
+
+pub fn Rulebook.new(language: Language, close: Marker?) -> Rulebook {
+  claim result.language == language
+  claim result.modes == modes.of(language) and result.modes.first() == :code
+  claim every i, mode in result.modes { result.rules[i] == modes.rules(language, close, mode) }
+
+  all = modes.of(language)
+  Rulebook { language, modes: all, rules: all.map(mode => modes.rules(language, close, mode)) }
+}
+
+pub spec fn Rulebook.empty() -> Rulebook {
+  Rulebook { language: Language { name: "" }, modes: [], rules: [] }
+}
+
+pub spec fn Rulebook.rules_in(self, mode: Mode) -> [Rule] {
+  if @modes.find(mode) is some(index) { @rules[index] } else { [] }
+}
+
+// True if it takes more text to tell what the first of these bytes is.
+pub spec fn Rulebook.must_wait(self, mode: Mode, bytes: [u8]) -> Bool {
+  bytes.size == 0 or any rule in @rules_in(mode) { bytes.is_prefix_of(rule.marker.bytes) }
+}
+
+// A marker or a plain byte, with what it counts as and what it does.
+pub spec data Token { size: Int, kind: Kind, action: Action }
+
+// Text begins with its longest marker, or else with one plain byte.
+pub spec fn Rulebook.token(self, mode: Mode, bytes: [u8]) -> Token {
+  require bytes.size > 0
+  claim 1 <= result.size <= bytes.size
+
+  if longest(@rules_in(mode), bytes) is some(rule) {
+    return Token { size: rule.marker.size, kind: rule.kind, action: rule.action }
+  }
+
+  @plain_token(mode, bytes[0])
+}
+
+pub spec fn Rulebook.plain_token(self, mode: Mode, byte: u8) -> Token {
+  kind: Kind = if syntax.is_whitespace(byte) { :blank } else { mode.kind() }
+  Token { size: 1, kind, action: :go(modes.after_plain(@language, mode, byte)) }
+}
+
+// The rule with the longest marker that the text begins with, and the first if they tie.
+pub spec fn longest(rules: [Rule], bytes: [u8]) -> Rule? {
+  claim if result is some(found) { rules.has(found) and found.marker.bytes.is_prefix_of(bytes) }
+  claim every rule in rules {
+    if rule.marker.bytes.is_prefix_of(bytes) {
+      result is some(found) and found.marker.size >= rule.marker.size
+    }
+  }
+
+  last = rules.last() else return none
+  best = longest(rules[..rules.size - 1], bytes)
+  is_longer = last.marker.size > (best?.marker.size else 0)
+  if is_longer and last.marker.bytes.is_prefix_of(bytes) { last } else { best }
+}
+
+// Once there's no need to wait, the text that follows makes no difference.
+pub proof fn token_is_settled(book: Rulebook, mode: Mode, bytes: [u8], more: [u8]) {
+  require not book.must_wait(mode, bytes)
+  claim not book.must_wait(mode, bytes + more)
+  claim book.token(mode, bytes + more) == book.token(mode, bytes)
+
+  same_longest(book.rules_in(mode), bytes, bytes + more)
+}
+
+pub proof fn same_longest(rules: [Rule], a: [u8], b: [u8]) {
+  require every rule in rules {
+    rule.marker.bytes.is_prefix_of(a) == rule.marker.bytes.is_prefix_of(b)
+  }
+
+  claim longest(rules, a) == longest(rules, b)
+
+  if rules.size > 0 { same_longest(rules[..rules.size - 1], a, b) }
+}
+
+// No marker has a line feed, so one is never waited on, and is always a token by itself.
+pub proof fn line_feeds_stand_alone(book: Rulebook, mode: Mode, bytes: [u8]) {
+  claim if book.must_wait(mode, bytes) { not bytes.has('\n') }
+  claim if bytes.size > 0 {
+    token = book.token(mode, bytes)
+    if bytes[0] == '\n' {
+      token == book.plain_token(mode, '\n')
+    } else {
+      not bytes[..token.size].has('\n')
+    }
+  }
+}

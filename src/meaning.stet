@@ -84,10 +84,9 @@ pub spec fn Position.after_action(self, compiled: Compiled, action: Action) -> P
       Position { ..self, hosts: @hosts + [@context], context, mode: :code }
     }
     :stack(:leave_guest) => {
-      context = @hosts.last() else return Position { ..self, mode: :code }
-      Position { ..self, hosts: @hosts[..@hosts.size - 1], context, mode: :code }.after_seeing(
-        compiled, :code,
-      )
+      (hosts, context) = (@hosts[..max(@hosts.size - 1, 0)], @hosts.last() else @context)
+      outside = Position { ..self, hosts, context, mode: :code }
+      outside.after_seeing(compiled, :code)
     }
   }
 }

@@ -59,7 +59,7 @@ pub fn rules(language: Language, close: Marker?, mode: Mode) -> List<Rule> {
 // What the rules for a mode may and must do.
 pub spec fn are_fit(language: Language, mode: Mode, rules: [Rule]) -> Bool {
   match mode {
-    :code => true
+    :code => every rule in rules { is_code_or_starts_comment(language, rule) }
     :code_escape | :string_escape(_) => rules.is_empty()
     :line_comment => every rule in rules { rule.action == :stack(:leave_guest) }
 
@@ -83,6 +83,13 @@ pub spec fn are_fit(language: Language, mode: Mode, rules: [Rule]) -> Bool {
         rules == [Rule { marker: block.close, kind: :comment, action: :go(:code) }]
       }
   }
+}
+
+spec fn is_code_or_starts_comment(language: Language, rule: Rule) -> Bool {
+  rule.kind == :code
+    or rule.action == :stack(:leave_guest)
+    or language.line_comments.has(rule.marker)
+    or any block in language.block_comments { block.open == rule.marker }
 }
 
 // The marker is code of the outer language, so it adds nothing to this one's part of the line.

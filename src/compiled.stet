@@ -15,8 +15,16 @@ pub type Compiled {
   pub readonly tables: List<Table>,  // There's one for each context.
   guests: List<List<Size>>,          // For each language, the context that each embedding starts.
 }
+  claim @tables.size == @contexts.size and every each in @tables { each.is_right() }
 
 pub fn Compiled.new(take languages: List<Language>) -> Compiled {
+  // Each table is for its own context's rules.
+  claim result.languages == old languages
+  claim every i, context in result.contexts {
+    context.language < result.languages.size
+      and result.rulebook(i) == Rulebook(result.languages[context.language], context.close)
+  }
+
   var numbers = Map<Context, Size>(), guests = List.filled(languages.size, List<Size>())
   for language in 0..languages.size { numbers[Context { language }] = language }
   for host, language in languages {

@@ -25,6 +25,12 @@ pub spec fn Rulebook.empty() -> Rulebook {
   Rulebook { language: Language { name: "" }, modes: [], rules: [] }
 }
 
+pub fn Rulebook.rules_for(self, mode: Mode) -> [Rule] {
+  claim result == @rules_in(mode)
+
+  @rules[@modes.find(mode) else panic("a rule leads to one of its language's modes")]
+}
+
 pub spec fn Rulebook.rules_in(self, mode: Mode) -> [Rule] {
   if @modes.find(mode) is some(index) { @rules[index] } else { [] }
 }
@@ -99,4 +105,84 @@ pub proof fn line_feeds_stand_alone(book: Rulebook, mode: Mode, bytes: [u8]) {
       not bytes[..token.size].has('\n')
     }
   }
+}
+
+// What some bytes do, up to the first line feed or the first marker that needs the stack. A table
+// has one of these in each cell. If the action is `:go`, it only says which mode they ended in.
+pub spec data Outcome { seen: Kind, ends_line: Bool, action: Action, unread: List<u8> }
+
+pub spec fn Rulebook.feed(self, mode: Mode, bytes: [u8]) -> Outcome {
+  decreases bytes.size
+  claim result.unread.size <= bytes.size
+  claim result.unread == bytes[bytes.size - result.unread.size..]
+
+  if @must_wait(mode, bytes) {
+    return Outcome { seen: :blank, ends_line: false, action: :go(mode), unread: bytes }
+  }
+
+  first = @token(mode, bytes).outcome(bytes)
+  if first.next_mode() is some(next) { @feed(next, first.unread).after(first.seen) } else { first }
+}
+
+pub spec fn Token.outcome(self, bytes: [u8]) -> Outcome {
+  require 1 <= @size <= bytes.size
+
+  Outcome { seen: @kind, ends_line: bytes[0] == '\n', action: @action, unread: bytes[@size..] }
+}
+
+// Returns none if it has to stop here.
+pub spec fn Outcome.next_mode(self) -> Mode? {
+  if @action is :go(mode) and not @ends_line { mode } else { none }
+}
+
+pub spec fn Outcome.after(self, earlier: Kind) -> Outcome {
+  Outcome { ..self, seen: if earlier == :code or @seen == :blank { earlier } else { @seen } }
+}
+
+pub spec fn Rulebook.feed_more(self, so_far: Outcome, more: [u8]) -> Outcome {
+  mode = so_far.next_mode() else return Outcome { ..so_far, unread: so_far.unread + more }
+  @feed(mode, so_far.unread + more).after(so_far.seen)
+}
+
+pub proof fn feeds_add_up(book: Rulebook, mode: Mode, bytes: [u8], more: [u8]) {
+  decreases bytes.size
+  claim book.feed(mode, bytes + more) == book.feed_more(book.feed(mode, bytes), more)
+
+  if not book.must_wait(mode, bytes) {
+    token_is_settled(book, mode, bytes, more)
+    token = book.token(mode, bytes)
+    prove (bytes + more)[token.size..] == bytes[token.size..] + more
+    if token.action is :go(next) { feeds_add_up(book, next, bytes[token.size..], more) }
+  }
+}
+
+pub proof fn more_feeds_add_up(book: Rulebook, so_far: Outcome, bytes: [u8], more: [u8]) {
+  claim book.feed_more(so_far, bytes + more) == book.feed_more(book.feed_more(so_far, bytes), more)
+
+  prove so_far.unread + (bytes + more) == so_far.unread + bytes + more
+
+  if so_far.next_mode() is some(mode) { feeds_add_up(book, mode, so_far.unread + bytes, more) }
+}
+
+// Only a line feed ends a line.
+pub proof fn line_goes_on(book: Rulebook, mode: Mode, bytes: [u8]) {
+  require not bytes.has('\n')
+  decreases bytes.size
+  claim not book.feed(mode, bytes).ends_line
+
+  if not book.must_wait(mode, bytes) {
+    token = book.token(mode, bytes)
+    if token.action is :go(next) { line_goes_on(book, next, bytes[token.size..]) }
+  }
+}
+
+// A byte that continues no marker settles what the bytes before it begin with.
+pub proof fn byte_settles(book: Rulebook, mode: Mode, bytes: [u8], byte: u8) {
+  require bytes.size > 0 and not book.must_wait(mode, bytes + [byte])
+  claim book.feed(mode, bytes + [byte])
+    == book.feed_more(book.token(mode, bytes).outcome(bytes), [byte])
+
+  same_longest(book.rules_in(mode), bytes, bytes + [byte])
+  size = book.token(mode, bytes).size
+  prove (bytes + [byte])[size..] == bytes[size..] + [byte]
 }

@@ -43,11 +43,12 @@ pub type Sieve {
 // Makes the sieve for files of one language, which also serves every language that it leads to.
 pub fn Sieve.new(compiled: Compiled, language: Size) -> Sieve {
   markers = compiled.markers_within(language)
-  var sieve = Sieve { alphabet: Alphabet(markers) }
+  var sieve = Sieve { alphabet: Alphabet() }
 
   // An escape passes over CRs, so any that follow a marker are kept as if they were part of it.
   var opening_pairs = List<(u8, u8)>(), later_pairs: List<(u8, u8)> = [('\r', '\r')]
   for marker in markers {
+    sieve.alphabet.add(marker)
     if marker.size == 1 {
       sieve.first[marker[0] & 127] |= is_whole_marker
     } else {

@@ -5,8 +5,8 @@
 // which shows that it wasn't the start of a longer one.
 import ./alphabet { Alphabet }
 import ./modes { Mode, Rule, StackAction }
-import ./rulebook { Rulebook }
-import ./syntax { Language }
+import ./rulebook { Outcome, Rulebook }
+import ./syntax
 import ./tally { Kind }
 
 // A row is known by its number times this.
@@ -24,12 +24,65 @@ pub const flag_bits: u32 = 0xff
 // hope of a longer one, which have to be read again in whatever mode comes next.
 pub data Event { action: StackAction, unread: List<u8> }
 
+pub spec data State { mode: Mode, pending: List<u8> }
+
 pub type Table {
   pub readonly alphabet: Alphabet,
-  pub readonly book: ProofOnly<Rulebook>,
   cells: List<u32> = [],
   modes: List<Mode>,          // The first rows belong to these modes, with no bytes pending.
   events: List<Event?> = [],  // There's one for each row.
+  pub readonly book: ProofOnly<Rulebook>,
+  states: ProofOnly<List<State>>,  // There's one for each row, even before that's filled in.
+}
+
+// Every cell so far does what the rules say, for every byte in its class.
+pub spec fn Table.is_right(self) -> Bool {
+  @is_laid_out() and every row in 0..@events.size {
+    every byte: u8 {
+      outcome_of(@states, @events, @cell_in(row, byte), byte) == @due(row, byte)
+    }
+  }
+}
+
+spec fn Table.is_laid_out(self) -> Bool {
+  @cells.size == @events.size * @alphabet.size()
+    and @events.size <= @states.size
+    and @modes.size <= @states.size
+    and @modes.first() == :code
+    and (every row, mode in @modes { @states[row] == State { mode, pending: [] } })
+    and (every state in @states { @book.must_wait(state.mode, state.pending) })
+}
+
+spec fn Table.cell_in(self, row: Int, byte: u8) -> u32 {
+  @cells.get(row * @alphabet.size() + @alphabet.classes[byte]) else 0
+}
+
+spec fn Table.due(self, row: Int, byte: u8) -> Outcome {
+  require 0 <= row < @states.size
+
+  @book.feed(@states[row].mode, @states[row].pending + [byte])
+}
+
+// What a cell means. `unconsumed` is what it leaves to be read again if it has an event.
+spec fn outcome_of(states: [State], events: [Event?], cell: u32, unconsumed: u8) -> Outcome? {
+  (seen, is_line_ended) = (kind_seen(cell), (cell & ends_line) != 0)
+  if (cell & has_event) == 0 {
+    state = try states.get(cell / row_step)
+    return Outcome {
+      seen,
+      ends_line: is_line_ended,
+      action: :go(state.mode),
+      unread: state.pending,
+    }
+  }
+
+  some(some(event)) = events.get(cell / row_step) else return none
+  Outcome {
+    seen,
+    ends_line: is_line_ended,
+    action: :stack(event.action),
+    unread: event.unread + [unconsumed],
+  }
 }
 
 pub fn kind_seen(flags: u32) -> Kind {
@@ -48,11 +101,31 @@ table flag_for(kind: Kind) -> u32 {
   :code    => saw_code
 }
 
-// Returns the cells of the row that a cell leads to.
-pub fn Table.row_at(self, cell: u32) -> [u32] { @cells[@index(cell, 0)..][..@alphabet.size()] }
+// Returns a cell that leads to a row, and has no flags.
+inline fn start_of(number: Size) -> u32 {
+  claim result / row_step == number and (result & flag_bits) == 0
+  claim kind_seen(result) == :blank and (result & ends_line) == 0 and (result & has_event) == 0
 
-fn Table.index(self, cell: u32, class: Size) -> Int {
-  Int(cell / row_step) * @alphabet.size() + class
+  u32(number * row_step)
+}
+
+// Returns the cells of the row that a cell leads to.
+pub fn Table.row_at(self, cell: u32) -> [u32] {
+  claim result.size == @alphabet.size()
+  claim if @is_right() {
+    cell / row_step < @events.size and every byte: u8 {
+      outcome_of(@states, @events, result[@alphabet.classes[byte]], byte)
+        == @due(cell / row_step, byte)
+    }
+  }
+
+  row = @cells[Int(cell / row_step) * @alphabet.size()..][..@alphabet.size()]
+  prove every byte: u8 {
+    row[@alphabet.classes[byte]] == @cell_in(cell / row_step, byte)
+  }
+
+  prove if @is_right() { cell / row_step < @events.size }
+  row
 }
 
 // Returns the mode of a row that has no bytes pending.
@@ -64,64 +137,219 @@ pub fn Table.event_at(self, row: u32) -> read Event {
 
 // Returns the row of a mode with no bytes pending.
 pub fn Table.row_of(self, mode: Mode) -> u32 {
-  u32((@modes.find(mode) else panic("a rule leads to one of its language's modes")) * row_step)
+  claim (result & flag_bits) == 0 and @modes.get(result / row_step) == mode
+
+  start_of(@modes.find(mode) else panic("a rule leads to one of its language's modes"))
 }
 
-// A state with bytes pending, whose row is still to be filled in.
-type Pending { row: u32, mode_index: Size, bytes: [u8] }
+// A state whose row is being worked out.
+type Prefix { mode: Mode, bytes: List<u8> }
 
+type Row { cells: List<u32>, event: Event? = none }
+
+// Each row is worked out from rows that have fewer bytes pending, so they're added in that order.
 pub fn Table.new(book: Rulebook) -> Table {
-  claim result.book == book
+  proved require book.modes.first() == :code
+  claim result.book == book and result.is_right()
 
-  (language, all_modes, rules_by_mode) = (book.language, book.modes, book.rules)
-  markers = rules_by_mode.flat_map(rules => rules.map(rule => rule.marker))
-  var built = Table { alphabet: Alphabet(markers), modes: all_modes, book: proof_only(book) }
-  var pending = List<Pending>()
-  for _ in all_modes { _ = built.add_row() }
-
-  // First link each mode's markers into a trie. Until the rest is filled in, 0 means an empty cell.
-  for mode_index, rules in rules_by_mode {
-    for rule in rules {
-      var row = u32(mode_index * row_step)
-      for at, byte in rule.marker.bytes {
-        index = built.index(row, built.alphabet.classes[byte])
-        if built.cells[index] == 0 {
-          next = built.add_row()
-          built.cells[index] = next
-          pending.push(Pending { row: next, mode_index, bytes: rule.marker.bytes[..at + 1] })
-        }
-
-        row = built.cells[index]
-      }
-    }
+  var built = Table {
+    alphabet: alphabet_of(book),
+    modes: book.modes,
+    book: proof_only(book),
+    states: proof_only(book.modes.map(mode => State { mode, pending: [] })),
   }
 
-  // Each row is worked out from rows that have fewer bytes pending.
-  for mode in all_modes { built.fill_plain_row(language, mode) }
-  pending.sort_by_int(state => state.bytes.size)
-  for state in pending {
-    built.fill_pending_row(state, rules_by_mode[state.mode_index])
+  var prefixes = book.modes.map(mode => Prefix { mode, bytes: [] })
+  while built.events.size < prefixes.size {
+    invariant built.book == book and built.is_right() and suits(built.alphabet, book)
+    invariant built.has_states(prefixes)
+
+    prefix = prefixes[built.events.size]
+    var row = if prefix.bytes.is_empty() {
+      built.plain_row(book, prefix.mode)
+    } else {
+      built.pending_row(book, prefix)
+    }
+
+    built.link(book, prefix, edit row, edit prefixes)
+    built.add_row(row)
   }
 
   built
 }
 
-fn Table.add_row(edit self) -> u32 {
-  row = u32(@events.size * row_step)
-  @cells.grow_by(@alphabet.size(), 0)
-  @events.push(none)
-  row
+spec fn Table.has_states(self, prefixes: [Prefix]) -> Bool {
+  @states.size == prefixes.size and every i, prefix in prefixes { @states[i] == prefix.state() }
 }
 
-fn Table.fill_plain_row(edit self, language: Language, mode: Mode) {
-  row = @row_of(mode)
-  for class in 0..@alphabet.size() {
-    if @cells[@index(row, class)] != 0 { continue }
-    byte = @alphabet.examples[class]
-    next = modes.after_plain_byte(language, mode, byte)
-    @cells[@index(row, class)] =
-      (if next == mode { row } else { @row_of(next) }) | plain_flags(mode, byte)
+spec fn Prefix.state(self) -> State { State { mode: @mode, pending: @bytes } }
+
+spec fn suits(alphabet: Alphabet, book: Rulebook) -> Bool {
+  alphabet.singles_out('\n') and alphabet.singles_out('\r') and every rules in book.rules {
+    every rule in rules { alphabet.covers(rule.marker.bytes) }
   }
+}
+
+proof fn awaited_bytes_are_singled_out(
+  alphabet: Alphabet,
+  book: Rulebook,
+  mode: Mode,
+  bytes: [u8],
+) {
+  require suits(alphabet, book) and book.must_wait(mode, bytes)
+  claim alphabet.covers(bytes)
+
+  if book.rules_in(mode).first_where(rule => bytes.is_prefix_of(rule.marker.bytes)) is some(rule) {
+    prove alphabet.covers(rule.marker.bytes)
+    prove every i in 0..bytes.size { bytes[i] == rule.marker.bytes[i] }
+  }
+}
+
+fn alphabet_of(book: Rulebook) -> Alphabet {
+  claim suits(result, book)
+
+  var alphabet = Alphabet()
+  for i, rules in book.rules {
+    invariant alphabet.singles_out('\n') and alphabet.singles_out('\r')
+    invariant every done in book.rules[..i] {
+      every rule in done { alphabet.covers(rule.marker.bytes) }
+    }
+
+    for j, rule in rules {
+      invariant alphabet.singles_out('\n') and alphabet.singles_out('\r')
+      invariant every done in book.rules[..i] {
+        every each in done { alphabet.covers(each.marker.bytes) }
+      }
+
+      invariant every each in rules[..j] { alphabet.covers(each.marker.bytes) }
+
+      alphabet.add(rule.marker)
+    }
+  }
+
+  alphabet
+}
+
+// True if the table is ready for the row of this state.
+spec fn Table.awaits(self, book: Rulebook, state: State) -> Bool {
+  @book == book and @is_right() and suits(@alphabet, book) and @states.get(@events.size) == state
+}
+
+// True if the next row has the right cell for this byte.
+spec fn Table.suits_byte(self, row: Row, byte: u8) -> Bool {
+  row.cells.size == @alphabet.size()
+    and @events.size < @states.size
+    and outcome_of(@states, @events + [row.event], row.cells[@alphabet.classes[byte]], byte)
+      == @due(@events.size, byte)
+}
+
+fn Table.add_row(edit self, take row: Row) {
+  proved require @is_right() and every byte: u8 { @suits_byte(row, byte) }
+  claim @is_right()
+
+  spec before = self
+  spec added = row
+  @cells.append(take row.cells)
+  @events.push(take row.event)
+  prove every byte: u8 {
+    @cell_in(before.events.size, byte) == added.cells[@alphabet.classes[byte]]
+  }
+
+  prove every number in 0..before.events.size {
+    every byte: u8 { @cell_in(number, byte) == before.cell_in(number, byte) }
+  }
+}
+
+// Gives each byte that continues a marker a new state to lead to.
+fn Table.link(
+  edit self,
+  book: Rulebook,
+  prefix: Prefix,
+  edit row: Row,
+  edit prefixes: List<Prefix>,
+) {
+  proved require @awaits(book, prefix.state()) and @has_states(prefixes)
+  proved require every byte: u8 {
+    book.must_wait(prefix.mode, prefix.bytes + [byte]) or @suits_byte(row, byte)
+  }
+
+  proved require row.cells.size == @alphabet.size()
+  claim @is_right() and @has_states(prefixes) and every byte: u8 { @suits_byte(row, byte) }
+
+  next_bytes = continuations(book, prefix)
+  for at, next in next_bytes {
+    invariant @awaits(book, prefix.state()) and @has_states(prefixes)
+    invariant row.cells.size == @alphabet.size()
+    invariant every byte: u8 { next_bytes[at..].has(byte) or @suits_byte(row, byte) }
+
+    row.cells[@alphabet.classes[next]] = start_of(prefixes.size)
+    longer = Prefix { mode: prefix.mode, bytes: prefix.bytes + [next] }
+    prove book.must_wait(prefix.mode, longer.bytes)
+    proof awaited_bytes_are_singled_out(@alphabet, book, prefix.mode, longer.bytes)
+    prove @alphabet.singles_out(next) by { prove longer.bytes[prefix.bytes.size] == next }
+    prove @due(@events.size, next)
+      == Outcome { seen: :blank, ends_line: false, action: :go(prefix.mode), unread: longer.bytes }
+    @states = proof_only(@states + [longer.state()])
+    prefixes.push(longer)
+    prove @suits_byte(row, next)
+  }
+}
+
+fn continuations(book: Rulebook, prefix: Prefix) -> List<u8> {
+  claim every byte: u8 {
+    result.has(byte) == book.must_wait(prefix.mode, prefix.bytes + [byte])
+  }
+
+  var found = List<u8>()
+  rules = book.rules_for(prefix.mode)
+  for at, rule in rules {
+    invariant every byte: u8 {
+      found.has(byte)
+        == any each in rules[..at] { (prefix.bytes + [byte]).is_prefix_of(each.marker.bytes) }
+    }
+
+    prove every byte: u8 {
+      (prefix.bytes + [byte]).is_prefix_of(rule.marker.bytes)
+        == (rule.marker.get(prefix.bytes.size) == byte
+          and prefix.bytes.is_prefix_of(rule.marker.bytes))
+    }
+
+    next = rule.marker.get(prefix.bytes.size) else continue
+    if rule.marker.bytes.starts_with(prefix.bytes) { found.push_unique(next) }
+  }
+
+  found
+}
+
+// Works out the cells of a mode for the bytes that start no marker.
+fn Table.plain_row(self, book: Rulebook, mode: Mode) -> Row {
+  proved require @awaits(book, State { mode, pending: [] })
+  claim result.cells.size == @alphabet.size()
+  claim every byte: u8 { book.must_wait(mode, [byte]) or @suits_byte(result, byte) }
+
+  own_row = @row_of(mode)
+  var cells = List<u32>()
+  for class, byte in @alphabet.examples {
+    invariant cells.size == class
+    invariant every each: u8 {
+      if @alphabet.classes[each] < class {
+        outcome_of(@states, @events + [none], cells[@alphabet.classes[each]], each)
+          == book.plain_token(mode, each).outcome([each])
+      }
+    }
+
+    next = modes.after_plain_byte(book.language, mode, byte)
+    cells.push(
+      with_flags(if next == mode { own_row } else { @row_of(next) }, plain_flags(mode, byte))
+    )
+  }
+
+  prove every byte: u8 {
+    book.must_wait(mode, [byte])
+      or book.feed(mode, [byte]) == book.plain_token(mode, byte).outcome([byte])
+  }
+
+  Row { cells }
 }
 
 fn plain_flags(mode: Mode, byte: u8) -> u32 {
@@ -134,63 +362,141 @@ fn plain_flags(mode: Mode, byte: u8) -> u32 {
   }
 }
 
-// Fills in the cells for the bytes that continue no marker. Each does what the pending bytes turn
-// out to mean, and then what its own byte does from there.
-fn Table.fill_pending_row(edit self, state: Pending, rules: [Rule]) {
-  settled = @settle(state, rules)
-  for class in 0..@alphabet.size() {
-    if @cells[@index(state.row, class)] != 0 { continue }
-    @cells[@index(state.row, class)] = if (settled & has_event) != 0 {
-      settled
+// Adds the flags of an earlier cell.
+pub inline fn with_flags(cell: u32, earlier: u32) -> u32 {
+  claim result / row_step == cell / row_step
+  claim kind_seen(result)
+    == if kind_seen(earlier) == :code or kind_seen(cell) == :blank {
+      kind_seen(earlier)
     } else {
-      @follow(settled, class)
+      kind_seen(cell)
     }
-  }
+
+  claim ((result & ends_line) != 0) == ((cell & ends_line) != 0 or (earlier & ends_line) != 0)
+  claim ((result & has_event) != 0) == ((cell & has_event) != 0 or (earlier & has_event) != 0)
+
+  cell | (earlier & flag_bits)
 }
 
-// Takes one more step from a cell, and keeps its flags.
-fn Table.follow(self, cell: u32, class: Size) -> u32 {
-  @cells[@index(cell, class)] | (cell & flag_bits)
+// Works out the cells for the bytes that continue no marker. Each does what the pending bytes turn
+// out to mean, and then what its own byte does from there.
+fn Table.pending_row(self, book: Rulebook, prefix: Prefix) -> Row {
+  proved require @awaits(book, prefix.state()) and prefix.bytes.size > 0
+  claim result.cells.size == @alphabet.size()
+  claim every byte: u8 {
+    book.must_wait(prefix.mode, prefix.bytes + [byte]) or @suits_byte(result, byte)
+  }
+
+  (settled, event) = @settle(book, prefix)
+  spec first = book.token(prefix.mode, prefix.bytes).outcome(prefix.bytes)
+  prove every byte: u8 {
+    book.must_wait(prefix.mode, prefix.bytes + [byte])
+      or @due(@events.size, byte) == book.feed_more(book.feed_more(first, []), [byte])
+  } by {
+    rulebook.byte_settles(book, prefix.mode, prefix.bytes, byte)
+    rulebook.more_feeds_add_up(book, first, [], [byte])
+  }
+
+  if event is not none {
+    cell = with_flags(start_of(@events.size) | has_event, settled)
+    prove cell / row_step == @events.size and (cell & has_event) != 0
+    prove every byte: u8 {
+      outcome_of(@states, @events + [event], cell, byte)
+        == book.feed_more(book.feed_more(first, []), [byte])
+    }
+
+    return Row { cells: List.filled(@alphabet.size(), cell), event }
+  }
+
+  cells = @row_at(settled).map(cell => with_flags(cell, settled))
+  prove every byte: u8 {
+    outcome_of(@states, @events, cells[@alphabet.classes[byte]], byte)
+      == book.feed_more(book.feed_more(first, []), [byte])
+  }
+
+  prove every byte: u8 {
+    outcome_of(@states, @events + [none], cells[@alphabet.classes[byte]], byte)
+      == book.feed_more(book.feed_more(first, []), [byte])
+  }
+
+  Row { cells }
+}
+
+// What a cell and its event say that some bytes did.
+spec fn Table.settled_as(self, cell: u32, event: Event?) -> Outcome? {
+  if (cell & ends_line) != 0 { return none }
+  if event is some(raised) {
+    return Outcome {
+      seen: kind_seen(cell),
+      ends_line: false,
+      action: :stack(raised.action),
+      unread: raised.unread,
+    }
+  }
+
+  if (cell & has_event) != 0 { none } else { outcome_of(@states, @events, cell, 0) }
 }
 
 // Returns the cell that a state's bytes lead to, given that no longer marker starts where they do.
-// If that depends on the stack, it gives the state an event.
-fn Table.settle(edit self, state: Pending, rules: [Rule]) -> u32 {
-  mode = @modes[state.mode_index]
-  first = first_token(mode, rules, state.bytes)
-  rest = state.bytes[first.size..]
-  var cell = flag_for(first.kind)
-  match first.action {
-    :stack(action) => return @defer(state.row, cell, Event { action, unread: rest })
-    :go(next) => {
-      cell |= @row_of(next)
-      if mode is :code and next is :string(_) | :block_comment(_) { cell |= saw_opening }
-    }
+// If that depends on the stack, it returns an event, and only the cell's flags count.
+fn Table.settle(self, book: Rulebook, prefix: Prefix) -> (u32, Event?) {
+  proved require @awaits(book, prefix.state()) and prefix.bytes.size > 0
+  claim @settled_as(result.0, result.1)
+    == book.feed_more(book.token(prefix.mode, prefix.bytes).outcome(prefix.bytes), [])
+
+  proof rulebook.line_feeds_stand_alone(book, prefix.mode, prefix.bytes)
+  first = first_token(book, prefix.mode, prefix.bytes)
+  rest = prefix.bytes[first.size..]
+  next = match first.action {
+    :stack(action) => return (flag_for(first.kind), Event { action, unread: rest })
+    :go(mode) => mode
   }
 
+  is_opening = prefix.mode is :code and next is :string(_) | :block_comment(_)
+  var cell =
+    with_flags(@row_of(next), flag_for(first.kind) | if is_opening { saw_opening } else { 0 })
   for at, byte in rest {
-    cell = @follow(cell, @alphabet.classes[byte])
+    invariant @settled_as(cell, none) == book.feed(next, rest[..at]).after(first.kind)
+
+    proof rulebook.feeds_add_up(book, next, rest[..at], [byte])
+    proof rulebook.line_goes_on(book, next, rest[..at + 1])
+    prove rest[..at] + [byte] == rest[..at + 1]
+    cell = with_flags(@row_at(cell)[@alphabet.classes[byte]], cell)
+    prove outcome_of(@states, @events, cell, byte)
+      == book.feed(next, rest[..at + 1]).after(first.kind)
     if (cell & has_event) != 0 {
-      inner = @event_at(cell & ~flag_bits)
-      return @defer(state.row, cell, Event { ..inner, unread: inner.unread + rest[at..] })
+      inner = @event_at(cell)
+      proof rulebook.feeds_add_up(book, next, rest[..at + 1], rest[at + 1..])
+      prove rest[..at + 1] + rest[at + 1..] == rest
+      prove inner.unread + [byte] + rest[at + 1..] == inner.unread + rest[at..]
+      return (cell, Event { ..inner, unread: inner.unread + rest[at..] })
     }
   }
 
-  cell
-}
-
-fn Table.defer(edit self, row: u32, flags: u32, take event: Event) -> u32 {
-  @events[row / row_step] = event
-  row | (flags & flag_bits) | has_event
+  (cell, none)
 }
 
 type Token { size: Size, kind: Kind, action: modes.Action }
 
+spec fn Token.matches(self, other: rulebook.Token) -> Bool {
+  @size == other.size and @kind == other.kind and @action == other.action
+}
+
 // Pending bytes begin with their longest marker, or else with one plain byte. That byte is visible,
 // since a marker begins with it, and so it doesn't end any mode that has markers.
-fn first_token(mode: Mode, rules: [Rule], bytes: [u8]) -> Token {
+fn first_token(book: Rulebook, mode: Mode, bytes: [u8]) -> Token {
+  proved require bytes.size > 0 and book.must_wait(mode, bytes)
+  claim result.matches(book.token(mode, bytes))
+
+  rules = book.rules_for(mode)
   var longest: Token? = none
-  for rule in rules {
+  for at, rule in rules {
+    invariant match rulebook.longest(rules[..at], bytes) {
+      some(best) => longest
+        == Token { size: best.marker.size, kind: best.kind, action: best.action }
+      none => longest is none
+    }
+
     if rule.marker.size > (longest?.size else 0) and bytes.starts_with(rule.marker) {
       longest = Token { size: rule.marker.size, kind: rule.kind, action: rule.action }
     }

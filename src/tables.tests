@@ -6,7 +6,10 @@ fn compiled(directives: Str) -> Table {
 
 fn Table.cell_after(self, text: Str) -> u32 {
   var cell: u32 = 0
-  for byte in text.bytes { cell = @follow(cell, @alphabet.classes[byte]) }
+  for byte in text.bytes {
+    cell = with_flags(@row_at(cell)[@alphabet.classes[byte]], cell)
+  }
+
   cell
 }
 

@@ -2,7 +2,7 @@
 import ./modes
 import ./rulebook { Rulebook }
 import ./syntax { Language, Marker }
-import ./tables { Table }
+import ./tables { State, Table }
 
 // A language, and the marker that ends it if it's embedded in another. That marker competes with
 // the language's own, so each context has its own table.
@@ -49,6 +49,12 @@ pub fn Compiled.guest_context(self, host: Size, embedding: Size) -> Size {
 // These have a value for any number, even one that isn't a context's.
 pub spec fn Compiled.rulebook(self, context: Size) -> Rulebook {
   if context < @tables.size { @tables[context].book } else { Rulebook.empty() }
+}
+
+pub spec fn Compiled.state_at(self, context: Size, cell: u32) -> State {
+  claim @rulebook(context).must_wait(result.mode, result.pending)
+
+  @tables.get(context)?.state_at(cell) else State { mode: :code, pending: [] }
 }
 
 pub spec fn Compiled.language_of(self, context: Size) -> Size {

@@ -39,7 +39,6 @@ type Meaning = at(Place) | waiting(then: State)
 
 pub type Machine {
   pub readonly sieve: Sieve,
-  language: Size,
   cells: List<u32>,              // The first row means nothing, and stays empty.
   meanings: List<Meaning> = [],  // There's one for each of the other rows.
   states: Map<Meaning, State> = Map(),
@@ -47,7 +46,7 @@ pub type Machine {
 }
 
 pub fn Machine.new(compiled: Compiled, language: Size) -> Machine {
-  var machine = Machine { sieve: Sieve(compiled, language), language, cells: [] }
+  var machine = Machine { sieve: Sieve(compiled, language), cells: [] }
   machine.cells.grow_by(machine.row_size(), 0)
   machine
 }
@@ -166,9 +165,9 @@ fn Machine.learn(edit self, compiled: Compiled, state: State, symbol: Symbol) ->
     :waiting(then) => return (if bytes.has('\n') { then } else { state }) << tag_size
   }
 
-  step = try scanner.step(compiled, @language, place, bytes)
+  step = try scanner.step(compiled, place, bytes)
   var tag: Tag = if step.has_opened { flag_for(:string_or_comment) } else { 0 }
-  for depth in step.old_frames..step.to.guests.size { tag |= flag_for(:frame(depth)) }
+  for depth in step.old_frames..step.to.hosts.size { tag |= flag_for(:frame(depth)) }
   if step.ended is some(line) { tag |= try @number_of(line) }
   ((try @state_of(:at(step.to))) << tag_size) | tag
 }

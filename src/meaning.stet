@@ -33,16 +33,24 @@ pub spec fn Position.given(self, text: [u8]) -> Position {
 // `lines` has each line that ended on the way.
 pub spec data Reading { lines: List<Line>, to: Position }
 
+pub spec fn Reading.after(self, earlier: [Line]) -> Reading {
+  Reading { lines: earlier + @lines, to: @to }
+}
+
+pub spec fn ends_with(text: [u8], end: [u8]) -> Bool {
+  end.size <= text.size and text[text.size - end.size..] == end
+}
+
 // Takes tokens until it would have to see more of the text.
 pub spec fn read(compiled: Compiled, from: Position) -> Reading {
   decreases from.unread.size
+  claim ends_with(from.unread, result.to.unread)
 
   book = compiled.rulebook(from.context)
   if book.must_wait(from.mode, from.unread) { return Reading { lines: [], to: from } }
   token = book.token(from.mode, from.unread)
   first = from.step(compiled, token.kind, token.action, from.unread[0] == '\n')
-  rest = read(compiled, Position { ..first.to, unread: from.unread[token.size..] })
-  Reading { lines: first.lines + rest.lines, to: rest.to }
+  read(compiled, Position { ..first.to, unread: from.unread[token.size..] }).after(first.lines)
 }
 
 pub spec fn Position.step(
@@ -96,8 +104,7 @@ pub proof fn cuts_are_ignored(compiled: Compiled, from: Position, more: [u8]) {
   decreases from.unread.size
   claim {
     first = read(compiled, from)
-    rest = read(compiled, first.to.given(more))
-    read(compiled, from.given(more)) == Reading { lines: first.lines + rest.lines, to: rest.to }
+    read(compiled, from.given(more)) == read(compiled, first.to.given(more)).after(first.lines)
   }
 
   book = compiled.rulebook(from.context)
@@ -123,4 +130,35 @@ pub proof fn each_line_ends_once(compiled: Compiled, from: Position) {
     prove from.unread == from.unread[..token.size] + from.unread[token.size..]
     each_line_ends_once(compiled, Position { ..first.to, unread: from.unread[token.size..] })
   }
+}
+
+// The tokens that one cell of a table covers can be taken in a single step.
+pub proof fn feeding_is_reading(compiled: Compiled, from: Position, more: [u8]) {
+  decreases from.unread.size
+  claim {
+    outcome = compiled.rulebook(from.context).feed(from.mode, from.unread)
+    first = from.step(compiled, outcome.seen, outcome.action, outcome.ends_line)
+    read(compiled, from.given(more))
+      == read(compiled, Position { ..first.to, unread: outcome.unread + more }).after(first.lines)
+  }
+
+  book = compiled.rulebook(from.context)
+  if not book.must_wait(from.mode, from.unread) {
+    rulebook.token_is_settled(book, from.mode, from.unread, more)
+    token = book.token(from.mode, from.unread)
+    first = from.step(compiled, token.kind, token.action, from.unread[0] == '\n')
+    prove (from.unread + more)[token.size..] == from.unread[token.size..] + more
+    feeding_is_reading(compiled, Position { ..first.to, unread: from.unread[token.size..] }, more)
+  }
+}
+
+pub proof fn endings_grow(text: [u8], end: [u8], more: [u8], later_end: [u8]) {
+  require ends_with(text, end) and ends_with(end + more, later_end)
+  claim ends_with(text + more, later_end)
+}
+
+pub proof fn endings_shrink(earlier: [u8], text: [u8], at: Int, end: [u8]) {
+  require 0 <= at < text.size and ends_with(earlier + text[..at + 1], end + [text[at]])
+  claim ends_with(earlier + text[..at], end)
+  claim if end.size <= at { end + text[at..] == text[at - end.size..] }
 }

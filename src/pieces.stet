@@ -80,14 +80,14 @@ fn Task.read_piece(self, number: Size, edit counter: Counter, edit scanner: Scan
 
 fn Task.guess_and_read(self, number: Size, likely: Place, edit counter: Counter) -> Piece {
   start = number * @sizes.piece
-  var scout = Scanner.at(@compiled, @language, likely)
+  var scout = Scanner.at(@compiled, likely)
   if start > 0 {
     line_start = counter.next_line_start(@file, max(start - @sizes.run_up, 0), start)
     counter.read(@compiled, @language, @file, line_start, start, edit scout)
   }
 
   from = scout.place(@compiled) else return :unread
-  var scanner = Scanner.at(@compiled, @language, from)
+  var scanner = Scanner.at(@compiled, from)
   @read_piece(number, edit counter, edit scanner)
   :guessed(from, scanner)
 }

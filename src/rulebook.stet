@@ -176,6 +176,17 @@ pub proof fn line_goes_on(book: Rulebook, mode: Mode, bytes: [u8]) {
   }
 }
 
+pub proof fn events_end_no_line(book: Rulebook, mode: Mode, bytes: [u8]) {
+  decreases bytes.size
+  claim if book.feed(mode, bytes).ends_line { book.feed(mode, bytes).action is :go(_) }
+
+  line_feeds_stand_alone(book, mode, bytes)
+  if not book.must_wait(mode, bytes) {
+    token = book.token(mode, bytes)
+    if token.action is :go(next) { events_end_no_line(book, next, bytes[token.size..]) }
+  }
+}
+
 // A byte that continues no marker settles what the bytes before it begin with.
 pub proof fn byte_settles(book: Rulebook, mode: Mode, bytes: [u8], byte: u8) {
   require bytes.size > 0 and not book.must_wait(mode, bytes + [byte])

@@ -1,9 +1,11 @@
 // Runs a file through its language's table, a chunk at a time.
 import ./compiled { Compiled }
+import ./meaning { Position, Reading, ends_with, read }
 import ./modes { Mode, StackAction }
 import ./syntax { Marker }
-import ./tables { Table, ends_line, flag_bits, has_event, saw_opening }
+import ./tables { Table, ends_line, flag_bits, has_event, saw_opening, stop_bits }
 import ./tally { Counts, Kind, Line, Tally }
+import ./rulebook
 
 pub type Construct = string | comment | embedded(language: Text)
 
@@ -13,8 +15,8 @@ pub data Unclosed { construct: Construct, line_number: Int, close: Marker, depth
 
 pub data Scan { by_language: List<Counts>, unclosed: List<Unclosed> }
 
-// An embedded language that hasn't ended yet. `host` and `guest` are contexts.
-type Frame { host: u32, guest: u32, line_number: Int }
+// An embedded language that hasn't ended yet. `host` is the context that it will return to.
+type Frame { host: Size, line_number: Int }
 
 // It's given the tables with each call, and doesn't borrow them, so that it can move between cores.
 pub type Scanner {
@@ -28,14 +30,71 @@ pub type Scanner {
   opened_on: Int = 0,       // The line on which the latest string or block comment began.
   inner_comments: Int = 0,  // How many comments are open inside the outermost one.
 }
+  claim (@cell & stop_bits) == 0
+
+// Where the scanner is, in the terms of meaning.stet.
+pub spec fn Scanner.position(self, compiled: Compiled) -> Position {
+  hosts = @frames.map(frame => frame.host)
+  position_of(compiled, hosts, @context, @cell, @inner_comments, @line)
+}
+
+spec fn position_of(
+  compiled: Compiled,
+  hosts: [Size],
+  context: Size,
+  cell: u32,
+  inner_comments: Int,
+  line: Line,
+) -> Position {
+  state = compiled.state_at(context, cell)
+  known = if line.kind == :blank { Line {} } else { line }
+  before_flags = Position {
+    hosts,
+    context,
+    mode: state.mode,
+    inner_comments,
+    line: known,
+    unread: state.pending,
+  }
+
+  before_flags.after_seeing(compiled, tables.kind_seen(cell))
+}
+
+pub spec fn Scanner.count_of(self, line: Line) -> Int { tally.counted(@tally.by_language, line) }
+
+// True if the scanner has counted just these lines since it was `before`.
+pub spec fn Scanner.has_counted(self, before: Scanner, lines: [Line]) -> Bool {
+  every line: Line {
+    @count_of(line) == before.count_of(line) + lines.count_of(line)
+  }
+}
+
+// True if the scanner is what `before` should become by reading this text.
+pub spec fn Scanner.has_read(self, before: Scanner, compiled: Compiled, text: [u8]) -> Bool {
+  @has_followed(before, compiled, read(compiled, before.position(compiled).given(text)))
+    and @is_mid_line == if text.last() is some(byte) { byte != '\n' } else { before.is_mid_line }
+}
+
+pub spec fn Scanner.has_followed(
+  self,
+  before: Scanner,
+  compiled: Compiled,
+  reading: Reading,
+) -> Bool {
+  @position(compiled) == reading.to and @has_counted(before, reading.lines)
+}
 
 pub fn Scanner.new(compiled: Compiled, language: Size) -> Scanner {
   require language < compiled.languages.size
+  claim result.position(compiled) == Position.start(language) and not result.is_mid_line
+  claim every line: Line { result.count_of(line) == 0 }
 
   Scanner { context: language, tally: Tally(compiled.languages.size) }
 }
 
 pub fn Scanner.add(edit self, compiled: Compiled, chunk: [u8]) {
+  claim @has_read(old self, compiled, chunk)
+
   if chunk.last() is some(byte) { @is_mid_line = byte != '\n' }
   @run(compiled, chunk)
 }
@@ -54,52 +113,122 @@ fn Scanner.current(self, compiled: Compiled) -> read Table { compiled.tables[@co
 
 fn Scanner.language(self, compiled: Compiled) -> Size { compiled.contexts[@context].language }
 
-fn Scanner.run(edit self, compiled: Compiled, bytes: [u8]) {
-  var at = 0
-  while at < bytes.size {
-    (at, @cell) = advance(@current(compiled), @cell, bytes, at)
-    if (@cell & has_event) != 0 {
-      event = compiled.tables[@context].event_at(@cell & ~flag_bits)
-      @apply(compiled, event.action)
+// The context that's inside this many embedded languages.
+fn Scanner.context_at(self, depth: Size) -> Size { @frames.get(depth)?.host else @context }
 
-      // The unread bytes come just before the one that raised the event, unless they began in an
-      // earlier chunk. While those are run again none can be missing, so this recurses only once.
-      at -= 1
-      if event.unread.size <= at { at -= event.unread.size } else { @run(compiled, event.unread) }
-    } else if (@cell & ends_line) != 0 {
-      @end_line(compiled)
+fn Scanner.run(edit self, compiled: Compiled, bytes: [u8]) {
+  spec start = (old self).position(compiled)
+  spec whole = read(compiled, start.given(bytes))
+  claim @has_followed(old self, compiled, whole) and @is_mid_line == old @is_mid_line
+
+  var at: Size = 0
+  spec var lines = List<Line>()
+  while at < bytes.size {
+    invariant at <= bytes.size
+      and @is_mid_line == old @is_mid_line
+      and @has_counted(old self, lines)
+    invariant whole == read(compiled, @position(compiled).given(bytes[at..])).after(lines)
+    invariant ends_with(start.unread + bytes[..at], @position(compiled).unread)
+
+    spec before = self
+    spec from = at
+    spec known = @position(compiled)
+    (end, unread) = @run_to_stop(compiled, bytes, at)
+    spec outcome =
+      compiled.rulebook(known.context).feed(known.mode, known.unread + bytes[from..end])
+    spec lines += known.step(compiled, outcome.seen, outcome.action, outcome.ends_line).lines
+    proof meaning.feeding_is_reading(compiled, known.given(bytes[from..end]), bytes[end..])
+    prove known.unread + bytes[from..end] + bytes[end..] == known.unread + bytes[from..]
+    proof meaning.endings_grow(
+      start.unread + bytes[..from],
+      known.unread,
+      bytes[from..end],
+      outcome.unread,
+    )
+    prove start.unread + bytes[..from] + bytes[from..end] == start.unread + bytes[..end]
+    prove whole
+      == read(compiled, Position { ..@position(compiled), unread: outcome.unread + bytes[end..] })
+        .after(lines)
+    at = end
+    again = unread else continue
+
+    // The unread bytes come just before the one that raised the event, unless they began in an
+    // earlier chunk. While those are run again none can be missing, so this recurses only once.
+    at -= 1
+    proof meaning.endings_shrink(start.unread, bytes, at, again)
+    prove outcome.unread + bytes[end..] == again + bytes[at..]
+    if again.size <= at {
+      prove again + bytes[at..] == bytes[at - again.size..]
+      at -= again.size
+    } else {
+      spec replay = @position(compiled).given(again)
+      proof meaning.cuts_are_ignored(compiled, replay, bytes[at..])
+      @run(compiled, again)
+      spec lines += read(compiled, replay).lines
     }
   }
 }
 
-// Looks up bytes until one ends a line or raises an event. Returns the position after that byte,
-// and its cell with all the flags so far.
-fn advance(current: Table, start: u32, bytes: [u8], from: Size) -> (Int, u32) {
-  var cell = start, at = from
-  while at < bytes.size and (cell & (ends_line | has_event)) == 0 {
-    row = current.row_at(cell)
-    flags = cell & flag_bits
+// Reads to the end of a line or to an event, and deals with that. Returns the position that it
+// reached, and if there was an event, the bytes before the last one that have to be read again.
+inline fn Scanner.run_to_stop(
+  edit self,
+  compiled: Compiled,
+  bytes: [u8],
+  from: Size,
+) -> (Size, [u8]?) {
+  from compiled
 
-    // Most bytes change nothing. While the row stays the same, no lookup has to wait for the one
-    // before it, so the processor can overlap them.
-    before = cell
-    while at < bytes.size {
-      cell = row[current.alphabet.classes[bytes[at]]] | flags
-      at += 1
-      if cell != before { break }
-    }
+  proved require from < bytes.size
+  claim from < result.0 <= bytes.size and @is_mid_line == old @is_mid_line
+  claim {
+    known = (old self).position(compiled)
+    outcome =
+      compiled.rulebook(known.context).feed(known.mode, known.unread + bytes[from..result.0])
+    first = known.step(compiled, outcome.seen, outcome.action, outcome.ends_line)
+    unread = if result.1 is not none { [] } else { outcome.unread }
+    @has_followed(old self, compiled, Reading { ..first, to: Position { ..first.to, unread } })
+      and if result.1 is some(again) { outcome.unread == again + [bytes[result.0 - 1]] }
   }
 
-  (at, cell)
+  spec known = @position(compiled)
+  current = compiled.tables[@context]
+  (end, cell) = current.advance(@cell, bytes, from)
+  spec outcome = current.book.feed(known.mode, known.unread + bytes[from..end])
+  proof rulebook.events_end_no_line(current.book, known.mode, known.unread + bytes[from..end])
+  @cell = tables.without_stops(cell)
+  spec seen = known.after_seeing(compiled, outcome.seen)
+  prove @position(compiled) == Position {
+    ..seen,
+    mode: current.state_at(cell).mode,
+    unread: current.state_at(cell).pending,
+  }
+
+  if (cell & has_event) != 0 {
+    event = current.event_at(cell)
+    @apply(compiled, event.action)
+    return (end, event.unread)
+  }
+
+  if (cell & ends_line) != 0 { @end_line(compiled) }
+  (end, none)
 }
 
 fn Scanner.collect_flags(edit self, compiled: Compiled) {
+  claim @position(compiled) == (old self).position(compiled) and (@cell & flag_bits) == 0
+  claim @line == @position(compiled).whole_line(compiled)
+  claim @tally == old @tally and @is_mid_line == old @is_mid_line
+
   @line = @line.followed_by(Line { kind: tables.kind_seen(@cell), language: @language(compiled) })
   if (@cell & saw_opening) != 0 { @opened_on = @line_number }
-  @cell &= ~flag_bits
+  @cell = tables.without_flags(@cell)
 }
 
 fn Scanner.end_line(edit self, compiled: Compiled) {
+  spec known = (old self).position(compiled)
+  claim @position(compiled) == Position { ..known, line: Line {} }
+  claim @has_counted(old self, [known.whole_line(compiled)]) and @is_mid_line == old @is_mid_line
+
   @collect_flags(compiled)
   @tally.count(@line)
   @line = Line {}
@@ -107,6 +236,10 @@ fn Scanner.end_line(edit self, compiled: Compiled) {
 }
 
 fn Scanner.apply(edit self, compiled: Compiled, action: StackAction) {
+  spec due = (old self).position(compiled).after_action(compiled, :stack(action))
+  claim @position(compiled) == Position { ..due, unread: [] }
+  claim @tally == old @tally and @is_mid_line == old @is_mid_line
+
   @collect_flags(compiled)
   next: Mode = match action {
     :nest_comment(i) => {
@@ -120,7 +253,7 @@ fn Scanner.apply(edit self, compiled: Compiled, action: StackAction) {
     }
     :enter_guest(i) => {
       guest = compiled.guest_context(@context, i)
-      @frames.push(Frame { host: u32(@context), guest: u32(guest), line_number: @line_number })
+      @frames.push(Frame { host: @context, line_number: @line_number })
       @context = guest
       :code
     }
@@ -136,15 +269,16 @@ fn Scanner.apply(edit self, compiled: Compiled, action: StackAction) {
 
 // Frames of the same context are reported together, since a file can have millions.
 fn Scanner.unclosed_guests(self, compiled: Compiled) -> List<Unclosed> {
-  var by_context = Map<u32, Unclosed>()
-  for frame in @frames {
-    if edit by_context.get(frame.guest) is some(outermost) {
+  var by_context = Map<Size, Unclosed>()
+  for depth, frame in @frames {
+    guest = @context_at(depth + 1)
+    if edit by_context.get(guest) is some(outermost) {
       outermost.depth += 1
       continue
     }
 
-    context = compiled.contexts[frame.guest]
-    by_context[frame.guest] = Unclosed {
+    context = compiled.contexts[guest]
+    by_context[guest] = Unclosed {
       construct: :embedded(compiled.languages[context.language].name),
       line_number: frame.line_number,
       close: context.close else panic("a guest has a closing marker"),
@@ -171,23 +305,30 @@ fn Scanner.unclosed_string_or_comment(self, compiled: Compiled) -> List<Unclosed
 pub const max_place_frames = 4
 const max_place_comments = 7
 
-// All that decides what a scanner does next. `guests` has the context of each frame.
-pub data Place { guests: List<u32> = [], row: u32 = 0, inner_comments: Int = 0, line: Line }
+// All that decides what a scanner does next. `hosts` has the context of each frame.
+pub data Place {
+  hosts: List<Size> = [],
+  context: Size,
+  row: u32 = 0,
+  inner_comments: Int = 0,
+  line: Line,
+} where (row & flag_bits) == 0
 
 pub fn Scanner.place(edit self, compiled: Compiled) -> Place? {
   if @frames.size > max_place_frames or @inner_comments > max_place_comments { return none }
   @collect_flags(compiled)
   Place {
-    guests: @frames.map(frame => frame.guest),
+    hosts: @frames.map(frame => frame.host),
+    context: @context,
     row: @cell,
     inner_comments: @inner_comments,
     line: @line,
   }
 }
 
-// Starts partway through a file of this language. Whatever is open there began on line 0.
-pub fn Scanner.at(compiled: Compiled, language: Size, place: Place) -> Scanner {
-  var scanner = Scanner(compiled, language)
+// Starts partway through a file. Whatever is open there began on line 0.
+pub fn Scanner.at(compiled: Compiled, place: Place) -> Scanner {
+  var scanner = Scanner { context: place.context, tally: Tally(compiled.languages.size) }
   scanner.jump(place, _ => 1)
   scanner
 }
@@ -195,10 +336,17 @@ pub fn Scanner.at(compiled: Compiled, language: Size, place: Place) -> Scanner {
 // Takes in what `later` has read, which is some text that followed from this scanner's place.
 pub fn Scanner.continue_with(edit self, later: Scanner) {
   lines_before = @line_number - 1
-  @frames.truncate(later.old_frames())
-  for frame in later.frames[later.old_frames()..] {
-    @frames.push(Frame { ..frame, line_number: lines_before + frame.line_number })
-  }
+  @frames = List.filled_by(later.frames.size, depth => {
+    Frame { host, line_number } = later.frames[depth]
+    Frame {
+      host,
+      line_number: if line_number == 0 {
+        @frames[depth].line_number
+      } else {
+        lines_before + line_number
+      },
+    }
+  })
 
   if later.opened_on > 0 { @opened_on = lines_before + later.opened_on }
   @line_number = lines_before + later.line_number
@@ -217,9 +365,10 @@ const lasting_lines = 100
 pub fn Scanner.likely_place(self, compiled: Compiled) -> Place {
   lasting = @frames.first_items(max_place_frames)
     .count(frame => @line_number - frame.line_number >= lasting_lines)
-  context = @frames.get(lasting)?.host else @context
+  context = @context_at(lasting)
   Place {
-    guests: @frames[..lasting].map(frame => frame.guest),
+    hosts: @frames[..lasting].map(frame => frame.host),
+    context,
     line: Line { language: compiled.contexts[context].language },
   }
 }
@@ -228,9 +377,9 @@ pub fn Scanner.likely_place(self, compiled: Compiled) -> Place {
 // `old_frames` of the frames were there all along.
 pub data Step { to: Place, ended: Line?, has_opened: Bool, old_frames: Size }
 
-// Runs bytes that end at most one line, from a place in a file of the given language.
-pub fn step(compiled: Compiled, language: Size, from: Place, bytes: [u8]) -> Step? {
-  var scanner = Scanner.at(compiled, language, from)
+// Runs bytes that end at most one line.
+pub fn step(compiled: Compiled, from: Place, bytes: [u8]) -> Step? {
+  var scanner = Scanner.at(compiled, from)
   scanner.add(compiled, bytes)
   to = try scanner.place(compiled)
 
@@ -265,16 +414,15 @@ pub type Opening = string_or_comment | frame(Size)
 pub fn Scanner.jump(edit self, place: Place, lines_since: fn(Opening) -> Size?) {
   if lines_since(:string_or_comment) is some(lines) { @opened_on = @line_number - lines }
 
-  @context = @frames.first()?.host else @context
-  @frames.truncate(place.guests.size)
-  for depth, guest in place.guests {
-    if lines_since(:frame(depth)) is some(lines) {
-      @frames.truncate(depth)
-      @frames.push(Frame { host: u32(@context), guest, line_number: @line_number - lines })
-    }
+  @frames = List.filled_by(place.hosts.size, depth => Frame {
+    host: place.hosts[depth],
+    line_number: if lines_since(:frame(depth)) is some(lines) {
+      @line_number - lines
+    } else {
+      @frames[depth].line_number
+    },
+  })
 
-    @context = guest
-  }
-
-  (@cell, @inner_comments, @line) = (place.row, place.inner_comments, place.line)
+  (@context, @cell) = (place.context, place.row)
+  (@inner_comments, @line) = (place.inner_comments, place.line)
 }

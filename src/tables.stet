@@ -110,7 +110,7 @@ inline fn start_of(number: Size) -> u32 {
 }
 
 // Returns the cells of the row that a cell leads to.
-pub fn Table.row_at(self, cell: u32) -> [u32] {
+fn Table.row_at(self, cell: u32) -> [u32] {
   claim result.size == @alphabet.size()
   claim if @is_right() {
     cell / row_step < @events.size and every byte: u8 {
@@ -128,8 +128,87 @@ pub fn Table.row_at(self, cell: u32) -> [u32] {
   row
 }
 
+pub spec fn Table.state_at(self, cell: u32) -> State {
+  @states.get(cell / row_step) else State { mode: :code, pending: [] }
+}
+
+// A cell with either of these flags needs the scanner's attention.
+pub const stop_bits = ends_line | has_event
+
+pub inline fn without_stops(cell: u32) -> u32 {
+  claim result / row_step == cell / row_step and kind_seen(result) == kind_seen(cell)
+  claim (result & stop_bits) == 0
+
+  cell & ~stop_bits
+}
+
+pub inline fn without_flags(cell: u32) -> u32 {
+  claim result / row_step == cell / row_step and kind_seen(result) == :blank
+  claim (result & flag_bits) == 0 and (result & stop_bits) == 0
+
+  cell & ~flag_bits
+}
+
+// True if reading these bytes from the cell `start` leads to `cell`.
+pub spec fn Table.leads_to(self, start: u32, bytes: [u8], cell: u32) -> Bool {
+  last = bytes.last() else return cell == start
+  outcome_of(@states, @events, cell, last) == @outcome_from(start, bytes)
+}
+
+pub spec fn Table.outcome_from(self, start: u32, bytes: [u8]) -> Outcome {
+  state = @state_at(start)
+  @book.feed(state.mode, state.pending + bytes).after(kind_seen(start))
+}
+
+// Looks up bytes until one ends a line or raises an event. Returns the position after that byte,
+// and its cell with all the flags so far.
+pub fn Table.advance(self, start: u32, bytes: [u8], from: Size) -> (Size, u32) {
+  proved require @is_right() and from < bytes.size and (start & stop_bits) == 0
+  claim from < result.0 <= bytes.size and @leads_to(start, bytes[from..result.0], result.1)
+
+  var cell = start, at = from
+  while at < bytes.size and (cell & stop_bits) == 0 {
+    invariant from <= at <= bytes.size and @leads_to(start, bytes[from..at], cell)
+
+    row = @row_at(cell)
+
+    // Most bytes change nothing. While the row stays the same, no lookup has to wait for the one
+    // before it, so the processor can overlap them.
+    before = cell
+    while at < bytes.size {
+      invariant cell == before
+      invariant from <= at <= bytes.size and @leads_to(start, bytes[from..at], cell)
+
+      cell = with_flags(row[@alphabet.classes[bytes[at]]], before)
+      proof one_more_byte(self, start, bytes[from..at], before, bytes[at], cell)
+      prove bytes[from..at] + [bytes[at]] == bytes[from..at + 1]
+      at += 1
+      if cell != before { break }
+    }
+  }
+
+  (at, cell)
+}
+
+proof fn one_more_byte(built: Table, start: u32, bytes: [u8], cell: u32, byte: u8, next: u32) {
+  require built.leads_to(start, bytes, cell) and (cell & stop_bits) == 0
+  require cell / row_step < built.states.size
+  require outcome_of(built.states, built.events, next, byte)
+    == built.due(cell / row_step, byte).after(kind_seen(cell))
+  claim built.leads_to(start, bytes + [byte], next)
+
+  state = built.state_at(start)
+  prove state.pending + (bytes + [byte]) == state.pending + bytes + [byte]
+  prove (cell & ends_line) == 0 and (cell & has_event) == 0
+  rulebook.feeds_add_up(built.book, state.mode, state.pending + bytes, [byte])
+}
+
 // Returns the mode of a row that has no bytes pending.
-pub fn Table.mode_at(self, row: u32) -> Mode { @modes[row / row_step] }
+pub fn Table.mode_at(self, row: u32) -> Mode {
+  claim if @is_right() { result == @state_at(row).mode }
+
+  @modes[row / row_step]
+}
 
 pub fn Table.event_at(self, row: u32) -> read Event {
   @events[row / row_step] else panic("a cell with has_event points to a row that has one")
@@ -363,7 +442,7 @@ fn plain_flags(mode: Mode, byte: u8) -> u32 {
 }
 
 // Adds the flags of an earlier cell.
-pub inline fn with_flags(cell: u32, earlier: u32) -> u32 {
+inline fn with_flags(cell: u32, earlier: u32) -> u32 {
   claim result / row_step == cell / row_step
   claim kind_seen(result)
     == if kind_seen(earlier) == :code or kind_seen(cell) == :blank {

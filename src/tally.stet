@@ -39,9 +39,16 @@ pub fn Line.followed_by(self, part: Line) -> Line {
   }
 }
 
+// How many such lines have been counted.
+pub spec fn counted(by_language: [Counts], line: Line) -> Int {
+  by_language.get(line.language)?.of_kind(line.kind) else 0
+}
+
 pub type Tally { pub readonly by_language: List<Counts> }
 
 pub fn Tally.new(language_count: Size) -> Tally {
+  claim every line: Line { counted(result.by_language, line) == 0 }
+
   Tally { by_language: List.filled(language_count, Counts {}) }
 }
 

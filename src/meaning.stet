@@ -99,6 +99,26 @@ pub spec fn Position.after_action(self, compiled: Compiled, action: Action) -> P
   }
 }
 
+// No marker has a CR in it, so one settles any bytes that are waiting, and it changes nothing else.
+pub spec fn Position.at_end(self, compiled: Compiled) -> Position {
+  read(compiled, @given(['\r'])).to
+}
+
+pub spec fn ends_mid_line(text: [u8]) -> Bool { (text.last() else '\n') != '\n' }
+
+// Reads a whole file. A last line counts even if it has no line feed.
+pub spec fn read_file(compiled: Compiled, language: Size, text: [u8]) -> Reading {
+  finish(compiled, read(compiled, Position.start(language).given(text)), ends_mid_line(text))
+}
+
+pub spec fn finish(compiled: Compiled, so_far: Reading, is_mid_line: Bool) -> Reading {
+  end = so_far.to.at_end(compiled)
+  Reading {
+    lines: so_far.lines + if is_mid_line { [end.whole_line(compiled)] } else { [] },
+    to: end,
+  }
+}
+
 // Reading doesn't depend on where the text is cut.
 pub proof fn cuts_are_ignored(compiled: Compiled, from: Position, more: [u8]) {
   decreases from.unread.size
@@ -130,6 +150,14 @@ pub proof fn each_line_ends_once(compiled: Compiled, from: Position) {
     prove from.unread == from.unread[..token.size] + from.unread[token.size..]
     each_line_ends_once(compiled, Position { ..first.to, unread: from.unread[token.size..] })
   }
+}
+
+pub proof fn the_end_ends_no_line(compiled: Compiled, from: Position) {
+  require compiled.rulebook(from.context).must_wait(from.mode, from.unread)
+  claim read(compiled, from.given(['\r'])).lines == []
+
+  rulebook.line_feeds_stand_alone(compiled.rulebook(from.context), from.mode, from.unread)
+  each_line_ends_once(compiled, from.given(['\r']))
 }
 
 // The tokens that one cell of a table covers can be taken in a single step.

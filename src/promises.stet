@@ -2,8 +2,48 @@
 import ./compiled { Compiled }
 import ./meaning { Position, Reading, read }
 import ./rulebook
+import ./scanner { Scan }
 import ./syntax { BlockComment, Language }
-import ./tally { Line }
+import ./tally { Counts, Line }
+
+// A file's counts add up to its number of lines.
+pub proof fn counts_add_up(scan: Scan, compiled: Compiled, language: Size, text: [u8]) {
+  require scan.is_of(compiled, language, text)
+  claim scan.by_language.sum(counts => counts.code + counts.comment + counts.blank)
+    == text.count_of('\n') + if text.size > 0 and text.last() != '\n' { 1 } else { 0 }
+
+  lines = meaning.read_file(compiled, language, text).lines
+  meaning.each_line_ends_once(compiled, Position.start(language).given(text))
+  sum_up_to(scan.by_language, lines, scan.by_language.size)
+  prove every line in lines { line.language < scan.by_language.size } by {
+    prove lines.count_of(line) > 0
+  }
+}
+
+proof fn sum_up_to(by_language: [Counts], lines: [Line], end: Int) {
+  require 0 <= end <= by_language.size <= 1 << 48
+  require every line: Line { tally.counted(by_language, line) == lines.count_of(line) }
+  claim by_language[..end].sum(counts => counts.code + counts.comment + counts.blank)
+    == lines.count(line => line.language < end)
+
+  if end > 0 {
+    language = end - 1
+    sum_up_to(by_language, lines, language)
+    one_more_language(lines, language)
+    prove tally.counted(by_language, Line { kind: :code, language }) == by_language[language].code
+    prove tally.counted(by_language, Line { kind: :comment, language })
+      == by_language[language].comment
+    prove tally.counted(by_language, Line { kind: :blank, language }) == by_language[language].blank
+  }
+}
+
+proof fn one_more_language(lines: [Line], language: Size) {
+  claim lines.count(line => line.language < language + 1)
+    == lines.count(line => line.language < language)
+      + lines.count_of(Line { kind: :code, language })
+      + lines.count_of(Line { kind: :comment, language })
+      + lines.count_of(Line { kind: :blank, language })
+}
 
 // What became of the line that the reading started on.
 spec fn first_line(reading: Reading) -> Line { reading.lines.first() else reading.to.line }

@@ -15,6 +15,46 @@ pub data Unclosed { construct: Construct, line_number: Int, close: Marker, depth
 
 pub data Scan { by_language: List<Counts>, unclosed: List<Unclosed> }
 
+// True if these are the right counts and warnings for a file's text.
+pub spec fn Scan.is_of(self, compiled: Compiled, language: Size, text: [u8]) -> Bool {
+  reading = meaning.read_file(compiled, language, text)
+  @warns_of(compiled, reading.to) and every line: Line {
+    tally.counted(@by_language, line) == reading.lines.count_of(line)
+  }
+}
+
+// Everything that's open at the end is reported, and nothing else is.
+pub spec fn Scan.warns_of(self, compiled: Compiled, end: Position) -> Bool {
+  guests = (end.hosts + [end.context])[1..]
+  (every guest in guests {
+    any open in @unclosed { open.is_guest(compiled, guest) }
+  })
+    and (end.mode is :code | :code_escape | :line_comment
+      or any open in @unclosed { open.is_mode(compiled, end) })
+    and every open in @unclosed {
+      open.is_mode(compiled, end) or any guest in guests { open.is_guest(compiled, guest) }
+    }
+}
+
+spec fn Unclosed.is_guest(self, compiled: Compiled, guest: Size) -> Bool {
+  compiled.contexts.get(guest) is some(context)
+    and @construct is :embedded(name)
+    and compiled.languages.get(context.language)?.name == name
+    and context.close == @close
+}
+
+spec fn Unclosed.is_mode(self, compiled: Compiled, end: Position) -> Bool {
+  language = compiled.languages.get(compiled.language_of(end.context)) else return false
+  match end.mode {
+    :code | :code_escape | :line_comment => false
+    :block_comment(i) => @construct is :comment
+      and @depth == 1 + end.inner_comments
+      and language.block_comments.get(i)?.close == @close
+    :string(i) | :string_escape(i) =>
+      @construct is :string and language.strings.get(i)?.close == @close
+  }
+}
+
 // An embedded language that hasn't ended yet. `host` is the context that it will return to.
 type Frame { host: Size, line_number: Int }
 
@@ -75,6 +115,14 @@ pub spec fn Scanner.has_read(self, before: Scanner, compiled: Compiled, text: [u
     and @is_mid_line == if text.last() is some(byte) { byte != '\n' } else { before.is_mid_line }
 }
 
+// True if the scanner has read this much of a file, and nothing else.
+pub spec fn Scanner.has_read_file(self, compiled: Compiled, language: Size, text: [u8]) -> Bool {
+  reading = read(compiled, Position.start(language).given(text))
+  @position(compiled) == reading.to
+    and @is_mid_line == meaning.ends_mid_line(text)
+    and every line: Line { @count_of(line) == reading.lines.count_of(line) }
+}
+
 pub spec fn Scanner.has_followed(
   self,
   before: Scanner,
@@ -86,8 +134,7 @@ pub spec fn Scanner.has_followed(
 
 pub fn Scanner.new(compiled: Compiled, language: Size) -> Scanner {
   require language < compiled.languages.size
-  claim result.position(compiled) == Position.start(language) and not result.is_mid_line
-  claim every line: Line { result.count_of(line) == 0 }
+  claim result.has_read_file(compiled, language, [])
 
   Scanner { context: language, tally: Tally(compiled.languages.size) }
 }
@@ -100,13 +147,30 @@ pub fn Scanner.add(edit self, compiled: Compiled, chunk: [u8]) {
 }
 
 pub fn Scanner.finish(take self, compiled: Compiled) -> Scan {
+  claim every language: Size {
+    every text: List<u8> {
+      if (old self).has_read_file(compiled, language, text) {
+        result.is_of(compiled, language, text)
+      }
+    }
+  }
+
+  spec before = self
+  spec ending =
+    meaning.finish(compiled, Reading { lines: [], to: @position(compiled) }, @is_mid_line)
+  proof meaning.the_end_ends_no_line(compiled, @position(compiled))
+
   // No marker has a CR in it, so one settles any pending bytes, and it changes nothing else.
-  @run(compiled, "\r")
+  @run(compiled, ['\r'])
   if @is_mid_line { @end_line(compiled) }
-  Scan {
+  prove @has_counted(before, ending.lines)
+  scan = Scan {
     unclosed: @unclosed_guests(compiled) + @unclosed_string_or_comment(compiled),
     by_language: @tally.by_language,
   }
+
+  prove scan.warns_of(compiled, ending.to)
+  scan
 }
 
 fn Scanner.current(self, compiled: Compiled) -> read Table { compiled.tables[@context] }
@@ -269,8 +333,22 @@ fn Scanner.apply(edit self, compiled: Compiled, action: StackAction) {
 
 // Frames of the same context are reported together, since a file can have millions.
 fn Scanner.unclosed_guests(self, compiled: Compiled) -> List<Unclosed> {
+  spec guests = (@frames.map(frame => frame.host) + [@context])[1..]
+  claim every guest in guests {
+    any open in result { open.is_guest(compiled, guest) }
+  }
+
+  claim every open in result {
+    any guest in guests { open.is_guest(compiled, guest) }
+  }
+
   var by_context = Map<Size, Unclosed>()
   for depth, frame in @frames {
+    invariant every guest in guests[..depth] { by_context.has(guest) }
+    invariant every guest, open in by_context {
+      guests.has(guest) and open.is_guest(compiled, guest)
+    }
+
     guest = @context_at(depth + 1)
     if edit by_context.get(guest) is some(outermost) {
       outermost.depth += 1
@@ -289,8 +367,12 @@ fn Scanner.unclosed_guests(self, compiled: Compiled) -> List<Unclosed> {
 }
 
 fn Scanner.unclosed_string_or_comment(self, compiled: Compiled) -> List<Unclosed> {
+  spec end = @position(compiled)
+  claim result.is_empty() == (end.mode is :code | :code_escape | :line_comment)
+  claim every open in result { open.is_mode(compiled, end) }
+
   language = compiled.languages[@language(compiled)]
-  (construct, close) = match @current(compiled).mode_at(@cell & ~flag_bits) {
+  (construct, close) = match @current(compiled).mode_at(@cell) {
     :code | :code_escape | :line_comment => return []
     :block_comment(i) => (Construct.comment, language.block_comments[i].close)
     :string(i) | :string_escape(i) => (Construct.string, language.strings[i].close)

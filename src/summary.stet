@@ -1,7 +1,7 @@
 // Gathers what the cores find, and puts it in an order that doesn't depend on their timing.
 import ./report
 import ./scanner { Scan }
-import ./tally { Tally }
+import ./tally { Line, Tally, counted }
 
 // How a file or a folder was reached: by which argument, and under what name.
 pub data Origin { argument: Size, name: Text }
@@ -20,6 +20,9 @@ pub fn Origin.is_before(self, other: Origin) -> Bool {
 pub data Note { origin: Origin, message: Text }
 
 pub fn in_order(take notes: List<Note>) -> List<Text> {
+  claim result.size == (old notes).size
+  claim every note in old notes { result.has(note.message) }
+
   notes.sort_with((a, b) => a.origin.is_before(b.origin))
   notes.map(note => note.message)
 }
@@ -35,6 +38,15 @@ pub fn Summary.new(language_count: Size) -> Summary { Summary { totals: Tally(la
 
 // Few files have warnings, so the origin is only worked out for those.
 pub fn Summary.add_scan(edit self, scan: Scan, find_origin: fn() -> Origin) {
+  // The file's lines are added, and each thing that it left open gets a warning.
+  claim every line: Line {
+    counted(@totals.by_language, line)
+      == counted(old @totals.by_language, line) + counted(scan.by_language, line)
+  }
+
+  claim @warnings.size == old @warnings.size + scan.unclosed.size
+  claim (old @warnings).is_prefix_of(@warnings)
+
   @totals.add(scan.by_language)
   for open in scan.unclosed {
     origin = find_origin()
@@ -43,6 +55,13 @@ pub fn Summary.add_scan(edit self, scan: Scan, find_origin: fn() -> Origin) {
 }
 
 pub fn Summary.add(edit self, take other: Summary) {
+  claim every line: Line {
+    counted(@totals.by_language, line)
+      == counted(old @totals.by_language, line) + counted((old other).totals.by_language, line)
+  }
+
+  claim @warnings == old @warnings + (old other).warnings
+
   @totals.add(other.totals.by_language)
   @warnings.append(take other.warnings)
   @not_found.append(take other.not_found)

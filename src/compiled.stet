@@ -1,7 +1,7 @@
 // All the tables that a description needs.
 import ./modes
 import ./rulebook { Rulebook }
-import ./syntax { Language, Marker }
+import ./syntax { Embedding, Language, Marker }
 import ./tables { State, Table }
 
 // A language, and the marker that ends it if it's embedded in another. That marker competes with
@@ -25,19 +25,66 @@ pub fn Compiled.new(take languages: List<Language>) -> Compiled {
       and result.rulebook(i) == Rulebook(result.languages[context.language], context.close)
   }
 
-  var numbers = Map<Context, Size>(), guests = List.filled(languages.size, List<Size>())
-  for language in 0..languages.size { numbers[Context { language }] = language }
-  for host, language in languages {
-    for embedding in language.embeddings {
-      guest = syntax.find_by_name(languages, embedding.guest) else panic("guests are described")
-      context = Context { language: guest, close: embedding.close }
-      guests[host].push(numbers.get_or_insert(context, numbers.size))
-    }
+  // A file starts in its own language, and each embedding leads to the one that it names.
+  claim every language in 0..result.languages.size {
+    result.contexts.get(language) == Context { language }
   }
 
-  contexts = numbers.keys()
+  claim every host, language in result.languages {
+    lead_to(result.guests[host], language.embeddings, result.contexts, result.languages)
+  }
+
+  var contexts = List.filled_by(languages.size, language => Context { language })
+  var guests = List<List<Size>>()
+  spec own = contexts
+  for host, language in languages {
+    invariant guests.size == host and own.is_prefix_of(contexts)
+    invariant every done in 0..host {
+      lead_to(guests[done], languages[done].embeddings, contexts, languages)
+    }
+
+    guests.push(number_guests(languages, language.embeddings, edit contexts))
+  }
+
   built = contexts.map(context => Table(Rulebook(languages[context.language], context.close)))
   Compiled { languages, contexts, tables: built, guests }
+}
+
+// True if each number is that of its embedding's context.
+spec fn lead_to(
+  numbers: [Size],
+  embeddings: [Embedding],
+  contexts: [Context],
+  languages: [Language],
+) -> Bool {
+  numbers.size == embeddings.size and every i, embedding in embeddings {
+    contexts.get(numbers[i]) is some(context)
+      and context.close == embedding.close
+      and languages.get(context.language)?.name == embedding.guest
+  }
+}
+
+// Adds any contexts that are new.
+fn number_guests(
+  languages: [Language],
+  embeddings: [Embedding],
+  edit contexts: List<Context>,
+) -> List<Size> {
+  claim (old contexts).is_prefix_of(contexts) and lead_to(result, embeddings, contexts, languages)
+
+  var numbers = List<Size>()
+  for at, embedding in embeddings {
+    invariant (old contexts).is_prefix_of(contexts)
+      and lead_to(numbers, embeddings[..at], contexts, languages)
+
+    guest = syntax.find_by_name(languages, embedding.guest) else panic("guests are described")
+    context = Context { language: guest, close: embedding.close }
+    number = contexts.find(context) else contexts.size
+    if number == contexts.size { contexts.push(context) }
+    numbers.push(number)
+  }
+
+  numbers
 }
 
 pub fn Compiled.guest_context(self, host: Size, embedding: Size) -> Size {

@@ -160,6 +160,7 @@ inline fn Machine.cell(edit self, compiled: Compiled, state: State, symbol: Symb
 fn Machine.learn(edit self, compiled: Compiled, state: State, symbol: Symbol) -> u32? {
   if state == 0 { return none }
   bytes = @sieve.spell([symbol])
+  prove bytes == @sieve.spelling(symbol)
   place = match @meaning_of(state) {
     :at(place) => place
     :waiting(then) => return (if bytes.has('\n') { then } else { state }) << tag_size

@@ -30,6 +30,15 @@ pub spec fn Position.given(self, text: [u8]) -> Position {
   Position { ..self, unread: @unread + text }
 }
 
+// True if nothing more can be read without more text.
+pub spec fn Position.is_settled(self, compiled: Compiled) -> Bool {
+  compiled.rulebook(@context).must_wait(@mode, @unread)
+}
+
+pub spec fn listed(line: Line?) -> [Line] {
+  if line is some(one) { [one] } else { [] }
+}
+
 // `lines` has each line that ended on the way.
 pub spec data Reading { lines: List<Line>, to: Position }
 
@@ -44,7 +53,7 @@ pub spec fn ends_with(text: [u8], end: [u8]) -> Bool {
 // Takes tokens until it would have to see more of the text.
 pub spec fn read(compiled: Compiled, from: Position) -> Reading {
   decreases from.unread.size
-  claim ends_with(from.unread, result.to.unread)
+  claim ends_with(from.unread, result.to.unread) and result.to.is_settled(compiled)
 
   book = compiled.rulebook(from.context)
   if book.must_wait(from.mode, from.unread) { return Reading { lines: [], to: from } }
@@ -152,12 +161,12 @@ pub proof fn each_line_ends_once(compiled: Compiled, from: Position) {
   }
 }
 
-pub proof fn the_end_ends_no_line(compiled: Compiled, from: Position) {
-  require compiled.rulebook(from.context).must_wait(from.mode, from.unread)
-  claim read(compiled, from.given(['\r'])).lines == []
+pub proof fn lines_are_line_feeds(compiled: Compiled, from: Position, text: [u8]) {
+  require from.is_settled(compiled)
+  claim read(compiled, from.given(text)).lines.size == text.count_of('\n')
 
   rulebook.line_feeds_stand_alone(compiled.rulebook(from.context), from.mode, from.unread)
-  each_line_ends_once(compiled, from.given(['\r']))
+  each_line_ends_once(compiled, from.given(text))
 }
 
 // The tokens that one cell of a table covers can be taken in a single step.

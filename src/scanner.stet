@@ -74,6 +74,8 @@ pub type Scanner {
 
 // Where the scanner is, in the terms of meaning.stet.
 pub spec fn Scanner.position(self, compiled: Compiled) -> Position {
+  claim result.is_settled(compiled)
+
   hosts = @frames.map(frame => frame.host)
   position_of(compiled, hosts, @context, @cell, @inner_comments, @line)
 }
@@ -158,7 +160,7 @@ pub fn Scanner.finish(take self, compiled: Compiled) -> Scan {
   spec before = self
   spec ending =
     meaning.finish(compiled, Reading { lines: [], to: @position(compiled) }, @is_mid_line)
-  proof meaning.the_end_ends_no_line(compiled, @position(compiled))
+  proof meaning.lines_are_line_feeds(compiled, @position(compiled), ['\r'])
 
   // No marker has a CR in it, so one settles any pending bytes, and it changes nothing else.
   @run(compiled, ['\r'])
@@ -396,7 +398,19 @@ pub data Place {
   line: Line,
 } where (row & flag_bits) == 0
 
+pub spec fn Place.position(self, compiled: Compiled) -> Position {
+  claim result.is_settled(compiled)
+
+  position_of(compiled, @hosts, @context, @row, @inner_comments, @line)
+}
+
 pub fn Scanner.place(edit self, compiled: Compiled) -> Place? {
+  claim @has_read(old self, compiled, [])
+  claim @position(compiled) == (old self).position(compiled) and @has_counted(old self, [])
+  claim if result is some(place) {
+    place.position(compiled) == @position(compiled) and place.hosts.size <= max_place_frames
+  }
+
   if @frames.size > max_place_frames or @inner_comments > max_place_comments { return none }
   @collect_flags(compiled)
   Place {
@@ -410,6 +424,9 @@ pub fn Scanner.place(edit self, compiled: Compiled) -> Place? {
 
 // Starts partway through a file. Whatever is open there began on line 0.
 pub fn Scanner.at(compiled: Compiled, place: Place) -> Scanner {
+  claim result.position(compiled) == place.position(compiled) and not result.is_mid_line
+  claim every line: Line { result.count_of(line) == 0 }
+
   var scanner = Scanner { context: place.context, tally: Tally(compiled.languages.size) }
   scanner.jump(place, _ => 1)
   scanner
@@ -417,6 +434,13 @@ pub fn Scanner.at(compiled: Compiled, place: Place) -> Scanner {
 
 // Takes in what `later` has read, which is some text that followed from this scanner's place.
 pub fn Scanner.continue_with(edit self, later: Scanner) {
+  claim every compiled: Compiled { @position(compiled) == later.position(compiled) }
+  claim every line: Line {
+    @count_of(line) == (old self).count_of(line) + later.count_of(line)
+  }
+
+  claim @is_mid_line == later.is_mid_line
+
   lines_before = @line_number - 1
   @frames = List.filled_by(later.frames.size, depth => {
     Frame { host, line_number } = later.frames[depth]
@@ -461,29 +485,32 @@ pub data Step { to: Place, ended: Line?, has_opened: Bool, old_frames: Size }
 
 // Runs bytes that end at most one line.
 pub fn step(compiled: Compiled, from: Place, bytes: [u8]) -> Step? {
+  proved require bytes.count_of('\n') <= 1
+  claim if result is some(taken) {
+    read(compiled, from.position(compiled).given(bytes))
+        == Reading { lines: meaning.listed(taken.ended), to: taken.to.position(compiled) }
+      and taken.to.hosts.size <= max_place_frames
+  }
+
   var scanner = Scanner.at(compiled, from)
   scanner.add(compiled, bytes)
   to = try scanner.place(compiled)
+  ended = scanner.tally.any_line()
 
-  var ended: Line? = none
-  for owner, counts in scanner.tally.by_language {
-    if counts.lines() == 0 { continue }
-    kind: Kind = if counts.code > 0 {
-      :code
-    } else if counts.comment > 0 {
-      :comment
-    } else {
-      :blank
-    }
-
-    ended = Line { kind, language: owner }
-  }
-
+  spec lines = read(compiled, from.position(compiled).given(bytes)).lines
+  proof meaning.lines_are_line_feeds(compiled, from.position(compiled), bytes)
+  prove if lines.first() is some(line) { scanner.count_of(line) > 0 }
+  prove lines == meaning.listed(ended)
   Step { to, ended, has_opened: scanner.opened_on > 0, old_frames: scanner.old_frames() }
 }
 
 // Counts lines that the scanner didn't read itself.
 pub fn Scanner.skip_lines(edit self, line: Line, count: Size) {
+  claim every compiled: Compiled { @position(compiled) == (old self).position(compiled) }
+  claim every each: Line {
+    @count_of(each) == (old self).count_of(each) + if each == line { count } else { 0 }
+  }
+
   @tally.count(line, count)
   @line_number += count
 }
@@ -494,6 +521,9 @@ pub type Opening = string_or_comment | frame(Size)
 // Moves to the place that some skipped text led to. `lines_since` says how many lines have ended
 // since the latest such opening in that text, if it had one.
 pub fn Scanner.jump(edit self, place: Place, lines_since: fn(Opening) -> Size?) {
+  claim every compiled: Compiled { @position(compiled) == place.position(compiled) }
+  claim @has_counted(old self, []) and @is_mid_line == old @is_mid_line
+
   if lines_since(:string_or_comment) is some(lines) { @opened_on = @line_number - lines }
 
   @frames = List.filled_by(place.hosts.size, depth => Frame {

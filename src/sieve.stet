@@ -79,10 +79,32 @@ fn Sieve.add_pairs(edit self, pairs: [(u8, u8)], bits: [u8]) {
 
 pub fn Sieve.symbol_count(self) -> Size { @alphabet.size() * gap_kinds }
 
+pub spec fn Sieve.spelled(self, symbols: [Symbol]) -> [u8] {
+  symbols.flat_map(symbol => @spelling(symbol))
+}
+
+// It's empty for a number that isn't a symbol.
+pub spec fn Sieve.spelling(self, symbol: Symbol) -> [u8] {
+  claim if symbol < @symbol_count() {
+    result.size > 0 and result.count_of('\n') == if result.last() == '\n' { 1 } else { 0 }
+  } else {
+    result.size == 0
+  }
+
+  (class, gap) = (symbol / gap_kinds, symbol % gap_kinds)
+  example = @alphabet.examples.get(class) else return []
+  (if gap == blank_gap { ['\r', ' '] } else if gap == visible_gap { [unmarked_byte] } else { [] })
+    + if class == plain_blank { ['\r', ' '] } else { [example] }
+}
+
 // Returns a text that means the same as the one that the symbols came from.
 pub fn Sieve.spell(self, symbols: [Symbol]) -> List<u8> {
+  claim result == @spelled(symbols)
+
   var text = List<u8>()
-  for symbol in symbols {
+  for at, symbol in symbols {
+    invariant text == @spelled(symbols[..at])
+
     (class, gap) = (symbol / gap_kinds, symbol % gap_kinds)
     if gap == blank_gap { text.extend(blank_spelling) }
     if gap == visible_gap { text.push(unmarked_byte) }

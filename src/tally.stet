@@ -73,6 +73,22 @@ pub fn Tally.count(edit self, line: Line, times: Size = 1) {
   }
 }
 
+// Returns one of the lines that have been counted.
+pub fn Tally.any_line(self) -> Line? {
+  claim match result {
+    some(line) => counted(@by_language, line) > 0
+    none => every line: Line { counted(@by_language, line) <= 0 }
+  }
+
+  for language, counts in @by_language {
+    if counts.code > 0 { return Line { kind: :code, language } }
+    if counts.comment > 0 { return Line { kind: :comment, language } }
+    if counts.blank > 0 { return Line { kind: :blank, language } }
+  }
+
+  none
+}
+
 // Adds another file's counts.
 pub fn Tally.add(edit self, by_language: [Counts]) {
   require by_language.size == @by_language.size

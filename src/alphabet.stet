@@ -14,7 +14,7 @@ pub type Alphabet {
   // There's one for each class. The space stands for `plain_blank` even if a marker has one.
   pub readonly examples: List<u8> = [unmarked_byte, ' '],
 }
-  claim @examples.size >= 2 and @examples[plain_visible] == unmarked_byte
+  claim 2 <= @examples.size <= 256 and @examples[plain_visible] == unmarked_byte
   claim @examples[plain_blank] == ' '
   claim every byte: u8 {
     class = @classes[byte]

@@ -6,12 +6,15 @@
 //
 // Keeping a byte too many is harmless. So the filters can be rough, and a chunk needs nothing from
 // its neighbors, since it keeps whatever at its edges could be part of a marker.
+part sifting
+
 import masks
 import cpu/filters
 import cpu/simd
 import cpu/simd512
 import ./alphabet { Alphabet, plain_blank, unmarked_byte }
 import ./compiled { Compiled }
+import ./syntax
 
 // This is the class of a kept byte times `gap_kinds`, plus the kind of its gap.
 pub type Symbol = u16
@@ -79,6 +82,10 @@ fn Sieve.add_pairs(edit self, pairs: [(u8, u8)], bits: [u8]) {
 
 pub fn Sieve.symbol_count(self) -> Size { @alphabet.size() * gap_kinds }
 
+pub spec fn Sieve.has_all(self, symbols: [Symbol]) -> Bool {
+  every symbol in symbols { symbol < @symbol_count() }
+}
+
 pub spec fn Sieve.spelled(self, symbols: [Symbol]) -> [u8] {
   symbols.flat_map(symbol => @spelling(symbol))
 }
@@ -128,21 +135,53 @@ const batch_room = batch_size + 64 * (rows_at_once + 1)
 
 // Adds a chunk's symbols to the list.
 pub simd fn Sieve.sift(self, chunk: [u8], edit symbols: List<Symbol>) {
+  claim symbols == old symbols + @sifted(chunk)
+
   simd512.enable()
+  spec sifting = Sifting { sieve: self, chunk }
   tests = Tests { low: row_at(@first, 0), high: row_at(@first, 64), second: @second }
   var bytes = [u8(0); batch_room], gaps = [u8(0); batch_room]
   var marks = [u64(0); rows_at_once], carry = Carry {}, at: Size = 0
   while at < chunk.size {
+    invariant at <= chunk.size and symbols == old symbols + sifting.symbols(0, at)
+    invariant at == chunk.size
+      or (sifting.carries_marker(at, carry) and sifting.carries_gap(at, carry))
+
     var count: Size = 0
+    spec from = at
     while count <= batch_size and at + 65 <= chunk.size {
+      invariant from <= at < chunk.size and count <= batch_room
+      invariant sifting.carries_marker(at, carry) and sifting.carries_gap(at, carry)
+      invariant @are_halves(bytes[..count], gaps[..count], sifting.symbols(from, at))
+
       rows = min((chunk.size - at - 1) / 64, rows_at_once)
       text = chunk[at..at + 64 * rows + 1]
       for i in 0..rows {
-        marks[i] = tests.mark(row_at(text, 64 * i), row_at(text, 64 * i + 1), edit carry)
+        invariant sifting.carries_marker(at + 64 * i, carry) and sifting.carries_gap(at, carry)
+        invariant every done in 0..i { sifting.has_marks(at + 64 * done, marks[done]) }
+
+        spec spot = Spot { sifting, from, at: at + 64 * i }
+        marks[i] =
+          tests.mark(row_at(text, 64 * i), row_at(text, 64 * i + 1), edit carry, proof_only(spot))
       }
 
       for i in 0..rows {
-        count = keep(row_at(text, 64 * i), marks[i], edit carry, edit bytes, edit gaps, count)
+        invariant sifting.carries_marker(at + 64 * rows, carry)
+          and sifting.carries_gap(at + 64 * i, carry)
+        invariant count <= batch_room
+          and @are_halves(bytes[..count], gaps[..count], sifting.symbols(from, at + 64 * i))
+
+        spec spot = Spot { sifting, from, at: at + 64 * i }
+        prove sifting.has_marks(at + 64 * i, marks[i])
+        count = keep(
+          row_at(text, 64 * i),
+          marks[i],
+          edit carry,
+          edit bytes,
+          edit gaps,
+          count,
+          proof_only(spot),
+        )
       }
 
       at += 64 * rows
@@ -153,20 +192,39 @@ pub simd fn Sieve.sift(self, chunk: [u8], edit symbols: List<Symbol>) {
       rest = chunk[at..]
       padded[..rest.size].copy_from(rest)
       row = row_at(padded, 0)
+      spec spot = Spot { sifting, from, at }
+      prove every k in 0..65 { padded[k] == sifting.byte(at + k) }
+      marked = tests.mark(row, row_at(padded, 1), edit carry, proof_only(spot))
 
       // The last byte is always kept, since it may start a marker, and no gap must be lost.
-      last = u64(1) << (rest.size - 1)
-      kept = (tests.mark(row, row_at(padded, 1), edit carry) & (last - 1)) | last
-      count = keep(row, kept, edit carry, edit bytes, edit gaps, count)
+      kept = ending_at(marked, rest.size - 1)
+      count = keep(row, kept, edit carry, edit bytes, edit gaps, count, proof_only(spot))
+      proof padding_is_dropped(sifting, from, at + 64)
       at = chunk.size
     }
 
-    @add_symbols(bytes, gaps, count, edit symbols)
+    @add_symbols(bytes, gaps, count, edit symbols, proof_only(sifting.symbols(from, at)))
+    proof symbols_add_up(sifting, 0, from, at)
   }
+}
+
+// For proofs: the row is at `at`, and the bytes that have been kept since `from` are waiting.
+spec data Spot { sifting: Sifting, from: Int, at: Int }
+
+// Sets one bit, and clears those above it.
+inline fn ending_at(mask: u64, last: Int) -> u64 {
+  require 0 <= last < 64
+  claim every k in 0..64 {
+    has_bit(result, k) == (k == last or (k < last and has_bit(mask, k)))
+  }
+
+  bit = u64(1) << last
+  (mask & (bit - 1)) | bit
 }
 
 inline fn row_at(bytes: [u8], at: Size) -> Row {
   require at + 64 <= bytes.size
+  claim every k in 0..64 { result[k] == bytes[at + k] }
 
   var row: Row = [0; 64]
   for k in 0..64 { row[k] = bytes[at + k] }
@@ -175,6 +233,10 @@ inline fn row_at(bytes: [u8], at: Size) -> Row {
 
 // Looks up the low 7 bits of each byte, in a table that's held in two rows.
 inline fn look_up(low: Row, high: Row, bytes: Row) -> Row {
+  claim every k in 0..64 {
+    result[k] == if (bytes[k] & 64) == 0 { low[bytes[k] & 63] } else { high[bytes[k] & 63] }
+  }
+
   var found: Row = [0; 64]
   for k in 0..64 {
     found[k] = if (bytes[k] & 64) == 0 { low[bytes[k] & 63] } else { high[bytes[k] & 63] }
@@ -190,17 +252,55 @@ type Tests { low: Row, high: Row, second: Row }
 type Carry { in_marker: u64 = 1, was_kept: u64 = 1, gap_is_visible: u64 = 0 }
 
 // Returns a mask of the bytes to keep. `next` is the row that begins one byte later.
-inline fn Tests.mark(self, row: Row, next: Row, edit carry: Carry) -> u64 {
+inline fn Tests.mark(self, row: Row, next: Row, edit carry: Carry, spot: ProofOnly<Spot>) -> u64 {
+  spec sifting = spot.sifting
+  spec at = spot.at
+  proved require @are_from(sifting.sieve) and at >= 0 and sifting.carries_marker(at, carry)
+  proved require sifting.has_row(at, row) and sifting.has_row(at + 1, next)
+  claim sifting.has_marks(at, result) and sifting.carries_marker(at + 64, carry)
+  claim carry == Carry { ..old carry, in_marker: carry.in_marker }
+
   first = look_up(@low, @high, row)
   var pair: Row = [0; 64]
   for k in 0..64 { pair[k] = first[k] & @second[next[k] & 63] }
-  starts = masks.bitmask_x64(k => (pair[k] & starts_marker) != 0) | carry.in_marker
+  prove every k in 0..64 {
+    pair[k] == sifting.sieve.pair(sifting.byte(at + k), sifting.byte(at + k + 1))
+  }
+
+  starts = masks.bitmask_x64(k => (pair[k] & starts_marker) != 0)
   links = masks.bitmask_x64(k => pair[k] > is_whole_marker)
+  marked = spread(starts, links, edit carry.in_marker)
+  prove every k in 0..64 { has_bit(marked, k) == sifting.is_marked(at + k) }
+  either(marked, masks.bitmask_x64(k => row[k] == '\n'))
+}
+
+inline fn either(a: u64, b: u64) -> u64 {
+  claim every k in 0..64 { has_bit(result, k) == (has_bit(a, k) or has_bit(b, k)) }
+
+  a | b
+}
+
+spec fn Tests.are_from(self, sieve: Sieve) -> Bool {
+  @second == sieve.second and every k in 0..64 {
+    @low[k] == sieve.first[k] and @high[k] == sieve.first[64 + k]
+  }
+}
+
+// Marks each start, and each byte that a marked one links to.
+inline fn spread(starts: u64, links: u64, edit carry: u64) -> u64 {
+  proved require carry <= 1
+  claim has_bit(result, 0) == (has_bit(starts, 0) or old carry == 1)
+  claim every k in 1..64 {
+    has_bit(result, k) == (has_bit(starts, k) or (has_bit(result, k - 1) and has_bit(links, k - 1)))
+  }
+
+  claim carry == if has_bit(result, 63) and has_bit(links, 63) { 1 } else { 0 }
 
   // Adding a bit to a run of ones flips the rest of that run, and the zero that follows it.
-  marked = ((links +% (starts & links)) ^ links) | starts
-  carry.in_marker = (marked & links) >> 63
-  marked | masks.bitmask_x64(k => row[k] == '\n')
+  seeds = starts | carry
+  marked = ((links +% (seeds & links)) ^ links) | seeds
+  carry = (marked & links) >> 63
+  marked
 }
 
 // Each whitespace byte is at the position of its own low 4 bits, in each 16 bytes.
@@ -223,18 +323,49 @@ inline fn keep(
   edit bytes: [u8],
   edit gaps: [u8],
   count: Size,
+  spot: ProofOnly<Spot>,
 ) -> Size {
+  spec sifting = spot.sifting
+  spec from = spot.from
+  spec at = spot.at
   require count + 64 <= bytes.size, count + 64 <= gaps.size
+  proved require 0 <= from <= at and sifting.has_row(at, row) and sifting.carries_gap(at, carry)
+  proved require every k in 0..64 { has_bit(kept, k) == sifting.is_kept(at + k) }
+  proved require count <= bytes.size
+    and count <= gaps.size
+    and sifting.sieve.are_halves(bytes[..count], gaps[..count], sifting.symbols(from, at))
+  claim result <= count + 64
+    and sifting.sieve.are_halves(bytes[..result], gaps[..result], sifting.symbols(from, at + 64))
+  claim sifting.carries_gap(at + 64, carry) and carry.in_marker == old carry.in_marker
 
-  nearest_blank = simd.shuffle_u8x64(whitespace, row)
-  dropped = ~kept
-  visible = masks.bitmask_x64(k => nearest_blank[k] != row[k]) & dropped
-  after_gap = ~((kept <<% 1) | carry.was_kept)
-  carry.was_kept = kept >> 63
+  gap = gaps_of(row, kept, edit carry, spot)
+  _ = filters.append_selected_u8(gap, kept, edit gaps, count)
+  end = filters.append_selected_u8(row, kept, edit bytes, count)
+  proof selection_is_sifted(sifting, at, row, gap, kept, 64)
+  proof symbols_add_up(sifting, from, at, at + 64)
+  prove bytes[..end] == (old bytes)[..count] + filters.selected(row, kept, 64)
+  prove gaps[..end] == (old gaps)[..count] + filters.selected(gap, kept, 64)
+  end
+}
 
-  // A visible byte in a gap makes the sum carry into the kept byte that ends it.
-  after_visible = dropped +% visible +% carry.gap_is_visible
-  carry.gap_is_visible = (visible | (dropped & ~after_visible)) >> 63
+// Returns the kind of gap before each byte that's kept.
+inline fn gaps_of(row: Row, kept: u64, edit carry: Carry, spot: ProofOnly<Spot>) -> Row {
+  spec sifting = spot.sifting
+  spec at = spot.at
+  proved require at >= 0 and sifting.has_row(at, row) and sifting.carries_gap(at, carry)
+  proved require every k in 0..64 { has_bit(kept, k) == sifting.is_kept(at + k) }
+  claim every k in 0..64 {
+    if has_bit(kept, k) { result[k] == sifting.gap(at + k) }
+  }
+
+  claim sifting.carries_gap(at + 64, carry) and carry.in_marker == old carry.in_marker
+
+  visible = visible_bytes(row)
+  spec runs = visible_runs(kept, visible, carry.gap_is_visible)
+  after_gap = after_gaps(kept, edit carry.was_kept)
+  after_visible = after_visible_gaps(kept, visible, edit carry.gap_is_visible)
+  prove every k in 0..64 { has_bit(runs, k) == (sifting.gap(at + k) == visible_gap) }
+  prove every k in 0..64 { has_bit(after_gap, k) == (sifting.gap(at + k) != no_gap) }
 
   var gap: Row = [0; 64]
   for k in 0..64 {
@@ -245,8 +376,65 @@ inline fn keep(
     gap[k] = if ((after_visible >> k) & 1) != 0 { visible_gap } else { gap[k] }
   }
 
-  _ = filters.append_selected_u8(gap, kept, edit gaps, count)
-  filters.append_selected_u8(row, kept, edit bytes, count)
+  gap
+}
+
+inline fn visible_bytes(row: Row) -> u64 {
+  claim every k in 0..64 { has_bit(result, k) == not syntax.is_whitespace(row[k]) }
+
+  nearest_blank = simd.shuffle_u8x64(whitespace, row)
+  prove every k in 0..64 { (nearest_blank[k] == row[k]) == syntax.is_whitespace(row[k]) } by {
+    prove nearest_blank[k]
+      == if row[k] >= 128 { 0 } else { whitespace[k / 16 * 16 + (row[k] & 15)] }
+    whitespace_is_found(k / 16, row[k])
+  }
+
+  masks.bitmask_x64(k => nearest_blank[k] != row[k])
+}
+
+proof fn whitespace_is_found(part: Int, byte: u8) {
+  require 0 <= part < 4
+  claim (whitespace[part * 16 + (byte & 15)] == byte) == syntax.is_whitespace(byte) by {
+    cases part
+  }
+}
+
+inline fn after_gaps(kept: u64, edit was_kept: u64) -> u64 {
+  proved require was_kept <= 1
+  claim has_bit(result, 0) == (old was_kept == 0)
+  claim every k in 1..64 { has_bit(result, k) == not has_bit(kept, k - 1) }
+  claim was_kept == if has_bit(kept, 63) { 1 } else { 0 }
+
+  ~((kept <<% 1) | replace(edit was_kept, kept >> 63))
+}
+
+// A visible byte in a gap makes the sum carry into the kept byte that ends it.
+inline fn after_visible_gaps(kept: u64, visible: u64, edit carry: u64) -> u64 {
+  spec runs = visible_runs(kept, visible, old carry)
+  proved require carry <= 1
+  claim every k in 0..64 {
+    if has_bit(kept, k) { has_bit(result, k) == has_bit(runs, k) }
+  }
+
+  claim carry
+    == if not has_bit(kept, 63) and (has_bit(visible, 63) or has_bit(runs, 63)) { 1 } else { 0 }
+
+  dropped = ~kept
+  sum = dropped +% (visible & dropped) +% carry
+  carry = (dropped & (visible | ~sum)) >> 63
+  sum
+}
+
+// Has the bit of each byte that comes after a visible one in the same gap.
+spec fn visible_runs(kept: u64, visible: u64, carry: u64) -> u64 {
+  claim if carry <= 1 {
+    has_bit(result, 0) == (carry == 1) and every k in 1..64 {
+      has_bit(result, k)
+        == (not has_bit(kept, k - 1) and (has_bit(visible, k - 1) or has_bit(result, k - 1)))
+    }
+  }
+
+  (~kept +% (visible & ~kept) +% carry) ^ ~kept ^ (visible & ~kept)
 }
 
 // Works in whole rows, and then drops what was made from the bytes past `count`.
@@ -256,20 +444,35 @@ inline fn Sieve.add_symbols(
   gaps: [u8],
   count: Size,
   edit symbols: List<Symbol>,
+  due: ProofOnly<List<Symbol>>,
 ) {
+  proved require count <= bytes.size
+    and count <= gaps.size
+    and @are_halves(bytes[..count], gaps[..count], due)
+  claim symbols == old symbols + due
+
   end = symbols.size + count
   for at in 0..count by 64 {
-    (row, gap) = (row_at(bytes, at), row_at(gaps, at))
-    ascii = look_up(row_at(@alphabet.classes, 0), row_at(@alphabet.classes, 64), row)
-    other = look_up(row_at(@alphabet.classes, 128), row_at(@alphabet.classes, 192), row)
-    var class: Row = [0; 64], made = [Symbol(0); 64]
-    for k in 0..64 {
-      class[k] = if row[k] < 128 { ascii[k] } else { other[k] }
-    }
+    invariant symbols.size == old symbols.size + at and (old symbols).is_prefix_of(symbols)
+    invariant every i in 0..min(at, count) { symbols[old symbols.size + i] == due[i] }
 
-    for k in 0..64 { made[k] = u16(class[k]) * gap_kinds + gap[k] }
-    symbols.extend(made)
+    symbols.extend(@symbols_of(row_at(bytes, at), row_at(gaps, at)))
   }
 
   symbols.truncate(end)
+}
+
+inline fn Sieve.symbols_of(self, row: Row, gap: Row) -> [Symbol; 64] {
+  claim every k in 0..64 { result[k] == @symbol(row[k], gap[k]) }
+
+  ascii = look_up(row_at(@alphabet.classes, 0), row_at(@alphabet.classes, 64), row)
+  other = look_up(row_at(@alphabet.classes, 128), row_at(@alphabet.classes, 192), row)
+  var class: Row = [0; 64], made = [Symbol(0); 64]
+  for k in 0..64 {
+    class[k] = if row[k] < 128 { ascii[k] } else { other[k] }
+  }
+
+  prove every k in 0..64 { class[k] == @alphabet.classes[row[k]] }
+  for k in 0..64 { made[k] = u16(class[k]) * gap_kinds + gap[k] }
+  made
 }

@@ -9,19 +9,21 @@ import ./sieve { Symbol }
 const chunk_size = 64 * 1024
 pub const byte_order_mark = "\u{feff}"
 
-pub type Counter { machines: Machines = Machines {}, buffer: List<u8> = [] }
+pub type Counter { machines: Machines, buffer: List<u8> = [] }
 
 // Has a machine for each language that has been met.
-type Machines { by_language: Map<Size, Machine> = Map(), symbols: List<Symbol> = [] }
+type Machines { compiled: read Compiled, all: List<Machine> = [], symbols: List<Symbol> = [] }
 
-pub fn Counter.new() -> Counter { Counter {} }
+pub fn Counter.new(compiled: Compiled) -> Counter { Counter { machines: Machines { compiled } } }
 
 // Passes the scanner the next part of a file of this language.
-fn Machines.add(edit self, compiled: Compiled, language: Size, chunk: [u8], edit scanner: Scanner) {
-  edit machine = @by_language.get_or_insert_by(language, () => Machine(compiled, language))
+fn Machines.add(edit self, language: Size, chunk: [u8], edit scanner: Scanner) {
+  at = @all.find_where(machine => machine.language == language) else @all.size
+  if at == @all.size { @all.push(Machine(@compiled, language)) }
+  edit machine = @all[at]
   @symbols.clear()
   machine.sieve.sift(chunk, edit @symbols)
-  machine.run(compiled, @symbols, edit scanner)
+  machine.run(@symbols, edit scanner)
 }
 
 pub fn without_mark(chunk: [u8], starts_file: Bool) -> [u8] {
@@ -29,18 +31,18 @@ pub fn without_mark(chunk: [u8], starts_file: Bool) -> [u8] {
 }
 
 // Reads anything in order, or standard input if there's no path.
-pub fn Counter.scan_path(edit self, compiled: Compiled, language: Size, path: Path?) -> Scan {
-  var input = io.reader_or_stdin(path), scanner = Scanner(compiled, language)
+pub fn Counter.scan_path(edit self, language: Size, path: Path?) -> Scan {
+  var input = io.reader_or_stdin(path), scanner = Scanner(@machines.compiled, language)
   _ = input.fill(byte_order_mark.size)
   if input.buffered().starts_with(byte_order_mark) { input.skip(byte_order_mark.size) }
 
   while input.fill(1) > 0 {
     chunk = input.buffered().first_items(chunk_size)
-    @machines.add(compiled, language, chunk, edit scanner)
+    @machines.add(language, chunk, edit scanner)
     input.skip(chunk.size)
   }
 
-  scanner.finish(compiled)
+  scanner.finish(@machines.compiled)
 }
 
 // Fills the start of the buffer, and fails as a Reader does if the file has become too short.
@@ -55,7 +57,6 @@ fn Counter.fill(edit self, file: OpenFile, at: Size, size: Size) {
 // Passes the scanner a range of a file's bytes.
 pub fn Counter.read(
   edit self,
-  compiled: Compiled,
   language: Size,
   file: OpenFile,
   start: Size,
@@ -65,7 +66,7 @@ pub fn Counter.read(
   for at in start..end by chunk_size {
     size = min(end - at, chunk_size)
     @fill(file, at, size)
-    @machines.add(compiled, language, without_mark(@buffer[..size], at == 0), edit scanner)
+    @machines.add(language, without_mark(@buffer[..size], at == 0), edit scanner)
   }
 }
 
@@ -77,18 +78,12 @@ pub fn Counter.next_line_start(edit self, file: OpenFile, start: Size, end: Size
 
 // Reads an open file in as few calls as it can. Returns none if that fails, or the size was wrong,
 // and leaves it to `scan_path` to find out why.
-pub fn Counter.scan_whole(
-  edit self,
-  compiled: Compiled,
-  language: Size,
-  file: OpenFile,
-  size: Size,
-) -> Scan? {
+pub fn Counter.scan_whole(edit self, language: Size, file: OpenFile, size: Size) -> Scan? {
   // Some of the system's own files have text, though their size is 0.
   var first_byte = [u8(0)]
   if size == 0 and Disk.read_at(file, 0, edit first_byte) != :ok(0) { return none }
 
-  var scanner = Scanner(compiled, language)
-  @read(compiled, language, file, 0, size, edit scanner) catch _ { return none }
-  scanner.finish(compiled)
+  var scanner = Scanner(@machines.compiled, language)
+  @read(language, file, 0, size, edit scanner) catch _ { return none }
+  scanner.finish(@machines.compiled)
 }

@@ -140,7 +140,7 @@ test "the machine agrees with the scanner, on files that are long or deeply nest
     var plain = Scanner(compiled, 0), fast = Scanner(compiled, 0)
     plain.add(compiled, text)
     sift_in_chunks(edit inventor.rng, Sieve(compiled, 0), text, symbols => {
-      machine.run(compiled, symbols, edit fast)
+      machine.run(symbols, edit fast)
     })
 
     expect fast.finish(compiled) == plain.finish(compiled)

@@ -9,7 +9,7 @@ fn checked_scan(described: Str, text: Str) -> Scan {
   var plain = Scanner(compiled, 0), fast = Scanner(compiled, 0)
   plain.add(compiled, text)
   machine.sieve.sift(text, edit symbols)
-  machine.run(compiled, symbols, edit fast)
+  machine.run(symbols, edit fast)
   found = fast.finish(compiled)
   expect found == plain.finish(compiled)
   found

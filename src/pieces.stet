@@ -60,7 +60,7 @@ pub fn scan(
   start = Scanner(compiled, language)
   with Shared = Relay { likely: start.likely_place(compiled), scanner: start } {
     cores.each(min(cores.count(), piece_count), _ => {
-      var counter = Counter()
+      var counter = Counter(compiled)
       loop {
         (number, likely) = Shared.claim_piece()
         if number >= piece_count { break }
@@ -75,7 +75,7 @@ pub fn scan(
 
 fn Task.read_piece(self, number: Size, edit counter: Counter, edit scanner: Scanner) {
   start = number * @sizes.piece
-  counter.read(@compiled, @language, @file, start, min(start + @sizes.piece, @size), edit scanner)
+  counter.read(@language, @file, start, min(start + @sizes.piece, @size), edit scanner)
 }
 
 fn Task.guess_and_read(self, number: Size, likely: Place, edit counter: Counter) -> Piece {
@@ -83,7 +83,7 @@ fn Task.guess_and_read(self, number: Size, likely: Place, edit counter: Counter)
   var scout = Scanner.at(@compiled, likely)
   if start > 0 {
     line_start = counter.next_line_start(@file, max(start - @sizes.run_up, 0), start)
-    counter.read(@compiled, @language, @file, line_start, start, edit scout)
+    counter.read(@language, @file, line_start, start, edit scout)
   }
 
   from = scout.place(@compiled) else return :unread

@@ -91,7 +91,7 @@ fn take_turns(compiled: Compiled, language: Size, block_size: Size, changed: tas
 
     :ok(lent) = take changed.wait_for_item(() => Shared.borrow_scanner(number)) else return
     var scanner = lent
-    machine.run(compiled, symbols, edit scanner)
+    machine.run(symbols, edit scanner)
     Shared.return_scanner(scanner)
   }
 }

@@ -59,9 +59,9 @@ fn record(edit found: Summary, input: Input, scan: fn() -> Scan fails io.Error) 
 fn count_side_by_side(compiled: Compiled, inputs: [Input]) -> Summary {
   with Shared = Progress { summary: Summary(compiled.languages.size) } {
     cores.each(min(cores.count(), inputs.size), _ => {
-      var counter = Counter(), part = Summary(compiled.languages.size)
+      var counter = Counter(compiled), part = Summary(compiled.languages.size)
       while inputs.get(Shared.take_number()) is some(input) {
-        record(edit part, input, () => counter.scan_path(compiled, input.language, input.path))
+        record(edit part, input, () => counter.scan_path(input.language, input.path))
       }
 
       Shared.hand_in(part)
@@ -74,8 +74,8 @@ fn count_side_by_side(compiled: Compiled, inputs: [Input]) -> Summary {
 fn scan_large(compiled: Compiled, input: Input) -> Scan {
   opened = if input.path is some(path) { io.open(path) } else { io.open_stdin() }
   file = opened else {
-    var counter = Counter()
-    return counter.scan_path(compiled, input.language, input.path)
+    var counter = Counter(compiled)
+    return counter.scan_path(input.language, input.path)
   }
 
   size = file.size()

@@ -134,6 +134,23 @@ pub spec fn Scanner.has_followed(
   @position(compiled) == reading.to and @has_counted(before, reading.lines)
 }
 
+pub proof fn reads_add_up(
+  first: Scanner,
+  second: Scanner,
+  third: Scanner,
+  compiled: Compiled,
+  text: [u8],
+  more: [u8],
+) {
+  require second.has_read(first, compiled, text) and third.has_read(second, compiled, more)
+  claim third.has_read(first, compiled, text + more)
+
+  prove first.position(compiled).given(text + more)
+    == first.position(compiled).given(text).given(more)
+
+  meaning.cuts_are_ignored(compiled, first.position(compiled).given(text), more)
+}
+
 pub fn Scanner.new(compiled: Compiled, language: Size) -> Scanner {
   require language < compiled.languages.size
   claim result.has_read_file(compiled, language, [])

@@ -102,7 +102,7 @@ fn search_once(
       Shared = Search { walked: start } {
     cores.each(cores.count(), _ => {
       var walker = Walker {
-        compiled,
+        counter: Counter(compiled),
         chooser,
         may_count,
         summary: Summary(compiled.languages.size),
@@ -124,11 +124,10 @@ fn search_once(
 
 // One core's part in a search.
 type Walker {
-  compiled: read Compiled,
   chooser: read Chooser,
   may_count: Bool,
   summary: Summary,
-  counter: Counter = Counter(),
+  counter: Counter,
 
   // These are from the current job.
   counted: List<FileId> = [],
@@ -200,7 +199,7 @@ fn Walker.try_to_count(edit self, folder: Folder, opened: io.Folder, file: Candi
     return false
   }
 
-  scan = @counter.scan_whole(@compiled, file.language, handle, details.size) else return false
+  scan = @counter.scan_whole(file.language, handle, details.size) else return false
   @summary.add_scan(scan, () => folder.origin_of(system.decode_file_name(file.name)))
   @counted.push(FileId { device: details.device, inode: details.inode })
   true

@@ -1,5 +1,4 @@
 // All the tables that a description needs.
-import ./modes
 import ./rulebook { Rulebook }
 import ./syntax { Embedding, Language, Marker }
 import ./tables { State, Table }
@@ -13,9 +12,12 @@ pub type Compiled {
   pub readonly languages: List<Language>,
   pub readonly contexts: List<Context>,
   pub readonly tables: List<Table>,  // There's one for each context.
+  markers: List<List<Marker>>,       // For each context, every marker that counts in it.
   guests: List<List<Size>>,          // For each language, the context that each embedding starts.
 }
   claim @tables.size == @contexts.size and every each in @tables { each.is_right() }
+  claim @markers.size == @tables.size
+    and every i, each in @tables { each.book.has_only(@markers[i]) }
 
 pub fn Compiled.new(take languages: List<Language>) -> Compiled {
   // Each table is for its own context's rules.
@@ -46,8 +48,22 @@ pub fn Compiled.new(take languages: List<Language>) -> Compiled {
     guests.push(number_guests(languages, language.embeddings, edit contexts))
   }
 
-  built = contexts.map(context => Table(Rulebook(languages[context.language], context.close)))
-  Compiled { languages, contexts, tables: built, guests }
+  var built = List<Table>(), markers = List<List<Marker>>()
+  for at, context in contexts {
+    invariant built.size == at and markers.size == at
+    invariant every i, each in built {
+      each.is_right()
+        and each.book.has_only(markers[i])
+        and contexts[i].language < languages.size
+        and each.book == Rulebook(languages[contexts[i].language], contexts[i].close)
+    }
+
+    book = Rulebook(languages[context.language], context.close)
+    built.push(Table(book))
+    markers.push(book.markers())
+  }
+
+  Compiled { languages, contexts, tables: built, markers, guests }
 }
 
 // True if each number is that of its embedding's context.
@@ -109,24 +125,79 @@ pub spec fn Compiled.language_of(self, context: Size) -> Size {
 }
 
 pub spec fn Compiled.guest_of(self, host: Size, embedding: Size) -> Size {
-  @guests.get(@language_of(host))?.get(embedding) else 0
+  @guests.get(@language_of(host))?.get(embedding) else host
 }
 
-// Lists every marker that can count in a file of this language, whatever is embedded in it.
-pub fn Compiled.markers_within(self, language: Size) -> List<Text> {
-  var markers = Set<Text>(), reached = Set.of([language]), waiting: List<Size> = [language]
-  while waiting.pop() is some(number) {
-    context = @contexts[number]
-    described = @languages[context.language]
-    for mode in modes.of(described) {
-      for rule in modes.rules(described, context.close, mode) { markers.add(rule.marker) }
-    }
+// True if each context in the list is embedded in the one before it, in a file of this language.
+pub spec fn Compiled.is_path(self, language: Size, path: [Size]) -> Bool {
+  path.first() == language
+    and every depth in 1..path.size { @leads_to(path[depth - 1], path[depth]) }
+}
 
-    for guest in @guests[context.language] {
-      if not reached.has(guest) { waiting.push(guest) }
-      reached.add(guest)
+spec fn Compiled.leads_to(self, host: Size, guest: Size) -> Bool {
+  guest == host or @guests.get(@language_of(host))?.has(guest) == true
+}
+
+// Such a list, of any size.
+pub spec data Nest { contexts: List<Size> }
+
+// Lists every marker that can count in a file of this language, whatever is embedded in it.
+pub fn Compiled.markers_within(self, language: Size) -> List<Marker> {
+  claim every nest: Nest {
+    if @is_path(language, nest.contexts) {
+      @rulebook(nest.contexts[nest.contexts.size - 1]).has_only(result)
     }
   }
 
-  markers.keys()
+  reached = @contexts_within(language)
+  var markers = List<Marker>()
+  for at, context in reached {
+    invariant every done in reached[..at] { @rulebook(done).has_only(markers) }
+
+    markers.extend(@markers[context])
+  }
+
+  prove every nest: Nest {
+    if @is_path(language, nest.contexts) { reached.has(nest.contexts[nest.contexts.size - 1]) }
+  } by {
+    paths_stay_inside(self, language, reached, nest.contexts)
+  }
+
+  markers
+}
+
+spec fn Compiled.has_guests_in(self, host: Size, contexts: [Size]) -> Bool {
+  every guest in (@guests.get(@language_of(host)) else []) { contexts.has(guest) }
+}
+
+fn Compiled.contexts_within(self, language: Size) -> List<Size> {
+  claim result.has(language) and every host in result { @has_guests_in(host, result) }
+
+  var reached: List<Size> = [language], at: Size = 0
+  while at < reached.size {
+    invariant at <= reached.size and reached[0] == language
+    invariant every host in reached[..at] { @has_guests_in(host, reached) }
+
+    spec before = reached
+    guests = @guests[@contexts[reached[at]].language]
+    for index, guest in guests {
+      invariant before.is_prefix_of(reached) and every done in guests[..index] { reached.has(done) }
+
+      reached.push_unique(guest)
+    }
+
+    at += 1
+  }
+
+  reached
+}
+
+proof fn paths_stay_inside(compiled: Compiled, language: Size, reached: [Size], path: [Size]) {
+  require reached.has(language) and every host in reached { compiled.has_guests_in(host, reached) }
+  require compiled.is_path(language, path)
+  claim reached.has(path[path.size - 1])
+
+  if path.size > 1 {
+    paths_stay_inside(compiled, language, reached, path[..path.size - 1])
+  }
 }

@@ -35,6 +35,11 @@ pub spec fn Position.is_settled(self, compiled: Compiled) -> Bool {
   compiled.rulebook(@context).must_wait(@mode, @unread)
 }
 
+// True if a file of this language can have these embedded languages open.
+pub spec fn Position.is_within(self, compiled: Compiled, language: Size) -> Bool {
+  compiled.is_path(language, @hosts + [@context])
+}
+
 pub spec fn listed(line: Line?) -> [Line] {
   if line is some(one) { [one] } else { [] }
 }
@@ -198,4 +203,33 @@ pub proof fn endings_shrink(earlier: [u8], text: [u8], at: Int, end: [u8]) {
   require 0 <= at < text.size and ends_with(earlier + text[..at + 1], end + [text[at]])
   claim ends_with(earlier + text[..at], end)
   claim if end.size <= at { end + text[at..] == text[at - end.size..] }
+}
+
+pub proof fn steps_stay_within(
+  compiled: Compiled,
+  language: Size,
+  from: Position,
+  kind: Kind,
+  action: Action,
+  ends_line: Bool,
+) {
+  require from.is_within(compiled, language)
+  claim from.step(compiled, kind, action, ends_line).to.is_within(compiled, language)
+}
+
+pub proof fn reading_stays_within(compiled: Compiled, language: Size, from: Position) {
+  require from.is_within(compiled, language)
+  decreases from.unread.size
+  claim read(compiled, from).to.is_within(compiled, language)
+
+  book = compiled.rulebook(from.context)
+  if not book.must_wait(from.mode, from.unread) {
+    token = book.token(from.mode, from.unread)
+    first = from.step(compiled, token.kind, token.action, from.unread[0] == '\n')
+    steps_stay_within(compiled, language, from, token.kind, token.action, from.unread[0] == '\n')
+    reading_stays_within(compiled, language, Position {
+      ..first.to,
+      unread: from.unread[token.size..],
+    })
+  }
 }

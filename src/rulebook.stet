@@ -35,6 +35,33 @@ pub spec fn Rulebook.rules_in(self, mode: Mode) -> [Rule] {
   if @modes.find(mode) is some(index) { @rules[index] } else { [] }
 }
 
+pub spec fn Rulebook.has_only(self, markers: [Marker]) -> Bool {
+  every rules in @rules {
+    every rule in rules { markers.has(rule.marker) }
+  }
+}
+
+pub fn Rulebook.markers(self) -> List<Marker> {
+  claim @has_only(result)
+
+  var markers = List<Marker>()
+  for i, rules in @rules {
+    invariant every done in @rules[..i] {
+      every rule in done { markers.has(rule.marker) }
+    }
+
+    spec before = markers
+    for j, rule in rules {
+      invariant before.is_prefix_of(markers)
+        and every done in rules[..j] { markers.has(done.marker) }
+
+      markers.push_unique(rule.marker)
+    }
+  }
+
+  markers
+}
+
 // True if it takes more text to tell what the first of these bytes is.
 pub spec fn Rulebook.must_wait(self, mode: Mode, bytes: [u8]) -> Bool {
   bytes.size == 0 or any rule in @rules_in(mode) { bytes.is_prefix_of(rule.marker.bytes) }

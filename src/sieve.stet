@@ -13,7 +13,7 @@ import cpu/filters
 import cpu/simd
 import cpu/simd512
 import ./alphabet { Alphabet, plain_blank, unmarked_byte }
-import ./compiled { Compiled }
+import ./compiled { Compiled, Nest }
 import ./syntax
 
 // This is the class of a kept byte times `gap_kinds`, plus the kind of its gap.
@@ -42,42 +42,91 @@ pub type Sieve {
   second: Row = [is_whole_marker; 64],
   alphabet: Alphabet,
 }
+  claim every bits in @second { (bits & is_whole_marker) != 0 }
 
 // Makes the sieve for files of one language, which also serves every language that it leads to.
 pub fn Sieve.new(compiled: Compiled, language: Size) -> Sieve {
+  claim result.suits(compiled, language)
+
   markers = compiled.markers_within(language)
   var sieve = Sieve { alphabet: Alphabet() }
 
   // An escape passes over CRs, so any that follow a marker are kept as if they were part of it.
   var opening_pairs = List<(u8, u8)>(), later_pairs: List<(u8, u8)> = [('\r', '\r')]
-  for marker in markers {
-    sieve.alphabet.add(marker)
-    if marker.size == 1 {
-      sieve.first[marker[0] & 127] |= is_whole_marker
-    } else {
-      opening_pairs.push((marker[0], marker[1]))
+  for at, marker in markers {
+    invariant sieve.alphabet.singles_out('\n')
+      and sieve.alphabet.singles_out('\r')
+      and later_pairs.has(('\r', '\r'))
+    invariant every done in markers[..at] {
+      sieve.knows(done.bytes) and has_pairs(done.bytes, opening_pairs, later_pairs)
     }
 
-    for at in 1..marker.size { later_pairs.push((marker[at], marker.get(at + 1) else '\r')) }
-    if marker.size == 1 { later_pairs.push((marker[0], '\r')) }
+    sieve.add_marker(marker)
+    add_pairs_of(marker, edit opening_pairs, edit later_pairs)
   }
 
+  spec before = sieve
   sieve.add_pairs(opening_pairs, opening_pair_bits)
+  spec between = sieve
   sieve.add_pairs(later_pairs, later_pair_bits)
+  prove every marker in markers { sieve.catches(marker.bytes) } by {
+    pairs_catch(before, between, sieve, marker.bytes, opening_pairs, later_pairs)
+  }
+
   sieve
+}
+
+fn Sieve.add_marker(edit self, marker: Str) {
+  claim @knows(marker.bytes)
+  claim every byte: u8 {
+    (if (old self).alphabet.singles_out(byte) { @alphabet.singles_out(byte) })
+      and if (old self).is_whole(byte) { @is_whole(byte) }
+  }
+
+  @alphabet.add(marker)
+  if marker.size == 1 { @first[marker[0] & 127] |= is_whole_marker }
+}
+
+fn add_pairs_of(marker: [u8], edit opening: List<(u8, u8)>, edit later: List<(u8, u8)>) {
+  claim (old opening).is_prefix_of(opening) and (old later).is_prefix_of(later)
+  claim has_pairs(marker, opening, later)
+
+  if marker.size == 1 { return later.push((marker[0], '\r')) }
+  opening.push((marker[0], marker[1]))
+  for at in 1..marker.size {
+    invariant (old later).is_prefix_of(later)
+    invariant every done in 1..at { later.has((marker[done], marker.get(done + 1) else '\r')) }
+
+    later.push((marker[at], marker.get(at + 1) else '\r'))
+  }
 }
 
 // Pairs that end in the same byte share a bit. The first ending keeps its bit to itself, since
 // among the later pairs that's CR, which can follow so many bytes.
 fn Sieve.add_pairs(edit self, pairs: [(u8, u8)], bits: [u8]) {
+  spec opens = every bit in bits { (bit & starts_marker) != 0 }
+  proved require every bit in bits { bit > is_whole_marker }
+  claim @has_more_than(old self)
+  claim every (byte, next) in pairs { @links(byte, next) and (not opens or @starts(byte, next)) }
+
   var endings = List<u8>()
-  for (byte, next) in pairs {
+  for at, (byte, next) in pairs {
+    invariant @has_more_than(old self)
+    invariant every (a, b) in pairs[..at] { @links(a, b) and (not opens or @starts(a, b)) }
+
     endings.push_unique(next)
     number = endings.find_or_end(next)
-    bit = bits[if number == 0 { 0 } else { 1 + (number - 1) % (bits.size - 1) }]
-    @first[byte & 127] |= bit
-    @second[next & 63] |= bit
+    @add_pair(byte, next, bits[if number == 0 { 0 } else { 1 + (number - 1) % (bits.size - 1) }])
   }
+}
+
+fn Sieve.add_pair(edit self, byte: u8, next: u8, bit: u8) {
+  claim @has_more_than(old self)
+  claim if bit > is_whole_marker { @links(byte, next) }
+  claim if (bit & starts_marker) != 0 { @starts(byte, next) }
+
+  @first[byte & 127] |= bit
+  @second[next & 63] |= bit
 }
 
 pub fn Sieve.symbol_count(self) -> Size { @alphabet.size() * gap_kinds }

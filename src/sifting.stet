@@ -9,6 +9,63 @@ spec fn Sieve.starts(self, byte: u8, next: u8) -> Bool { (@pair(byte, next) & st
 // True if they may be side by side in a marker, or in the CRs that follow one.
 spec fn Sieve.links(self, byte: u8, next: u8) -> Bool { @pair(byte, next) > is_whole_marker }
 
+spec fn Sieve.is_whole(self, byte: u8) -> Bool { (@first[byte & 127] & is_whole_marker) != 0 }
+
+// True if the filters pass every marker that can count in a file of this language.
+pub spec fn Sieve.suits(self, compiled: Compiled, language: Size) -> Bool {
+  @alphabet.singles_out('\n')
+    and @alphabet.singles_out('\r')
+    and @links('\r', '\r')
+    and every nest: Nest {
+      if compiled.is_path(language, nest.contexts) {
+        every rules in compiled.rulebook(nest.contexts[nest.contexts.size - 1]).rules {
+          every rule in rules { @catches(rule.marker.bytes) }
+        }
+      }
+    }
+}
+
+spec fn Sieve.catches(self, marker: [u8]) -> Bool {
+  @knows(marker)
+    and (marker.size < 2 or @starts(marker[0], marker[1]))
+    and every at, byte in marker { @links(byte, marker.get(at + 1) else '\r') }
+}
+
+spec fn Sieve.knows(self, marker: [u8]) -> Bool {
+  @alphabet.covers(marker) and (marker.size != 1 or @is_whole(marker[0]))
+}
+
+spec fn has_pairs(marker: [u8], opening: [(u8, u8)], later: [(u8, u8)]) -> Bool {
+  if marker.size < 2 { return marker.size == 1 and later.has((marker[0], '\r')) }
+  opening.has((marker[0], marker[1]))
+    and every at in 1..marker.size { later.has((marker[at], marker.get(at + 1) else '\r')) }
+}
+
+// True if the filters still pass all that they did.
+spec fn Sieve.has_more_than(self, earlier: Sieve) -> Bool {
+  @alphabet == earlier.alphabet and every byte: u8 {
+    (if earlier.is_whole(byte) { @is_whole(byte) }) and every next: u8 {
+      (if earlier.links(byte, next) { @links(byte, next) })
+        and if earlier.starts(byte, next) { @starts(byte, next) }
+    }
+  }
+}
+
+proof fn pairs_catch(
+  before: Sieve,
+  between: Sieve,
+  sieve: Sieve,
+  marker: [u8],
+  opening: [(u8, u8)],
+  later: [(u8, u8)],
+) {
+  require before.knows(marker) and has_pairs(marker, opening, later)
+  require between.has_more_than(before) and sieve.has_more_than(between)
+  require every (byte, next) in opening { between.links(byte, next) and between.starts(byte, next) }
+  require every (byte, next) in later { sieve.links(byte, next) }
+  claim sieve.catches(marker)
+}
+
 pub spec fn Sieve.sifted(self, chunk: [u8]) -> [Symbol] {
   Sifting { sieve: self, chunk }.symbols(0, chunk.size)
 }

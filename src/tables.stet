@@ -288,22 +288,12 @@ fn alphabet_of(book: Rulebook) -> Alphabet {
   claim suits(result, book)
 
   var alphabet = Alphabet()
-  for i, rules in book.rules {
+  markers = book.markers()
+  for at, marker in markers {
     invariant alphabet.singles_out('\n') and alphabet.singles_out('\r')
-    invariant every done in book.rules[..i] {
-      every rule in done { alphabet.covers(rule.marker.bytes) }
-    }
+    invariant every done in markers[..at] { alphabet.covers(done.bytes) }
 
-    for j, rule in rules {
-      invariant alphabet.singles_out('\n') and alphabet.singles_out('\r')
-      invariant every done in book.rules[..i] {
-        every each in done { alphabet.covers(each.marker.bytes) }
-      }
-
-      invariant every each in rules[..j] { alphabet.covers(each.marker.bytes) }
-
-      alphabet.add(rule.marker)
-    }
+    alphabet.add(marker)
   }
 
   alphabet

@@ -1,12 +1,9 @@
 // Sorts bytes into the few classes that a set of markers can tell apart.
-import ./syntax
+import ./syntax { unmarked_byte }
 
 // Each byte that's in some marker has a class of its own, as do CR and LF. The rest share these.
 pub const plain_visible: u8 = 0
 pub const plain_blank: u8 = 1
-
-// Markers are UTF-8, so none has this byte.
-pub const unmarked_byte: u8 = 0xff
 
 pub type Alphabet {
   pub readonly classes: [u8; 256] = [plain_visible; 256],

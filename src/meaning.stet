@@ -67,6 +67,15 @@ pub spec fn read(compiled: Compiled, from: Position) -> Reading {
   read(compiled, Position { ..first.to, unread: from.unread[token.size..] }).after(first.lines)
 }
 
+// Where the first token leads.
+pub spec fn Position.after_token(self, compiled: Compiled) -> Position {
+  require @unread.size > 0
+
+  token = compiled.rulebook(@context).token(@mode, @unread)
+  first = @step(compiled, token.kind, token.action, @unread[0] == '\n')
+  Position { ..first.to, unread: @unread[token.size..] }
+}
+
 pub spec fn Position.step(
   self,
   compiled: Compiled,

@@ -48,15 +48,6 @@ proof fn one_more_language(lines: [Line], language: Size) {
 // What became of the line that the reading started on.
 spec fn first_line(reading: Reading) -> Line { reading.lines.first() else reading.to.line }
 
-// Where the first token leads.
-spec fn after_token(compiled: Compiled, from: Position) -> Position {
-  require from.unread.size > 0
-
-  token = compiled.rulebook(from.context).token(from.mode, from.unread)
-  first = from.step(compiled, token.kind, token.action, from.unread[0] == '\n')
-  Position { ..first.to, unread: from.unread[token.size..] }
-}
-
 // Once a line has code, nothing later on it changes its kind or its language.
 pub proof fn code_stays_code(compiled: Compiled, from: Position) {
   require from.line.kind == :code
@@ -64,7 +55,7 @@ pub proof fn code_stays_code(compiled: Compiled, from: Position) {
   claim first_line(read(compiled, from)) == from.line
 
   if not compiled.rulebook(from.context).must_wait(from.mode, from.unread) {
-    if from.unread[0] != '\n' { code_stays_code(compiled, after_token(compiled, from)) }
+    if from.unread[0] != '\n' { code_stays_code(compiled, from.after_token(compiled)) }
   }
 }
 
@@ -83,7 +74,7 @@ pub proof fn code_is_noticed(compiled: Compiled, from: Position) {
 
   rulebook.line_feeds_stand_alone(compiled.rulebook(from.context), from.mode, from.unread)
   meaning.each_line_ends_once(compiled, from)
-  code_stays_code(compiled, after_token(compiled, from))
+  code_stays_code(compiled, from.after_token(compiled))
 }
 
 spec fn is_in_string(position: Position, index: Size) -> Bool {
@@ -116,7 +107,7 @@ pub proof fn strings_hide_comments(compiled: Compiled, from: Position, index: Si
         and not appears_at(from.unread[size..], close, at)
     }
 
-    strings_hide_comments(compiled, after_token(compiled, from), index)
+    strings_hide_comments(compiled, from.after_token(compiled), index)
   }
 }
 
@@ -160,7 +151,7 @@ pub proof fn comments_nest(compiled: Compiled, from: Position, block: BlockComme
 
   if from.unread.size > 0 {
     rulebook.line_feeds_stand_alone(compiled.rulebook(from.context), from.mode, from.unread)
-    comments_nest(compiled, after_token(compiled, from), block)
+    comments_nest(compiled, from.after_token(compiled), block)
   }
 }
 
@@ -169,6 +160,6 @@ pub proof fn comments_end(compiled: Compiled, from: Position, block: BlockCommen
   require is_in_nested(compiled, from, block) and from.inner_comments == 0
   require block.close.bytes.is_prefix_of(from.unread)
   require not block.open.bytes.is_prefix_of(from.unread) or block.open.size < block.close.size
-  claim after_token(compiled, from).mode == :code
-  claim after_token(compiled, from).unread == from.unread[block.close.size..]
+  claim from.after_token(compiled).mode == :code
+  claim from.after_token(compiled).unread == from.unread[block.close.size..]
 }

@@ -6,15 +6,17 @@
 //
 // Keeping a byte too many is harmless. So the filters can be rough, and a chunk needs nothing from
 // its neighbors, since it keeps whatever at its edges could be part of a marker.
-part sifting
+part sifting, proofs/sieve
 
 import masks
 import cpu/filters
 import cpu/simd
 import cpu/simd512
-import ./alphabet { Alphabet, plain_blank, unmarked_byte }
+import ./alphabet { Alphabet, plain_blank }
 import ./compiled { Compiled, Nest }
-import ./syntax
+import ./meaning { Position, Reading, read }
+import ./rulebook
+import ./syntax { unmarked_byte }
 
 // This is the class of a kept byte times `gap_kinds`, plus the kind of its gap.
 pub type Symbol = u16
@@ -172,6 +174,28 @@ pub fn Sieve.spell(self, symbols: [Symbol]) -> List<u8> {
   }
 
   text
+}
+
+// The bytes that are dropped make no difference, wherever in a file the chunk begins and ends.
+pub proof fn nothing_is_lost(
+  sieve: Sieve,
+  compiled: Compiled,
+  language: Size,
+  from: Position,
+  chunk: [u8],
+) {
+  require sieve.suits(compiled, language)
+    and from.is_within(compiled, language)
+    and from.is_settled(compiled)
+  claim {
+    text = sieve.spelled(sieve.sifted(chunk))
+    read(compiled, from.given(text)) == read(compiled, from.given(chunk))
+      and (text.size == 0) == (chunk.size == 0)
+      and (text.last() == '\n') == (chunk.last() == '\n')
+  }
+
+  symbols_keep_up(Setting { sieve, compiled, language }, Sifting { sieve, chunk }, from, chunk.size)
+  last_byte_is_kept(Sifting { sieve, chunk })
 }
 
 // How many bytes are kept before they're turned into symbols together.

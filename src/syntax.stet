@@ -5,8 +5,13 @@
 pub type Marker = Text where is_marker(it)
 
 pub fn is_marker(text: Str) -> Bool {
-  text.size > 0 and not is_whitespace(text[0]) and not text.has('\n') and not text.has('\r')
+  text.size > 0
+    and not is_whitespace(text[0])
+    and text.bytes.all(byte => byte is not '\n' | '\r' and byte != unmarked_byte)
 }
+
+// Markers are UTF-8, so none has this byte.
+pub const unmarked_byte: u8 = 0xff
 
 // A space, a tab, a line feed, a vertical tab, a form feed or a carriage return.
 pub fn is_whitespace(byte: u8) -> Bool { byte is ' ' | '\t'..='\r' }

@@ -49,6 +49,7 @@ pub type Machine {
   states: Map<Meaning, State> = Map(),
   lines: List<Line> = [],  // Each kind of line that some cell ends.
 }
+  claim @sieve.suits(@compiled, @language)
   claim @cells.size == (@meanings.size + 1) * @width() and @lines.size <= line_bits
   claim every meaning, state in @states { @meaning_at(state) == meaning }
   claim every meaning in @meanings {
@@ -105,6 +106,23 @@ pub fn Machine.new(compiled: Compiled, language: Size) -> Machine {
 // A row has one more cell than there are symbols. That one fills out a batch, and changes nothing.
 fn Machine.filler(self) -> Symbol { Symbol(@sieve.symbol_count()) }
 fn Machine.row_size(self) -> Size { @sieve.symbol_count() + 1 }
+
+// Passes the scanner the next part of a file of the machine's language. `symbols` is scratch space.
+pub fn Machine.read(edit self, chunk: [u8], edit symbols: List<Symbol>, edit scanner: Scanner) {
+  claim @serves_as(old self)
+  claim if (old scanner).is_within(@compiled, @language) {
+    scanner.has_read(old scanner, @compiled, chunk) and scanner.is_within(@compiled, @language)
+  }
+
+  spec from = scanner.position(@compiled)
+  symbols.clear()
+  @sieve.sift(chunk, edit symbols)
+  @run(symbols, edit scanner)
+  proof if from.is_within(@compiled, @language) {
+    sieve.nothing_is_lost(@sieve, @compiled, @language, from, chunk)
+    meaning.reading_stays_within(@compiled, @language, from.given(chunk))
+  }
+}
 
 pub fn Machine.run(edit self, symbols: [Symbol], edit scanner: Scanner) {
   proved require @sieve.has_all(symbols)

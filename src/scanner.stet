@@ -102,6 +102,10 @@ spec fn position_of(
   before_flags.after_seeing(compiled, tables.kind_seen(cell))
 }
 
+pub spec fn Scanner.is_within(self, compiled: Compiled, language: Size) -> Bool {
+  @position(compiled).is_within(compiled, language)
+}
+
 pub spec fn Scanner.count_of(self, line: Line) -> Int { tally.counted(@tally.by_language, line) }
 
 // True if the scanner has counted just these lines since it was `before`.
@@ -151,9 +155,26 @@ pub proof fn reads_add_up(
   meaning.cuts_are_ignored(compiled, first.position(compiled).given(text), more)
 }
 
+pub proof fn file_goes_on(
+  first: Scanner,
+  second: Scanner,
+  compiled: Compiled,
+  language: Size,
+  text: [u8],
+  more: [u8],
+) {
+  require first.has_read_file(compiled, language, text) and second.has_read(first, compiled, more)
+  claim second.has_read_file(compiled, language, text + more)
+
+  prove Position.start(language).given(text + more)
+    == Position.start(language).given(text).given(more)
+
+  meaning.cuts_are_ignored(compiled, Position.start(language).given(text), more)
+}
+
 pub fn Scanner.new(compiled: Compiled, language: Size) -> Scanner {
   require language < compiled.languages.size
-  claim result.has_read_file(compiled, language, [])
+  claim result.has_read_file(compiled, language, []) and result.is_within(compiled, language)
 
   Scanner { context: language, tally: Tally(compiled.languages.size) }
 }

@@ -32,7 +32,10 @@ fn Machines.add(edit self, language: Size, chunk: [u8], edit scanner: Scanner) {
 
   at = @all.find_where(machine => machine.language == language) else @all.size
   if at == @all.size { @all.push(Machine(@compiled, language)) }
-  @all[at].read(chunk, edit @symbols, edit scanner)
+  edit machine = @all[at]
+  @symbols.clear()
+  machine.sieve.sift(chunk, edit @symbols)
+  machine.read(@symbols, proof_only(chunk), edit scanner)
 }
 
 // The text in a range of a file, which leaves out a byte-order mark at the file's start.

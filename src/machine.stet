@@ -107,16 +107,20 @@ pub fn Machine.new(compiled: Compiled, language: Size) -> Machine {
 fn Machine.filler(self) -> Symbol { Symbol(@sieve.symbol_count()) }
 fn Machine.row_size(self) -> Size { @sieve.symbol_count() + 1 }
 
-// Passes the scanner the next part of a file of the machine's language. `symbols` is scratch space.
-pub fn Machine.read(edit self, chunk: [u8], edit symbols: List<Symbol>, edit scanner: Scanner) {
+// Passes the scanner the next part of a file of the machine's language, once that has been sifted.
+pub fn Machine.read(
+  edit self,
+  symbols: [Symbol],
+  chunk: ProofOnly<List<u8>>,
+  edit scanner: Scanner,
+) {
+  proved require symbols == @sieve.sifted(chunk)
   claim @serves_as(old self)
   claim if (old scanner).is_within(@compiled, @language) {
     scanner.has_read(old scanner, @compiled, chunk) and scanner.is_within(@compiled, @language)
   }
 
   spec from = scanner.position(@compiled)
-  symbols.clear()
-  @sieve.sift(chunk, edit symbols)
   @run(symbols, edit scanner)
   proof if from.is_within(@compiled, @language) {
     sieve.nothing_is_lost(@sieve, @compiled, @language, from, chunk)

@@ -46,6 +46,8 @@ fn Turns.stop_reading(edit self, has_ended: Bool) {
 }
 
 fn Turns.borrow_scanner(edit self, block_number: Size) -> Scanner? {
+  claim if result is not none { block_number == @blocks_scanned and @scanner is none }
+
   if block_number == @blocks_scanned { @scanner.take() } else { none }
 }
 
@@ -87,11 +89,12 @@ fn take_turns(compiled: Compiled, language: Size, block_size: Size, changed: tas
     Shared.stop_reading(has_ended: block.size < block_size)
 
     symbols.clear()
-    machine.sieve.sift(counter.without_mark(block, number == 0), edit symbols)
+    text = counter.without_mark(block, number == 0)
+    machine.sieve.sift(text, edit symbols)
 
     :ok(lent) = take changed.wait_for_item(() => Shared.borrow_scanner(number)) else return
     var scanner = lent
-    machine.run(symbols, edit scanner)
+    machine.read(symbols, proof_only(text), edit scanner)
     Shared.return_scanner(scanner)
   }
 }

@@ -26,6 +26,8 @@ pub data Rule { marker: Marker, kind: Kind, action: Action }
 // Lists a language's modes, beginning with the one that a file starts in.
 pub fn of(language: Language) -> List<Mode> {
   claim result.first() == :code
+  claim every i in 0..language.block_comments.size { result.has(:block_comment(i)) }
+  claim every i in 0..language.strings.size { result.has(:string(i)) }
 
   var all: List<Mode> = [:code, :code_escape, :line_comment]
   for i in 0..language.block_comments.size { all.push(:block_comment(i)) }
@@ -47,6 +49,11 @@ pub fn Mode.kind(self) -> Kind {
 pub fn rules(language: Language, close: Marker?, mode: Mode) -> List<Rule> {
   claim are_fit(language, mode, result)
 
+  // An embedded language can end in its code or in a line comment.
+  claim if mode is :code | :line_comment and close is some(marker) {
+    result.first() == Rule { marker, kind: :blank, action: :stack(:leave_guest) }
+  }
+
   match mode {
     :code => leaving_rules(close) + code_rules(language)
     :line_comment => leaving_rules(close)
@@ -59,18 +66,21 @@ pub fn rules(language: Language, close: Marker?, mode: Mode) -> List<Rule> {
 // What the rules for a mode may and must do.
 pub spec fn are_fit(language: Language, mode: Mode, rules: [Rule]) -> Bool {
   match mode {
-    :code => every rule in rules { is_code_or_starts_comment(language, rule) }
+    :code => has_openers(language, rules)
+      and every rule in rules { is_code_or_starts_comment(language, rule) }
     :code_escape | :string_escape(_) => rules.is_empty()
     :line_comment => every rule in rules { rule.action == :stack(:leave_guest) }
 
     // No marker in a string counts as a comment, or leads anywhere but to an escape or back to
     // code.
-    :string(i) => language.strings.get(i) is some(quotes) and every rule in rules {
-      rule.kind == :code
-        and (rule.action == :go(mode)
-          or rule.action == :go(:string_escape(i))
-          or (rule.action == :go(:code) and rule.marker == quotes.close))
-    }
+    :string(i) => language.strings.get(i) is some(quotes)
+      and has_close_and_escape(quotes, i, rules)
+      and every rule in rules {
+        rule.kind == :code
+          and (rule.action == :go(mode)
+            or rule.action == :go(:string_escape(i))
+            or (rule.action == :go(:code) and rule.marker == quotes.close))
+      }
 
     // In a nested comment, just its own two markers count, and each goes through the stack.
     :block_comment(i) => language.block_comments.get(i) is some(block)
@@ -83,6 +93,32 @@ pub spec fn are_fit(language: Language, mode: Mode, rules: [Rule]) -> Bool {
         rules == [Rule { marker: block.close, kind: :comment, action: :go(:code) }]
       }
   }
+}
+
+// Every marker that the description gives for code starts the thing that it was given for.
+spec fn has_openers(language: Language, rules: [Rule]) -> Bool {
+  (every marker in language.escapes {
+    rules.has(Rule { marker, kind: :code, action: :go(:code_escape) })
+  })
+    and (every marker in language.line_comments {
+      rules.has(Rule { marker, kind: :comment, action: :go(:line_comment) })
+    })
+    and (every i, block in language.block_comments {
+      rules.has(Rule { marker: block.open, kind: :comment, action: :go(:block_comment(i)) })
+    })
+    and (every i, quotes in language.strings {
+      rules.has(Rule { marker: quotes.open, kind: :code, action: :go(:string(i)) })
+    })
+    and every i, embedding in language.embeddings {
+      rules.has(Rule { marker: embedding.open, kind: :code, action: :stack(:enter_guest(i)) })
+    }
+}
+
+spec fn has_close_and_escape(quotes: Quotes, index: Size, rules: [Rule]) -> Bool {
+  rules.first() == Rule { marker: quotes.close, kind: :code, action: :go(:code) }
+    and if quotes.escape is some(marker) {
+      rules.has(Rule { marker, kind: :code, action: :go(:string_escape(index)) })
+    }
 }
 
 spec fn is_code_or_starts_comment(language: Language, rule: Rule) -> Bool {
@@ -99,15 +135,47 @@ fn leaving_rules(close: Marker?) -> List<Rule> {
 }
 
 fn code_rules(language: Language) -> List<Rule> {
-  var all = language.escapes.map(marker => leading_to(:code_escape, marker))
-  for marker in language.line_comments { all.push(leading_to(:line_comment, marker)) }
-  for i, block in language.block_comments { all.push(leading_to(:block_comment(i), block.open)) }
-  for i, quotes in language.strings { all.push(leading_to(:string(i), quotes.open)) }
-  for i, embedding in language.embeddings {
-    all.push(Rule { marker: embedding.open, kind: :code, action: :stack(:enter_guest(i)) })
+  claim has_openers(language, result)
+  claim every rule in result { is_code_or_starts_comment(language, rule) }
+
+  Language { escapes, line_comments, block_comments, strings, embeddings, .. } = language
+  escaping = escapes.map(marker => leading_to(:code_escape, marker))
+  lines = line_comments.map(marker => leading_to(:line_comment, marker))
+  blocks =
+    List.filled_by(block_comments.size, i => leading_to(:block_comment(i), block_comments[i].open))
+  quoting = List.filled_by(strings.size, i => leading_to(:string(i), strings[i].open))
+  guests = List.filled_by(embeddings.size, i => Rule {
+    marker: embeddings[i].open,
+    kind: :code,
+    action: :stack(:enter_guest(i)),
+  })
+
+  prove every i, marker in escapes {
+    escaping[i].marker == marker
+      and escaping.has(Rule { marker, kind: :code, action: :go(:code_escape) })
   }
 
-  all
+  prove every i, marker in line_comments {
+    lines[i].marker == marker
+      and lines.has(Rule { marker, kind: :comment, action: :go(:line_comment) })
+  }
+
+  prove every i, block in block_comments {
+    blocks[i].marker == block.open
+      and blocks.has(Rule { marker: block.open, kind: :comment, action: :go(:block_comment(i)) })
+  }
+
+  prove every i, quotes in strings {
+    quoting[i].marker == quotes.open
+      and quoting.has(Rule { marker: quotes.open, kind: :code, action: :go(:string(i)) })
+  }
+
+  prove every i, embedding in embeddings {
+    guests[i].marker == embedding.open
+      and guests.has(Rule { marker: embedding.open, kind: :code, action: :stack(:enter_guest(i)) })
+  }
+
+  escaping + lines + blocks + quoting + guests
 }
 
 fn block_comment_rules(block: syntax.BlockComment, index: Size) -> List<Rule> {

@@ -5,7 +5,6 @@ import printf
 import ./compiled { Compiled }
 import ./description
 import ./inputs
-import ./reading
 import ./report
 import ./summary
 import ./syntax
@@ -39,11 +38,7 @@ fn complain(outcome: Outcome, message: Str) -> Outcome {
 
 fn count(compiled: Compiled, chosen: Size?, paths: [cli.FileOrDash]) -> Outcome {
   chooser = inputs.Chooser(compiled.languages, chosen)
-  named = inputs.named_by(paths, chooser)
-  walk.Walked { summary: found, left } = take walk.search(compiled, chooser, named)
-  var results = reading.count(compiled, inputs.without_repeats(left))
-  results.add(found)
-  results.not_found.extend(named.problems)
+  results = walk.count(compiled, chooser, inputs.named_by(paths, chooser))
 
   for warning in summary.in_order(results.warnings) { print_message(warning) }
   var outcome = Outcome.all_counted

@@ -13,12 +13,22 @@ import ./agenda { Agenda }
 import ./compiled { Compiled }
 import ./counter { Counter }
 import ./inputs { Chooser, FileId, FileSet, Folder, Input }
+import ./reading
 import ./summary { Note, Origin, Summary }
 
 // What has been counted, and the files that are still to be. Those may have repeats.
-pub data Walked { summary: Summary, left: List<Input> = [] }
+data Walked { summary: Summary, left: List<Input> = [] }
 
-pub fn search(compiled: Compiled, chooser: Chooser, named: inputs.Named) -> Walked {
+// Counts all that the command line names.
+pub fn count(compiled: Compiled, chooser: Chooser, named: inputs.Named) -> Summary {
+  Walked { summary: found, left } = take search(compiled, chooser, named)
+  var results = reading.count(compiled, inputs.without_repeats(left))
+  results.add(found)
+  results.not_found.extend(named.problems)
+  results
+}
+
+fn search(compiled: Compiled, chooser: Chooser, named: inputs.Named) -> Walked {
   start = Walked { summary: Summary(compiled.languages.size), left: named.files }
   if named.folders.is_empty() { return start }
 
@@ -193,6 +203,13 @@ fn Walker.count(edit self, folder: Folder, opened: io.Folder, files: [Candidate]
 
 // Returns false, having counted nothing, if there's anything unusual about the file.
 fn Walker.try_to_count(edit self, folder: Folder, opened: io.Folder, file: Candidate) -> Bool {
+  // A file adds to the counts only if it's also noted, so that a repeat of it will be found.
+  claim if result {
+    @counted.size == old @counted.size + 1 and (old @counted).is_prefix_of(@counted)
+  } else {
+    identical(@summary, old @summary) and @counted == old @counted
+  }
+
   :ok(handle) = Disk.open(opened.handle.entry(file.name), :read, :private) else return false
   :ok(details) = FileInfo.stat_of(handle) else return false
   if details.kind is not :file or details.links != 1 or details.size > max_counted_size {

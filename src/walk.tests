@@ -1,0 +1,57 @@
+import system { FakeDisk, Fs }
+import unix { FileControl }
+import ./description
+import ./tally
+
+with Fs, Disk, FileInfo, FileControl = FakeDisk.new()
+
+// Each file has two lines and leaves a comment open, so its warning shows that it was counted.
+fn add_files(folder: Str, count: Size) -> List<Text> {
+  names = List.filled_by(count, number => "{folder}/{number.zero_pad(2)}.a")
+  for name in names { Fs.files[name] = "code\n(\n".bytes }
+  names
+}
+
+fn count_folders(paths: [Path]) -> Summary {
+  compiled = Compiled(description.parse("language A\nfiles .a\nblock_comment ( )"))
+  folders = List.filled_by(paths.size, argument => Folder {
+    origin: Origin { argument, name: paths[argument].display() },
+    path: paths[argument],
+  })
+
+  count(compiled, Chooser(compiled.languages, none), inputs.Named { folders })
+}
+
+// Returns the names of the files that were counted, and expects each to have added just its lines.
+fn counted_in(found: Summary) -> List<Text> {
+  names = found.warnings.map(note => note.origin.name).sorted()
+  expect found.totals.by_language == [tally.Counts { code: names.size, comment: names.size }]
+  names
+}
+
+test "cores that search at once count each file once, under its first name" {
+  // The first folder has enough files to be shared out.
+  names = add_files("top", group_size + 2) + add_files("top/a", 2) + add_files("top/b", 1)
+  paths: List<Path> = each(["top"], ["top", "./top/a"], ["top", "./top", "top/b"])
+  simulate(only: [], () => {
+    found = count_folders(paths)
+    expect counted_in(found) == names
+    expect found.not_found == [] and found.not_read == []
+  })
+}
+
+test "when the disk fails, each file is counted once or reported, and never both" {
+  names = add_files("top", 2) + add_files("top/a", 2)
+
+  // This one takes two reads, so it can fail after its first line has been scanned.
+  Fs.files[names[0]] = "code\n{" ".repeat(70_000)}(\n".bytes
+  simulate(() => {
+    found = count_folders(["top"])
+    counted = counted_in(found)
+    reported = (found.not_found + found.not_read).map(note => note.origin.name)
+    for name in names {
+      is_reported = reported.any(path => name == path or name.starts_with("{path}/"))
+      expect counted.count(each => each == name) == if is_reported { 0 } else { 1 }
+    }
+  })
+}

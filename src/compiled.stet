@@ -38,13 +38,7 @@ pub fn Compiled.new(take languages: List<Language>) -> Compiled {
 
   var contexts = List.filled_by(languages.size, language => Context { language })
   var guests = List<List<Size>>()
-  spec own = contexts
-  for host, language in languages {
-    invariant guests.size == host and own.is_prefix_of(contexts)
-    invariant every done in 0..host {
-      lead_to(guests[done], languages[done].embeddings, contexts, languages)
-    }
-
+  for language in languages {
     guests.push(number_guests(languages, language.embeddings, edit contexts))
   }
 
@@ -89,10 +83,7 @@ fn number_guests(
   claim (old contexts).is_prefix_of(contexts) and lead_to(result, embeddings, contexts, languages)
 
   var numbers = List<Size>()
-  for at, embedding in embeddings {
-    invariant (old contexts).is_prefix_of(contexts)
-      and lead_to(numbers, embeddings[..at], contexts, languages)
-
+  for embedding in embeddings {
     guest = syntax.find_by_name(languages, embedding.guest) else panic("guests are described")
     context = Context { language: guest, close: embedding.close }
     number = contexts.find(context) else contexts.size
@@ -159,8 +150,6 @@ pub fn Compiled.markers_within(self, language: Size) -> List<Marker> {
 
   prove every nest: Nest {
     if @is_path(language, nest.contexts) { reached.has(nest.contexts[nest.contexts.size - 1]) }
-  } by {
-    paths_stay_inside(self, language, reached, nest.contexts)
   }
 
   markers
@@ -175,9 +164,6 @@ fn Compiled.contexts_within(self, language: Size) -> List<Size> {
 
   var reached: List<Size> = [language], at: Size = 0
   while at < reached.size {
-    invariant at <= reached.size and reached[0] == language
-    invariant every host in reached[..at] { @has_guests_in(host, reached) }
-
     spec before = reached
     guests = @guests[@contexts[reached[at]].language]
     for index, guest in guests {
@@ -190,14 +176,4 @@ fn Compiled.contexts_within(self, language: Size) -> List<Size> {
   }
 
   reached
-}
-
-proof fn paths_stay_inside(compiled: Compiled, language: Size, reached: [Size], path: [Size]) {
-  require reached.has(language) and every host in reached { compiled.has_guests_in(host, reached) }
-  require compiled.is_path(language, path)
-  claim reached.has(path[path.size - 1])
-
-  if path.size > 1 {
-    paths_stay_inside(compiled, language, reached, path[..path.size - 1])
-  }
 }

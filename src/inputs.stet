@@ -106,7 +106,6 @@ pub fn without_repeats(take inputs: List<Input>) -> List<Input> {
   var seen = FileSet(), has_standard_input = false, count: Size = 0
   spec sorted = inputs
   for at in 0..inputs.size {
-    invariant count <= at and inputs.size == sorted.size
     invariant every i in at..inputs.size { inputs[i].id == sorted[i].id }
     invariant every id: FileId {
       if seen.has(id) {
@@ -124,10 +123,6 @@ pub fn without_repeats(take inputs: List<Input>) -> List<Input> {
 
     invariant every i in 0..at {
       if sorted[i].id is some(id) { seen.has(id) } else { has_standard_input }
-    }
-
-    invariant every j in 0..count {
-      every i in 0..j { inputs[i].id != inputs[j].id }
     }
 
     invariant is_permutation(inputs, old inputs)

@@ -189,7 +189,6 @@ inline fn Machine.run_batch(
   start = @state_of(:at(place)) else return 0
   guess = @waiting_state(scanner.likely_place(@compiled))
   spec route = Route { from: scanner.position(@compiled), symbols: @padded(batch) }
-  prove @position_at(start) == route.from
   lanes = @run_lanes(start, guess, batch, edit tags)
   (done, end) = @join_lanes(lanes, batch, edit tags, proof_only(route))
   proof tags_add_up(self, route, tags, done)
@@ -217,13 +216,11 @@ fn Machine.run_lanes(self, start: State, guess: State, batch: [Symbol], edit tag
     and result.ran(@cells, @padded(batch), tags)
 
   if batch.size == batch_size {
-    prove batch == @padded(batch)
     return run_full_lanes<256>(@cells, start, guess, batch, edit tags)
   }
 
   var filled = [@filler(); batch_size]
   filled[..batch.size].copy_from(batch)
-  prove filled[..] == @padded(batch)
   match batch.size.ceil_div(lane_count) {
     0..=32 => run_full_lanes<32>(@cells, start, guess, filled, edit tags)
     33..=64 => run_full_lanes<64>(@cells, start, guess, filled, edit tags)
@@ -249,10 +246,6 @@ fn run_full_lanes<size>(
   states[0] = start
   spec firsts = states
   for at in 0..size {
-    invariant every each in 0..lane_count {
-      is_at(cells, symbols, tags, firsts[each], each * size, at, states[each])
-    }
-
     for lane in 0..lane_count {
       invariant every each in 0..lane_count {
         is_at(
@@ -295,14 +288,11 @@ fn Machine.join_lanes(
 
   var state: State = lanes.start
   for lane, end in lanes.ends {
-    invariant @extends(old self) and tags.size == batch_size
-    invariant @has_reached(route, tags, min(lane * lanes.size, batch.size), state)
     invariant every at in lane * lanes.size..batch_size { tags[at] == (old tags)[at] }
 
     from = lane * lanes.size
     if from >= batch.size { break }
     guess = if lane == 0 { lanes.start } else { lanes.guess }
-    prove (lane + 1) * lanes.size <= batch_size
     prove has_tags(old @cells, route.symbols, guess, from, old tags, from, from + lanes.size)
     done = @join_lane(
       Lane { from, to: from + lanes.size, guess, end },
@@ -359,37 +349,31 @@ inline fn Machine.join_lane(
     invariant @extends(old self)
       and @has_reached(route, tags, at, state)
       and guess % @row_size() == 0
-    invariant every later in at..batch_size { tags[later] == (old tags)[later] }
     invariant lane.end == 0
       or guess == walk(earlier.cells, route.symbols, lane.guess, lane.from, at)
 
     prove @extends(earlier)
     if state == guess and lane.end != 0 {
-      prove @filler() == (old self).filler()
-      prove every later in stop..lane.to { route.symbols[later] == (old self).filler() }
+      // The lane was in this state too, so the rest of its tags are the true ones.
       proof lane_stays_right(self, earlier, route, tags, lane.guess, lane.from, at, lane.to)
       proof fillers_do_nothing(self, route, stop, lane.to)
       state = lane.end
       break
     }
 
-    spec before = self
     cell = @cell(state, batch[at])
-    proof still_reached(self, before, route, tags, at, state)
     if cell == 0 { return at }
     tags[at] = Tag.wrap(cell)
     prove route.symbols[at] == batch[at]
     proof one_more_tag(self, route, tags, at, state, cell)
     state = cell >> tag_size
 
-    // Wrong guesses learn their cells too, or lanes would keep ending there.
-    spec between = self
     proof if lane.end != 0 {
       lane_went_on(earlier, route.symbols, lane.guess, lane.from, at + 1, lane.to)
     }
 
+    // Wrong guesses learn their cells too, or lanes would keep ending there.
     guess = @cell(guess, batch[at]) >> tag_size
-    proof still_reached(self, between, route, tags, at + 1, state)
   }
 
   stop
@@ -403,17 +387,7 @@ inline fn Machine.cell(edit self, state: State, symbol: Symbol) -> u32 {
 
   at = Int(state) + symbol
   prove at % @row_size() == symbol
-  if @cells[at] == 0 {
-    learned = @learn(state, symbol) else 0
-    spec before = self
-    @cells[at] = learned
-    prove at - at % @row_size() == state and at % @row_size() == symbol
-    prove learned == 0 or @is_right(state, symbol, learned)
-    prove every other, cell in before.cells {
-      cell == 0 or @is_right(other - other % @row_size(), other % @row_size(), cell)
-    }
-  }
-
+  if @cells[at] == 0 { @cells[at] = @learn(state, symbol) else 0 }
   @cells[at]
 }
 
@@ -424,7 +398,6 @@ fn Machine.learn(edit self, state: State, symbol: Symbol) -> u32? {
 
   if state == 0 { return none }
   bytes = @sieve.spell([symbol])
-  prove bytes == @sieve.spelling(symbol)
   place = match @meaning_of(state) {
     :at(place) => place
     :waiting(then) => return cell_of(if bytes.has('\n') { then } else { state }, 0)
@@ -434,7 +407,6 @@ fn Machine.learn(edit self, state: State, symbol: Symbol) -> u32? {
   number = if step.ended is some(line) { try @number_of(line) } else { 0 }
   cell = cell_of(try @state_of(:at(step.to)), number | flags_of(step))
   prove (Tag.wrap(cell) & line_bits) == number
-  prove line_of(@lines, Tag.wrap(cell)) == step.ended
   cell
 }
 
@@ -443,11 +415,7 @@ fn flags_of(step: scanner.Step) -> Tag {
   claim (result & line_bits) == 0 and result < 1 << tag_size
 
   var flags: Tag = if step.has_opened { flag_for(:string_or_comment) } else { 0 }
-  for depth in step.old_frames..step.to.hosts.size {
-    invariant (flags & line_bits) == 0 and flags < 1 << tag_size
-
-    flags |= flag_for(:frame(depth))
-  }
+  for depth in step.old_frames..step.to.hosts.size { flags |= flag_for(:frame(depth)) }
 
   flags
 }
@@ -547,7 +515,6 @@ simd fn count_lines(tags: [Tag], lines: [Line], edit scanner: Scanner) {
     count = count_in_rows(rows, u8(index + 1))
     prove count == tags.count(tag => (tag & line_bits) == index + 1) by {
       prove rows == rows[..tags.size] + rows[tags.size..]
-      prove rows[tags.size..].count_of(u8(index + 1)) == 0
     }
 
     prove every each: Line {

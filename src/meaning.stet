@@ -170,7 +170,6 @@ pub proof fn each_line_ends_once(compiled: Compiled, from: Position) {
   if not book.must_wait(from.mode, from.unread) {
     token = book.token(from.mode, from.unread)
     first = from.step(compiled, token.kind, token.action, from.unread[0] == '\n')
-    prove from.unread == from.unread[..token.size] + from.unread[token.size..]
     each_line_ends_once(compiled, Position { ..first.to, unread: from.unread[token.size..] })
   }
 }
@@ -235,7 +234,6 @@ pub proof fn reading_stays_within(compiled: Compiled, language: Size, from: Posi
   if not book.must_wait(from.mode, from.unread) {
     token = book.token(from.mode, from.unread)
     first = from.step(compiled, token.kind, token.action, from.unread[0] == '\n')
-    steps_stay_within(compiled, language, from, token.kind, token.action, from.unread[0] == '\n')
     reading_stays_within(compiled, language, Position {
       ..first.to,
       unread: from.unread[token.size..],

@@ -86,8 +86,6 @@ pub fn scan(
     cores.each(min(cores.count(), piece_count), _ => {
       var counter = Counter(compiled)
       loop {
-        invariant counter.compiled() == compiled
-
         (number, likely) = Shared.claim_piece()
         if number >= piece_count { break }
         Shared.hand_in(number, task.guess_and_read(number, likely, edit counter))
@@ -148,8 +146,6 @@ fn Task.join_ready_pieces(self, edit counter: Counter) {
   claim counter.compiled() == @compiled
 
   loop {
-    invariant counter.compiled() == @compiled
-
     (lent, number, piece) = take Shared.borrow_scanner() else return
     var scanner = lent
     @join(number, piece, edit counter, edit scanner)
@@ -219,8 +215,6 @@ proof fn pieces_add_up(task: Task, number: Size, piece: Piece, scanner: Scanner)
     }
   } by {
     if task.is_next(number, piece, scanner, contents) {
-      start = number * task.sizes.piece
-      counter.ranges_add_up(contents, 0, start, min(start + task.sizes.piece, task.size))
       meaning.reading_stays_within(
         task.compiled,
         task.language,

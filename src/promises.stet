@@ -30,10 +30,6 @@ proof fn sum_up_to(by_language: [Counts], lines: [Line], end: Int) {
     language = end - 1
     sum_up_to(by_language, lines, language)
     one_more_language(lines, language)
-    prove tally.counted(by_language, Line { kind: :code, language }) == by_language[language].code
-    prove tally.counted(by_language, Line { kind: :comment, language })
-      == by_language[language].comment
-    prove tally.counted(by_language, Line { kind: :blank, language }) == by_language[language].blank
   }
 }
 

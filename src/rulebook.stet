@@ -45,18 +45,8 @@ pub fn Rulebook.markers(self) -> List<Marker> {
   claim @has_only(result)
 
   var markers = List<Marker>()
-  for i, rules in @rules {
-    invariant every done in @rules[..i] {
-      every rule in done { markers.has(rule.marker) }
-    }
-
-    spec before = markers
-    for j, rule in rules {
-      invariant before.is_prefix_of(markers)
-        and every done in rules[..j] { markers.has(done.marker) }
-
-      markers.push_unique(rule.marker)
-    }
+  for rules in @rules {
+    for rule in rules { markers.push_unique(rule.marker) }
   }
 
   markers
@@ -107,8 +97,6 @@ pub proof fn token_is_settled(book: Rulebook, mode: Mode, bytes: [u8], more: [u8
   require not book.must_wait(mode, bytes)
   claim not book.must_wait(mode, bytes + more)
   claim book.token(mode, bytes + more) == book.token(mode, bytes)
-
-  same_longest(book.rules_in(mode), bytes, bytes + more)
 }
 
 pub proof fn same_longest(rules: [Rule], a: [u8], b: [u8]) {
@@ -186,8 +174,6 @@ pub proof fn feeds_add_up(book: Rulebook, mode: Mode, bytes: [u8], more: [u8]) {
 pub proof fn more_feeds_add_up(book: Rulebook, so_far: Outcome, bytes: [u8], more: [u8]) {
   claim book.feed_more(so_far, bytes + more) == book.feed_more(book.feed_more(so_far, bytes), more)
 
-  prove so_far.unread + (bytes + more) == so_far.unread + bytes + more
-
   if so_far.next_mode() is some(mode) { feeds_add_up(book, mode, so_far.unread + bytes, more) }
 }
 
@@ -207,7 +193,6 @@ pub proof fn events_end_no_line(book: Rulebook, mode: Mode, bytes: [u8]) {
   decreases bytes.size
   claim if book.feed(mode, bytes).ends_line { book.feed(mode, bytes).action is :go(_) }
 
-  line_feeds_stand_alone(book, mode, bytes)
   if not book.must_wait(mode, bytes) {
     token = book.token(mode, bytes)
     if token.action is :go(next) { events_end_no_line(book, next, bytes[token.size..]) }
@@ -221,6 +206,4 @@ pub proof fn byte_settles(book: Rulebook, mode: Mode, bytes: [u8], byte: u8) {
     == book.feed_more(book.token(mode, bytes).outcome(bytes), [byte])
 
   same_longest(book.rules_in(mode), bytes, bytes + [byte])
-  size = book.token(mode, bytes).size
-  prove (bytes + [byte])[size..] == bytes[size..] + [byte]
 }

@@ -2,10 +2,10 @@
 import ./compiled { Compiled }
 import ./meaning { Position, Reading, ends_with, read }
 import ./modes { Mode, StackAction }
+import ./rulebook
 import ./syntax { Marker }
 import ./tables { Table, ends_line, flag_bits, has_event, saw_opening, stop_bits }
 import ./tally { Counts, Kind, Line, Tally }
-import ./rulebook
 
 pub type Construct = string | comment | embedded(language: Text)
 
@@ -166,9 +166,6 @@ pub proof fn file_goes_on(
   require first.has_read_file(compiled, language, text) and second.has_read(first, compiled, more)
   claim second.has_read_file(compiled, language, text + more)
 
-  prove Position.start(language).given(text + more)
-    == Position.start(language).given(text).given(more)
-
   meaning.cuts_are_ignored(compiled, Position.start(language).given(text), more)
 }
 
@@ -195,7 +192,6 @@ pub fn Scanner.finish(take self, compiled: Compiled) -> Scan {
     }
   }
 
-  spec before = self
   spec ending =
     meaning.finish(compiled, Reading { lines: [], to: @position(compiled) }, @is_mid_line)
   proof meaning.lines_are_line_feeds(compiled, @position(compiled), ['\r'])
@@ -203,7 +199,6 @@ pub fn Scanner.finish(take self, compiled: Compiled) -> Scan {
   // No marker has a CR in it, so one settles any pending bytes, and it changes nothing else.
   @run(compiled, ['\r'])
   if @is_mid_line { @end_line(compiled) }
-  prove @has_counted(before, ending.lines)
   scan = Scan {
     unclosed: @unclosed_guests(compiled) + @unclosed_string_or_comment(compiled),
     by_language: @tally.by_language,
@@ -234,7 +229,6 @@ fn Scanner.run(edit self, compiled: Compiled, bytes: [u8]) {
     invariant whole == read(compiled, @position(compiled).given(bytes[at..])).after(lines)
     invariant ends_with(start.unread + bytes[..at], @position(compiled).unread)
 
-    spec before = self
     spec from = at
     spec known = @position(compiled)
     (end, unread) = @run_to_stop(compiled, bytes, at)

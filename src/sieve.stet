@@ -95,12 +95,7 @@ fn add_pairs_of(marker: [u8], edit opening: List<(u8, u8)>, edit later: List<(u8
 
   if marker.size == 1 { return later.push((marker[0], '\r')) }
   opening.push((marker[0], marker[1]))
-  for at in 1..marker.size {
-    invariant (old later).is_prefix_of(later)
-    invariant every done in 1..at { later.has((marker[done], marker.get(done + 1) else '\r')) }
-
-    later.push((marker[at], marker.get(at + 1) else '\r'))
-  }
+  for at in 1..marker.size { later.push((marker[at], marker.get(at + 1) else '\r')) }
 }
 
 // Pairs that end in the same byte share a bit. The first ending keeps its bit to itself, since
@@ -112,10 +107,7 @@ fn Sieve.add_pairs(edit self, pairs: [(u8, u8)], bits: [u8]) {
   claim every (byte, next) in pairs { @links(byte, next) and (not opens or @starts(byte, next)) }
 
   var endings = List<u8>()
-  for at, (byte, next) in pairs {
-    invariant @has_more_than(old self)
-    invariant every (a, b) in pairs[..at] { @links(a, b) and (not opens or @starts(a, b)) }
-
+  for (byte, next) in pairs {
     endings.push_unique(next)
     number = endings.find_or_end(next)
     @add_pair(byte, next, bits[if number == 0 { 0 } else { 1 + (number - 1) % (bits.size - 1) }])
@@ -160,9 +152,7 @@ pub fn Sieve.spell(self, symbols: [Symbol]) -> List<u8> {
   claim result == @spelled(symbols)
 
   var text = List<u8>()
-  for at, symbol in symbols {
-    invariant text == @spelled(symbols[..at])
-
+  for symbol in symbols {
     (class, gap) = (symbol / gap_kinds, symbol % gap_kinds)
     if gap == blank_gap { text.extend(blank_spelling) }
     if gap == visible_gap { text.push(unmarked_byte) }
@@ -216,21 +206,15 @@ pub simd fn Sieve.sift(self, chunk: [u8], edit symbols: List<Symbol>) {
   var bytes = [u8(0); batch_room], gaps = [u8(0); batch_room]
   var marks = [u64(0); rows_at_once], carry = Carry {}, at: Size = 0
   while at < chunk.size {
-    invariant at <= chunk.size and symbols == old symbols + sifting.symbols(0, at)
     invariant at == chunk.size
       or (sifting.carries_marker(at, carry) and sifting.carries_gap(at, carry))
 
     var count: Size = 0
     spec from = at
     while count <= batch_size and at + 65 <= chunk.size {
-      invariant from <= at < chunk.size and count <= batch_room
-      invariant sifting.carries_marker(at, carry) and sifting.carries_gap(at, carry)
-      invariant @are_halves(bytes[..count], gaps[..count], sifting.symbols(from, at))
-
       rows = min((chunk.size - at - 1) / 64, rows_at_once)
       text = chunk[at..at + 64 * rows + 1]
       for i in 0..rows {
-        invariant sifting.carries_marker(at + 64 * i, carry) and sifting.carries_gap(at, carry)
         invariant every done in 0..i { sifting.has_marks(at + 64 * done, marks[done]) }
 
         spec spot = Spot { sifting, from, at: at + 64 * i }
@@ -245,7 +229,6 @@ pub simd fn Sieve.sift(self, chunk: [u8], edit symbols: List<Symbol>) {
           and @are_halves(bytes[..count], gaps[..count], sifting.symbols(from, at + 64 * i))
 
         spec spot = Spot { sifting, from, at: at + 64 * i }
-        prove sifting.has_marks(at + 64 * i, marks[i])
         count = keep(
           row_at(text, 64 * i),
           marks[i],
@@ -266,7 +249,6 @@ pub simd fn Sieve.sift(self, chunk: [u8], edit symbols: List<Symbol>) {
       padded[..rest.size].copy_from(rest)
       row = row_at(padded, 0)
       spec spot = Spot { sifting, from, at }
-      prove every k in 0..65 { padded[k] == sifting.byte(at + k) }
       marked = tests.mark(row, row_at(padded, 1), edit carry, proof_only(spot))
 
       // The last byte is always kept, since it may start a marker, and no gap must be lost.
@@ -416,8 +398,6 @@ inline fn keep(
   end = filters.append_selected_u8(row, kept, edit bytes, count)
   proof selection_is_sifted(sifting, at, row, gap, kept, 64)
   proof symbols_add_up(sifting, from, at, at + 64)
-  prove bytes[..end] == (old bytes)[..count] + filters.selected(row, kept, 64)
-  prove gaps[..end] == (old gaps)[..count] + filters.selected(gap, kept, 64)
   end
 }
 
@@ -456,20 +436,8 @@ inline fn visible_bytes(row: Row) -> u64 {
   claim every k in 0..64 { has_bit(result, k) == not syntax.is_whitespace(row[k]) }
 
   nearest_blank = simd.shuffle_u8x64(whitespace, row)
-  prove every k in 0..64 { (nearest_blank[k] == row[k]) == syntax.is_whitespace(row[k]) } by {
-    prove nearest_blank[k]
-      == if row[k] >= 128 { 0 } else { whitespace[k / 16 * 16 + (row[k] & 15)] }
-    whitespace_is_found(k / 16, row[k])
-  }
 
   masks.bitmask_x64(k => nearest_blank[k] != row[k])
-}
-
-proof fn whitespace_is_found(part: Int, byte: u8) {
-  require 0 <= part < 4
-  claim (whitespace[part * 16 + (byte & 15)] == byte) == syntax.is_whitespace(byte) by {
-    cases part
-  }
 }
 
 inline fn after_gaps(kept: u64, edit was_kept: u64) -> u64 {
@@ -526,7 +494,6 @@ inline fn Sieve.add_symbols(
 
   end = symbols.size + count
   for at in 0..count by 64 {
-    invariant symbols.size == old symbols.size + at and (old symbols).is_prefix_of(symbols)
     invariant every i in 0..min(at, count) { symbols[old symbols.size + i] == due[i] }
 
     symbols.extend(@symbols_of(row_at(bytes, at), row_at(gaps, at)))
@@ -545,7 +512,6 @@ inline fn Sieve.symbols_of(self, row: Row, gap: Row) -> [Symbol; 64] {
     class[k] = if row[k] < 128 { ascii[k] } else { other[k] }
   }
 
-  prove every k in 0..64 { class[k] == @alphabet.classes[row[k]] }
   for k in 0..64 { made[k] = u16(class[k]) * gap_kinds + gap[k] }
   made
 }

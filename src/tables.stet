@@ -124,7 +124,6 @@ fn Table.row_at(self, cell: u32) -> [u32] {
     row[@alphabet.classes[byte]] == @cell_in(cell / row_step, byte)
   }
 
-  prove if @is_right() { cell / row_step < @events.size }
   row
 }
 
@@ -168,8 +167,6 @@ pub fn Table.advance(self, start: u32, bytes: [u8], from: Size) -> (Size, u32) {
 
   var cell = start, at = from
   while at < bytes.size and (cell & stop_bits) == 0 {
-    invariant from <= at <= bytes.size and @leads_to(start, bytes[from..at], cell)
-
     row = @row_at(cell)
 
     // Most bytes change nothing. While the row stays the same, no lookup has to wait for the one
@@ -181,7 +178,6 @@ pub fn Table.advance(self, start: u32, bytes: [u8], from: Size) -> (Size, u32) {
 
       cell = with_flags(row[@alphabet.classes[bytes[at]]], before)
       proof one_more_byte(self, start, bytes[from..at], before, bytes[at], cell)
-      prove bytes[from..at] + [bytes[at]] == bytes[from..at + 1]
       at += 1
       if cell != before { break }
     }
@@ -198,7 +194,6 @@ proof fn one_more_byte(built: Table, start: u32, bytes: [u8], cell: u32, byte: u
   claim built.leads_to(start, bytes + [byte], next)
 
   state = built.state_at(start)
-  prove state.pending + (bytes + [byte]) == state.pending + bytes + [byte]
   prove (cell & ends_line) == 0 and (cell & has_event) == 0
   rulebook.feeds_add_up(built.book, state.mode, state.pending + bytes, [byte])
 }
@@ -240,7 +235,6 @@ pub fn Table.new(book: Rulebook) -> Table {
 
   var prefixes = book.modes.map(mode => Prefix { mode, bytes: [] })
   while built.events.size < prefixes.size {
-    invariant built.book == book and built.is_right() and suits(built.alphabet, book)
     invariant built.has_states(prefixes)
 
     prefix = prefixes[built.events.size]
@@ -277,11 +271,6 @@ proof fn awaited_bytes_are_singled_out(
 ) {
   require suits(alphabet, book) and book.must_wait(mode, bytes)
   claim alphabet.covers(bytes)
-
-  if book.rules_in(mode).first_where(rule => bytes.is_prefix_of(rule.marker.bytes)) is some(rule) {
-    prove alphabet.covers(rule.marker.bytes)
-    prove every i in 0..bytes.size { bytes[i] == rule.marker.bytes[i] }
-  }
 }
 
 fn alphabet_of(book: Rulebook) -> Alphabet {
@@ -316,17 +305,8 @@ fn Table.add_row(edit self, take row: Row) {
   proved require @is_right() and every byte: u8 { @suits_byte(row, byte) }
   claim @is_right()
 
-  spec before = self
-  spec added = row
   @cells.append(take row.cells)
   @events.push(take row.event)
-  prove every byte: u8 {
-    @cell_in(before.events.size, byte) == added.cells[@alphabet.classes[byte]]
-  }
-
-  prove every number in 0..before.events.size {
-    every byte: u8 { @cell_in(number, byte) == before.cell_in(number, byte) }
-  }
 }
 
 // Gives each byte that continues a marker a new state to lead to.
@@ -348,14 +328,11 @@ fn Table.link(
   next_bytes = continuations(book, prefix)
   for at, next in next_bytes {
     invariant @awaits(book, prefix.state()) and @has_states(prefixes)
-    invariant row.cells.size == @alphabet.size()
     invariant every byte: u8 { next_bytes[at..].has(byte) or @suits_byte(row, byte) }
 
     row.cells[@alphabet.classes[next]] = start_of(prefixes.size)
     longer = Prefix { mode: prefix.mode, bytes: prefix.bytes + [next] }
-    prove book.must_wait(prefix.mode, longer.bytes)
     proof awaited_bytes_are_singled_out(@alphabet, book, prefix.mode, longer.bytes)
-    prove @alphabet.singles_out(next) by { prove longer.bytes[prefix.bytes.size] == next }
     prove @due(@events.size, next)
       == Outcome { seen: :blank, ends_line: false, action: :go(prefix.mode), unread: longer.bytes }
     @states = proof_only(@states + [longer.state()])
@@ -371,18 +348,7 @@ fn continuations(book: Rulebook, prefix: Prefix) -> List<u8> {
 
   var found = List<u8>()
   rules = book.rules_for(prefix.mode)
-  for at, rule in rules {
-    invariant every byte: u8 {
-      found.has(byte)
-        == any each in rules[..at] { (prefix.bytes + [byte]).is_prefix_of(each.marker.bytes) }
-    }
-
-    prove every byte: u8 {
-      (prefix.bytes + [byte]).is_prefix_of(rule.marker.bytes)
-        == (rule.marker.get(prefix.bytes.size) == byte
-          and prefix.bytes.is_prefix_of(rule.marker.bytes))
-    }
-
+  for rule in rules {
     next = rule.marker.get(prefix.bytes.size) else continue
     if rule.marker.bytes.starts_with(prefix.bytes) { found.push_unique(next) }
   }
@@ -469,6 +435,7 @@ fn Table.pending_row(self, book: Rulebook, prefix: Prefix) -> Row {
   if event is not none {
     cell = with_flags(start_of(@events.size) | has_event, settled)
     prove cell / row_step == @events.size and (cell & has_event) != 0
+    prove kind_seen(cell) == kind_seen(settled) and (cell & ends_line) == 0
     prove every byte: u8 {
       outcome_of(@states, @events + [event], cell, byte)
         == book.feed_more(book.feed_more(first, []), [byte])

@@ -64,12 +64,7 @@ fn Search.record(edit self, counted: [FileId], take left: List<Input>) -> Bool {
   claim @history == old @history + counted
 
   @walked.left.append(left)
-  for at, id in counted {
-    invariant @history == old @history + counted[..at]
-    invariant every each: FileId { @counted.has(each) == @history.has(each) }
-    invariant @has_repeat or every each: FileId { @history.count_of(each) <= 1 }
-    invariant if @has_repeat { @history.size > 0 }
-
+  for id in counted {
     if not @counted.add(id) { @has_repeat = true }
     @history = proof_only(@history + [id])
   }

@@ -122,10 +122,8 @@ proof fn lane_stays_right(
     state = walk(earlier.cells, route.symbols, first, from, to - 1)
     cell = cell_for(earlier.cells, route.symbols, state, to - 1)
     prove cell != 0 and cell == machine.cells[state + route.symbols[to - 1]]
-    prove state != 0
     lane_stays_right(machine, earlier, route, tags, first, from, at, to - 1)
     cell_is_right(machine, state, route.symbols[to - 1])
-    one_more_tag(machine, route, tags, to - 1, state, cell)
   }
 }
 
@@ -133,8 +131,6 @@ proof fn cell_is_right(machine: Machine, state: State, symbol: Symbol) {
   require state % machine.row_size() == 0 and symbol < machine.row_size()
   require machine.cells.get(state + symbol) is some(cell) and cell != 0
   claim machine.is_right(state, symbol, machine.cells[state + symbol])
-
-  prove (state + symbol) % machine.row_size() == symbol
 }
 
 proof fn one_more_tag(
@@ -157,11 +153,7 @@ proof fn fillers_do_nothing(machine: Machine, route: Route, from: Int, to: Int) 
   claim route.position(machine.compiled, machine.sieve, to)
     == route.position(machine.compiled, machine.sieve, from)
 
-  if from < to {
-    fillers_do_nothing(machine, route, from, to - 1)
-    prove route.position(machine.compiled, machine.sieve, to - 1).is_settled(machine.compiled)
-    prove route.spelling(machine.sieve, to - 1) == []
-  }
+  if from < to { fillers_do_nothing(machine, route, from, to - 1) }
 }
 
 // Symbol by symbol, the tags name the same lines as reading all of them at once does.
@@ -201,25 +193,11 @@ proof fn last_tag_ends_line(machine: Machine, route: Route, tags: [Tag], end: In
     and (byte != '\n') == ((tags[end - 1] & line_bits) == 0)
 
   last = route.spelling(machine.sieve, end - 1)
-  prove machine.sieve.spelled(route.symbols[..end])
-    == machine.sieve.spelled(route.symbols[..end - 1]) + last
   meaning.lines_are_line_feeds(
     machine.compiled,
     route.position(machine.compiled, machine.sieve, end - 1),
     last,
   )
-}
-
-proof fn still_reached(
-  machine: Machine,
-  earlier: Machine,
-  route: Route,
-  tags: [Tag],
-  at: Int,
-  state: State,
-) {
-  require machine.extends(earlier) and earlier.has_reached(route, tags, at, state)
-  claim machine.has_reached(route, tags, at, state)
 }
 
 // A lane that comes to an empty cell stays at 0.

@@ -47,10 +47,6 @@ proof fn rules_are_caught(setting: Setting, position: Position) {
   claim every rule in setting.compiled.rulebook(position.context).rules_in(position.mode) {
     setting.sieve.catches(rule.marker.bytes)
   }
-
-  nest = Nest { contexts: position.hosts + [position.context] }
-  prove setting.compiled.is_path(setting.language, nest.contexts)
-  prove nest.contexts[nest.contexts.size - 1] == position.context
 }
 
 proof fn awaited_bytes_join(setting: Setting, position: Position, bytes: [u8], next: u8) {
@@ -63,28 +59,15 @@ proof fn awaited_bytes_join(setting: Setting, position: Position, bytes: [u8], n
     not syntax.is_whitespace(next)
   }
 
-  rules_are_caught(setting, position)
   rules = setting.compiled.rulebook(position.context).rules_in(position.mode)
   if rules.first_where(rule => (bytes + [next]).is_prefix_of(rule.marker.bytes)) is some(rule) {
-    prove setting.sieve.catches(rule.marker.bytes)
     prove rule.marker.bytes[bytes.size] == next
-    prove if bytes.last() is some(last) { rule.marker.bytes[bytes.size - 1] == last }
   }
 }
 
 proof fn tokens_stay_allowed(setting: Setting, from: Position) {
   require setting.allows(from) and from.unread.size > 0
   claim setting.allows(from.after_token(setting.compiled))
-
-  token = setting.compiled.rulebook(from.context).token(from.mode, from.unread)
-  meaning.steps_stay_within(
-    setting.compiled,
-    setting.language,
-    from,
-    token.kind,
-    token.action,
-    from.unread[0] == '\n',
-  )
 }
 
 proof fn draining_stays_allowed(setting: Setting, from: Position) {
@@ -93,7 +76,6 @@ proof fn draining_stays_allowed(setting: Setting, from: Position) {
   claim setting.allows(setting.drain(from))
 
   if from.unread.size > 0 {
-    tokens_stay_allowed(setting, from)
     draining_stays_allowed(setting, from.after_token(setting.compiled))
   }
 }
@@ -110,8 +92,6 @@ proof fn reads_add_up(setting: Setting, from: Position, text: [u8], more: [u8]) 
     first = setting.read(from, text)
     setting.read(from, text + more) == setting.read(first.to, more).after(first.lines)
   }
-
-  prove from.given(text + more) == from.given(text).given(more)
 
   meaning.cuts_are_ignored(setting.compiled, from.given(text), more)
 }
@@ -161,7 +141,6 @@ proof fn foreign_byte_is_plain(setting: Setting, from: Position, byte: u8) {
   claim setting.read(from, [byte])
     == Reading { lines: [], to: setting.plain(setting.drain(from), byte) }
 
-  rulebook.line_feeds_stand_alone(setting.compiled.rulebook(from.context), from.mode, from.unread)
   cuts_drain(setting, from, byte)
   draining_stays_allowed(setting, from)
   lone_byte_is_plain(setting, setting.drain(from), byte)
@@ -174,7 +153,6 @@ proof fn blank_is_plain(setting: Setting, from: Position) {
 
   reads_add_up(setting, from, ['\r'], [' '])
   foreign_byte_is_plain(setting, from, '\r')
-  prove setting.plain(setting.drain(from), '\r') == setting.drain(from)
   draining_stays_allowed(setting, from)
   lone_byte_is_plain(setting, setting.drain(from), ' ')
 }
@@ -204,16 +182,7 @@ proof fn escapes_follow_markers(setting: Setting, from: Position, bytes: [u8], l
   size = book.token(from.mode, from.unread).size
   if size <= bytes.size {
     tokens_stay_allowed(setting, from)
-    prove from.unread[size..] == bytes[size..] + [last]
     escapes_follow_markers(setting, from.after_token(setting.compiled), bytes[size..], last)
-  } else {
-    prove setting.drain(from) == from.after_token(setting.compiled)
-    if rulebook.longest(book.rules_in(from.mode), from.unread) is some(rule) {
-      rules_are_caught(setting, from)
-      prove rule.marker.bytes == from.unread and setting.sieve.catches(from.unread)
-      prove from.unread[bytes.size] == last
-      prove if bytes.last() is some(before) { from.unread[bytes.size - 1] == before }
-    }
   }
 }
 
@@ -240,27 +209,19 @@ proof fn marks_keep_up(setting: Setting, sifting: Sifting, from: Position, at: I
   byte = sifting.byte(at)
   next = setting.read(from, [byte]).to
   reading_rests(setting, from, [byte])
-  if sifting.sieve.joins(from.unread, byte) { joined_bytes_are_marked(setting, sifting, from, at) }
-  prove (next.unread.last() else byte) == byte
   if next.unread.size >= 2 {
     before = next.unread[..next.unread.size - 1]
-    prove next.unread == before + [byte]
     awaited_bytes_join(setting, next, before, byte)
-    prove before.last() == from.unread.last() and before.size <= from.unread.size
-    prove sifting.is_marked(at)
   }
 
   if is_escape(setting.drain(next)) {
     if byte == '\r' {
       foreign_byte_is_plain(setting, from, byte)
-      prove next == setting.drain(from)
     } else {
       reading_starts_draining(setting, from.given([byte]))
       escapes_follow_markers(setting, from.given([byte]), from.unread, byte)
       prove if sifting.sieve.is_whole(byte) { sifting.sieve.starts(byte, sifting.byte(at + 1)) }
     }
-
-    prove sifting.is_marked(at) and sifting.sieve.links(byte, '\r')
   }
 }
 
@@ -329,19 +290,15 @@ proof fn kept_byte_agrees(
   )
 
   (sieve, byte, gap) = (sifting.sieve, sifting.byte(at), sifting.gap(at))
-  if gap == no_gap {
-    class_is_enough(setting, real, byte)
-  } else {
+  if gap == no_gap {} else {
     gap_text: [u8] = if gap == visible_gap { [unmarked_byte] } else { ['\r', ' '] }
     class_text = sieve.spelling(sieve.symbol(byte, no_gap))
-    prove sieve.spelling(sieve.symbol(byte, gap)) == gap_text + class_text
     reads_add_up(setting, spelled, gap_text, class_text)
     foreign_byte_is_plain(setting, spelled, unmarked_byte)
     blank_is_plain(setting, spelled)
     prove setting.read(spelled, gap_text) == Reading { lines: [], to: setting.drain(real) }
 
     rulebook.line_feeds_stand_alone(setting.compiled.rulebook(real.context), real.mode, real.unread)
-    if sieve.joins(real.unread, byte) { joined_bytes_are_marked(setting, sifting, real, at) }
     cuts_drain(setting, real, byte)
     draining_stays_allowed(setting, real)
     class_is_enough(setting, setting.drain(real), byte)
@@ -400,8 +357,6 @@ proof fn last_byte_is_kept(sifting: Sifting) {
   if sifting.chunk.size > 0 {
     at = sifting.chunk.size - 1
     last = sifting.sieve.spelling(sifting.sieve.symbol(sifting.byte(at), sifting.gap(at)))
-    prove sifting.sieve.spelled(sifting.symbols(0, at + 1))
-      == sifting.sieve.spelled(sifting.symbols(0, at)) + last
     prove last.size > 0 and (last.last() == '\n') == (sifting.byte(at) == '\n')
   }
 }

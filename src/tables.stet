@@ -3,6 +3,8 @@
 // A state is a mode, and the bytes just read that may yet be a marker. It has a row of cells,
 // one for each class of byte that could come next. A marker takes effect on the byte after it,
 // which shows that it wasn't the start of a longer one.
+part proofs/tables
+
 import ./alphabet { Alphabet }
 import ./modes { Mode, Rule, StackAction }
 import ./rulebook { Outcome, Rulebook }
@@ -42,19 +44,6 @@ pub spec fn Table.is_right(self) -> Bool {
       outcome_of(@states, @events, @cell_in(row, byte), byte) == @due(row, byte)
     }
   }
-}
-
-spec fn Table.is_laid_out(self) -> Bool {
-  @cells.size == @events.size * @alphabet.size()
-    and @events.size <= @states.size
-    and @modes.size <= @states.size
-    and @modes.first() == :code
-    and (every row, mode in @modes { @states[row] == State { mode, pending: [] } })
-    and (every state in @states { @book.must_wait(state.mode, state.pending) })
-}
-
-spec fn Table.cell_in(self, row: Int, byte: u8) -> u32 {
-  @cells.get(row * @alphabet.size() + @alphabet.classes[byte]) else 0
 }
 
 spec fn Table.due(self, row: Int, byte: u8) -> Outcome {
@@ -186,18 +175,6 @@ pub fn Table.advance(self, start: u32, bytes: [u8], from: Size) -> (Size, u32) {
   (at, cell)
 }
 
-proof fn one_more_byte(built: Table, start: u32, bytes: [u8], cell: u32, byte: u8, next: u32) {
-  require built.leads_to(start, bytes, cell) and (cell & stop_bits) == 0
-  require cell / row_step < built.states.size
-  require outcome_of(built.states, built.events, next, byte)
-    == built.due(cell / row_step, byte).after(kind_seen(cell))
-  claim built.leads_to(start, bytes + [byte], next)
-
-  state = built.state_at(start)
-  prove (cell & ends_line) == 0 and (cell & has_event) == 0
-  rulebook.feeds_add_up(built.book, state.mode, state.pending + bytes, [byte])
-}
-
 // Returns the mode of a row that has no bytes pending.
 pub fn Table.mode_at(self, row: u32) -> Mode {
   claim if @is_right() { result == @state_at(row).mode }
@@ -251,28 +228,6 @@ pub fn Table.new(book: Rulebook) -> Table {
   built
 }
 
-spec fn Table.has_states(self, prefixes: [Prefix]) -> Bool {
-  @states.size == prefixes.size and every i, prefix in prefixes { @states[i] == prefix.state() }
-}
-
-spec fn Prefix.state(self) -> State { State { mode: @mode, pending: @bytes } }
-
-spec fn suits(alphabet: Alphabet, book: Rulebook) -> Bool {
-  alphabet.singles_out('\n') and alphabet.singles_out('\r') and every rules in book.rules {
-    every rule in rules { alphabet.covers(rule.marker.bytes) }
-  }
-}
-
-proof fn awaited_bytes_are_singled_out(
-  alphabet: Alphabet,
-  book: Rulebook,
-  mode: Mode,
-  bytes: [u8],
-) {
-  require suits(alphabet, book) and book.must_wait(mode, bytes)
-  claim alphabet.covers(bytes)
-}
-
 fn alphabet_of(book: Rulebook) -> Alphabet {
   claim suits(result, book)
 
@@ -286,19 +241,6 @@ fn alphabet_of(book: Rulebook) -> Alphabet {
   }
 
   alphabet
-}
-
-// True if the table is ready for the row of this state.
-spec fn Table.awaits(self, book: Rulebook, state: State) -> Bool {
-  @book == book and @is_right() and suits(@alphabet, book) and @states.get(@events.size) == state
-}
-
-// True if the next row has the right cell for this byte.
-spec fn Table.suits_byte(self, row: Row, byte: u8) -> Bool {
-  row.cells.size == @alphabet.size()
-    and @events.size < @states.size
-    and outcome_of(@states, @events + [row.event], row.cells[@alphabet.classes[byte]], byte)
-      == @due(@events.size, byte)
 }
 
 fn Table.add_row(edit self, take row: Row) {
@@ -458,21 +400,6 @@ fn Table.pending_row(self, book: Rulebook, prefix: Prefix) -> Row {
   Row { cells }
 }
 
-// What a cell and its event say that some bytes did.
-spec fn Table.settled_as(self, cell: u32, event: Event?) -> Outcome? {
-  if (cell & ends_line) != 0 { return none }
-  if event is some(raised) {
-    return Outcome {
-      seen: kind_seen(cell),
-      ends_line: false,
-      action: :stack(raised.action),
-      unread: raised.unread,
-    }
-  }
-
-  if (cell & has_event) != 0 { none } else { outcome_of(@states, @events, cell, 0) }
-}
-
 // Returns the cell that a state's bytes lead to, given that no longer marker starts where they do.
 // If that depends on the stack, it returns an event, and only the cell's flags count.
 fn Table.settle(self, book: Rulebook, prefix: Prefix) -> (u32, Event?) {
@@ -513,10 +440,6 @@ fn Table.settle(self, book: Rulebook, prefix: Prefix) -> (u32, Event?) {
 }
 
 type Token { size: Size, kind: Kind, action: modes.Action }
-
-spec fn Token.matches(self, other: rulebook.Token) -> Bool {
-  @size == other.size and @kind == other.kind and @action == other.action
-}
 
 // Pending bytes begin with their longest marker, or else with one plain byte. That byte is visible,
 // since a marker begins with it, and so it doesn't end any mode that has markers.

@@ -66,8 +66,9 @@ pub fn rules(language: Language, close: Marker?, mode: Mode) -> List<Rule> {
 // What the rules for a mode may and must do.
 pub spec fn are_fit(language: Language, mode: Mode, rules: [Rule]) -> Bool {
   match mode {
-    :code => has_openers(language, rules)
-      and every rule in rules { is_code_or_starts_comment(language, rule) }
+    :code => has_openers(language, rules) and every rule in rules {
+      is_code_or_starts_comment(language, rule) and not changes_depth(rule)
+    }
     :code_escape | :string_escape(_) => rules.is_empty()
     :line_comment => every rule in rules { rule.action == :stack(:leave_guest) }
 
@@ -121,6 +122,10 @@ spec fn has_close_and_escape(quotes: Quotes, index: Size, rules: [Rule]) -> Bool
     }
 }
 
+spec fn changes_depth(rule: Rule) -> Bool {
+  rule.action is :stack(:nest_comment(_) | :close_nested_comment(_))
+}
+
 spec fn is_code_or_starts_comment(language: Language, rule: Rule) -> Bool {
   rule.kind == :code
     or rule.action == :stack(:leave_guest)
@@ -136,7 +141,9 @@ fn leaving_rules(close: Marker?) -> List<Rule> {
 
 fn code_rules(language: Language) -> List<Rule> {
   claim has_openers(language, result)
-  claim every rule in result { is_code_or_starts_comment(language, rule) }
+  claim every rule in result {
+    is_code_or_starts_comment(language, rule) and not changes_depth(rule)
+  }
 
   Language { escapes, line_comments, block_comments, strings, embeddings, .. } = language
   escaping = escapes.map(marker => leading_to(:code_escape, marker))

@@ -159,3 +159,22 @@ pub proof fn comments_end(compiled: Compiled, from: Position, block: BlockCommen
   claim from.after_token(compiled).mode == :code
   claim from.after_token(compiled).unread == from.unread[block.close.size..]
 }
+
+spec fn has_no_stray_depth(compiled: Compiled, position: Position) -> Bool {
+  blocks = compiled.rulebook(position.context).language.block_comments
+  position.inner_comments == 0
+    or (position.inner_comments > 0
+      and position.mode is :block_comment(index)
+      and blocks.get(index)?.is_nested == true)
+}
+
+// No depth is left over outside a nested comment, so each one starts from a single level.
+pub proof fn depth_stays_in_comments(compiled: Compiled, from: Position) {
+  require has_no_stray_depth(compiled, from)
+  decreases from.unread.size
+  claim has_no_stray_depth(compiled, read(compiled, from).to)
+
+  if not from.is_settled(compiled) {
+    depth_stays_in_comments(compiled, from.after_token(compiled))
+  }
+}

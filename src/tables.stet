@@ -212,9 +212,10 @@ pub fn Table.new(book: Rulebook) -> Table {
 
   var prefixes = book.modes.map(mode => Prefix { mode, bytes: [] })
   while built.events.size < prefixes.size {
-    invariant built.has_states(prefixes)
+    invariant built.has_states(prefixes, built.events.size)
 
-    prefix = prefixes[built.events.size]
+    // Keeping every prefix of a long marker would take the square of its size.
+    prefix = replace(edit prefixes[built.events.size], Prefix { mode: :code, bytes: [] })
     var row = if prefix.bytes.is_empty() {
       built.plain_row(book, prefix.mode)
     } else {
@@ -259,17 +260,19 @@ fn Table.link(
   edit row: Row,
   edit prefixes: List<Prefix>,
 ) {
-  proved require @awaits(book, prefix.state()) and @has_states(prefixes)
+  proved require @awaits(book, prefix.state()) and @has_states(prefixes, @events.size + 1)
   proved require every byte: u8 {
     book.must_wait(prefix.mode, prefix.bytes + [byte]) or @suits_byte(row, byte)
   }
 
   proved require row.cells.size == @alphabet.size()
-  claim @is_right() and @has_states(prefixes) and every byte: u8 { @suits_byte(row, byte) }
+  claim @is_right()
+    and @has_states(prefixes, @events.size + 1)
+    and every byte: u8 { @suits_byte(row, byte) }
 
   next_bytes = continuations(book, prefix)
   for at, next in next_bytes {
-    invariant @awaits(book, prefix.state()) and @has_states(prefixes)
+    invariant @awaits(book, prefix.state()) and @has_states(prefixes, @events.size + 1)
     invariant every byte: u8 { next_bytes[at..].has(byte) or @suits_byte(row, byte) }
 
     row.cells[@alphabet.classes[next]] = start_of(prefixes.size)

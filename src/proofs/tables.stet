@@ -26,8 +26,11 @@ proof fn one_more_byte(built: Table, start: u32, bytes: [u8], cell: u32, byte: u
   rulebook.feeds_add_up(built.book, state.mode, state.pending + bytes, [byte])
 }
 
-spec fn Table.has_states(self, prefixes: [Prefix]) -> Bool {
-  @states.size == prefixes.size and every i, prefix in prefixes { @states[i] == prefix.state() }
+// True if the prefixes that are still waiting are those of the rows from `first` on.
+spec fn Table.has_states(self, prefixes: [Prefix], first: Int) -> Bool {
+  0 <= first
+    and @states.size == prefixes.size
+    and every i in first..prefixes.size { @states[i] == prefixes[i].state() }
 }
 
 spec fn Prefix.state(self) -> State { State { mode: @mode, pending: @bytes } }

@@ -35,5 +35,7 @@
   names begin with a dot, are passed over unless they're named on the command line.
 - A named file whose language is unknown is an error. The other files are still counted.
 - A file that's reached more than once, even by a hard link, is counted once, under its first name.
+  That includes the file or pipe on standard input, but not the rest of a file that the caller has
+  already begun to read, which counts as a text of its own.
 - A file that fails partway through adds nothing to the counts.
 - Languages are listed with the most code first, and then by name. Those with no lines are left out.

@@ -33,8 +33,8 @@ pub fn FileSet.add(edit self, id: FileId) -> Bool {
   word != before
 }
 
-// A file to count, or standard input if there's no path. That only has an id if it's redirected
-// from a file. A pipe or a device has no size.
+// A file to count, or standard input if there's no path. Only that can lack an id. A pipe or a
+// device has no size.
 pub data Input { origin: Origin, path: Path?, id: FileId?, size: Size?, language: Size }
 
 pub data Folder { origin: Origin, path: Path }
@@ -79,6 +79,8 @@ fn Named.add(edit self, origin: Origin, given: Path?, chooser: Chooser) {
   } else if Stdin.stat_file() is :ok(stat) {
     id = FileId { device: stat.device, inode: stat.inode }
     size = stat.size
+  } else {
+    id = id_of_piped_input()
   }
 
   if chooser.language_of(syntax.last_name(origin.name)) is some(language) {
@@ -86,6 +88,18 @@ fn Named.add(edit self, origin: Origin, given: Path?, chooser: Chooser) {
   } else {
     @problems.push(Note { origin, message: "{origin.name}: its language is unknown, so use --as" })
   }
+}
+
+// A pipe can have other names too. If two readers shared it, a line that was cut between them would
+// be counted by both.
+fn id_of_piped_input() -> FileId? {
+  // Standard input can still be read on a system that doesn't let it be looked up.
+  found = io.stat("/dev/stdin") catch _ { return none }
+  stat = try found
+
+  // A file only comes here if it's been partly read, and then the rest can't stand for all of it.
+  if stat.kind is :file { return none }
+  FileId { device: stat.device, inode: stat.inode }
 }
 
 // Arguments can overlap, as `src src/a.ql` do, and no line may be counted twice. This keeps each

@@ -1,3 +1,6 @@
+import random
+import ./generated { Inventor }
+
 test "every directive is read" {
   text = [
     "\u{feff}# A remark.",
@@ -66,5 +69,53 @@ test "a pattern that looks like a glob or a path is refused" {
   expect parse("language A\nfiles {each("*.a", "src/Afile")}") fails Invalid {
     line_number: 2,
     problem: :bad_pattern(_),
+  }
+}
+
+fn word_for(marker: Marker) -> Text { marker.replace(" ", `{space}`) }
+
+fn written(language: Language) -> Text {
+  var text = "language {language.name}\n"
+  for marker in language.escapes { text.add("escape {word_for(marker)}\n") }
+  for marker in language.line_comments { text.add("line_comment {word_for(marker)}\n") }
+  for block in language.block_comments {
+    text.add("block_comment {word_for(block.open)} {word_for(block.close)}")
+    text.add(if block.is_nested { " nested\n" } else { "\n" })
+  }
+
+  for quotes in language.strings {
+    text.add("string {word_for(quotes.open)} {word_for(quotes.close)}")
+    if quotes.escape is some(marker) { text.add(" escape {word_for(marker)}") }
+    text.add(if quotes.is_one_line { " one_line\n" } else { "\n" })
+  }
+
+  for embedding in language.embeddings {
+    text.add("embed {embedding.guest} {word_for(embedding.open)} {word_for(embedding.close)}\n")
+  }
+
+  text
+}
+
+fn is_ambiguous(language: Language) -> Bool {
+  openers = language.escapes
+    + language.line_comments
+    + language.block_comments.map(block => block.open)
+    + language.strings.map(quotes => quotes.open)
+    + language.embeddings.map(embedding => embedding.open)
+
+  Set.of(openers).size < openers.size
+    or language.block_comments.any(block => block.is_nested and block.open == block.close)
+}
+
+test "invented languages read back as they were written, unless they're ambiguous" (seed: u64) {
+  var inventor = Inventor { rng: random.new(seed) }
+  for _ in 0..10 {
+    languages = inventor.languages()
+    text = languages.map(language => written(language)).join("")
+    if languages.any(language => is_ambiguous(language)) {
+      expect parse(text) fails Invalid { problem: :repeated_marker(_) | :cannot_nest, .. }
+    } else {
+      expect parse(text) == languages
+    }
   }
 }

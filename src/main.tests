@@ -103,6 +103,14 @@ test "a folder's files are found, apart from unknown ones and hidden folders" wi
   })
 }
 
+test "a hidden folder is searched if it's named, even beside its parent" with scenarios {
+  with_tool(() => {
+    write_file("src/.cache/a.ql", "a\n// b\n\n")
+    expect run_command("-l all {each("src/.cache", "src src/.cache")}")
+      == CommandResult { stdout: quill_only }
+  })
+}
+
 test "a file that's reached twice is counted once" with scenarios {
   with_tool(() => {
     write_file("src/a.ql", "a\n// b\n\n")

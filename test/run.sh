@@ -35,7 +35,7 @@ printf '%65535s/* a\n*/\n' '' > edge.ql
 expect_total 0 '2 0 2 0' edge.ql
 
 # In a folder, links aren't followed and pipes aren't read. A link that's named is followed.
-mkdir tree
+mkdir tree tree/empty
 cp a.ql tree/a.ql
 cp a.ql "tree/$(printf 'not\377utf8').ql"
 ln tree/a.ql tree/hard.ql

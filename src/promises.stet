@@ -73,6 +73,18 @@ pub proof fn code_is_noticed(compiled: Compiled, from: Position) {
   code_stays_code(compiled, from.after_token(compiled))
 }
 
+// Whitespace never changes the kind of a line, whatever is open. So a line of nothing else is
+// blank.
+pub proof fn whitespace_is_blank(compiled: Compiled, from: Position) {
+  require every byte in from.unread { byte is ' ' | '\t' | '\n' | 0x0b | 0x0c | '\r' }
+  decreases from.unread.size
+  claim first_line(read(compiled, from)).kind == from.line.kind
+
+  if not from.is_settled(compiled) and from.unread[0] != '\n' {
+    whitespace_is_blank(compiled, from.after_token(compiled))
+  }
+}
+
 spec fn is_in_string(position: Position, index: Size) -> Bool {
   position.mode == :string(index) or position.mode == :string_escape(index)
 }

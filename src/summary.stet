@@ -61,6 +61,8 @@ pub fn Summary.add(edit self, take other: Summary) {
   }
 
   claim @warnings == old @warnings + (old other).warnings
+  claim @not_found == old @not_found + (old other).not_found
+  claim @not_read == old @not_read + (old other).not_read
 
   @totals.add(other.totals.by_language)
   @warnings.append(take other.warnings)

@@ -31,6 +31,9 @@ pub fn Line.followed_by(self, part: Line) -> Line {
 
   // One language's code is never credited to another that only has a comment on the line.
   claim result == self or result == part
+  claim if @kind == part.kind {
+    result == if @kind == :blank { part } else { self }
+  }
 
   match @kind {
     :code => self
@@ -47,6 +50,7 @@ pub spec fn counted(by_language: [Counts], line: Line) -> Int {
 pub type Tally { pub readonly by_language: List<Counts> }
 
 pub fn Tally.new(language_count: Size) -> Tally {
+  claim result.by_language.size == language_count
   claim every line: Line { counted(result.by_language, line) == 0 }
 
   Tally { by_language: List.filled(language_count, Counts {}) }

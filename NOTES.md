@@ -16,6 +16,7 @@
 4. A nested comment ends only at its matching close.
 5. Anything left open at the end of a file gets a warning, and doesn't affect the next file.
 6. The counts don't depend on where a file is cut into chunks.
+7. Each file is counted once, however many times it's reached.
 
 ## Other rules
 - Only LF ends a line, and a last line without one still counts. A CR is whitespace, as are a space, a

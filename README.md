@@ -58,24 +58,49 @@ first comment. The markers of an `embed` are code of the outer language. NOTES.m
 
 ## What's proved and what's tested
 
-These parts are proved:
-- When the parts of a line are put together, it's code exactly if one of them is, and it goes to the
-  language of such a part.
-- Counting some lines of one language and kind adds their number there and nowhere else. Adding a
-  file to each language's counts loses and repeats nothing.
-- In the rules that the tables are built from, nothing inside a string starts a comment, and the only
-  markers in a nested comment are its own open and close, which step a level in or out.
+src/meaning.stet defines what reading a file means, one marker or plain byte at a time. Of that
+definition, it and src/promises.stet prove these rules, for any languages and any text:
+- A file's counts add up to its number of lines.
+- Anything visible makes its line code, unless it's in a comment or begins with a comment's marker.
+  Nothing later on that line changes its kind or its language. A line of whitespace is blank.
+- A string lasts at least until its close appears, or its line ends if it's `one_line`. Nothing
+  before that starts a comment.
+- At the end of each line before its matching close, a nested comment is still open at the right
+  depth, and hasn't made any line code. It ends at that close, and leaves no depth behind.
+- It makes no difference where the text is cut into chunks.
 
-Building the tables and running files through them is only tested, and that includes choosing which
-bytes to drop, finding where lines end, noticing their code, keeping the depth of nesting and warning
-of what's open. The tests compare the scanner and the sieve with a slow, plain counter, and the machine
+The code that runs is proved to follow the definition:
+- Every cell of a table does what the rules say, and the scanner keeps the depth of comments and the
+  open embedded languages.
+- The bytes that the sieve drops make no difference.
+- The machine gives the scanner's counts, through the joining of lanes and the hand-back in deep
+  nesting, whichever files it learned its cells from.
+- So a file under 8 MB that's read without error gets the definition's counts, whatever was read
+  before it. Everything that it leaves open gets a warning, and nothing else does. This supposes
+  that the file doesn't change meanwhile, and in a folder, that the system gives its true size.
+
+The other proofs cover a part of their job:
+
+| Job | Proved | Only tested |
+|-|-|-|
+| Descriptions | Each marker of a parsed language has its rule, and each embedding leads to the language that it names. | Parsing and refusing them, doubled escapes, and that the rules mean what this page says in all other ways. |
+| A file of 8 MB or more | Joining the next piece is the same as reading on through it, whether its start was guessed rightly or not. | That the cores join every piece, in order. |
+| Standard input | Each block is read as the definition says. | That every block is passed on, in order. |
+| Counting each file once | A search is checked for repeats on every run, and only stands if it noted no file twice and none that's left for later. The list for later keeps one of each file. | Finding files, their ids and their languages, searching again after a repeat, and choosing the first name. |
+| Totals | Adding a file's or a core's results loses and repeats no line or warning. | That each is added once, that a file which fails is reported and adds nothing, and all that's printed. |
+| Warnings | What's open, its close, and a comment's depth. | The line that a warning names, an embedded language's depth, and their order. |
+
+The proofs are about calls that return, so they don't rule out a panic or a hang. Indexes and sums
+that aren't proved safe are checked at run time, and stop the program if they fail.
+
+The tests compare the scanner, the sieve and whole files with a slow, plain counter, and the machine
 and the pieces with the scanner, on invented languages whose markers overlap, with the chunks cut at
-random. Sharing work among cores is tested in simulations. Reading descriptions, finding files,
-counting each of them once and printing the report are tested on examples.
+random. Simulations have cores race over searches, pieces and pipes while reads fail. The scripts in
+test/ run the built program on real pipes and links, and on inputs of over a gigabyte.
 
 ## Speed
 
-- src/scanner.stet reads a byte at a time, and defines the result.
+- src/scanner.stet reads a byte at a time, and the rest have to match it.
 - src/sieve.stet keeps only line feeds and possible markers, 64 bytes at a time.
 - src/machine.stet runs those through a table that it learns from the scanner, in eight lanes. It
   hands back to the scanner inside more than 8 nested comments or 4 embedded languages.

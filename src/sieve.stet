@@ -225,6 +225,8 @@ pub simd fn Sieve.sift(self, chunk: [u8], edit symbols: List<Symbol>) {
       for i in 0..rows {
         invariant sifting.carries_marker(at + 64 * rows, carry)
           and sifting.carries_gap(at + 64 * i, carry)
+
+        // What's been stored is what a plain sieve would keep of the rows so far.
         invariant count <= batch_room
           and @are_halves(bytes[..count], gaps[..count], sifting.symbols(from, at + 64 * i))
 

@@ -381,6 +381,8 @@ fn Table.pending_row(self, book: Rulebook, prefix: Prefix) -> Row {
     cell = with_flags(start_of(@events.size) | has_event, settled)
     prove cell / row_step == @events.size and (cell & has_event) != 0
     prove kind_seen(cell) == kind_seen(settled) and (cell & ends_line) == 0
+
+    // Whichever byte comes next, it raises the event and is left unread.
     prove every byte: u8 {
       outcome_of(@states, @events + [event], cell, byte)
         == book.feed_more(book.feed_more(first, []), [byte])
@@ -390,6 +392,8 @@ fn Table.pending_row(self, book: Rulebook, prefix: Prefix) -> Row {
   }
 
   cells = @row_at(settled).map(cell => with_flags(cell, settled))
+
+  // Once the pending bytes are settled, the next one does what it does in the row they lead to.
   prove every byte: u8 {
     outcome_of(@states, @events, cells[@alphabet.classes[byte]], byte)
       == book.feed_more(book.feed_more(first, []), [byte])

@@ -353,10 +353,4 @@ proof fn last_byte_is_kept(sifting: Sifting) {
     (spelling.size == 0) == (sifting.chunk.size == 0)
       and (spelling.last() == '\n') == (sifting.chunk.last() == '\n')
   }
-
-  if sifting.chunk.size > 0 {
-    at = sifting.chunk.size - 1
-    last = sifting.sieve.spelling(sifting.sieve.symbol(sifting.byte(at), sifting.gap(at)))
-    prove last.size > 0 and (last.last() == '\n') == (sifting.byte(at) == '\n')
-  }
 }

@@ -77,3 +77,8 @@ grep -q "standard input: it's a folder" err
 # One program can write to two pipes at once.
 mkfifo both
 yes code | head -n 500000 | tee both | STET_CORES=2 expect_total 0 '1000000 1000000 0 0' --as Quill - both
+
+# Even on one core.
+yes code | head -n 500000 | timeout 20 tee both |
+  STET_CORES=1 timeout 20 "$PROGRAM" -l languages --as Quill - both > out
+[ "$(tail -n 1 out | tr -s ' ')" = 'Total 1000000 1000000 0 0' ]

@@ -1,0 +1,55 @@
+#!/bin/sh
+set -e
+# The built program, $PROGRAM, has to finish with the right counts however many pipes and cores it
+# has, and in whatever order one program writes to those pipes. It runs in an empty folder.
+
+cat > languages <<'EOF'
+language Quill
+  block_comment /* */
+EOF
+
+# This is more than a pipe holds. It leaves a comment open, so each input shows up in the warnings.
+{ yes 'some code, on a line of fifty bytes or thereabouts' | head -n 40000; echo '/*'; } > text
+mkfifo 1 2 3 4 5 6 7
+
+# Takes the order of writing, and the pipes. Standard input is the pipe named 1, if it's read at all.
+write_pipes() {
+  order=$1
+  shift
+  case $order in
+    together) timeout 20 tee "$@" < text > /dev/null ;;
+    forward) for pipe in "$@"; do timeout 20 cp text "$pipe"; done ;;
+    backward) for pipe in $(printf '%s\n' "$@" | sort -r); do timeout 20 cp text "$pipe"; done ;;
+  esac
+}
+
+for cores in 1 2 3; do
+  for count in 1 2 3 4 7; do
+    for first in 1 -; do
+      for order in together forward backward; do
+        rest=$(seq 2 "$count")
+        if [ "$first" = - ]; then
+          # Opening a pipe waits for its other end, so `cat` does that while the program runs.
+          feed='timeout 20 cat 1'
+        else
+          feed=true
+        fi
+
+        write_pipes "$order" 1 $rest &
+        code=0
+        $feed | STET_CORES=$cores timeout 20 "$PROGRAM" -l languages --as Quill \
+          "$first" text $rest > out 2> err || code=$?
+        wait
+
+        inputs=$((count + 1))
+        expected="0: Total $((40001 * inputs)) $((40000 * inputs)) $inputs 0"
+        expected="$expected: $(printf '%s:40001 ' "$first" text $rest)"
+        found="$code: $(tail -n 1 out | tr -s ' '): $(cut -d : -f 1,2 err | tr '\n' ' ')"
+        if [ "$found" != "$expected" ]; then
+          echo "$count pipes written $order, on $cores cores: expected $expected, got $found"
+          exit 1
+        fi
+      done
+    done
+  done
+done

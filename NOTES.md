@@ -38,5 +38,7 @@
 - A file that's reached more than once, even by a hard link, is counted once, under its first name.
   That includes the file or pipe on standard input, but not the rest of a file that the caller has
   already begun to read, which counts as a text of its own.
+- All the pipes that are named are read at once, however few cores there are, so one program can write
+  to them in any order. They have to fit within the system's limit on open files.
 - A file that fails partway through adds nothing to the counts.
 - Languages are listed with the most code first, and then by name. Those with no lines are left out.

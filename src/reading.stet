@@ -1,6 +1,7 @@
 // Counts a list of files on all cores.
 import cores
 import io
+import tasks
 import ./compiled { Compiled }
 import ./counter { Counter }
 import ./inputs { Input }
@@ -56,19 +57,27 @@ fn record(edit found: Summary, input: Input, scan: fn() -> Scan fails io.Error) 
   }
 }
 
+// Each reader takes one input after another. There's a reader for every pipe, even if they have to
+// share cores, since a pipe's writer may be waiting for any of the others to be read.
 fn count_side_by_side(compiled: Compiled, inputs: [Input]) -> Summary {
+  reader_count = max(min(cores.count(), inputs.size), inputs.count(input => input.size is none))
+  core_count = min(cores.count(), reader_count)
   with Shared = Progress { summary: Summary(compiled.languages.size) } {
-    cores.each(min(cores.count(), inputs.size), _ => {
-      var counter = Counter(compiled), part = Summary(compiled.languages.size)
-      while inputs.get(Shared.take_number()) is some(input) {
-        record(edit part, input, () => counter.scan_path(input.language, input.path))
-      }
-
-      Shared.hand_in(part)
+    cores.each(core_count, _ => {
+      tasks.each_index(reader_count.ceil_div(core_count), _ => run_reader(compiled, inputs))
     })
 
     Shared.outcome()
   }
+}
+
+fn run_reader(compiled: Compiled, inputs: [Input]) {
+  var counter = Counter(compiled), part = Summary(compiled.languages.size)
+  while inputs.get(Shared.take_number()) is some(input) {
+    record(edit part, input, () => counter.scan_path(input.language, input.path))
+  }
+
+  Shared.hand_in(part)
 }
 
 fn scan_large(compiled: Compiled, input: Input) -> Scan {

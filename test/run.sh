@@ -49,15 +49,16 @@ expect_total 0 '2 0 2 0' tree/soft.ql
 expect_total 0 '3 1 1 1' --as Quill a.ql - < a.ql
 expect_total 0 '3 1 1 1' --as Quill - /dev/stdin - < a.ql
 expect_total 0 '6 2 2 2' --as Quill tree - < tree/a.ql
+expect_total 0 '3 1 1 1' --as Quill a.ql - <> a.ql
 
 # So is a pipe that has another name. Two readers would cut some line in two.
 yes 'code here' | head -n 3000000 | expect_total 0 '3000000 3000000 0 0' --as Quill - /dev/stdin
 { echo '/*'; yes a | head -n 3000000; } | expect_total 0 '3000001 0 3000001 0' --as Quill /dev/stdin -
 grep -q '^/dev/stdin:1: warning' err
 
-# The rest of a file that's been partly read doesn't stand for the whole of it.
+# The rest of a file that's been partly read doesn't stand for the whole of it, or add to it.
 { read -r _; expect_total 0 '2 0 1 1' --as Quill -; } < a.ql
-{ read -r _; expect_total 0 '5 1 2 2' --as Quill - a.ql; } < a.ql
+{ read -r _; expect_total 0 '3 1 1 1' --as Quill - a.ql; } < a.ql
 
 # Files in a folder can have a byte-order mark, be empty, or have a marker at the edge of a chunk.
 mkdir direct

@@ -36,8 +36,9 @@
   names begin with a dot, are passed over unless they're named on the command line.
 - A named file whose language is unknown is an error. The other files are still counted.
 - A file that's reached more than once, even by a hard link, is counted once, under its first name.
-  That includes the file or pipe on standard input, but not the rest of a file that the caller has
-  already begun to read, which counts as a text of its own.
+  That includes the file or pipe on standard input.
+- If the file on standard input has been partly read, or is open for writing too, `-` stands for the
+  rest of it. But if it has another name as well, it's counted whole under that one.
 - All the pipes that are named are read at once, however few cores there are, so one program can write
   to them in any order. They have to fit within the system's limit on open files.
 - A file that fails partway through adds nothing to the counts.

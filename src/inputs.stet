@@ -35,7 +35,14 @@ pub fn FileSet.add(edit self, id: FileId) -> Bool {
 
 // A file to count, or standard input if there's no path. Only that can lack an id. A pipe or a
 // device has no size.
-pub data Input { origin: Origin, path: Path?, id: FileId?, size: Size?, language: Size }
+pub data Input {
+  origin: Origin,
+  path: Path?,
+  id: FileId?,
+  size: Size?,
+  language: Size,
+  may_be_partial: Bool = false,  // It's a file on standard input, whose start may have been read.
+}
 
 pub data Folder { origin: Origin, path: Path }
 
@@ -70,7 +77,7 @@ pub fn named_by(arguments: [cli.FileOrDash], chooser: Chooser) -> Named {
 }
 
 fn Named.add(edit self, origin: Origin, given: Path?, chooser: Chooser) {
-  var id: FileId? = none, size: Size? = none
+  var id: FileId? = none, size: Size? = none, may_be_partial = false
   if given is some(path) {
     stat = io.stat(path) else fail io.error(path, :missing)
     if stat.kind is :folder { return @folders.push(Folder { origin, path }) }
@@ -79,31 +86,27 @@ fn Named.add(edit self, origin: Origin, given: Path?, chooser: Chooser) {
   } else if Stdin.stat_file() is :ok(stat) {
     id = FileId { device: stat.device, inode: stat.inode }
     size = stat.size
-  } else {
-    id = id_of_piped_input()
+  } else if stat_of_streamed_input() is some(stat) {
+    id = FileId { device: stat.device, inode: stat.inode }
+    may_be_partial = stat.kind is :file
   }
 
   if chooser.language_of(syntax.last_name(origin.name)) is some(language) {
-    @files.push(Input { origin, path: given, id, size, language })
+    @files.push(Input { origin, path: given, id, size, language, may_be_partial })
   } else {
     @problems.push(Note { origin, message: "{origin.name}: its language is unknown, so use --as" })
   }
 }
 
-// A pipe can have other names too. If two readers shared it, a line that was cut between them would
-// be counted by both.
-fn id_of_piped_input() -> FileId? {
-  // Standard input can still be read on a system that doesn't let it be looked up.
-  found = io.stat("/dev/stdin") catch _ { return none }
-  stat = try found
-
-  // A file only comes here if it's been partly read, and then the rest can't stand for all of it.
-  if stat.kind is :file { return none }
-  FileId { device: stat.device, inode: stat.inode }
+// Standard input can have other names even if it has to be read in order. It's then a pipe, a
+// device, or a file that's been partly read or is open for writing too.
+fn stat_of_streamed_input() -> system.Stat? {
+  // It can still be read on a system that doesn't let it be looked up.
+  io.stat("/dev/stdin") catch _ { none }
 }
 
 // Arguments can overlap, as `src src/a.ql` do, and no line may be counted twice. This keeps each
-// file under the first of its names.
+// file under the first of its names that's sure to give all of it, if any is.
 pub fn without_repeats(take inputs: List<Input>) -> List<Input> {
   // No file is kept twice, none is dropped, and none is made up.
   claim every j in 0..result.size {
@@ -116,7 +119,13 @@ pub fn without_repeats(take inputs: List<Input>) -> List<Input> {
 
   claim every kept in result { (old inputs).has(kept) }
 
+  // A part of a file never takes the place of the whole.
+  claim every kept in result {
+    every input in old inputs { not kept.would_cut_short(input) }
+  }
+
   inputs.sort_with((a, b) => a.origin.is_before(b.origin))
+  inputs.sort_by(input => input.may_be_partial)
   var seen = FileSet(), has_standard_input = false, count: Size = 0
   spec sorted = inputs
   for at in 0..inputs.size {
@@ -139,6 +148,11 @@ pub fn without_repeats(take inputs: List<Input>) -> List<Input> {
       if sorted[i].id is some(id) { seen.has(id) } else { has_standard_input }
     }
 
+    invariant every i in at..inputs.size { inputs[i].may_be_partial == sorted[i].may_be_partial }
+    invariant every i in 0..count {
+      every input in sorted { not inputs[i].would_cut_short(input) }
+    }
+
     invariant is_permutation(inputs, old inputs)
 
     is_new = match inputs[at].id {
@@ -154,4 +168,8 @@ pub fn without_repeats(take inputs: List<Input>) -> List<Input> {
 
   inputs.truncate(count)
   inputs
+}
+
+spec fn Input.would_cut_short(self, other: Input) -> Bool {
+  @id == other.id and @may_be_partial and not other.may_be_partial
 }

@@ -20,3 +20,24 @@ test "standard input is kept once, like any file" {
 
   expect without_repeats(all.reversed()).map(input => input.origin.argument) == [0, 1]
 }
+
+test "a file keeps its first name, unless only a later one is sure to give all of it" (
+  named: List<(u8, Bool)>,
+) {
+  all = List.filled_by(named.size, argument => Input {
+    origin: Origin { argument, name: "" },
+    path: none,
+    id: FileId { device: 1, inode: named[argument].0 % 4 },
+    size: none,
+    language: 0,
+    may_be_partial: named[argument].1,
+  })
+
+  kept = without_repeats(all.reversed())
+  for inode in 0..4 {
+    id = FileId { device: 1, inode }
+    names = all.filter(input => input.id == id)
+    best = names.first_where(input => not input.may_be_partial) else names.first()
+    expect kept.first_where(input => input.id == id)?.origin == best?.origin
+  }
+}

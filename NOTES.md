@@ -8,6 +8,13 @@
 - **Where can an embedded language end?** In its code or in a line comment, but not in a string or a
   block comment, where ending would break rules 3 and 4. PHP's `?>` works this way, and HTML's
   `</script>` doesn't.
+- **Can a remark follow a directive?** No, since `#` can be a marker. Other directives refuse the extra
+  words, but `files .a  # not .b` takes each as a pattern, and so claims `.b` files. It could refuse a
+  pattern that begins with `#`.
+- **Should UTF-16 files be decoded or refused?** They're read as bytes, with no warning, so their
+  markers and blank lines are mostly missed and nearly every line counts as code.
+- **Is a warning that can't be written lost output?** No: only the table is, so the exit code is still
+  0 if standard error is closed or full.
 
 ## Rules that must always hold
 1. Every line is counted exactly once, under one language, as code, comment or blank.

@@ -69,6 +69,10 @@ definition, it and src/promises.stet prove these rules, for any languages and an
   depth, and hasn't made any line code. It ends at that close, and leaves no depth behind.
 - It makes no difference where the text is cut into chunks.
 
+The definition's other rules are only tested. Those include that an escape hides a string's close,
+that text in a comment makes its line a comment, where a string, an unnested comment or an embedded
+language ends, and the kind of a last line that has no line feed.
+
 The code that runs is proved to follow the definition:
 - Every cell of a table does what the rules say, and the scanner keeps the depth of comments and the
   open embedded languages.
@@ -83,10 +87,10 @@ The other proofs cover a part of their job:
 
 | Job | Proved | Only tested |
 |-|-|-|
-| Descriptions | Each marker of a parsed language has its rule, and each embedding leads to the language that it names. | Parsing and refusing them, doubled escapes, and that the rules mean what this page says in all other ways. |
+| Descriptions | Each marker of a parsed language has its rule, and each embedding leads to the language that it names. | Parsing and refusing them, and doubled escapes. |
 | A file of 8 MB or more | Joining the next piece is the same as reading on through it, whether its start was guessed rightly or not. | That the cores join every piece, in order. |
-| Standard input | Each block is read as the definition says. | That every block is passed on, in order. |
-| Counting each file once | A search is checked for repeats on every run, and only stands if it noted no file twice and none that's left for later. The list for later keeps one of each file. | Finding files, their ids and their languages, searching again after a repeat, and choosing the first name. |
+| Standard input and pipes | Each block is read as the definition says. | That every block is passed on, in order, and that no pipe is left waiting for another. |
+| Counting each file once | A search is checked for repeats on every run, and only stands if it noted no file twice and none that's left for later. The list for later keeps one of each file, and never a part in place of the whole. | Finding files, their ids and their languages, telling when standard input may be a part, searching again after a repeat, and choosing the first name. |
 | Totals | Adding a file's or a core's results loses and repeats no line or warning. | That each is added once, that a file which fails is reported and adds nothing, and all that's printed. |
 | Warnings | What's open, its close, and a comment's depth. | The line that a warning names, an embedded language's depth, and their order. |
 

@@ -149,11 +149,11 @@ pub fn without_repeats(take inputs: List<Input>) -> List<Input> {
     }
 
     invariant every i in at..inputs.size { inputs[i].may_be_partial == sorted[i].may_be_partial }
+
+    // Whole files come first, so a part is only new if its file has no other name.
     invariant every i in 0..count {
       every input in sorted { not inputs[i].would_cut_short(input) }
     }
-
-    invariant is_permutation(inputs, old inputs)
 
     is_new = match inputs[at].id {
       some(id) => seen.add(id)

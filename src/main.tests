@@ -60,6 +60,18 @@ test "a file that can't be counted is reported, and the rest are counted" with s
   })
 }
 
+test "a UTF-16 file is reported, and the rest are counted" with scenarios {
+  text = "// one\r\n// two\r\n\r\n/* three\r\n four */\r\nx = 1\r\n"
+  with_tool(() => {
+    write_file("c.ql", concat([[0xff, 0xfe], text.bytes.flat_map(byte => [byte, 0])]))
+    expect run_command("-l all c.ql a.ql") == CommandResult {
+      exit_code: 1,
+      stdout: quill_only,
+      stderr: "codecount: c.ql: it's UTF-16, so convert it to UTF-8\n",
+    }
+  })
+}
+
 fn refusal(message: Str) -> CommandResult {
   CommandResult { exit_code: 2, stderr: "codecount: {message}\n" }
 }

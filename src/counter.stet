@@ -47,6 +47,10 @@ pub spec fn text_in(contents: [u8], start: Int, end: Int) -> [u8] {
 
 pub spec fn text_of(contents: [u8]) -> [u8] { text_in(contents, 0, contents.size) }
 
+pub spec fn is_marked_as_utf16(contents: [u8]) -> Bool {
+  contents.size >= 2 and (contents[0], contents[1]) is (0xff, 0xfe) | (0xfe, 0xff)
+}
+
 // True if each read at an offset so far gave what `contents` has there.
 pub spec fn disk_holds(contents: [u8]) -> Bool {
   every Disk.read_at(_, at, into) returned answer {
@@ -66,7 +70,7 @@ pub fn Counter.scan_path(edit self, language: Size, path: Path?) -> Scan {
   claim @compiled() == (old self).compiled()
   claim every contents: List<u8> {
     if succeeds and path is some(named) and io.holds(named.display(), contents) {
-      result.is_of(@compiled(), language, text_of(contents))
+      not is_marked_as_utf16(contents) and result.is_of(@compiled(), language, text_of(contents))
     }
   }
 
@@ -199,7 +203,7 @@ pub fn Counter.scan_whole(edit self, language: Size, file: OpenFile, size: Size)
   claim @compiled() == (old self).compiled()
   claim every contents: List<u8> {
     if result is some(scan) and contents.size == size and disk_holds(contents) {
-      scan.is_of(@compiled(), language, text_of(contents))
+      not is_marked_as_utf16(contents) and scan.is_of(@compiled(), language, text_of(contents))
     }
   }
 

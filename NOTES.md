@@ -11,8 +11,9 @@
 - **Can a remark follow a directive?** No, since `#` can be a marker. Other directives refuse the extra
   words, but `files .a  # not .b` takes each as a pattern, and so claims `.b` files. It could refuse a
   pattern that begins with `#`.
-- **Should UTF-16 files be decoded or refused?** They're read as bytes, with no warning, so their
-  markers and blank lines are mostly missed and nearly every line counts as code.
+- **Is partly read standard input UTF-16 by its file's first bytes, or by those of the rest?** By
+  either, since counting the rest of a marked file would break rule 8. If this user may not open the
+  file, only the rest can be looked at.
 - **Is a warning that can't be written lost output?** No: only the table is, so the exit code is still
   0 if standard error is closed or full.
 
@@ -24,11 +25,17 @@
 5. Anything left open at the end of a file gets a warning, and doesn't affect the next file.
 6. The counts don't depend on where a file is cut into chunks.
 7. Each file is counted once, however many times it's reached.
+8. A file that's marked as UTF-16 never adds to the counts, and is never left out silently, however
+   it's given.
 
 ## Other rules
 - Only LF ends a line, and a last line without one still counts. A CR is whitespace, as are a space, a
   tab, a vertical tab and a form feed. Any other byte is visible, and files needn't be valid UTF-8.
 - A UTF-8 byte-order mark at the start of a file or a description is ignored.
+- A UTF-16 input is treated like a file that can't be read, even if it's only the mark. It gets one
+  message and no warnings, or no message if a search passes over it. The bytes of the mark mean
+  nothing special later in a file.
+- A pipe that's refused as UTF-16 is still read to its end.
 - Markers, names and file patterns match exactly, including their case. A marker matches even in the
   middle of a word.
 - An escape passes over any CRs, so it hides the whole of a CR LF.

@@ -23,6 +23,10 @@ open gets a warning on standard error.
     Quill         1     0        1      0
     Total         1     0        1      0
 
+An input that begins with a UTF-16 byte-order mark, FF FE or FE FF, isn't counted, and a message says
+to convert it to UTF-8. UTF-16 with no mark isn't noticed. It's read as bytes, so nearly all its lines
+count as code.
+
 The exit code is 0 if everything was counted, even with warnings, 1 if some file couldn't be, 2 for a
 bad option or description, and 3 if the output was lost.
 
@@ -82,6 +86,8 @@ The code that runs is proved to follow the definition:
 - So a file under 8 MB that's read without error gets the definition's counts, whatever was read
   before it. Everything that it leaves open gets a warning, and nothing else does. This supposes
   that the file doesn't change meanwhile, and in a folder, that the system gives its true size.
+- On the same terms, a file under 8 MB that's marked as UTF-16 gets no counts, and no other is
+  refused as UTF-16.
 
 The other proofs cover a part of their job:
 
@@ -90,6 +96,7 @@ The other proofs cover a part of their job:
 | Descriptions | Each marker of a parsed language has its rule, and each embedding leads to the language that it names. | Parsing and refusing them, and doubled escapes. |
 | A file of 8 MB or more | Joining the next piece is the same as reading on through it, whether its start was guessed rightly or not. | That the cores join every piece, in order. |
 | Standard input and pipes | Each block is read as the definition says. | That every block is passed on, in order, and that no pipe is left waiting for another. |
+| UTF-16 | Reading a large file's first piece fails if it has the mark. | That this refuses the whole file, refusing standard input and pipes and reading them to their end, and the message. |
 | Counting each file once | A search is checked for repeats on every run, and only stands if it noted no file twice and none that's left for later. The list for later keeps one of each file, and never a part in place of the whole. | Finding files, their ids and their languages, telling when standard input may be a part, searching again after a repeat, and choosing the first name. |
 | Totals | Adding a file's or a core's results loses and repeats no line or warning. | That each is added once, that a file which fails is reported and adds nothing, and all that's printed. |
 | Warnings | What's open, its close, and a comment's depth. | The line that a warning names, an embedded language's depth, and their order. |

@@ -9,6 +9,11 @@ import ./sieve { Symbol }
 const chunk_size = 64 * 1024
 pub const byte_order_mark = "\u{feff}"
 
+// The failure of an input that's marked as UTF-16, whose counts would be wrong.
+pub data Utf16 {}
+
+pub fn has_utf16_mark(start: [u8]) -> Bool { start is [0xff, 0xfe, ..] | [0xfe, 0xff, ..] }
+
 pub type Counter { machines: Machines, buffer: List<u8> = [] }
 
 // Has a machine for each language that has been met.
@@ -74,8 +79,21 @@ pub fn Counter.scan_path(edit self, language: Size, path: Path?) -> Scan {
     }
   }
 
+  // No other file is refused.
+  claim every contents: List<u8> {
+    if fails Utf16 and path is some(named) and io.holds(named.display(), contents) {
+      is_marked_as_utf16(contents)
+    }
+  }
+
   var input = io.reader_or_stdin(path), scanner = Scanner(@machines.compiled, language)
   _ = input.fill(byte_order_mark.size)
+  if has_utf16_mark(input.buffered()) {
+    // A pipe has no size. It's read to its end, so that its writer isn't cut off.
+    while input.size() is none and input.fill(1) > 0 { input.skip(input.buffered().size) }
+    fail Utf16 {}
+  }
+
   if input.buffered().starts_with(byte_order_mark) { input.skip(byte_order_mark.size) }
 
   spec start = input.position()
@@ -130,7 +148,7 @@ fn Counter.fill(edit self, file: OpenFile, at: Size, size: Size) {
   }
 }
 
-// Passes the scanner a range of a file's bytes.
+// Passes the scanner a range of a file's bytes. Fails if the range has the mark of a UTF-16 file.
 pub fn Counter.read(
   edit self,
   language: Size,
@@ -148,6 +166,16 @@ pub fn Counter.read(
     }
   }
 
+  claim every contents: List<u8> {
+    if succeeds and disk_holds(contents) and start == 0 and end >= 2 {
+      not is_marked_as_utf16(contents)
+    }
+  }
+
+  claim every contents: List<u8> {
+    if fails Utf16 and disk_holds(contents) { is_marked_as_utf16(contents) }
+  }
+
   var at = start
   while at < end {
     invariant @compiled() == (old self).compiled() and start <= at <= max(start, end)
@@ -160,8 +188,13 @@ pub fn Counter.read(
       }
     }
 
+    invariant every contents: List<u8> {
+      if disk_holds(contents) and start == 0 and at >= 2 { not is_marked_as_utf16(contents) }
+    }
+
     size = min(end - at, chunk_size)
     @fill(file, at, size)
+    if at == 0 and has_utf16_mark(@buffer[..size]) { fail Utf16 {} }
     chunk = without_mark(@buffer[..size], at == 0)
     spec before = scanner
     @machines.add(language, chunk, edit scanner)
@@ -196,8 +229,8 @@ pub fn Counter.next_line_start(edit self, file: OpenFile, start: Size, end: Size
   start + (@buffer[..end - start].find('\n').map(at => at + 1) else 0)
 }
 
-// Reads an open file in as few calls as it can. Returns none if that fails, or the size was wrong,
-// and leaves it to `scan_path` to find out why.
+// Reads an open file in as few calls as it can. Returns none if that fails, the size was wrong or
+// the file is UTF-16, and leaves it to `scan_path` to find out why.
 pub fn Counter.scan_whole(edit self, language: Size, file: OpenFile, size: Size) -> Scan? {
   // Whatever the counter has read before, the scan is right if nothing changes the file meanwhile.
   claim @compiled() == (old self).compiled()

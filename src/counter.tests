@@ -21,6 +21,11 @@ test "one counter reads files of several languages as the model reads each alone
     file = io.open("file")
     expect counter.scan_whole(language, file.handle, file.size()) == expected
     expect counter.scan_path(language, "file") == expected
+
+    // A file that's refused leaves nothing behind for the next.
+    Fs.files["marked"] = concat([[0xff, 0xfe], text])
+    expect counter.scan_whole(language, io.open("marked").handle, text.size + 2) is none
+    expect counter.scan_path(language, "marked") fails Utf16 {}
   }
 }
 

@@ -50,6 +50,16 @@ test "only the first piece can have a byte-order mark" {
   expect (counts.blank, counts.code) == (1, 1)
 }
 
+test "only the first piece can mark a file as UTF-16" {
+  mark: [u8; 2] = each([0xff, 0xfe], [0xfe, 0xff])
+  sizes = Sizes { piece: 3, run_up: each(0, 3, 9) }
+  later = concat(["ab\n", mark, "\n", mark, "\n"])
+  simulate(only: [], () => {
+    expect scan_in_pieces(sample(), later, sizes).by_language[0].code == 3
+    expect scan_in_pieces(sample(), later[3..], sizes) fails counter.Utf16 {}
+  })
+}
+
 test "a file that has become shorter fails" {
   Fs.files["file"] = "a\nb\n".bytes
   expect scan(sample(), 0, io.open("file").handle, 9, Sizes { piece: 3 }) fails FsError.busy

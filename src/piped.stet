@@ -86,6 +86,12 @@ fn take_turns(compiled: Compiled, language: Size, block_size: Size, changed: tas
   while changed.wait_for_item(() => Shared.start_reading()) is :ok(:read(number)) {
     block.grow_to(block_size, 0)
     fill(edit block)
+    if number == 0 and counter.has_utf16_mark(block) {
+      // The pipe is read to its end, so that its writer isn't cut off.
+      while block.size == block_size { fill(edit block) }
+      fail counter.Utf16 {}
+    }
+
     Shared.stop_reading(has_ended: block.size < block_size)
 
     symbols.clear()

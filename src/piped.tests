@@ -17,3 +17,13 @@ test "cores that work at once scan the blocks in order"
     expect found == expected
   })
 }
+
+test "cores that work at once refuse UTF-16, but only after reading all of it"
+    with Stdin = FakeStdin.new(concat([[0xfe, 0xff], text])) {
+  compiled = Compiled(description.parse("language A"))
+  block_size = each(3, text.size + 2, text.size + 3)
+  simulate(only: [], () => {
+    expect scan(compiled, 0, block_size) fails counter.Utf16 {}
+    expect Stdin.input.is_empty()
+  })
+}

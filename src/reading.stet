@@ -1,9 +1,10 @@
 // Counts a list of files on all cores.
 import cores
 import io
+import system { FsError }
 import tasks
 import ./compiled { Compiled }
-import ./counter { Counter }
+import ./counter { Counter, Utf16, has_utf16_mark }
 import ./inputs { Input }
 import ./pieces
 import ./piped
@@ -51,10 +52,26 @@ pub fn count(compiled: Compiled, take inputs: List<Input>) -> Summary {
   found
 }
 
-fn record(edit found: Summary, input: Input, scan: fn() -> Scan fails io.Error) {
-  found.add_scan(scan(), () => input.origin) catch e {
-    found.not_read.push(Note { origin: input.origin, message: e.unquoted() })
+fn record(edit found: Summary, input: Input, scan: fn() -> Scan fails io.Error | Utf16) {
+  {
+    if input.may_be_partial and is_stdin_from_utf16_file() { fail Utf16 {} }
+    found.add_scan(scan(), () => input.origin)
+  } catch e {
+    name: Text = if input.path is none { io.stdin().name } else { input.origin.name }
+    message = match e {
+      io.Error(failure) => failure.unquoted()
+      Utf16(_) => "{name}: it's UTF-16, so convert it to UTF-8"
+    }
+
+    found.not_read.push(Note { origin: input.origin, message })
   }
+}
+
+// Looks at the start of the file itself, since the caller may have read past the mark.
+fn is_stdin_from_utf16_file() -> Bool {
+  // The rest can still be read if this user may not open the file.
+  start = io.open("/dev/stdin").read_exact(0, 2) catch _ { none }
+  start is some(bytes) and has_utf16_mark(bytes)
 }
 
 // Each reader takes one input after another. There's a reader for every pipe, even if they have to
@@ -88,5 +105,7 @@ fn scan_large(compiled: Compiled, input: Input) -> Scan {
   }
 
   size = file.size()
-  pieces.scan(compiled, input.language, file.handle, size) catch reason { fail file.error(reason) }
+  pieces.scan(compiled, input.language, file.handle, size) catch FsError(reason) {
+    fail file.error(reason)
+  }
 }

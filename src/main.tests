@@ -89,6 +89,40 @@ test "nothing is counted with a bad description or option" with scenarios {
   })
 }
 
+test "a remark after file patterns is refused, whatever is to be counted" with scenarios {
+  with_tool(() => {
+    write_file("src/x.a", "x\n")
+    write_file("src/y.b", "x\ny\n")
+    write_file("langs", "language A\n  files .a  # not .b\n  line_comment //\n")
+    expect run_command("-l langs src") == refusal(
+      "langs:2: a file pattern can't begin with `#`, and a remark needs a line of its own"
+    )
+
+    write_file("langs", "language A\n  files .a\n\nlanguage B\n  files #old\n")
+    expect run_command("-l langs --as A -", input: "x\n") == refusal(
+      "langs:5: a file pattern can't begin with `#`, and a remark needs a line of its own"
+    )
+  })
+}
+
+test "a # can begin a marker, or come later in a file pattern" with scenarios {
+  with_tool(() => {
+    write_file(
+      "langs",
+      "language A\n  # not .b\n  files .c# Make#file\n  line_comment #\n  block_comment #[ ]#\n",
+    )
+    write_file("src/x.c#", "x # one\n# two\n")
+    write_file("src/Make#file", "#[ a\nb ]#\n\ny\n")
+    write_file("src/y.b", "x\n")
+    expect run_command("-l langs src") == CommandResult {
+      stdout: printed([
+        "A             6     2        3      1",
+        "Total         6     2        3      1",
+      ]),
+    }
+  })
+}
+
 test "lost output ends the tool with 3" with scenarios {
   with_tool(() => {
     process = start_command("-l all a.ql")

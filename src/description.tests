@@ -119,3 +119,27 @@ test "invented languages read back as they were written, unless they're ambiguou
     }
   }
 }
+
+test "a remark at the end of any directive is refused, and one below it changes nothing" (
+  words: List<u8>,
+) {
+  directive = each(
+    "language B",
+    "files .a",
+    "files .c# Make#file",
+    "line_comment #",
+    "block_comment #[ ]#",
+    "block_comment ( ) nested",
+    "string # #",
+    "string ' ' one_line",
+    "string ' ' escape #",
+    "escape #",
+    "embed A #< #>",
+  )
+
+  vocabulary = ["#", " ", "\t", "not", " .b", " *.c", " nested", " one_line", " escape"]
+  remark = "#" + words.map(word => vocabulary[word % 9]).join("")
+  text = "language A\n{directive}"
+  expect parse("{text}{each(" ", "\t")}{remark}") fails Invalid { line_number: 2, .. }
+  expect parse("{text}\n{remark}") == parse(text)
+}

@@ -8,9 +8,6 @@
 - **Where can an embedded language end?** In its code or in a line comment, but not in a string or a
   block comment, where ending would break rules 3 and 4. PHP's `?>` works this way, and HTML's
   `</script>` doesn't.
-- **Can a remark follow a directive?** No, since `#` can be a marker. Other directives refuse the extra
-  words, but `files .a  # not .b` takes each as a pattern, and so claims `.b` files. It could refuse a
-  pattern that begins with `#`.
 - **Is partly read standard input UTF-16 by its file's first bytes, or by those of the rest?** By
   either, since counting the rest of a marked file would break rule 8. If this user may not open the
   file, only the rest can be looked at.
@@ -45,7 +42,8 @@
   names the outermost one's line.
 - A description is refused if it has no language, repeats a language or a file pattern, starts two
   things in one language with the same marker, begins a marker with a space, nests a comment whose
-  markers are the same, embeds an unknown language, or has `*` or `/` in a file pattern.
+  markers are the same, embeds an unknown language, or has a file pattern that begins with `#` or has
+  `*` or `/` in it.
 - In a folder, only regular files of a known language are counted. Symbolic links, and subfolders whose
   names begin with a dot, are passed over unless they're named on the command line.
 - A named file whose language is unknown is an error. The other files are still counted.

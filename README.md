@@ -53,8 +53,9 @@ bad option or description, and 3 if the output was lost.
 | `embed LANGUAGE OPEN CLOSE` | In code, OPEN switches to that language. CLOSE switches back, except in a string or a block comment. |
 
 Words are separated by whitespace and taken as they are, with no quoting. Write `{space}` for a space
-in a marker, as in `REM{space}`. A line that begins with `#` is a remark. Where several markers match
-at one place in a file, the longest wins.
+in a marker, as in `REM{space}`. A line that begins with `#` is a remark. A remark needs a line of its
+own, so a marker can begin with `#`, but a file pattern can't. Where several markers match at one
+place in a file, the longest wins.
 
 A line with any code on it is code, and strings are code. A line of nothing but whitespace is blank,
 and any other is a comment. A line belongs to the language of its first code, or failing that of its

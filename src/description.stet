@@ -17,6 +17,7 @@ pub type Problem =
   | outside_language
   | bad_marker(Text)
   | bad_pattern(Text)
+  | remark_in_patterns
   | repeated_language(Text)
   | repeated_pattern(Text)
   | repeated_marker(Text)
@@ -32,6 +33,9 @@ pub fn Problem.message(self) -> Text {
     :outside_language => "expected `{Directive.language.usage}` first"
     :bad_marker(word) => "the marker `{word}` begins with whitespace"
     :bad_pattern(word) => "`{word}` should be an ending such as .ql, or a name, with no * or /"
+    :remark_in_patterns => {
+      "a file pattern can't begin with `#`, and a remark needs a line of its own"
+    }
     :repeated_language(name) => "there's already a language named {name}"
     :repeated_pattern(pattern) => "`{pattern}` files already have a language"
     :repeated_marker(marker) => "`{marker}` already starts something in this language"
@@ -82,6 +86,7 @@ fn Parser.add_line(edit self, line_number: Int, keyword: Str, words: [Str]) fail
   edit language = @languages.last() else fail :outside_language
   match (directive, words) {
     (:files, [_, ..]) => for pattern in words {
+      if pattern.starts_with("#") { fail :remark_in_patterns }
       if pattern.has('*') or pattern.has('/') { fail :bad_pattern(pattern) }
       if @patterns.has(pattern) { fail :repeated_pattern(pattern) }
       @patterns.add(pattern)

@@ -83,3 +83,14 @@ yes code | head -n 500000 | tee both | STET_CORES=2 expect_total 0 '1000000 1000
 yes code | head -n 500000 | timeout 20 tee both |
   STET_CORES=1 timeout 20 "$PROGRAM" -l languages --as Quill - both > out
 [ "$(tail -n 1 out | tr -s ' ')" = 'Total 1000000 1000000 0 0' ]
+
+# Pipes that can't all be open at once are refused, and don't leave it waiting for their writer.
+mkdir pipes
+(cd pipes; mkfifo $(seq 100))
+timeout 20 sh -c 'for pipe in pipes/*; do echo code > "$pipe"; done' &
+code=0
+(ulimit -n 64; timeout 10 "$PROGRAM" -l languages --as Quill pipes/* > out 2> err) || code=$?
+kill $! 2> /dev/null || true
+[ "$code" = 2 ] || { echo "100 pipes under a limit of 64: expected 2, got $code"; exit 1; }
+[ ! -s out ]
+grep -q 'raise the limit on open files' err

@@ -24,6 +24,7 @@
 7. Each file is counted once, however many times it's reached.
 8. A file that's marked as UTF-16 never adds to the counts, and is never left out silently, however
    it's given.
+9. However many pipes are named, they're all counted or the command is refused at once.
 
 ## Other rules
 - Only LF ends a line, and a last line without one still counts. A CR is whitespace, as are a space, a
@@ -52,6 +53,9 @@
 - If the file on standard input has been partly read, or is open for writing too, `-` stands for the
   rest of it. But if it has another name as well, it's counted whole under that one.
 - All the pipes that are named are read at once, however few cores there are, so one program can write
-  to them in any order. They have to fit within the system's limit on open files.
+  to them in any order. They have to fit within the system's limit on open files, beside any files that
+  the caller left open and a margin of about a dozen. Near the limit, fewer cores are used.
+- A named device counts as a pipe toward that limit, and a pipe that's named twice counts once. There
+  can be any number of ordinary files.
 - A file that fails partway through adds nothing to the counts.
 - Languages are listed with the most code first, and then by name. Those with no lines are left out.

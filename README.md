@@ -27,8 +27,11 @@ An input that begins with a UTF-16 byte-order mark, FF FE or FE FF, isn't counte
 to convert it to UTF-8. UTF-16 with no mark isn't noticed. It's read as bytes, so nearly all its lines
 count as code.
 
+Named pipes are all read at once. If they can't all be open, none is opened, and a message says to
+raise the limit on open files.
+
 The exit code is 0 if everything was counted, even with warnings, 1 if some file couldn't be, 2 for a
-bad option or description, and 3 if the output was lost.
+bad option or description or too many pipes, and 3 if the table was lost.
 
 ## Describing a language
 
@@ -96,7 +99,7 @@ The other proofs cover a part of their job:
 |-|-|-|
 | Descriptions | Each marker of a parsed language has its rule, and each embedding leads to the language that it names. | Parsing and refusing them, and doubled escapes. |
 | A file of 8 MB or more | Joining the next piece is the same as reading on through it, whether its start was guessed rightly or not. | That the cores join every piece, in order. |
-| Standard input and pipes | Each block is read as the definition says. | That every block is passed on, in order, and that no pipe is left waiting for another. |
+| Standard input and pipes | Each block is read as the definition says. | That every block is passed on, in order, that no pipe is left waiting for another, and that too many are refused. |
 | UTF-16 | Reading a large file's first piece fails if it has the mark. | That this refuses the whole file, refusing standard input and pipes and reading them to their end, and the message. |
 | Counting each file once | A search is checked for repeats on every run, and only stands if it noted no file twice and none that's left for later. The list for later keeps one of each file, and never a part in place of the whole. | Finding files, their ids and their languages, telling when standard input may be a part, searching again after a repeat, and choosing the first name. |
 | Totals | Adding a file's or a core's results loses and repeats no line or warning. | That each is added once, that a file which fails is reported and adds nothing, and all that's printed. |
@@ -108,7 +111,8 @@ that aren't proved safe are checked at run time, and stop the program if they fa
 The tests compare the scanner, the sieve and whole files with a slow, plain counter, and the machine
 and the pieces with the scanner, on invented languages whose markers overlap, with the chunks cut at
 random. Simulations have cores race over searches, pieces and pipes while reads fail. The scripts in
-test/ run the built program on real pipes and links, and on inputs of over a gigabyte.
+test/ run the built program on real pipes and links, under low limits on open files, and on inputs of
+over a gigabyte.
 
 ## Speed
 

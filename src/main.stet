@@ -5,6 +5,7 @@ import printf
 import ./compiled { Compiled }
 import ./description
 import ./inputs
+import ./open_files
 import ./report
 import ./summary
 import ./syntax
@@ -38,7 +39,16 @@ fn complain(outcome: Outcome, message: Str) -> Outcome {
 
 fn count(compiled: Compiled, chosen: Size?, paths: [cli.FileOrDash]) -> Outcome {
   chooser = inputs.Chooser(compiled.languages, chosen)
-  results = walk.count(compiled, chooser, inputs.named_by(paths, chooser))
+  named = inputs.named_by(paths, chooser)
+  open_files.make_room_for_pipes(named.files) catch e {
+    return complain(
+      :could_not_start,
+      "can't have {e.count.with_noun("pipe", "pipes")} open at once, so raise the limit on open files"
+        + " (ulimit -n), which is {e.limit}",
+    )
+  }
+
+  results = walk.count(compiled, chooser, named)
 
   for warning in summary.in_order(results.warnings) { print_message(warning) }
   var outcome = Outcome.all_counted

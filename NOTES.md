@@ -1,18 +1,9 @@
 # Notes
 
 ## Open questions
-- **Whose line is it when two languages share it?** The language of its first code, or of its first
-  comment if it has no code. The markers around an embedded language are code of the outer one.
-- **Is an empty line inside a string or a block comment blank?** Yes: a line of nothing but
-  whitespace is blank wherever it is.
-- **Where can an embedded language end?** In its code or in a line comment, but not in a string or a
-  block comment, where ending would break rules 3 and 4. PHP's `?>` works this way, and HTML's
-  `</script>` doesn't.
 - **Is partly read standard input UTF-16 by its file's first bytes, or by those of the rest?** By
   either, since counting the rest of a marked file would break rule 8. If this user may not open the
   file, only the rest can be looked at.
-- **Is a warning that can't be written lost output?** No: only the table is, so the exit code is still
-  0 if standard error is closed or full.
 
 ## Rules that must always hold
 1. Every line is counted exactly once, under one language, as code, comment or blank.
@@ -34,6 +25,10 @@
   message and no warnings, or no message if a search passes over it. The bytes of the mark mean
   nothing special later in a file.
 - A pipe that's refused as UTF-16 is still read to its end.
+- A line that two languages share belongs to the language of its first code, or else of its first
+  comment. The markers around an embedded language are code of the outer one.
+- A line of whitespace is blank, even in a string or a comment.
+- An embedded language ends only in its code or in a line comment.
 - Markers, names and file patterns match exactly, including their case. A marker matches even in the
   middle of a word.
 - An escape passes over any CRs, so it hides the whole of a CR LF.
@@ -41,6 +36,7 @@
 - If an embedded language's close is also one of its own markers, the close wins.
 - Open levels of one comment, or of one embedded language with the same close, share a warning, which
   names the outermost one's line.
+- A warning that can't be written doesn't change the exit code.
 - A description is refused if it has no language, repeats a language or a file pattern, starts two
   things in one language with the same marker, begins a marker with a space, nests a comment whose
   markers are the same, embeds an unknown language, or has a file pattern that begins with `#` or has

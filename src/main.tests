@@ -72,6 +72,19 @@ test "a UTF-16 file is reported, and the rest are counted" with scenarios {
   })
 }
 
+test "UTF-8 isn't taken for UTF-16, even if it begins with ÿþ or its own mark" with scenarios {
+  with_tool(() => {
+    write_file("c.ql", "ÿþ = 1\n// one\n")
+    write_file("d.ql", "\u{feff}// two\n\nx\n")
+    expect run_command("-l all c.ql d.ql") == CommandResult {
+      stdout: printed([
+        "Quill         5     2        2      1",
+        "Total         5     2        2      1",
+      ]),
+    }
+  })
+}
+
 fn refusal(message: Str) -> CommandResult {
   CommandResult { exit_code: 2, stderr: "codecount: {message}\n" }
 }
@@ -136,6 +149,34 @@ test "an embedded language that's left open gets a warning" with scenarios {
     write_file("c.page", "\n<% a")
     expect run_command("-l all c.page").stderr
       == "c.page:2: warning: embedded Quill is still open at the end of the file (expected `%>`)\n"
+  })
+}
+
+test "a shared line goes to the language of its first code" with scenarios {
+  with_tool(() => {
+    write_file("c.page", "<% a = 1 %>\n<%\nb = 2 %> text\n<%\n/* one */ %>\n<!-- two -->\n")
+    expect run_command("-l all c.page") == CommandResult {
+      stdout: printed([
+        "Page          5     4        1      0",
+        "Quill         1     1        0      0",
+        "Total         6     5        1      0",
+      ]),
+    }
+  })
+}
+
+test "a string or a block comment hides an embedded language's close, but not a blank line"
+    with scenarios {
+  with_tool(() => {
+    write_file("langs", samples.replace(" one_line", ""))
+    write_file("c.page", "<%\ns = \"%>\n \n\"\n/* %>\n\n*/\n// one %>\n// text\n")
+    expect run_command("-l langs c.page") == CommandResult {
+      stdout: printed([
+        "Page          3     3        0      0",
+        "Quill         6     2        2      2",
+        "Total         9     5        2      2",
+      ]),
+    }
   })
 }
 

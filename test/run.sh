@@ -30,6 +30,11 @@ grep -q 'missing.ql: no such file or folder' err
   expect_total 0 '1 0 1 0' --as Quill -
 grep -q ':1: warning: comment is still open' err
 
+# A warning that can't be written doesn't change the exit code.
+echo '/*' > open.ql
+"$PROGRAM" -l languages open.ql > out 2>&-
+"$PROGRAM" -l languages open.ql > out 2> /dev/full
+
 # The first chunk ends in the middle of the marker.
 printf '%65535s/* a\n*/\n' '' > edge.ql
 expect_total 0 '2 0 2 0' edge.ql

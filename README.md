@@ -100,7 +100,7 @@ The other proofs cover a part of their job:
 | Descriptions | Each marker of a parsed language has its rule, and each embedding leads to the language that it names. | Parsing and refusing them, and doubled escapes. |
 | A file of 8 MB or more | Joining the next piece is the same as reading on through it, whether its start was guessed rightly or not. | That the cores join every piece, in order. |
 | Standard input and pipes | Each block is read as the definition says. | That every block is passed on, in order, that no pipe is left waiting for another, and that too many are refused. |
-| UTF-16 | Reading a large file's first piece fails if it has the mark. | That this refuses the whole file, refusing standard input and pipes and reading them to their end, and the message. |
+| UTF-16 | Reading a file of any size from its start fails if it has the mark. | That a large file's other pieces then add nothing, refusing standard input and pipes, reading a refused pipe to its end, and the message. |
 | Counting each file once | A search is checked for repeats on every run, and only stands if it noted no file twice and none that's left for later. The list for later keeps one of each file, and never a part in place of the whole. | Finding files, their ids and their languages, telling when standard input may be a part, searching again after a repeat, and choosing the first name. |
 | Totals | Adding a file's or a core's results loses and repeats no line or warning. | That each is added once, that a file which fails is reported and adds nothing, and all that's printed. |
 | Warnings | What's open, its close, and a comment's depth. | The line that a warning names, an embedded language's depth, and their order. |

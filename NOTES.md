@@ -1,9 +1,9 @@
 # Notes
 
 ## Open questions
-- **Is partly read standard input UTF-16 by its file's first bytes, or by those of the rest?** By
-  either, since counting the rest of a marked file would break rule 8. If this user may not open the
-  file, only the rest can be looked at.
+- **Should `--csv` guard against spreadsheet formulas?** It doesn't, since a script has to be able to
+  open each path. So a spreadsheet may run a path or a language's name that begins with `=`, `+`, `-`
+  or `@`. Naming `.` or `./*` in place of `*` avoids that for paths.
 
 ## Rules that must always hold
 1. Every line is counted exactly once, under one language, as code, comment or blank.
@@ -16,6 +16,10 @@
 8. A file that's marked as UTF-16 never adds to the counts, and is never left out silently, however
    it's given.
 9. However many pipes are named, they're all counted or the command is refused at once.
+10. Every counted line is in exactly one row. For each language, the rows add up to just what the
+    plain table gives.
+11. The same command on the same files gives the same rows in the same order, however many cores
+    there are.
 
 ## Other rules
 - Only LF ends a line, and a last line without one still counts. A CR is whitespace, as are a space, a
@@ -24,6 +28,8 @@
 - A UTF-16 input is treated like a file that can't be read, even if it's only the mark. It gets one
   message and no warnings, or no message if a search passes over it. The bytes of the mark mean
   nothing special later in a file.
+- Partly read standard input is UTF-16 if either its file or the rest of it begins with the mark. If
+  this user may not open the file, only the rest is looked at.
 - A pipe that's refused as UTF-16 is still read to its end.
 - A line that two languages share belongs to the language of its first code, or else of its first
   comment. The markers around an embedded language are code of the outer one.
@@ -55,3 +61,19 @@
   can be any number of ordinary files.
 - A file that fails partway through adds nothing to the counts.
 - Languages are listed with the most code first, and then by name. Those with no lines are left out.
+- Under `--by`, paths with the most code over all their languages come first, and ties go by the bytes
+  of the path, before any are replaced, and with a folder's last `/`. A path's rows stay together, in
+  the order of the languages above. There are no subtotals.
+- A path is spelled as in warnings, and a folder's like the start of its files' paths. So naming `src`
+  or `src/` gives `src/`, and naming `./src` gives `./src/`.
+- A file that's reached more than once is in the rows that its first name gives, at the depth that it
+  has under that name. A file that's empty, fails or is refused adds to no row.
+- The table replaces control characters in paths as warnings do. Different files or folders keep
+  separate rows, even if their names then look alike.
+- In CSV, each byte of a path that isn't valid UTF-8 becomes U+FFFD. Nothing else in a path or a
+  language's name is replaced.
+- A CSV field is quoted only if it holds a comma, a double quote, a CR or an LF. The header is printed
+  even if there are no rows, and each row ends in an LF.
+- The N of `--depth` is decimal digits, with or without a `+`, and can be of any size. Any other N, any
+  word after `--by` but `file` or `folder`, and `--depth` without `--by folder` are bad options.
+  Otherwise `--by`, `--depth` and `--csv` change no warning, message or exit code.

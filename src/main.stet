@@ -1,7 +1,8 @@
-// codecount --languages FILE [--as NAME] PATH...
+// codecount --languages FILE [--as NAME] [--by file] PATH...
 import cli
 import io
 import printf
+import ./breakdown { Grouping }
 import ./compiled { Compiled }
 import ./description
 import ./inputs
@@ -15,11 +16,21 @@ import ./walk
 data Options {
   languages: cli.File,          // the file that describes the languages
   language: Text?,              // read every file as this language, whatever its name
+  by: Unit?,                    // give rows to each file
   paths: List<cli.FileOrDash>,  // files and folders, or - for standard input
 } where paths.size > 0, "name at least one PATH to count"
 
 Options is cli.Cli {
-  languages as "-l --languages FILE", language as "--as NAME", paths as "PATH"
+  languages as "-l --languages FILE", language as "--as NAME", by as "--by", paths as "PATH"
+}
+
+type Unit = | file
+
+fn Options.grouping(self) -> Grouping {
+  match @by {
+    none => :by_language
+    some(:file) => :by_file
+  }
 }
 
 table Outcome      | exit_code: u8 {
@@ -37,7 +48,12 @@ fn complain(outcome: Outcome, message: Str) -> Outcome {
   outcome
 }
 
-fn count(compiled: Compiled, chosen: Size?, paths: [cli.FileOrDash]) -> Outcome {
+fn count(
+  compiled: Compiled,
+  chosen: Size?,
+  grouping: Grouping,
+  paths: [cli.FileOrDash],
+) -> Outcome {
   chooser = inputs.Chooser(compiled.languages, chosen)
   named = inputs.named_by(paths, chooser)
   open_files.make_room_for_pipes(named.files) catch e {
@@ -48,7 +64,7 @@ fn count(compiled: Compiled, chosen: Size?, paths: [cli.FileOrDash]) -> Outcome 
     )
   }
 
-  results = walk.count(compiled, chooser, named)
+  results = walk.count(compiled, chooser, grouping, named)
 
   for warning in summary.in_order(results.warnings) { print_message(warning) }
   var outcome = Outcome.all_counted
@@ -56,7 +72,7 @@ fn count(compiled: Compiled, chosen: Size?, paths: [cli.FileOrDash]) -> Outcome 
     outcome = complain(:some_not_counted, problem)
   }
 
-  io.write_stdout(report.counts_table(compiled.languages, results.totals.by_language)) catch e {
+  io.write_stdout(report.counts_table(compiled.languages, results)) catch e {
     return complain(:output_lost, e.unquoted())
   }
 
@@ -85,7 +101,7 @@ fn run(options: Options) -> Outcome {
     }
   }
 
-  count(Compiled(languages), chosen, options.paths)
+  count(Compiled(languages), chosen, options.grouping(), options.paths)
 }
 
 fn main() -> u8 {

@@ -299,3 +299,68 @@ test "however the arguments overlap, each file is counted once" (named: Argument
       == CommandResult { stdout: printed(["Quill{counts}", "Total{counts}"]) }
   })
 }
+
+fn with_app(scene: fn()) {
+  with_tool(() => {
+    write_file("app/main.ql", "// start\nrun()\n")
+    write_file("app/empty.ql", "")
+    write_file("app/notes.txt", "x\n")
+    write_file("app/.cache/c.ql", "x\n")
+    write_file("app/web/home.page", "<h1>\n<%\na = 1\nb = 2\nc = 3\nd = 4\n// five\n%>\n")
+    write_file("app/vendor/a.ql", "a\nb\n\n")
+    write_file("app/vendor/x/b.ql", "/* b\n*/\nb\n")
+    write_file("app/vendor/x/y/c.ql", "c\nc\n")
+    scene()
+  })
+}
+
+fn lines(rows: [Str]) -> Text { "{rows.join("\n")}\n" }
+
+test "--by file gives a row to each language in each file" with scenarios {
+  with_app(() => {
+    expect run_command("-l all --by file app") == CommandResult {
+      stdout: lines([
+        "Path                 Language  Lines  Code  Comment  Blank",
+        "app/web/home.page    Quill         5     4        1      0",
+        "app/web/home.page    Page          3     3        0      0",
+        "app/vendor/a.ql      Quill         3     2        0      1",
+        "app/vendor/x/y/c.ql  Quill         2     2        0      0",
+        "app/main.ql          Quill         2     1        1      0",
+        "app/vendor/x/b.ql    Quill         3     1        2      0",
+        "Total                             18    13        4      1",
+      ]),
+    }
+  })
+}
+
+test "a file that's empty, missing or refused has no row" with scenarios {
+  with_app(() => {
+    write_file("c.ql", concat([[0xff, 0xfe], "a\n"]))
+    expect run_command("-l all --by file app/empty.ql gone.ql c.ql") == CommandResult {
+      exit_code: 1,
+      stdout: lines([
+        "Path   Language  Lines  Code  Comment  Blank",
+        "Total                0     0        0      0",
+      ]),
+      stderr: "codecount: gone.ql: no such file or folder\n"
+        + "codecount: c.ql: it's UTF-16, so convert it to UTF-8\n",
+    }
+  })
+}
+
+test "names that look alike in the table keep their own rows" with scenarios {
+  with_tool(() => {
+    write_file("d/\t.ql", "a\n")
+    write_file("d/\n.ql", "a\n\n")
+    write_file("d/\u{200e}.ql", "a\n\n\n")
+    expect run_command("-l all --by file d") == CommandResult {
+      stdout: lines([
+        "Path    Language  Lines  Code  Comment  Blank",
+        "d/\u{fffd}.ql  Quill         1     1        0      0",
+        "d/\u{fffd}.ql  Quill         2     1        0      1",
+        "d/\u{fffd}.ql  Quill         3     1        0      2",
+        "Total                 6     3        0      3",
+      ]),
+    }
+  })
+}

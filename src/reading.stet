@@ -3,6 +3,7 @@ import cores
 import io
 import system { FsError }
 import tasks
+import ./breakdown { Grouping }
 import ./compiled { Compiled }
 import ./counter { Counter, Utf16, has_utf16_mark }
 import ./inputs { Input }
@@ -36,9 +37,9 @@ fn route_of(input: Input, pipe_count: Size) -> Route {
   }
 }
 
-pub fn count(compiled: Compiled, take inputs: List<Input>) -> Summary {
+pub fn count(compiled: Compiled, grouping: Grouping, take inputs: List<Input>) -> Summary {
   pipe_count = inputs.count(input => input.size is none)
-  var found = Summary(compiled.languages.size)
+  var found = Summary(compiled.languages.size, grouping)
   for input in inputs {
     match route_of(input, pipe_count) {
       :in_pieces => record(edit found, input, () => scan_large(compiled, input))
@@ -48,7 +49,7 @@ pub fn count(compiled: Compiled, take inputs: List<Input>) -> Summary {
   }
 
   inputs.retain(input => route_of(input, pipe_count) is :on_one_core)
-  found.add(count_side_by_side(compiled, inputs))
+  found.add(count_side_by_side(compiled, grouping, inputs))
   found
 }
 
@@ -76,20 +77,23 @@ fn is_stdin_from_utf16_file() -> Bool {
 
 // Each reader takes one input after another. There's a reader for every pipe, even if they have to
 // share cores, since a pipe's writer may be waiting for any of the others to be read.
-fn count_side_by_side(compiled: Compiled, inputs: [Input]) -> Summary {
+fn count_side_by_side(compiled: Compiled, grouping: Grouping, inputs: [Input]) -> Summary {
   reader_count = max(min(cores.count(), inputs.size), inputs.count(input => input.size is none))
   core_count = min(cores.count(), reader_count)
-  with Shared = Progress { summary: Summary(compiled.languages.size) } {
+  with Shared = Progress { summary: Summary(compiled.languages.size, grouping) } {
     cores.each(core_count, _ => {
-      tasks.each_index(reader_count.ceil_div(core_count), _ => run_reader(compiled, inputs))
+      tasks.each_index(
+        reader_count.ceil_div(core_count),
+        _ => run_reader(compiled, grouping, inputs),
+      )
     })
 
     Shared.outcome()
   }
 }
 
-fn run_reader(compiled: Compiled, inputs: [Input]) {
-  var counter = Counter(compiled), part = Summary(compiled.languages.size)
+fn run_reader(compiled: Compiled, grouping: Grouping, inputs: [Input]) {
+  var counter = Counter(compiled), part = Summary(compiled.languages.size, grouping)
   while inputs.get(Shared.take_number()) is some(input) {
     record(edit part, input, () => counter.scan_path(input.language, input.path))
   }

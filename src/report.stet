@@ -1,28 +1,67 @@
 // The text that the command prints.
+import printf
+import system
 import unicode
 import ./scanner { Unclosed }
+import ./summary { Summary }
 import ./syntax { Language }
 import ./tally { Counts }
 
-// Has a row for each language with any lines, the most code first, and then the total.
-pub fn counts_table(languages: [Language], by_language: [Counts]) -> Text {
-  require languages.size == by_language.size
+// The path is empty if the counts aren't broken down by path.
+data Row { path: List<u8> = [], language: Size, counts: Counts }
 
-  var named = List<(Str, Counts)>(), total = Counts {}
-  for index, counts in by_language {
-    if counts.lines() > 0 { named.push((languages[index].name, counts)) }
-    total.add(counts)
+fn rows_of(results: Summary) -> List<Row> {
+  if results.grouping is not :by_language {
+    return results.by_path.rows.map((heading, counts) => Row {
+      path: heading.path,
+      language: heading.language,
+      counts,
+    })
   }
 
-  named.sort_by(((name, counts)) => (-counts.code, name))
-  named.push(("Total", total))
-
-  var rows: List<List<Text>> = [["Language", "Lines", "Code", "Comment", "Blank"]]
-  for (name, counts) in named {
-    rows.push([name, "{counts.lines()}", "{counts.code}", "{counts.comment}", "{counts.blank}"])
+  var rows = List<Row>()
+  for language, counts in results.totals.by_language {
+    if counts.lines() > 0 { rows.push(Row { language, counts }) }
   }
 
-  unicode.format_table(rows, [:left, :right, :right, :right, :right])
+  rows
+}
+
+// Puts the paths with the most code first, and likewise each path's languages. No two rows tie, so
+// it makes no difference which core found them first.
+fn in_order(take rows: List<Row>, languages: [Language]) -> List<Row> {
+  var code_in = Map<List<u8>, Int>()
+  for row in rows { code_in.get_or_insert(row.path, 0) += row.counts.code }
+  rows.sort_by(
+    row => (-code_in[row.path], row.path[..], -row.counts.code, languages[row.language].name[..])
+  )
+  rows
+}
+
+fn numbers(counts: Counts) -> List<Text> {
+  ["{counts.lines()}", "{counts.code}", "{counts.comment}", "{counts.blank}"]
+}
+
+pub fn counts_table(languages: [Language], results: Summary) -> Text {
+  has_paths = results.grouping is not :by_language
+  labels: List<Text> = if has_paths { ["Path", "Language"] } else { ["Language"] }
+  var lines: List<List<Text>> = [labels + ["Lines", "Code", "Comment", "Blank"]], total = Counts {}
+  for row in in_order(rows_of(results), languages) {
+    var cells: List<Text> = [languages[row.language].name]
+    if has_paths {
+      cells.insert(0, printf.replace_control_chars(system.decode_file_name(row.path)))
+    }
+
+    lines.push(cells + numbers(row.counts))
+    total.add(row.counts)
+  }
+
+  total_labels: List<Text> = if has_paths { ["Total", ""] } else { ["Total"] }
+  lines.push(total_labels + numbers(total))
+  unicode.format_table(
+    lines,
+    labels.map(_ => unicode.Align.left) + [:right, :right, :right, :right],
+  )
 }
 
 pub fn warning(file_name: Str, open: Unclosed) -> Text {

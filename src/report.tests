@@ -1,6 +1,8 @@
 fn rows_for(all: [(Str, Counts)]) -> List<Text> {
   languages = all.map(((name, _)) => Language { name })
-  printed = counts_table(languages, all.map(((_, counts)) => counts))
+  var results = Summary(all.size, :by_language)
+  results.totals.add(all.map(((_, counts)) => counts))
+  printed = counts_table(languages, results)
   printed.lines()[1..].map(line => line.words().list().join(" "))
 }
 
@@ -18,5 +20,38 @@ test "languages with as much code are listed by name, and only those with no lin
       "Zed 32 2 30 0",
       "Blank 1 0 0 1",
       "Total 5000000045 5000000004 34 7",
+    ]
+}
+
+test "paths go by all their code and then by their bytes, and each one's rows stay together" {
+  languages = [Language { name: "Zed" }, Language { name: "Ash" }]
+  files: List<(List<u8>, Int, Int)> = [
+    (concat(["é"]), 1, 0),
+    ([0x80], 1, 0),
+    (concat(["a/b"]), 1, 1),
+    (concat(["a-b"]), 1, 1),
+    (concat(["one"]), 4, 0),
+    (concat(["two"]), 3, 2),
+  ]
+
+  var rows = List<Row>()
+  for (path, zed, ash) in files {
+    for language, code in [zed, ash] {
+      if code > 0 { rows.push(Row { path, language, counts: Counts { code } }) }
+    }
+  }
+
+  expect in_order(each(rows, rows.reversed()), languages)
+      .map(row => "{row.path.utf8_lossy()} {languages[row.language].name}")
+    == [
+      "two Zed",
+      "two Ash",
+      "one Zed",
+      "a-b Ash",
+      "a-b Zed",
+      "a/b Ash",
+      "a/b Zed",
+      "\u{fffd} Zed",
+      "é Zed",
     ]
 }

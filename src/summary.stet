@@ -1,4 +1,5 @@
 // Gathers what the cores find, and puts it in an order that doesn't depend on their timing.
+import ./breakdown { Breakdown, Grouping }
 import ./report
 import ./scanner { Scan }
 import ./tally { Line, Tally, counted }
@@ -28,15 +29,19 @@ pub fn in_order(take notes: List<Note>) -> List<Text> {
 }
 
 pub data Summary {
+  grouping: Grouping,
   totals: Tally,
+  by_path: Breakdown = Breakdown(),
   warnings: List<Note> = [],
   not_found: List<Note> = [],  // What couldn't be looked up or listed, or has no language.
   not_read: List<Note> = [],
 }
 
-pub fn Summary.new(language_count: Size) -> Summary { Summary { totals: Tally(language_count) } }
+pub fn Summary.new(language_count: Size, grouping: Grouping) -> Summary {
+  Summary { grouping, totals: Tally(language_count) }
+}
 
-// Few files have warnings, so the origin is only worked out for those.
+// Few files have warnings, so the origin is only worked out for those, or if the rows have paths.
 pub fn Summary.add_scan(edit self, scan: Scan, find_origin: fn() -> Origin) {
   // The file's lines are added, and each thing that it left open gets a warning.
   claim every line: Line {
@@ -48,6 +53,7 @@ pub fn Summary.add_scan(edit self, scan: Scan, find_origin: fn() -> Origin) {
   claim (old @warnings).is_prefix_of(@warnings)
 
   @totals.add(scan.by_language)
+  if @grouping.path_of(find_origin) is some(path) { @by_path.add_file(path, scan.by_language) }
   for open in scan.unclosed {
     origin = find_origin()
     @warnings.push(Note { origin, message: report.warning(origin.name, open) })
@@ -65,6 +71,7 @@ pub fn Summary.add(edit self, take other: Summary) {
   claim @not_read == old @not_read + (old other).not_read
 
   @totals.add(other.totals.by_language)
+  @by_path.add(other.by_path)
   @warnings.append(take other.warnings)
   @not_found.append(take other.not_found)
   @not_read.append(take other.not_read)

@@ -10,6 +10,7 @@ import system { Disk }
 import tasks
 import unix { FileInfo }
 import ./agenda { Agenda }
+import ./breakdown { Grouping }
 import ./compiled { Compiled }
 import ./counter { Counter }
 import ./inputs { Chooser, FileId, FileSet, Folder, Input }
@@ -20,16 +21,21 @@ import ./summary { Note, Origin, Summary }
 data Walked { summary: Summary, left: List<Input> = [] }
 
 // Counts all that the command line names.
-pub fn count(compiled: Compiled, chooser: Chooser, named: inputs.Named) -> Summary {
-  Walked { summary: found, left } = take search(compiled, chooser, named)
-  var results = reading.count(compiled, inputs.without_repeats(left))
+pub fn count(
+  compiled: Compiled,
+  chooser: Chooser,
+  grouping: Grouping,
+  named: inputs.Named,
+) -> Summary {
+  Walked { summary: found, left } = take search(compiled, chooser, grouping, named)
+  var results = reading.count(compiled, grouping, inputs.without_repeats(left))
   results.add(found)
   results.not_found.extend(named.problems)
   results
 }
 
-fn search(compiled: Compiled, chooser: Chooser, named: inputs.Named) -> Walked {
-  start = Walked { summary: Summary(compiled.languages.size), left: named.files }
+fn search(compiled: Compiled, chooser: Chooser, grouping: Grouping, named: inputs.Named) -> Walked {
+  start = Walked { summary: Summary(compiled.languages.size, grouping), left: named.files }
   if named.folders.is_empty() { return start }
 
   search_once(compiled, chooser, named.folders, start, may_count: true)
@@ -110,7 +116,7 @@ fn search_once(
         counter: Counter(compiled),
         chooser,
         may_count,
-        summary: Summary(compiled.languages.size),
+        summary: Summary(compiled.languages.size, start.summary.grouping),
       }
 
       while changed.wait_for_item(() => Jobs.next_turn()) is :ok(:run(job)) {

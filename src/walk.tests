@@ -19,7 +19,7 @@ fn count_folders(paths: [Path]) -> Summary {
     path: paths[argument],
   })
 
-  count(compiled, Chooser(compiled.languages, none), inputs.Named { folders })
+  count(compiled, Chooser(compiled.languages, none), :by_language, inputs.Named { folders })
 }
 
 // Returns the names of the files that were counted, and expects each to have added just its lines.

@@ -3,14 +3,27 @@ import system
 import ./summary { Origin }
 import ./tally { Counts }
 
-pub type Grouping = by_language | by_file
+pub type Grouping = by_language | by_file | by_folder(depth: Size)
 
 // Returns none if the counts aren't broken down by path.
 pub fn Grouping.path_of(self, find_origin: fn() -> Origin) -> List<u8>? {
   match self {
     :by_language => none
     :by_file => system.raw_name_bytes(find_origin().name)
+    :by_folder(depth) => {
+      origin = find_origin()
+      system.raw_name_bytes(folder_of(origin, depth))
+    }
   }
+}
+
+// Returns the folder that holds a file, or the one around that at `max_depth`. A file that no
+// search found stands for itself.
+fn folder_of(file: Origin, max_depth: Size) -> Str {
+  if file.depth == 0 { return file.name }
+  var folder = file.name[..]
+  for _ in 0..max(file.depth - max_depth, 1) { folder = folder.cut_last('/').0 }
+  file.name[..folder.size + 1]
 }
 
 // A path is kept as the system's bytes, which tell any two apart and decide their order.

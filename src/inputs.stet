@@ -47,7 +47,8 @@ pub data Input {
 pub data Folder { origin: Origin, path: Path }
 
 pub fn Folder.origin_of(self, entry: Str) -> Origin {
-  Origin { argument: @origin.argument, name: "{@origin.name.trim_suffix("/")}/{entry}" }
+  name = "{@origin.name.trim_suffix("/")}/{entry}"
+  Origin { argument: @origin.argument, name, depth: @origin.depth + 1 }
 }
 
 pub fn Folder.path_of(self, entry: Str) -> Path { "{@path}/{entry}" }
@@ -67,7 +68,7 @@ pub data Named { files: List<Input> = [], folders: List<Folder> = [], problems: 
 pub fn named_by(arguments: [cli.FileOrDash], chooser: Chooser) -> Named {
   var named = Named {}
   for index, argument in arguments {
-    origin = Origin { argument: index, name: argument.text() }
+    origin = Origin { argument: u32(index), name: argument.text() }
     named.add(origin, argument.path(), chooser) catch e {
       named.problems.push(Note { origin, message: e.unquoted() })
     }

@@ -11,7 +11,7 @@ test "a FileSet agrees with a Set" (ids: List<(Bool, i8)>) {
 test "standard input is kept once, like any file" {
   named = [("-", none), ("a", some(7)), ("-", none), ("b", some(7))]
   all = List.filled_by(named.size, argument => Input {
-    origin: Origin { argument, name: named[argument].0 },
+    origin: Origin { argument: u32(argument), name: named[argument].0 },
     path: none,
     id: named[argument].1.map(inode => FileId { device: 1, inode }),
     size: none,
@@ -25,7 +25,7 @@ test "a file keeps its first name, unless only a later one is sure to give all o
   named: List<(u8, Bool)>,
 ) {
   all = List.filled_by(named.size, argument => Input {
-    origin: Origin { argument, name: "" },
+    origin: Origin { argument: u32(argument), name: "" },
     path: none,
     id: FileId { device: 1, inode: named[argument].0 % 4 },
     size: none,

@@ -1,4 +1,4 @@
-// codecount --languages FILE [--as NAME] [--by file] PATH...
+// codecount --languages FILE [--as NAME] [--by file|folder] [--depth N] PATH...
 import cli
 import io
 import printf
@@ -16,20 +16,43 @@ import ./walk
 data Options {
   languages: cli.File,          // the file that describes the languages
   language: Text?,              // read every file as this language, whatever its name
-  by: Unit?,                    // give rows to each file
+  by: Unit?,                    // give rows to each file, or add files up by folder
+  depth: Depth?,                // with --by folder, how far to go below each PATH (default 1)
   paths: List<cli.FileOrDash>,  // files and folders, or - for standard input
-} where paths.size > 0, "name at least one PATH to count"
+}
+  where paths.size > 0, "name at least one PATH to count",
+    depth is none or by == :folder, "--depth needs --by folder"
 
 Options is cli.Cli {
-  languages as "-l --languages FILE", language as "--as NAME", by as "--by", paths as "PATH"
+  languages as "-l --languages FILE",
+  language as "--as NAME",
+  by as "--by UNIT",
+  depth as "--depth N",
+  paths as "PATH"
 }
 
-type Unit = | file
+type Unit = file | folder
+
+type Depth { levels: Size }
+
+Depth is Shown {
+  fn text(self) -> Text { "{@levels}" }
+}
+
+Depth is FromText {
+  misfit = "has to be a whole number from 0 up"
+
+  // No folder is deep enough to tell one huge number from another.
+  fn read(text: Str) -> Depth? {
+    Depth { levels: try text.trim_prefix("+").parse_size_clamped(10) }
+  }
+}
 
 fn Options.grouping(self) -> Grouping {
   match @by {
     none => :by_language
     some(:file) => :by_file
+    some(:folder) => :by_folder(@depth?.levels else 1)
   }
 }
 

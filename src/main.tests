@@ -364,3 +364,81 @@ test "names that look alike in the table keep their own rows" with scenarios {
     }
   })
 }
+
+test "--by folder adds up what's deeper than one level, however the folder is named"
+    with scenarios {
+  with_app(() => {
+    expect run_command("-l all --by folder {each("app", "app/", "--depth 1 app")}")
+      == CommandResult {
+        stdout: lines([
+          "Path         Language  Lines  Code  Comment  Blank",
+          "app/web/     Quill         5     4        1      0",
+          "app/web/     Page          3     3        0      0",
+          "app/vendor/  Quill         8     5        2      1",
+          "app/         Quill         2     1        1      0",
+          "Total                     18    13        4      1",
+        ]),
+      }
+  })
+}
+
+test "a file that's reached twice is in the row that its first name gives" with scenarios {
+  with_app(() => {
+    expect run_command("-l all --by folder --depth 0 app/vendor/x app/main.ql app app/vendor/a.ql")
+      == CommandResult {
+        stdout: lines([
+          "Path           Language  Lines  Code  Comment  Blank",
+          "app/           Quill         8     6        1      1",
+          "app/           Page          3     3        0      0",
+          "app/vendor/x/  Quill         5     3        2      0",
+          "app/main.ql    Quill         2     1        1      0",
+          "Total                       18    13        4      1",
+        ]),
+      }
+  })
+}
+
+test "standard input has its own rows among the folders, and keeps its warning" with scenarios {
+  with_tool(() => {
+    write_file("d/s/t/a.txt", "a\n// b\n")
+    expect run_command("-l all --by folder --as Quill d -", input: "x\n/* open\n")
+      == CommandResult {
+        stdout: lines([
+          "Path   Language  Lines  Code  Comment  Blank",
+          "-      Quill         2     1        1      0",
+          "d/s/   Quill         2     1        1      0",
+          "Total                4     2        2      0",
+        ]),
+        stderr: "-:2: warning: comment is still open at the end of the file (expected `*/`)\n",
+      }
+  })
+}
+
+test "a depth can be of any size" with scenarios {
+  with_app(() => {
+    depth = each("2", "+2", "002", "9223372036854775807", "9".repeat(30))
+    expect run_command("-l all --by folder --depth {depth} app/vendor") == CommandResult {
+      stdout: lines([
+        "Path             Language  Lines  Code  Comment  Blank",
+        "app/vendor/      Quill         3     2        0      1",
+        "app/vendor/x/y/  Quill         2     2        0      0",
+        "app/vendor/x/    Quill         3     1        2      0",
+        "Total                          8     5        2      1",
+      ]),
+    }
+  })
+}
+
+test "nothing is counted with a bad --by or --depth" with scenarios {
+  with_tool(() => {
+    (options, message) = each(
+      ("--by {each("language", "File", "''")}", "--by has to be one of"),
+      ("--by folder --depth {each("-1", "1.5", "1e3", "two", "+", "''")}", "whole number"),
+      ("{each("", "--by file")} --depth 1", "--depth needs --by folder"),
+    )
+
+    refused = run_command("-l all {options} a.ql")
+    expect refused.exit_code == 2 and refused.stdout == ""
+    expect refused.stderr.contains(message)
+  })
+}

@@ -4,8 +4,9 @@ import ./report
 import ./scanner { Scan }
 import ./tally { Line, Tally, counted }
 
-// How a file or a folder was reached: by which argument, and under what name.
-pub data Origin { argument: Size, name: Text }
+// How a file or a folder was reached: by which argument, and under what name. `depth` is how many
+// names a search has added to the argument's. Two u32s keep a long list of files small.
+pub data Origin { argument: u32, name: Text, depth: u32 = 0 }
 
 // Follows the command line, and lists a folder by name, with each subfolder's files in its place.
 pub fn Origin.is_before(self, other: Origin) -> Bool {

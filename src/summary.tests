@@ -1,6 +1,10 @@
 test "notes follow the arguments, and then each name in a path" {
   names = [(1, "a"), (0, "z/a.b"), (0, "z/a/c"), (0, "z/a-b"), (0, "z/a")]
-  notes = names.map(((argument, name)) => Note { origin: Origin { argument, name }, message: name })
+  notes = names.map(((argument, name)) => Note {
+    origin: Origin { argument: u32(argument), name },
+    message: name,
+  })
+
   expect in_order(notes) == ["z/a", "z/a/c", "z/a-b", "z/a.b", "a"]
 }
 

@@ -15,7 +15,7 @@ fn add_files(folder: Str, count: Size) -> List<Text> {
 fn count_folders(paths: [Path]) -> Summary {
   compiled = Compiled(description.parse("language A\nfiles .a\nblock_comment ( )"))
   folders = List.filled_by(paths.size, argument => Folder {
-    origin: Origin { argument, name: paths[argument].display() },
+    origin: Origin { argument: u32(argument), name: paths[argument].display() },
     path: paths[argument],
   })
 

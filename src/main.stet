@@ -1,4 +1,4 @@
-// codecount --languages FILE [--as NAME] [--by file|folder] [--depth N] PATH...
+// codecount --languages FILE [--as NAME] [--by file|folder] [--depth N] [--csv] PATH...
 import cli
 import io
 import printf
@@ -18,6 +18,7 @@ data Options {
   language: Text?,              // read every file as this language, whatever its name
   by: Unit?,                    // give rows to each file, or add files up by folder
   depth: Depth?,                // with --by folder, how far to go below each PATH (default 1)
+  csv: Bool,                    // print comma-separated values, with no total
   paths: List<cli.FileOrDash>,  // files and folders, or - for standard input
 }
   where paths.size > 0, "name at least one PATH to count",
@@ -71,14 +72,9 @@ fn complain(outcome: Outcome, message: Str) -> Outcome {
   outcome
 }
 
-fn count(
-  compiled: Compiled,
-  chosen: Size?,
-  grouping: Grouping,
-  paths: [cli.FileOrDash],
-) -> Outcome {
+fn count(compiled: Compiled, chosen: Size?, options: Options) -> Outcome {
   chooser = inputs.Chooser(compiled.languages, chosen)
-  named = inputs.named_by(paths, chooser)
+  named = inputs.named_by(options.paths, chooser)
   open_files.make_room_for_pipes(named.files) catch e {
     return complain(
       :could_not_start,
@@ -87,7 +83,7 @@ fn count(
     )
   }
 
-  results = walk.count(compiled, chooser, grouping, named)
+  results = walk.count(compiled, chooser, options.grouping(), named)
 
   for warning in summary.in_order(results.warnings) { print_message(warning) }
   var outcome = Outcome.all_counted
@@ -95,9 +91,13 @@ fn count(
     outcome = complain(:some_not_counted, problem)
   }
 
-  io.write_stdout(report.counts_table(compiled.languages, results)) catch e {
-    return complain(:output_lost, e.unquoted())
+  counts = if options.csv {
+    report.counts_csv(compiled.languages, results)
+  } else {
+    report.counts_table(compiled.languages, results)
   }
+
+  io.write_stdout(counts) catch e { return complain(:output_lost, e.unquoted()) }
 
   outcome
 }
@@ -124,7 +124,7 @@ fn run(options: Options) -> Outcome {
     }
   }
 
-  count(Compiled(languages), chosen, options.grouping(), options.paths)
+  count(Compiled(languages), chosen, options)
 }
 
 fn main() -> u8 {

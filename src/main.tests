@@ -138,7 +138,7 @@ test "a # can begin a marker, or come later in a file pattern" with scenarios {
 
 test "lost output ends the tool with 3" with scenarios {
   with_tool(() => {
-    process = start_command("-l all a.ql")
+    process = start_command("-l all {each("", "--by file", "--csv")} a.ql")
     process.close_output()
     expect process.wait_for_exit(1m) == 3
   })
@@ -440,5 +440,60 @@ test "nothing is counted with a bad --by or --depth" with scenarios {
     refused = run_command("-l all {options} a.ql")
     expect refused.exit_code == 2 and refused.stdout == ""
     expect refused.stderr.contains(message)
+  })
+}
+
+test "--csv prints the rows of a breakdown, with no total" with scenarios {
+  with_app(() => {
+    expect run_command("-l all --by folder --depth 2 --csv app") == CommandResult {
+      stdout: lines([
+        "path,language,lines,code,comment,blank",
+        "app/web/,Quill,5,4,1,0",
+        "app/web/,Page,3,3,0,0",
+        "app/vendor/x/,Quill,5,3,2,0",
+        "app/vendor/,Quill,3,2,0,1",
+        "app/,Quill,2,1,1,0",
+      ]),
+    }
+  })
+}
+
+test "--csv prints the languages by themselves, and keeps the messages and the exit code"
+    with scenarios {
+  with_app(() => {
+    expect run_command("-l all --csv app gone.ql") == CommandResult {
+      exit_code: 1,
+      stdout: "language,lines,code,comment,blank\nQuill,15,10,4,1\nPage,3,3,0,0\n",
+      stderr: "codecount: gone.ql: no such file or folder\n",
+    }
+  })
+}
+
+test "--csv prints its header even if there are no rows" with scenarios {
+  with_app(() => {
+    (options, start) = each(("", ""), ("--by file", "path,"), ("--by folder", "path,"))
+    expect run_command("-l all --csv {options} app/empty.ql")
+      == CommandResult { stdout: "{start}language,lines,code,comment,blank\n" }
+  })
+}
+
+test "--csv quotes the paths and the languages that need it" with scenarios {
+  with_tool(() => {
+    write_file("d/a,b.ql", "x\ny\n")
+    write_file("d/say \"hi\".ql", "x\n\n")
+    write_file("d/two\nlines.ql", "x\n")
+    write_file("d/a b.ql", "// c\n")
+    expect run_command("-l all --by file --csv d") == CommandResult {
+      stdout: lines([
+        "path,language,lines,code,comment,blank",
+        `"d/a,b.ql",Quill,2,2,0,0`,
+        `"d/say ""hi"".ql",Quill,2,1,0,1`,
+        "\"d/two\nlines.ql\",Quill,1,1,0,0",
+        "d/a b.ql,Quill,1,0,1,0",
+      ]),
+    }
+
+    write_file("langs", "language A,\"B\"\n  files .ql\n")
+    expect run_command("-l langs --csv a.ql").stdout.lines()[1] == `"A,""B""",3,2,0,1`
   })
 }

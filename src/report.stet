@@ -64,6 +64,35 @@ pub fn counts_table(languages: [Language], results: Summary) -> Text {
   )
 }
 
+pub fn counts_csv(languages: [Language], results: Summary) -> Text {
+  has_paths = results.grouping is not :by_language
+  var csv: Text = "{if has_paths { "path," } else { "" }}language,lines,code,comment,blank\n"
+  for row in in_order(rows_of(results), languages) {
+    if has_paths { csv.add("{csv_field(replace_invalid_bytes(row.path))},") }
+    csv.add("{csv_field(languages[row.language].name)},{numbers(row.counts).join(",")}\n")
+  }
+
+  csv
+}
+
+// The csv library would also quote a field that begins with a byte-order mark.
+fn csv_field(text: Str) -> Text {
+  needs_quotes = text.bytes.any(byte => byte is ',' | '"' | '\r' | '\n')
+  if needs_quotes { "\"{text.replace("\"", "\"\"")}\"" } else { text }
+}
+
+// Each byte becomes one U+FFFD, as in a warning. `utf8_lossy` would give one for several.
+fn replace_invalid_bytes(path: [u8]) -> Text {
+  var text = "", at = 0
+  while at < path.size {
+    (character, size) = path.decode_char(at) else ('\u{fffd}', 1)
+    text.push_char(character)
+    at += size
+  }
+
+  text
+}
+
 pub fn warning(file_name: Str, open: Unclosed) -> Text {
   construct = match open.construct {
     :string => "string"

@@ -1,3 +1,5 @@
+import csv
+
 fn rows_for(all: [(Str, Counts)]) -> List<Text> {
   languages = all.map(((name, _)) => Language { name })
   var results = Summary(all.size, :by_language)
@@ -55,3 +57,27 @@ test "paths go by all their code and then by their bytes, and each one's rows st
       "é Zed",
     ]
 }
+
+test "a field is quoted only for a comma, a double quote, a CR or an LF" {
+  plain = each(" a ", "\t\u{1b}", "\u{feff}a", "=a", "a;'b'", "\u{2028}")
+  expect csv_field(plain) == plain
+  expect csv_field("a\rb") == "\"a\rb\""
+}
+
+test "a CSV reader gets each field back" (fields: List<Text>) {
+  var row = copy fields
+  row.insert(0, "first")
+  expect csv.rows("{row.map(field => csv_field(field)).join(",")}\n", ',') == [row]
+}
+
+test "a path in CSV keeps all that's valid, and has what a warning shows for the rest" (
+  before: Text,
+  after: Text,
+) {
+  invalid: List<u8> = each([], [0xff], [0x80, 0x80], [0xe2, 0x82], [0xed, 0xa0, 0x80])
+  shown = printf.replace_control_chars(system.decode_file_name(invalid))
+  expect replace_invalid_bytes(concat([before, invalid, after])) == "{before}{shown}{after}"
+}
+
+// This is how `decode_file_name` writes the byte FF, but a name can really have it.
+expect replace_invalid_bytes("\u{10feff}") == "\u{10feff}"

@@ -497,3 +497,77 @@ test "--csv quotes the paths and the languages that need it" with scenarios {
     expect run_command("-l langs --csv a.ql").stdout.lines()[1] == `"A,""B""",3,2,0,1`
   })
 }
+
+// Each of these has as many lines of code as its position, and a comment. The last is a hard link
+// to the first.
+const model_files: List<Text> = [
+  "t/a/b/c/0.ql", "t/1.ql", "t/a/2.ql", "t/a-b/3.ql", "t/a/b/4.ql", "t/a/b/5.ql", "u/link.ql",
+]
+
+table Argument | path: Str {
+  whole        | "t"
+  dotted       | "./t/"
+  inner        | "t/a"
+  innermost    | "t/a/b/"
+  one_file     | "t/a/b/4.ql"
+  linked       | "u"
+}
+
+type ModelArguments = List<Argument> where 1 <= it.size <= 4
+type ModelDepth = Int where 0 <= it <= 4
+
+// Works down from each argument, in the ticket's words. With no depth, it goes by file.
+fn model_csv(named: [Argument], depth: Int?) -> Text {
+  var seen = Set<Int>(), rows = Map<Text, (Int, Int)>()
+  for argument in named {
+    spelled = argument.path.trim_suffix("/")
+    for position, file in model_files {
+      below = "{file}/".strip_prefix("{spelled.trim_prefix("./")}/") else continue
+      code = position % (model_files.size - 1)
+      if seen.has(code) { continue }
+      seen.add(code)
+
+      names = below.split('/').filter(name => name != "")
+      var path: Text = spelled
+      if depth is some(levels) and not names.is_empty() {
+        for name in names.first_items(min(levels, names.size - 1)) { path.add("/{name}") }
+        path.add("/")
+      } else {
+        for name in names { path.add("/{name}") }
+      }
+
+      (code_so_far, comments) = rows.get(path) else (0, 0)
+      rows[path] = (code_so_far + code, comments + 1)
+    }
+  }
+
+  var expected = "path,language,lines,code,comment,blank\n"
+  for path in rows.keys().sorted().sorted_by(path => -rows[path].0) {
+    (code, comments) = rows[path]
+    expected.add("{path},Quill,{code + comments},{code},{comments},0\n")
+  }
+
+  expected
+}
+
+test "however the arguments overlap, the rows are those of a plain model" (
+  named: ModelArguments,
+  depth: ModelDepth?,
+) with scenarios {
+  with_tool(() => {
+    for code, file in model_files[..model_files.size - 1] {
+      write_file(file, "{"a\n".repeat(code)}// b\n")
+    }
+
+    write_file("u/empty.ql", "")
+    main_host().edit_disk(disk => {
+      with Fs, Disk, FileInfo, FileControl = edit disk {
+        file_details.make_hard_link("t/a/b/c/0.ql", "u/link.ql") catch e { panic("{e}") }
+      }
+    })
+
+    by = if depth is some(levels) { "folder --depth {levels}" } else { "file" }
+    expect run_command("-l all --csv --by {by} {named.map(argument => argument.path).join(" ")}")
+      == CommandResult { stdout: model_csv(named, depth) }
+  })
+}

@@ -1,5 +1,6 @@
 import system { FakeDisk, Fs }
 import unix { FileControl }
+import ./breakdown { Heading }
 import ./description
 import ./tally
 
@@ -12,29 +13,48 @@ fn add_files(folder: Str, count: Size) -> List<Text> {
   names
 }
 
-fn count_folders(paths: [Path]) -> Summary {
+fn count_folders(paths: [Path], grouping: Grouping) -> Summary {
   compiled = Compiled(description.parse("language A\nfiles .a\nblock_comment ( )"))
   folders = List.filled_by(paths.size, argument => Folder {
     origin: Origin { argument: u32(argument), name: paths[argument].display() },
     path: paths[argument],
   })
 
-  count(compiled, Chooser(compiled.languages, none), :by_language, inputs.Named { folders })
+  count(compiled, Chooser(compiled.languages, none), grouping, inputs.Named { folders })
 }
 
-// Returns the names of the files that were counted, and expects each to have added just its lines.
+// Returns the names of the files that were counted, and expects each to have added just its lines,
+// to the totals and to its own row.
 fn counted_in(found: Summary) -> List<Text> {
   names = found.warnings.map(note => note.origin.name).sorted()
   expect found.totals.by_language == [tally.Counts { code: names.size, comment: names.size }]
+  paths = names.filter_map(name => path_for(name, found.grouping))
+  expect found.by_path.rows == Map.of(paths, path => {
+    files = paths.count(each => each == path)
+    (Heading { path: concat([path]), language: 0 }, tally.Counts { code: files, comment: files })
+  })
+
   names
+}
+
+const groupings: List<Grouping> = [:by_language, :by_file, :by_folder(1)]
+
+// No file here is more than one folder below the top.
+fn path_for(name: Str, grouping: Grouping) -> Text? {
+  match grouping {
+    :by_language => none
+    :by_file => name
+    :by_folder(_) => "{name.cut_last('/').0}/"
+  }
 }
 
 test "cores that search at once count each file once, under its first name" {
   // The first folder has enough files to be shared out.
   names = add_files("top", group_size + 2) + add_files("top/a", 2) + add_files("top/b", 1)
   paths: List<Path> = each(["top"], ["top", "./top/a"], ["top", "./top", "top/b"])
+  grouping = each(groupings)
   simulate(only: [], () => {
-    found = count_folders(paths)
+    found = count_folders(paths, grouping)
     expect counted_in(found) == names
     expect found.not_found == [] and found.not_read == []
   })
@@ -45,8 +65,9 @@ test "when the disk fails, each file is counted once or reported, and never both
 
   // This one takes two reads, so it can fail after its first line has been scanned.
   Fs.files[names[0]] = "code\n{" ".repeat(70_000)}(\n".bytes
+  grouping = each(groupings)
   simulate(() => {
-    found = count_folders(["top"])
+    found = count_folders(["top"], grouping)
     counted = counted_in(found)
     reported = (found.not_found + found.not_read).map(note => note.origin.name)
     for name in names {

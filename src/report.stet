@@ -2,15 +2,25 @@
 import printf
 import system
 import unicode
+import ./breakdown { counted_in_row }
 import ./scanner { Unclosed }
 import ./summary { Summary }
 import ./syntax { Language }
-import ./tally { Counts }
+import ./tally { Counts, Line, counted }
 
 // The path is empty if the counts aren't broken down by path.
 data Row { path: List<u8> = [], language: Size, counts: Counts }
 
+spec fn counted_in(rows: [Row], line: Line) -> Int {
+  rows.sum(row => counted_in_row(row.language, row.counts, line))
+}
+
 fn rows_of(results: Summary) -> List<Row> {
+  // For each language, the rows add up to the totals, whatever the grouping.
+  claim every line: Line {
+    counted_in(result, line) == counted(results.totals.by_language, line)
+  }
+
   if results.grouping is not :by_language {
     return results.by_path.rows.map((heading, counts) => Row {
       path: heading.path,
@@ -21,7 +31,11 @@ fn rows_of(results: Summary) -> List<Row> {
 
   var rows = List<Row>()
   for language, counts in results.totals.by_language {
-    if counts.lines() > 0 { rows.push(Row { language, counts }) }
+    invariant every line: Line {
+      counted_in(rows, line) == counted(results.totals.by_language[..language], line)
+    }
+
+    if counts != (Counts {}) { rows.push(Row { language, counts }) }
   }
 
   rows
@@ -30,12 +44,38 @@ fn rows_of(results: Summary) -> List<Row> {
 // Puts the paths with the most code first, and likewise each path's languages. No two rows tie, so
 // it makes no difference which core found them first.
 fn in_order(take rows: List<Row>, languages: [Language]) -> List<Row> {
+  claim is_permutation(result, old rows)
+  claim every j in 0..result.size {
+    every i in 0..j { may_precede(result[i], result[j], old rows, languages) }
+  }
+
   var code_in = Map<List<u8>, Int>()
-  for row in rows { code_in.get_or_insert(row.path, 0) += row.counts.code }
+  for at, row in rows {
+    invariant every path: List<u8> { (code_in.get(path) else 0) == code_under(path, rows[..at]) }
+
+    code_in.get_or_insert(row.path, 0) += row.counts.code
+  }
+
   rows.sort_by(
     row => (-code_in[row.path], row.path[..], -row.counts.code, languages[row.language].name[..])
   )
   rows
+}
+
+spec fn code_under(path: List<u8>, rows: [Row]) -> Int {
+  rows.sum(row => if row.path == path { row.counts.code } else { 0 })
+}
+
+spec fn may_precede(a: Row, b: Row, rows: [Row], languages: [Language]) -> Bool {
+  if a.path != b.path {
+    lead = code_under(a.path, rows) - code_under(b.path, rows)
+    return lead > 0 or (lead == 0 and a.path < b.path)
+  }
+
+  if a.counts.code != b.counts.code { return a.counts.code > b.counts.code }
+  languages.get(a.language) is some(first)
+    and languages.get(b.language) is some(second)
+    and first.name <= second.name
 }
 
 fn numbers(counts: Counts) -> List<Text> {

@@ -3,7 +3,8 @@ import csv
 fn rows_for(all: [(Str, Counts)]) -> List<Text> {
   languages = all.map(((name, _)) => Language { name })
   var results = Summary(all.size, :by_language)
-  results.totals.add(all.map(((_, counts)) => counts))
+  scan = scanner.Scan { by_language: all.map(((_, counts)) => counts), unclosed: [] }
+  results.add_scan(scan, () => summary.Origin { argument: 0, name: "file" })
   printed = counts_table(languages, results)
   printed.lines()[1..].map(line => line.words().list().join(" "))
 }

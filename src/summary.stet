@@ -29,14 +29,17 @@ pub fn in_order(take notes: List<Note>) -> List<Text> {
   notes.map(note => note.message)
 }
 
-pub data Summary {
-  grouping: Grouping,
-  totals: Tally,
-  by_path: Breakdown = Breakdown(),
-  warnings: List<Note> = [],
-  not_found: List<Note> = [],  // What couldn't be looked up or listed, or has no language.
-  not_read: List<Note> = [],
+pub type Summary {
+  pub readonly grouping: Grouping,
+  pub readonly totals: Tally,
+  pub readonly by_path: Breakdown = Breakdown(),
+  pub warnings: List<Note> = [],
+  pub not_found: List<Note> = [],  // What couldn't be looked up or listed, or has no language.
+  pub not_read: List<Note> = [],
 }
+  // For each language, the rows add up to just what the plain table gives.
+  claim @grouping is :by_language
+    or every line: Line { @by_path.counted(line) == counted(@totals.by_language, line) }
 
 pub fn Summary.new(language_count: Size, grouping: Grouping) -> Summary {
   Summary { grouping, totals: Tally(language_count) }
@@ -62,6 +65,7 @@ pub fn Summary.add_scan(edit self, scan: Scan, find_origin: fn() -> Origin) {
 }
 
 pub fn Summary.add(edit self, take other: Summary) {
+  require other.grouping == @grouping
   claim every line: Line {
     counted(@totals.by_language, line)
       == counted(old @totals.by_language, line) + counted((old other).totals.by_language, line)

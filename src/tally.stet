@@ -13,7 +13,7 @@ pub fn Counts.add(edit self, other: Counts) {
   @blank += other.blank
 }
 
-spec fn Counts.of_kind(self, kind: Kind) -> Int {
+pub spec fn Counts.of_kind(self, kind: Kind) -> Int {
   match kind {
     :code => @code
     :comment => @comment

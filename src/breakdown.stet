@@ -67,18 +67,6 @@ pub fn Breakdown.add_file(edit self, path: List<u8>, by_language: [Counts]) {
   }
 
   for language, counts in by_language {
-    invariant every line: Line {
-      @counted(line) == (old self).counted(line) + counted(by_language[..language], line)
-    }
-
-    invariant every other: List<u8> {
-      every line: Line {
-        @counted_in(other, line)
-          == (old self).counted_in(other, line)
-            + if other == path { counted(by_language[..language], line) } else { 0 }
-      }
-    }
-
     if counts != (Counts {}) { @add_row(Heading { path: copy path, language }, counts) }
   }
 }

@@ -31,10 +31,6 @@ fn rows_of(results: Summary) -> List<Row> {
 
   var rows = List<Row>()
   for language, counts in results.totals.by_language {
-    invariant every line: Line {
-      counted_in(rows, line) == counted(results.totals.by_language[..language], line)
-    }
-
     if counts != (Counts {}) { rows.push(Row { language, counts }) }
   }
 

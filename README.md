@@ -33,6 +33,36 @@ raise the limit on open files.
 The exit code is 0 if everything was counted, even with warnings, 1 if some file couldn't be, 2 for a
 bad option or description or too many pipes, and 3 if the table was lost.
 
+## Seeing where the lines are
+
+`--by file` gives each file a row for each language that has lines in it. The paths with the most code
+come first.
+
+    $ tmp/codecount -l examples/languages.txt --by file examples
+    Path                Language  Lines  Code  Comment  Blank
+    examples/shop.page  Page          6     5        1      0
+    examples/shop.page  Quill         6     2        3      1
+    examples/shop.page  Moth          2     1        1      0
+    Total                            14     8        5      1
+
+`--by folder` adds files up by the folder that holds them, down to `--depth N`, which is 1 unless you
+give it. Each folder that you name has depth 0, and a file that's deeper than N goes to the enclosing
+folder at depth N. So at depth 1, `src/` has only the files directly in it, and `src/lib/` has
+everything below it. A file or a pipe that you name has rows of its own, and so does standard input,
+as `-`. A file that's reached more than once goes wherever its first name puts it.
+
+`--csv` prints the same rows as comma-separated values, with or without `--by`, and with no total.
+
+    $ tmp/codecount -l examples/languages.txt --by folder --csv examples
+    path,language,lines,code,comment,blank
+    examples/,Page,6,5,1,0
+    examples/,Quill,6,2,3,1
+    examples/,Moth,2,1,1,0
+
+The table replaces control characters in a path, but CSV keeps them, so that a script can open it. Both
+replace bytes that aren't valid UTF-8. CSV doesn't escape a name such as `=a`, which a spreadsheet may
+take for a formula.
+
 ## Describing a language
 
     language Quill
@@ -103,6 +133,7 @@ The other proofs cover a part of their job:
 | UTF-16 | Reading a file of any size from its start fails if it has the mark. | That a large file's other pieces then add nothing, refusing standard input and pipes, reading a refused pipe to its end, and the message. |
 | Counting each file once | A search is checked for repeats on every run, and only stands if it noted no file twice and none that's left for later. The list for later keeps one of each file, and never a part in place of the whole. | Finding files, their ids and their languages, telling when standard input may be a part, searching again after a repeat, and choosing the first name. |
 | Totals | Adding a file's or a core's results loses and repeats no line or warning. | That each is added once, that a file which fails is reported and adds nothing, and all that's printed. |
+| Rows | For each language, the rows add up to just the plain table's code, comment and blank lines. Sorting keeps each row, and orders them by their path's code, its bytes, their own code and their language's name. | Which path a file's lines go to, how it's spelled, the options, printing the table or the CSV, and that any number of cores gives the same rows. |
 | Warnings | What's open, its close, and a comment's depth. | The line that a warning names, an embedded language's depth, and their order. |
 
 The proofs are about calls that return, so they don't rule out a panic or a hang. Indexes and sums
@@ -110,9 +141,10 @@ that aren't proved safe are checked at run time, and stop the program if they fa
 
 The tests compare the scanner, the sieve and whole files with a slow, plain counter, and the machine
 and the pieces with the scanner, on invented languages whose markers overlap, with the chunks cut at
-random. Simulations have cores race over searches, pieces and pipes while reads fail. The scripts in
-test/ run the built program on real pipes and links, under low limits on open files, and on inputs of
-over a gigabyte.
+random. They compare the rows of `--by` with a plain model, on arguments that overlap. Simulations
+have cores race over searches, pieces and pipes while reads fail. The scripts in test/ run the built
+program on real pipes and links, under low limits on open files, on inputs of over a gigabyte, and on
+a tree of 200,000 files.
 
 ## Speed
 
@@ -130,6 +162,9 @@ These times are for a description of 20 languages, on four cores, with the files
 | A tree of 200,000 source files and 4 GB, with as many unknown files | 0.9 s | 1.3 s | 6 MB |
 | 4 GB on standard input, redirected from a file | 0.3 s | 0.9 s | 3 MB |
 | The same through `cat`, where the pipe is the limit | 1.6 s | 1.6 s | 3 MB |
+
+On a tree of 200,000 tiny files, the plain table and `--by folder` both take 0.6 s and 4 MB. `--by file`
+keeps every row until the end, and takes 0.9 s and 120 MB.
 
 One line takes under 10 ms and 4 MB, even with 300 languages described.
 

@@ -1,9 +1,9 @@
 # Notes
 
 ## Open questions
-- **Should `--csv` guard against spreadsheet formulas?** It doesn't, since a script has to be able to
-  open each path. So a spreadsheet may run a path or a language's name that begins with `=`, `+`, `-`
-  or `@`. Naming `.` or `./*` in place of `*` avoids that for paths.
+- **Should `--exclude` leave out a named pipe too?** It does, like any path, so the pipe isn't opened
+  and rule 9 is about the pipes that remain. But its writer is left waiting. If that program has yet to
+  write to a pipe that's counted, the command waits too, as it would if the first weren't named.
 
 ## Rules that must always hold
 1. Every line is counted exactly once, under one language, as code, comment or blank.
@@ -14,12 +14,14 @@
 6. The counts don't depend on where a file is cut into chunks.
 7. Each file is counted once, however many times it's reached.
 8. A file that's marked as UTF-16 never adds to the counts, and is never left out silently, however
-   it's given.
+   it's given, unless `--exclude` leaves it out.
 9. However many pipes are named, they're all counted or the command is refused at once.
 10. Every counted line is in exactly one row. For each language, the rows add up to just what the
     plain table gives.
 11. The same command on the same files gives the same rows in the same order, however many cores
     there are.
+12. A search gives the same rows, warnings and exit code as if what it passes over weren't there.
+13. Without `--exclude`, every answer is what it was before there was that option, and as quick.
 
 ## Other rules
 - Only LF ends a line, and a last line without one still counts. A CR is whitespace, as are a space, a
@@ -72,8 +74,22 @@
   separate rows, even if their names then look alike.
 - In CSV, each byte of a path that isn't valid UTF-8 becomes U+FFFD. Nothing else in a path or a
   language's name is replaced.
+- CSV leaves a name that begins with `=`, `+`, `-` or `@` as it is, though a spreadsheet may take it for
+  a formula, since a script has to be able to open each path.
 - A CSV field is quoted only if it holds a comma, a double quote, a CR or an LF. The header is printed
   even if there are no rows, and each row ends in an LF.
 - The N of `--depth` is decimal digits, with or without a `+`, and can be of any size. Any other N, any
   word after `--by` but `file` or `folder`, and `--depth` without `--by folder` are bad options.
   Otherwise `--by`, `--depth` and `--csv` change no warning, message or exit code.
+- A pattern of `--exclude` that begins with a dot is an ending, which may be all of a name. Any other is
+  a whole name. One that's empty, is `.` or `..`, or has `/` or `*` in it is a bad option. Unlike in a
+  description, it can have spaces or begin with `#`.
+- A pattern that looks like an option has to be joined to its own, as in `--exclude=-old`.
+- A search passes over each file and subfolder whose name matches. A named path is left out if its last
+  part matches, ignoring any number of `/` at its end. `-` and the description never are, but the
+  description is like any other file if it's also named as a path or found in a search.
+- What's left out isn't looked up or opened, and gets no row, warning or message. A pipe that's left
+  out takes no room under the limit on open files.
+- Patterns match names as they're spelled, and not what those lead to. So `--exclude vendor` still counts
+  `vendor/.`, a named link to `vendor`, and a file in it that has a hard link elsewhere. A name that's
+  left out is never a file's first name.

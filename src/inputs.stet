@@ -2,6 +2,7 @@
 import cli
 import io
 import system { Stdin }
+import ./exclusions { Exclusions }
 import ./summary { Note, Origin }
 import ./syntax { Language, Patterns }
 
@@ -54,10 +55,10 @@ pub fn Folder.origin_of(self, entry: Str) -> Origin {
 pub fn Folder.path_of(self, entry: Str) -> Path { "{@path}/{entry}" }
 
 // `chosen` is the language of every file, if the user gave one.
-pub type Chooser { patterns: Patterns, chosen: Size? }
+pub type Chooser { patterns: Patterns, chosen: Size?, pub readonly excluded: Exclusions }
 
-pub fn Chooser.new(languages: [Language], chosen: Size?) -> Chooser {
-  Chooser { patterns: Patterns(languages), chosen }
+pub fn Chooser.new(languages: [Language], chosen: Size?, take excluded: Exclusions) -> Chooser {
+  Chooser { patterns: Patterns(languages), chosen, excluded }
 }
 
 pub fn Chooser.language_of(self, file_name: Str) -> Size? { @chosen else @patterns.find(file_name) }

@@ -1,10 +1,12 @@
-// codecount --languages FILE [--as NAME] [--by file|folder] [--depth N] [--csv] PATH...
+// codecount --languages FILE [--as NAME] [--by file|folder] [--depth N] [--csv]
+//   [--exclude PATTERN]... PATH...
 import cli
 import io
 import printf
 import ./breakdown { Grouping }
 import ./compiled { Compiled }
 import ./description
+import ./exclusions { Exclusions, Pattern }
 import ./inputs
 import ./open_files
 import ./report
@@ -19,6 +21,7 @@ data Options {
   by: Unit?,                    // give rows to each file, or add files up by folder
   depth: Depth?,                // with --by folder, how far to go below each PATH (default 1)
   csv: Bool,                    // print comma-separated values, with no total
+  exclude: List<Pattern>,       // leave out what has this name, or an ending such as .min.js
   paths: List<cli.FileOrDash>,  // files and folders, or - for standard input
 }
   where paths.size > 0, "name at least one PATH to count",
@@ -29,6 +32,7 @@ Options is cli.Cli {
   language as "--as NAME",
   by as "--by UNIT",
   depth as "--depth N",
+  exclude as "--exclude PATTERN",
   paths as "PATH"
 }
 
@@ -73,7 +77,7 @@ fn complain(outcome: Outcome, message: Str) -> Outcome {
 }
 
 fn count(compiled: Compiled, chosen: Size?, options: Options) -> Outcome {
-  chooser = inputs.Chooser(compiled.languages, chosen)
+  chooser = inputs.Chooser(compiled.languages, chosen, Exclusions(options.exclude))
   named = inputs.named_by(options.paths, chooser)
   open_files.make_room_for_pipes(named.files) catch e {
     return complain(

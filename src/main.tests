@@ -571,3 +571,68 @@ test "however the arguments overlap, the rows are those of a plain model" (
       == CommandResult { stdout: model_csv(named, depth) }
   })
 }
+
+test "--exclude passes over a subfolder at any depth" with scenarios {
+  with_tool(() => {
+    write_file("src/a.ql", "x\n// c\n")
+    write_file("src/vendor/v.ql", "v\nv\nv\n")
+    write_file("src/lib/b.ql", "y\n\n")
+    write_file("src/lib/vendor/deep/w.page", "<p>\n")
+    expect run_command("-l all --exclude vendor {each("src", "src src/lib")}") == CommandResult {
+      stdout: printed([
+        "Quill         4     2        1      1",
+        "Total         4     2        1      1",
+      ]),
+    }
+  })
+}
+
+test "--exclude takes any number of endings and whole names, whose case matters" with scenarios {
+  with_tool(() => {
+    write_file("src/a.ql", "a\n")
+    write_file("src/a.min.ql", "m\nm\n")
+    write_file("src/admin.ql", "b\nb\nb\n")
+    write_file("src/x.gen/g.ql", "g\n")
+    write_file("src/vendor.ql", "v\nv\n")
+    write_file("src/Vendor/c.ql", "// c\n")
+    write_file("src/my-vendor/d.ql", "d\n")
+    patterns = "--exclude .min.ql --exclude .gen --exclude vendor --exclude nothing"
+    expect run_command("-l all --by file {patterns} src") == CommandResult {
+      stdout: lines([
+        "Path                Language  Lines  Code  Comment  Blank",
+        "src/admin.ql        Quill         3     3        0      0",
+        "src/vendor.ql       Quill         2     2        0      0",
+        "src/a.ql            Quill         1     1        0      0",
+        "src/my-vendor/d.ql  Quill         1     1        0      0",
+        "src/Vendor/c.ql     Quill         1     0        1      0",
+        "Total                             8     7        1      0",
+      ]),
+    }
+  })
+}
+
+test "--exclude works with --as and standard input" with scenarios {
+  with_tool(() => {
+    write_file("src/run", "r\n// c\n")
+    write_file("src/LICENSE", "text\ntext\n")
+    expect run_command("-l all --as Quill --by file --exclude LICENSE src -", input: "x\ny\n\n")
+      == CommandResult {
+        stdout: lines([
+          "Path     Language  Lines  Code  Comment  Blank",
+          "-        Quill         3     2        0      1",
+          "src/run  Quill         2     1        1      0",
+          "Total                  5     3        1      1",
+        ]),
+      }
+  })
+}
+
+test "nothing is counted with a bad --exclude" with scenarios {
+  with_tool(() => {
+    pattern = each("''", ".", "..", "/", "src/vendor", "vendor/", "'*'", "'*.ql'")
+    expect run_command("-l all --exclude fine --exclude {pattern} a.ql") == refusal(
+      "--exclude has to be an ending such as .min.js, or a name other than . or .., with no * or /"
+        + " (see --help)"
+    )
+  })
+}

@@ -167,10 +167,13 @@ fn is_searched(folder_name: Str) -> Bool { not folder_name.starts_with(".") }
 
 fn Walker.list(edit self, folder: Folder) {
   opened = io.Folder.open_to_read(folder.path)
-  entries = match take FileInfo.read_folder(opened.handle) {
+  var entries = match take FileInfo.read_folder(opened.handle) {
     :ok(all) => all
     :failed(reason) => fail io.error(folder.path, reason)
   }
+
+  // This comes first, so that nothing below can depend on what's left out.
+  entries.retain(entry => not @chooser.excluded.has_name(entry.name))
 
   // The listing says what each entry is. But if the folder lets none of them be looked up, each has
   // to be reported.

@@ -2,6 +2,7 @@ import system { FakeDisk, Fs }
 import unix { FileControl }
 import ./breakdown { Heading }
 import ./description
+import ./exclusions { Exclusions }
 import ./tally
 
 with Fs, Disk, FileInfo, FileControl = FakeDisk.new()
@@ -20,7 +21,8 @@ fn count_folders(paths: [Path], grouping: Grouping) -> Summary {
     path: paths[argument],
   })
 
-  count(compiled, Chooser(compiled.languages, none), grouping, inputs.Named { folders })
+  chooser = Chooser(compiled.languages, none, Exclusions([]))
+  count(compiled, chooser, grouping, inputs.Named { folders })
 }
 
 // Returns the names of the files that were counted, and expects each to have added just its lines,

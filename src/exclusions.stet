@@ -32,3 +32,9 @@ pub fn Exclusions.has_name(self, name: [u8]) -> Bool {
 
   false
 }
+
+// A path that's named goes by its last part alone.
+pub fn Exclusions.has_path(self, path: [u8]) -> Bool {
+  trimmed = path.trim_chars("/")
+  @has_name(trimmed.cut_last('/').1 else trimmed)
+}

@@ -18,6 +18,21 @@ test is_left_out {
   "a.min.js.map" => false
 }
 
+fn is_path_left_out(path: Str) -> Bool { excluding(["vendor", ".gen"]).has_path(path) }
+
+test is_path_left_out {
+  "vendor"        => true
+  "vendor/"       => true
+  "/a//vendor///" => true
+  "../a.gen/"     => true
+  "vendor/ours"   => false
+  "a.gen/b"       => false
+  "vendor/."      => false
+  "vendor/.."     => false
+  "a/my-vendor"   => false
+  "/"             => false
+}
+
 test "an odd name can be a pattern" {
   name = each("...", "-", "#a#", "a b", "a?", "[a]", "a\\b", "é")
   expect excluding([name]).has_name(name)

@@ -69,6 +69,7 @@ pub data Named { files: List<Input> = [], folders: List<Folder> = [], problems: 
 pub fn named_by(arguments: [cli.FileOrDash], chooser: Chooser) -> Named {
   var named = Named {}
   for index, argument in arguments {
+    if is_left_out(argument, chooser.excluded) { continue }
     origin = Origin { argument: u32(index), name: argument.text() }
     named.add(origin, argument.path(), chooser) catch e {
       named.problems.push(Note { origin, message: e.unquoted() })
@@ -76,6 +77,11 @@ pub fn named_by(arguments: [cli.FileOrDash], chooser: Chooser) -> Named {
   }
 
   named
+}
+
+// Standard input never is.
+fn is_left_out(argument: cli.FileOrDash, excluded: Exclusions) -> Bool {
+  argument.path() is not none and excluded.has_path(system.raw_name_bytes(argument.text()))
 }
 
 fn Named.add(edit self, origin: Origin, given: Path?, chooser: Chooser) {

@@ -636,3 +636,58 @@ test "nothing is counted with a bad --exclude" with scenarios {
     )
   })
 }
+
+test "a named path that's left out gets no row, warning or message" with scenarios {
+  with_tool(() => {
+    write_file("langs.txt", samples)
+    write_file("a.ql", "x\n")
+    write_file("notes.txt", "hello\n")
+    write_file("old.ql", "/* open\n")
+    write_file("vendor/v.ql", "v\nv\n")
+    write_file("wide/old.ql", concat([[0xff, 0xfe], "a\n"]))
+    write_file("locked/old.ql", "x\n")
+    main_host().edit_disk(disk => { disk.denied = ["locked"] })
+    patterns = "--exclude vendor --exclude .txt --exclude old.ql"
+    paths = "a.ql gone.txt langs.txt notes.txt old.ql vendor/ wide/old.ql locked/old.ql"
+    expect run_command("-l langs.txt --by file --csv {patterns} {paths}")
+      == CommandResult { stdout: "path,language,lines,code,comment,blank\na.ql,Quill,1,1,0,0\n" }
+  })
+}
+
+test "a path that's named inside a folder that's left out is still counted" with scenarios {
+  with_tool(() => {
+    write_file("src/a.page", "<p>\n<%\nx\n%>\n")
+    write_file("vendor/v.ql", "v\nv\nv\n")
+    write_file("vendor/ours/o.ql", "o\n// c\n")
+    write_file("vendor/ours/vendor/t.ql", "t\n")
+    patterns = "--exclude vendor --exclude a.ql --exclude b.moth"
+    expect run_command("-l all --by folder {patterns} . vendor/ours") == CommandResult {
+      stdout: lines([
+        "Path          Language  Lines  Code  Comment  Blank",
+        "./src/        Page          3     3        0      0",
+        "./src/        Quill         1     1        0      0",
+        "vendor/ours/  Quill         2     1        1      0",
+        "Total                       6     5        1      0",
+      ]),
+    }
+  })
+}
+
+test "it's no mistake if nothing remains to count" with scenarios {
+  with_tool(() => {
+    write_file("vendor/v.ql", "v\n")
+    expect run_command("-l all --exclude vendor ./vendor", input: "x\n")
+      == CommandResult { stdout: printed(["Total         0     0        0      0"]) }
+  })
+}
+
+test "standard input is never left out, though a file named - can be" with scenarios {
+  with_tool(() => {
+    write_file("-", "x\n")
+    write_file("-old", "x\n")
+    expect run_command(
+      "-l all --as Quill --exclude - --exclude=-old ./- - ./-old",
+      input: "a\n// b\n\n",
+    ) == CommandResult { stdout: quill_only }
+  })
+}

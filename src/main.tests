@@ -691,3 +691,79 @@ test "standard input is never left out, though a file named - can be" with scena
     ) == CommandResult { stdout: quill_only }
   })
 }
+
+table Excluded | pattern: Str {
+  vendor       | "vendor"
+  own_folder   | "lib"
+  own_file     | "open.ql"
+  long_ending  | ".min.ql"
+  every_quill  | ".ql"
+  generated    | ".gen"
+  link         | "link.moth"
+  locked       | "locked"
+}
+
+// Makes the files that `is_made` picks. Most of them bring a warning or a message.
+fn make_troubled_tree(is_made: fn(Str) -> Bool) {
+  for path in ["t/lib/open.ql", "t/vendor/open.ql", "t/lib/vendor/a.ql", "t/a.gen/a.moth"] {
+    if is_made(path) { write_file(path, "a\n/* b\n") }
+  }
+
+  if is_made("t/wide.min.ql") { write_file("t/wide.min.ql", concat([[0xff, 0xfe], "a\n"])) }
+  if is_made("t/locked") {
+    write_file("t/locked/a.ql", "a\n")
+    main_host().edit_disk(disk => { disk.denied = ["t/locked"] })
+  }
+
+  // This name comes before the file's other one, and gives it another language.
+  if is_made("t/link.moth") {
+    main_host().edit_disk(disk => {
+      with Fs, Disk, FileInfo, FileControl = edit disk {
+        file_details.make_hard_link("t/z.page", "t/link.moth") catch e { panic("{e}") }
+      }
+    })
+  }
+}
+
+// In the ticket's words.
+fn is_passed_over(path: Str, patterns: [Str]) -> Bool {
+  path.split('/').any(name => patterns.any(pattern => {
+    if pattern.starts_with(".") { name.ends_with(pattern) } else { name == pattern }
+  }))
+}
+
+test "a search gives the same answer as if what it passes over weren't there" (
+  excluded: List<Excluded>,
+  is_named_twice: Bool,
+  by: Unit?,
+) with scenarios {
+  patterns = excluded.map(choice => choice.pattern)
+  options = patterns.map(pattern => "--exclude {pattern}").join(" ")
+  rows = if by is some(unit) { "--by {unit.name}" } else { "" }
+  command = "-l all {rows} {if is_named_twice { "t ./t" } else { "t" }}"
+  with_tool(() => {
+    write_file("t/z.page", "<p>\n<% a\n")
+    make_troubled_tree(path => not is_passed_over(path, patterns))
+    expected = run_command(command)
+    make_troubled_tree(path => is_passed_over(path, patterns))
+    expect run_command("{options} {command}") == expected
+  })
+}
+
+test "if no entry of a folder can be looked up, those that are left out aren't reported"
+    with scenarios {
+  with_tool(() => {
+    for name in ["a.min.ql", "b.ql", "vendor/c.ql", "z.min.ql"] { write_file("src/{name}", "x\n") }
+    main_host().edit_disk(disk => {
+      disk.denied = ["src/a.min.ql", "src/b.ql", "src/vendor", "src/z.min.ql"]
+    })
+
+    command = "-l all --exclude vendor --exclude .min.ql a.ql src"
+    expect run_command("--exclude b.ql {command}") == CommandResult { stdout: quill_only }
+    expect run_command(command) == CommandResult {
+      exit_code: 1,
+      stdout: quill_only,
+      stderr: "codecount: src/b.ql: access is denied\n",
+    }
+  })
+}

@@ -2,7 +2,7 @@ import system { FakeDisk, Fs }
 import unix { FileControl }
 import ./breakdown { Heading }
 import ./description
-import ./exclusions { Exclusions }
+import ./exclusions { Exclusions, Pattern }
 import ./tally
 
 with Fs, Disk, FileInfo, FileControl = FakeDisk.new()
@@ -14,14 +14,14 @@ fn add_files(folder: Str, count: Size) -> List<Text> {
   names
 }
 
-fn count_folders(paths: [Path], grouping: Grouping) -> Summary {
+fn count_folders(paths: [Path], grouping: Grouping, excluded: [Str] = []) -> Summary {
   compiled = Compiled(description.parse("language A\nfiles .a\nblock_comment ( )"))
   folders = List.filled_by(paths.size, argument => Folder {
     origin: Origin { argument: u32(argument), name: paths[argument].display() },
     path: paths[argument],
   })
 
-  chooser = Chooser(compiled.languages, none, Exclusions([]))
+  chooser = Chooser(compiled.languages, none, Exclusions(excluded.filter_map(Pattern.read)))
   count(compiled, chooser, grouping, inputs.Named { folders })
 }
 
@@ -76,5 +76,20 @@ test "when the disk fails, each file is counted once or reported, and never both
       is_reported = reported.any(path => name == path or name.starts_with("{path}/"))
       expect counted.count(each => each == name) == if is_reported { 0 } else { 1 }
     }
+  })
+}
+
+test "what's left out is never counted or reported, though cores race and the disk fails" {
+  names = add_files("top", 1) + add_files("top/a", 1)
+  _ = add_files("top/vendor", 1) + add_files("top/a/vendor", 1)
+  Fs.files["top/a/b.min.a"] = "code\n(\n".bytes
+  paths: List<Path> = each(["top"], ["top", "top/a"])
+  simulate(() => {
+    found = count_folders(paths, :by_file, excluded: ["vendor", ".min.a"])
+    counted = counted_in(found)
+    reported = (found.not_found + found.not_read).map(note => note.origin.name)
+    expect counted.all(name => names.has(name))
+    expect reported.all(name => names.has(name) or name is "top" | "top/a")
+    if reported.is_empty() { expect counted == names }
   })
 }

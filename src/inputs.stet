@@ -66,9 +66,29 @@ pub fn Chooser.language_of(self, file_name: Str) -> Size? { @chosen else @patter
 // `problems` has a note for each thing that was named and can't be counted.
 pub data Named { files: List<Input> = [], folders: List<Folder> = [], problems: List<Note> = [] }
 
+spec fn Named.count_from(self, argument: Int) -> Int {
+  @files.count(file => file.origin.argument == argument)
+    + @folders.count(folder => folder.origin.argument == argument)
+    + @problems.count(note => note.origin.argument == argument)
+}
+
 pub fn named_by(arguments: [cli.FileOrDash], chooser: Chooser) -> Named {
+  // An argument that's left out gives no file, folder or problem, and any other gives exactly one.
+  claim every index in 0..arguments.size {
+    result.count_from(index) == if is_left_out(arguments[index], chooser.excluded) { 0 } else { 1 }
+  }
+
   var named = Named {}
   for index, argument in arguments {
+    invariant every other: Int {
+      named.count_from(other)
+        == if 0 <= other < index and not is_left_out(arguments[other], chooser.excluded) {
+          1
+        } else {
+          0
+        }
+    }
+
     if is_left_out(argument, chooser.excluded) { continue }
     origin = Origin { argument: u32(index), name: argument.text() }
     named.add(origin, argument.path(), chooser) catch e {
@@ -79,12 +99,20 @@ pub fn named_by(arguments: [cli.FileOrDash], chooser: Chooser) -> Named {
   named
 }
 
-// Standard input never is.
 fn is_left_out(argument: cli.FileOrDash, excluded: Exclusions) -> Bool {
+  // Standard input never is.
+  claim if argument.path() is none { not result }
+
   argument.path() is not none and excluded.has_path(system.raw_name_bytes(argument.text()))
 }
 
 fn Named.add(edit self, origin: Origin, given: Path?, chooser: Chooser) {
+  claim every argument: Int {
+    @count_from(argument)
+      == (old self).count_from(argument)
+        + if succeeds and argument == origin.argument { 1 } else { 0 }
+  }
+
   var id: FileId? = none, size: Size? = none, may_be_partial = false
   if given is some(path) {
     stat = io.stat(path) else fail io.error(path, :missing)

@@ -100,8 +100,12 @@ pub fn named_by(arguments: [cli.FileOrDash], chooser: Chooser) -> Named {
 }
 
 fn is_left_out(argument: cli.FileOrDash, excluded: Exclusions) -> Bool {
-  // Standard input never is.
-  claim if argument.path() is none { not result }
+  // Standard input never is, and any path goes by how it's spelled.
+  claim if argument.path() is none {
+    not result
+  } else {
+    result == excluded.has_path(system.raw_name_bytes(argument.text()))
+  }
 
   argument.path() is not none and excluded.has_path(system.raw_name_bytes(argument.text()))
 }

@@ -63,6 +63,26 @@ The table replaces control characters in a path, but CSV keeps them, so that a s
 replace bytes that aren't valid UTF-8. CSV doesn't escape a name such as `=a`, which a spreadsheet may
 take for a formula.
 
+## Leaving things out
+
+`--exclude PATTERN` leaves out files and folders by name, and you can give it any number of times. As
+in a description, a pattern is an ending if it begins with a dot, and otherwise a whole name. Case
+matters.
+
+    $ tmp/codecount -l examples/languages.txt --exclude vendor --exclude .min.ql *
+
+A search passes over every file and subfolder that matches, at any depth. A path that you name is left
+out if its last part matches, ignoring any `/` at its end, so naming `vendor/ours` still counts that.
+Standard input, given as `-`, and the description are never left out.
+
+What's left out isn't read. It gets no row, warning or message, and doesn't change the exit code, even
+if it's missing, unreadable, UTF-16 or of no known language. A pipe that's left out isn't opened, so
+anything that writes to it is left waiting. It's no mistake if a pattern matches nothing, or if nothing
+remains to count.
+
+A pattern that's empty, is `.` or `..`, or has `/` or `*` in it is a bad option. Write one that begins
+with a dash as `--exclude=-old`.
+
 ## Describing a language
 
     language Quill
@@ -132,6 +152,7 @@ The other proofs cover a part of their job:
 | Standard input and pipes | Each block is read as the definition says. | That every block is passed on, in order, that no pipe is left waiting for another, and that too many are refused. |
 | UTF-16 | Reading a file of any size from its start fails if it has the mark. | That a large file's other pieces then add nothing, refusing standard input and pipes, reading a refused pipe to its end, and the message. |
 | Counting each file once | A search is checked for repeats on every run, and only stands if it noted no file twice and none that's left for later. The list for later keeps one of each file, and never a part in place of the whole. | Finding files, their ids and their languages, telling when standard input may be a part, searching again after a repeat, and choosing the first name. |
+| Leaving out | A name matches just if it's one of the patterns, or ends with one that begins with a dot. A named path is dropped just if its last part matches, and standard input never is. | Reading and refusing patterns, that a search passes over what matches, and that what's left out changes nothing that's printed. |
 | Totals | Adding a file's or a core's results loses and repeats no line or warning. | That each is added once, that a file which fails is reported and adds nothing, and all that's printed. |
 | Rows | For each language, the rows add up to just the plain table's code, comment and blank lines. Sorting keeps each row, and orders them by their path's code, its bytes, their own code and their language's name. | Which path a file's lines go to, how it's spelled, the options, printing the table or the CSV, and that any number of cores gives the same rows. |
 | Warnings | What's open, its close, and a comment's depth. | The line that a warning names, an embedded language's depth, and their order. |
@@ -141,10 +162,10 @@ that aren't proved safe are checked at run time, and stop the program if they fa
 
 The tests compare the scanner, the sieve and whole files with a slow, plain counter, and the machine
 and the pieces with the scanner, on invented languages whose markers overlap, with the chunks cut at
-random. They compare the rows of `--by` with a plain model, on arguments that overlap. Simulations
-have cores race over searches, pieces and pipes while reads fail. The scripts in test/ run the built
-program on real pipes and links, under low limits on open files, on inputs of over a gigabyte, and on
-a tree of 200,000 files.
+random. They compare the rows of `--by` with a plain model, on arguments that overlap, and a search
+under `--exclude` with one of a tree that lacks those files. Simulations have cores race over searches,
+pieces and pipes while reads fail. The scripts in test/ run the built program on real pipes and links,
+under low limits on open files, on inputs of over a gigabyte, and on a tree of 200,000 files.
 
 ## Speed
 
@@ -164,7 +185,8 @@ These times are for a description of 20 languages, on four cores, with the files
 | The same through `cat`, where the pipe is the limit | 1.6 s | 1.6 s | 3 MB |
 
 On a tree of 200,000 tiny files, the plain table and `--by folder` both take 0.6 s and 4 MB. `--by file`
-keeps every row until the end, and takes 0.9 s and 120 MB.
+keeps every row until the end, and takes 0.9 s and 120 MB. 50,000 patterns for `--exclude` add about
+0.1 s.
 
 One line takes under 10 ms and 4 MB, even with 300 languages described.
 

@@ -116,56 +116,55 @@ first comment. The markers of an `embed` are code of the outer language. NOTES.m
 
 ## What's proved and what's tested
 
-src/meaning.stet defines what reading a file means, one marker or plain byte at a time. Of that
-definition, it and src/promises.stet prove these rules, for any languages and any text:
+src/meaning.stet is a slow, plain definition of how a text is counted. That file and src/promises.stet
+prove these rules of it, for any languages and any text:
 - A file's counts add up to its number of lines.
-- Anything visible makes its line code, unless it's in a comment or begins with a comment's marker.
-  Nothing later on that line changes its kind or its language. A line of whitespace is blank.
-- A string lasts at least until its close appears, or its line ends if it's `one_line`. Nothing
-  before that starts a comment.
-- At the end of each line before its matching close, a nested comment is still open at the right
-  depth, and hasn't made any line code. It ends at that close, and leaves no depth behind.
+- A line with anything visible outside a comment is code, and nothing later on that line changes its
+  kind or its language. A line of whitespace is blank.
+- Nothing in a string starts a comment. A string lasts at least until its close next appears, or its
+  line ends if it's `one_line`.
+- A nested comment lasts until its matching close, ends there, and makes no line code. Only its own two
+  markers count toward its depth, and not those of another kind of comment.
 - It makes no difference where the text is cut into chunks.
 
-The definition's other rules are only tested. Those include that an escape hides a string's close,
-that text in a comment makes its line a comment, where a string, an unnested comment or an embedded
-language ends, and the kind of a last line that has no line feed.
+The definition's other rules are only tested. Those include which language a line belongs to, that text
+in a comment makes its line a comment, that an escape hides a string's close, where a string, an
+unnested comment or an embedded language ends, and the kind of a last line that has no line feed.
 
-The code that runs is proved to follow the definition:
-- Every cell of a table does what the rules say, and the scanner keeps the depth of comments and the
-  open embedded languages.
-- The bytes that the sieve drops make no difference.
-- The machine gives the scanner's counts, through the joining of lanes and the hand-back in deep
-  nesting, whichever files it learned its cells from.
-- So a file under 8 MB that's read without error gets the definition's counts, whatever was read
-  before it. Everything that it leaves open gets a warning, and nothing else does. This supposes
-  that the file doesn't change meanwhile, and in a folder, that the system gives its true size.
-- On the same terms, a file under 8 MB that's marked as UTF-16 gets no counts, and no other is
-  refused as UTF-16.
+The fast code that runs is proved to give the definition's answer for each file under 8 MB that you
+name or a search finds, whatever was read before it:
+- If the file is read without error, it gets the definition's counts. Everything that it leaves open is
+  noted for a warning, and nothing else is.
+- It gets no counts if it's marked as UTF-16, and no other file is refused as UTF-16.
 
-The other proofs cover a part of their job:
+Larger files, standard input and pipes go through the same proved code, but only part of the work around
+that is proved. The same goes for the other jobs here:
 
 | Job | Proved | Only tested |
 |-|-|-|
-| Descriptions | Each marker of a parsed language has its rule, and each embedding leads to the language that it names. | Parsing and refusing them, and doubled escapes. |
-| A file of 8 MB or more | Joining the next piece is the same as reading on through it, whether its start was guessed rightly or not. | That the cores join every piece, in order. |
-| Standard input and pipes | Each block is read as the definition says. | That every block is passed on, in order, that no pipe is left waiting for another, and that too many are refused. |
-| UTF-16 | Reading a file of any size from its start fails if it has the mark. | That a large file's other pieces then add nothing, refusing standard input and pipes, reading a refused pipe to its end, and the message. |
-| Counting each file once | A search is checked for repeats on every run, and only stands if it noted no file twice and none that's left for later. The list for later keeps one of each file, and never a part in place of the whole. | Finding files, their ids and their languages, telling when standard input may be a part, searching again after a repeat, and choosing the first name. |
-| Leaving out | A name matches just if it's one of the patterns, or ends with one that begins with a dot. A named path is dropped just if its last part matches, and standard input never is. | Reading and refusing patterns, that a search passes over what matches, and that what's left out changes nothing that's printed. |
-| Totals | Adding a file's or a core's results loses and repeats no line or warning. | That each is added once, that a file which fails is reported and adds nothing, and all that's printed. |
-| Rows | For each language, the rows add up to just the plain table's code, comment and blank lines. Sorting keeps each row, and orders them by their path's code, its bytes, their own code and their language's name. | Which path a file's lines go to, how it's spelled, the options, printing the table or the CSV, and that any number of cores gives the same rows. |
-| Warnings | What's open, its close, and a comment's depth. | The line that a warning names, an embedded language's depth, and their order. |
+| Descriptions | Once a description has been read, none of its markers is left out, and each `embed` leads to the language that it names. | Reading it, refusing a bad one, and doubled escapes. |
+| A file of 8 MB or more, which is read in pieces | Adding the next piece gives the same counts as reading straight on. | That every piece is added, in order. |
+| Standard input and pipes | Each block that's passed on is counted as the definition says. | That every block is passed on, in order and without a UTF-8 byte-order mark, that no pipe is left waiting for another, and that too many are refused. |
+| UTF-16 in those inputs | Reading a large file's first piece fails if it has the mark. | That its other pieces then add nothing, refusing standard input and pipes, and reading a refused pipe to its end. |
+| Counting each file once | Every search is checked for repeats as it runs, and its counts are thrown away if it noted one. Files that are listed before they're read are each kept once, and partly read standard input never replaces its whole file. | Finding files and their languages, telling that two names are one file or that standard input is partly read, searching again after a repeat, and choosing a file's first name. |
+| `--exclude` | A name matches if it's one of the patterns or ends with one that begins with a dot, and not otherwise. A path that you name is left out exactly when its last part matches, and `-` never is. | Reading and refusing patterns, that a search passes over what matches, and that what's left out has no effect on the answer. |
+| Totals | Adding results together loses and repeats no line or warning. | That each file's results are added once, and that a file which fails is reported and adds nothing. |
+| Rows | For each language, the rows add up to its counts in the plain table. Sorting loses no row, and puts the most code first, with ties going by path and by the language's name. | Which path a file's lines go to, how it's spelled, and that any number of cores gives the same rows. |
+| Warnings | What's open, the close that it needs, and a comment's depth. | The line that a warning names, an embedded language's depth, and the order of warnings. |
 
-The proofs are about calls that return, so they don't rule out a panic or a hang. Indexes and sums
-that aren't proved safe are checked at run time, and stop the program if they fail.
+All of these proofs have the same limits:
+- They stop short of the command line and the output. Reading the options, printing the table, the CSV,
+  the warnings and the messages, and the exit code are only tested.
+- They suppose that a file doesn't change while it's read, and that the system gives its true size.
+- They don't rule out a crash or a hang. Indexes and sums that aren't proved safe are checked at run
+  time, and stop the program if they fail.
 
-The tests compare the scanner, the sieve and whole files with a slow, plain counter, and the machine
-and the pieces with the scanner, on invented languages whose markers overlap, with the chunks cut at
-random. They compare the rows of `--by` with a plain model, on arguments that overlap, and a search
-under `--exclude` with one of a tree that lacks those files. Simulations have cores race over searches,
-pieces and pipes while reads fail. The scripts in test/ run the built program on real pipes and links,
-under low limits on open files, on inputs of over a gigabyte, and on a tree of 200,000 files.
+The tests compare the fast code with a slow, plain counter, directly or a stage at a time, on invented
+languages whose markers overlap, with the chunks cut at random. They compare the rows of `--by` with a
+plain model, on arguments that overlap, and a search under `--exclude` with one of a tree that lacks
+those files. Simulations have cores race over searches, pieces and pipes while reads fail. The scripts
+in test/ run the built program on real pipes and links, under low limits on open files, on inputs of
+over a gigabyte, and on a tree of 200,000 files.
 
 ## Speed
 

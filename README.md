@@ -123,8 +123,8 @@ prove these rules of it, for any languages and any text:
   kind or its language. A line of whitespace is blank.
 - Nothing in a string starts a comment. A string lasts at least until its close next appears, or its
   line ends if it's `one_line`.
-- A nested comment lasts until its matching close, ends there, and makes no line code. Only its own two
-  markers count toward its depth, and not those of another kind of comment.
+- A nested comment lasts until its matching close and ends there, and no line that's wholly inside it
+  is code. Only its own two markers count toward its depth, and not those of another kind of comment.
 - It makes no difference where the text is cut into chunks.
 
 The definition's other rules are only tested. Those include which language a line belongs to, that text

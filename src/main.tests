@@ -767,3 +767,67 @@ test "if no entry of a folder can be looked up, those that are left out aren't r
     }
   })
 }
+
+fn with_sources(scene: fn()) {
+  with_tool(() => {
+    write_file("src/a.ql", "x\ny\n// c\n")
+    write_file("src/lib/b.ql", "z\n\n")
+    scene()
+  })
+}
+
+fn csv_by_path(rows: [Str]) -> Text { "path,language,lines,code,comment,blank\n{lines(rows)}" }
+
+test "a file is counted once however its path is spelled" with scenarios {
+  with_sources(() => {
+    paths = "./src/a.ql src src/lib/../a.ql src/lib/b.ql src/lib/"
+    expect run_command("-l all --by file --csv {paths}") == CommandResult {
+      stdout: csv_by_path(["./src/a.ql,Quill,3,2,1,0", "src/lib/b.ql,Quill,2,1,0,1"]),
+    }
+  })
+}
+
+test "files with the same name and text in different folders are all counted" with scenarios {
+  with_tool(() => {
+    paths = ["t/1/a.ql", "t/1/b.ql", "t/2/a.ql", "t/a.ql"]
+    for path in paths { write_file(path, "x\n") }
+    rows = paths.map(path => "{path},Quill,1,1,0,0").join("\n")
+    expect run_command("-l all --by file --csv t t/1")
+      == CommandResult { stdout: csv_by_path([rows]) }
+  })
+}
+
+test "temporary files are passed over when arguments overlap" with scenarios {
+  with_sources(() => {
+    write_file("src/build.tmp", "")
+    write_file("src/lib/sedAb12Cd", "z\n\n")
+    expect run_command("-l all --by folder --csv src src/lib")
+      == CommandResult { stdout: csv_by_path(["src/,Quill,3,2,1,0", "src/lib/,Quill,2,1,0,1"]) }
+  })
+}
+
+test "what's named and can't be counted is reported beside a search" with scenarios {
+  with_sources(() => {
+    (paths, message) = each(
+      ("src src/gone.ql src/lib", "src/gone.ql: no such file or folder"),
+      ("old/ src", "old/: no such file or folder"),
+      ("- src", "-: its language is unknown, so use --as"),
+    )
+
+    expect run_command("-l all --csv {paths}", input: "x\n") == CommandResult {
+      exit_code: 1,
+      stdout: "language,lines,code,comment,blank\nQuill,5,3,1,1\n",
+      stderr: "codecount: {message}\n",
+    }
+  })
+}
+
+test "standard input is counted beside files that are left out or missing" with scenarios {
+  with_tool(() => {
+    write_file("a.gen.ql", "g\ng\n")
+    expect run_command(
+      "-l all --as Quill --by file --csv --exclude .gen.ql a.gen.ql gone.gen.ql -",
+      input: "x\n// c\n",
+    ) == CommandResult { stdout: csv_by_path(["-,Quill,2,1,1,0"]) }
+  })
+}

@@ -1,5 +1,7 @@
 // These tests run the real main on a simulated machine.
 import file_details
+import io
+import sim
 import server/scenarios { CommandResult, main_host, run_command, start_command, write_file }
 
 const samples: [u8] = embed "../examples/languages.txt"
@@ -829,5 +831,45 @@ test "standard input is counted beside files that are left out or missing" with 
       "-l all --as Quill --by file --csv --exclude .gen.ql a.gen.ql gone.gen.ql -",
       input: "x\n// c\n",
     ) == CommandResult { stdout: csv_by_path(["-,Quill,2,1,1,0"]) }
+  })
+}
+
+// Plays another program, whose whole change comes between two of the command's file operations.
+fn meddle(change: fn() fails io.Error) {
+  main_host().edit_disk(disk => {
+    with Fs, Disk, FileInfo, FileControl = edit disk {
+      change() catch e { panic("{e}") }
+    }
+  })
+}
+
+// Runs the command with the change before each of its file operations in turn.
+fn answers_during(command: Str, set_up: fn(), change: concurrent fn()) -> List<CommandResult> {
+  var answers = List<CommandResult>()
+  loop {
+    set_up()
+    (answer, changed) =
+      sim.pause_at_file_operation(answers.size + 1, 1m, () => run_command(command), _ => change())
+    if changed is none { return answers }
+    answers.push(answer)
+  }
+}
+
+test "a file that vanishes during a search gets no message, and the rest are counted"
+    with scenarios {
+  (gone, paths) = each(("t/1.ql", "t"), ("t/build.tmp", "t t/sub"))
+  with_tool(() => {
+    write_file("t/2.ql", "x\n")
+    write_file("t/sub/3.ql", "x\n")
+    answers = answers_during(
+      "-l all --csv {paths}",
+      () => write_file(gone, ""),
+      () => scenarios.remove_file(gone),
+    )
+
+    for answer in answers {
+      expect answer
+        == CommandResult { stdout: "language,lines,code,comment,blank\nQuill,2,2,0,0\n" }
+    }
   })
 }

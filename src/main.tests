@@ -2,6 +2,7 @@
 import file_details
 import io
 import sim
+import system
 import server/scenarios { CommandResult, main_host, run_command, start_command, write_file }
 
 const samples: [u8] = embed "../examples/languages.txt"
@@ -834,13 +835,9 @@ test "standard input is counted beside files that are left out or missing" with 
   })
 }
 
-// Plays another program, whose whole change comes between two of the command's file operations.
+// Plays another program that changes the files.
 fn meddle(change: fn() fails io.Error) {
-  main_host().edit_disk(disk => {
-    with Fs, Disk, FileInfo, FileControl = edit disk {
-      change() catch e { panic("{e}") }
-    }
-  })
+  change() catch e { panic("{e}") }
 }
 
 // Runs the command with the change before each of its file operations in turn.
@@ -870,6 +867,81 @@ test "a file that vanishes during a search gets no message, and the rest are cou
     for answer in answers {
       expect answer
         == CommandResult { stdout: "language,lines,code,comment,blank\nQuill,2,2,0,0\n" }
+    }
+  })
+}
+
+// Each file has its own number of lines. A folder that's changed holds just one file, so that no
+// answer can lie between the one before the change and the one after it.
+fn make_busy_tree() {
+  meddle(() => {
+    for top in ["t", "u", "soft.ql", "spare"] { remove(top) }
+    for code, path in ["t/build.tmp", "t/a.ql", "t/b.ql", "t/sub/c.ql", "t/linked.ql"] {
+      make(path, "x\n".repeat(code))
+    }
+
+    io.make_folders("u", durable: false)
+    file_details.make_hard_link("t/linked.ql", "u/link.ql")
+    file_details.make_symlink("t/a.ql", "soft.ql")
+  })
+}
+
+fn path_of(name: Str) -> Path { system.any_path(name) }
+
+fn make(name: Str, text: Str) {
+  if name.cut_last('/') is (folder, some(_)) { io.make_folders(path_of(folder), durable: false) }
+  io.save(path_of(name), text, durable: false)
+}
+
+fn remove(name: Str) {
+  if file_details.metadata(path_of(name), follow: false)?.kind == :folder {
+    io.remove_tree(path_of(name), durable: false)
+  } else {
+    io.remove(path_of(name), durable: false)
+  }
+}
+
+const busy_arguments: List<Text> = [
+  "t",
+  "t u",
+  "t t/sub",
+  "t/sub ./t",
+  "t t/a.ql",
+  "t/a.ql t/b.ql t/a.ql",
+  "soft.ql t",
+  "t/linked.ql u/link.ql",
+]
+
+// Wherever in a run the change comes, the whole answer has to be that of a run before it or after.
+fn expect_before_or_after(paths: Str, change: concurrent fn() fails io.Error) {
+  command = "-l all --by file --csv {paths}"
+  with_tool(() => {
+    make_busy_tree()
+    before = run_command(command)
+    meddle(change)
+    after = run_command(command)
+    for answer in answers_during(command, make_busy_tree, () => meddle(change)) {
+      if answer != before { expect answer == after }
+    }
+  })
+}
+
+test "whatever is removed during a run, the answer is the one from before or after" with scenarios {
+  gone = each("t/a.ql", "t/build.tmp", "t/sub", "t/sub/c.ql", "t/linked.ql", "u", "soft.ql")
+  expect_before_or_after(each(busy_arguments), () => remove(gone))
+}
+
+test "what a search finds is gone if something of another kind takes its name" with scenarios {
+  name = each("t/a.ql", "t/sub", "t/linked.ql")
+  kind: system.FileKind = each(:link, :pipe, if name == "t/sub" { :file } else { :folder })
+  target: Path = if kind is :link { each("b.ql", "../all", "../u") } else { "" }
+  expect_before_or_after(each("t", "t ./t"), () => {
+    remove(name)
+    match kind {
+      :link => file_details.make_symlink(target, path_of(name))
+      :pipe => file_details.make_pipe(path_of(name), 0o600)
+      :folder => io.make_folders(path_of(name))
+      else => make(name, "")
     }
   })
 }

@@ -61,6 +61,11 @@
   the caller left open and a margin of about a dozen. Near the limit, fewer cores are used.
 - A named device counts as a pipe toward that limit, and a pipe that's named twice counts once. There
   can be any number of ordinary files.
+- What a search finds, and is gone before it's read, was never there. So is what has given its name, or
+  that of a folder above it, to a link or to something else of another kind. A file that has another
+  name is then counted under that one.
+- A named path that's gone before it's read is reported like one that was always missing. That includes
+  a folder that goes after it's been listed, if any of its files were still to be read.
 - A file that fails partway through adds nothing to the counts.
 - Languages are listed with the most code first, and then by name. Those with no lines are left out.
 - Under `--by`, paths with the most code over all their languages come first, and ties go by the bytes

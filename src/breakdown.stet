@@ -20,7 +20,7 @@ pub fn Grouping.path_of(self, find_origin: fn() -> Origin) -> List<u8>? {
 // Returns the folder that holds a file, or the one around that at `max_depth`. A file that no
 // search found stands for itself.
 fn folder_of(file: Origin, max_depth: Size) -> Str {
-  if file.depth == 0 { return file.name }
+  if file.is_named() { return file.name }
   var folder = file.name[..]
   for _ in 0..max(file.depth - max_depth, 1) { folder = folder.cut_last('/').0 }
   file.name[..folder.size + 1]

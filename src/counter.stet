@@ -69,24 +69,25 @@ pub fn without_mark(chunk: [u8], starts_file: Bool) -> [u8] {
   if starts_file { chunk.strip_prefix(byte_order_mark) else chunk } else { chunk }
 }
 
-// Reads anything in order, or standard input if there's no path.
-pub fn Counter.scan_path(edit self, language: Size, path: Path?) -> Scan {
+// Reads anything in order, or standard input if there's no file.
+pub fn Counter.scan_in_order(edit self, language: Size, file: read io.File?) -> Scan {
   // Whatever the counter has read before, the scan is right if nothing changes the file meanwhile.
   claim @compiled() == (old self).compiled()
   claim every contents: List<u8> {
-    if succeeds and path is some(named) and io.holds(named.display(), contents) {
+    if succeeds and file is some(opened) and io.holds(opened.name, contents) {
       not is_marked_as_utf16(contents) and result.is_of(@compiled(), language, text_of(contents))
     }
   }
 
   // No other file is refused.
   claim every contents: List<u8> {
-    if fails Utf16 and path is some(named) and io.holds(named.display(), contents) {
+    if fails Utf16 and file is some(opened) and io.holds(opened.name, contents) {
       is_marked_as_utf16(contents)
     }
   }
 
-  var input = io.reader_or_stdin(path), scanner = Scanner(@machines.compiled, language)
+  var input = if file is some(opened) { opened.reader() } else { io.stdin() }
+  var scanner = Scanner(@machines.compiled, language)
   _ = input.fill(byte_order_mark.size)
   if has_utf16_mark(input.buffered()) {
     // A pipe has no size. It's read to its end, so that its writer isn't cut off.
@@ -230,7 +231,7 @@ pub fn Counter.next_line_start(edit self, file: OpenFile, start: Size, end: Size
 }
 
 // Reads an open file in as few calls as it can. Returns none if that fails, the size was wrong or
-// the file is UTF-16, and leaves it to `scan_path` to find out why.
+// the file is UTF-16, and leaves it to `scan_in_order` to find out why.
 pub fn Counter.scan_whole(edit self, language: Size, file: OpenFile, size: Size) -> Scan? {
   // Whatever the counter has read before, the scan is right if nothing changes the file meanwhile.
   claim @compiled() == (old self).compiled()

@@ -20,12 +20,12 @@ test "one counter reads files of several languages as the model reads each alone
     expected = model.scan(languages, language, text)
     file = io.open("file")
     expect counter.scan_whole(language, file.handle, file.size()) == expected
-    expect counter.scan_path(language, "file") == expected
+    expect counter.scan_in_order(language, file) == expected
 
     // A file that's refused leaves nothing behind for the next.
     Fs.files["marked"] = concat([[0xff, 0xfe], text])
     expect counter.scan_whole(language, io.open("marked").handle, text.size + 2) is none
-    expect counter.scan_path(language, "marked") fails Utf16 {}
+    expect counter.scan_in_order(language, io.open("marked")) fails Utf16 {}
   }
 }
 

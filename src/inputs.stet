@@ -8,6 +8,8 @@ import ./syntax { Language, Patterns }
 
 pub data FileId { device: Int, inode: Int }
 
+pub fn FileId.of(stat: system.Stat) -> FileId { FileId { device: stat.device, inode: stat.inode } }
+
 // Has a bit for each file, since the inodes in a tree tend to be close together.
 pub type FileSet { words: Map<(Int, Int), u64> }
 
@@ -43,9 +45,16 @@ pub data Input {
   size: Size?,
   language: Size,
   may_be_partial: Bool = false,  // It's a file on standard input, whose start may have been read.
+  top: Frozen<Path>? = none,     // The named folder in which a search found it.
 }
 
-pub data Folder { origin: Origin, path: Path }
+pub data Folder { origin: Origin, path: Path, top: Frozen<Path> }
+
+pub fn Folder.named(origin: Origin, path: Path) -> Folder {
+  claim result.origin == origin
+
+  Folder { origin, path, top: Frozen.of(path) }
+}
 
 pub fn Folder.origin_of(self, entry: Str) -> Origin {
   name = "{@origin.name.trim_suffix("/")}/{entry}"
@@ -53,6 +62,10 @@ pub fn Folder.origin_of(self, entry: Str) -> Origin {
 }
 
 pub fn Folder.path_of(self, entry: Str) -> Path { "{@path}/{entry}" }
+
+pub fn Folder.subfolder(self, entry: Str) -> Folder {
+  Folder { origin: @origin_of(entry), path: @path_of(entry), top: @top }
+}
 
 // `chosen` is the language of every file, if the user gave one.
 pub type Chooser { patterns: Patterns, chosen: Size?, pub readonly excluded: Exclusions }
@@ -120,14 +133,14 @@ fn Named.add(edit self, origin: Origin, given: Path?, chooser: Chooser) {
   var id: FileId? = none, size: Size? = none, may_be_partial = false
   if given is some(path) {
     stat = io.stat(path) else fail io.error(path, :missing)
-    if stat.kind is :folder { return @folders.push(Folder { origin, path }) }
-    id = FileId { device: stat.device, inode: stat.inode }
+    if stat.kind is :folder { return @folders.push(Folder.named(origin, path)) }
+    id = FileId.of(stat)
     if stat.kind is :file { size = stat.size }
   } else if Stdin.stat_file() is :ok(stat) {
-    id = FileId { device: stat.device, inode: stat.inode }
+    id = FileId.of(stat)
     size = stat.size
   } else if stat_of_streamed_input() is some(stat) {
-    id = FileId { device: stat.device, inode: stat.inode }
+    id = FileId.of(stat)
     may_be_partial = stat.kind is :file
   }
 
@@ -145,71 +158,39 @@ fn stat_of_streamed_input() -> system.Stat? {
   io.stat("/dev/stdin") catch _ { none }
 }
 
-// Arguments can overlap, as `src src/a.ql` do, and no line may be counted twice. This keeps each
-// file under the first of its names that's sure to give all of it, if any is.
-pub fn without_repeats(take inputs: List<Input>) -> List<Input> {
-  // No file is kept twice, none is dropped, and none is made up.
+// The names of one file, in the order to try them.
+pub type Names = List<Input> where it.size > 0
+
+// Arguments can overlap, as `src src/a.ql` do, and no line may be counted twice. This puts each
+// file's names together, beginning with the first that's sure to give all of it, if any is.
+pub fn by_file(take inputs: List<Input>) -> List<Names> {
+  // No file is in two groups, no name is dropped, and none is made up.
   claim every j in 0..result.size {
-    every i in 0..j { result[i].id != result[j].id }
+    every i in 0..j {
+      every one in result[i] {
+        every other in result[j] { one.id != other.id }
+      }
+    }
   }
 
   claim every input in old inputs {
-    any kept in result { kept.id == input.id }
+    any names in result { names.has(input) }
   }
 
-  claim every kept in result { (old inputs).has(kept) }
-
-  // A part of a file never takes the place of the whole.
-  claim every kept in result {
-    every input in old inputs { not kept.would_cut_short(input) }
+  claim every names in result {
+    every input in names { (old inputs).has(input) }
   }
+
+  // A part of a file never comes before the whole.
+  claim every names in result { names.map(input => input.may_be_partial).is_sorted() }
 
   inputs.sort_with((a, b) => a.origin.is_before(b.origin))
   inputs.sort_by(input => input.may_be_partial)
-  var seen = FileSet(), has_standard_input = false, count: Size = 0
-  spec sorted = inputs
-  for at in 0..inputs.size {
-    invariant every i in at..inputs.size { inputs[i].id == sorted[i].id }
-    invariant every id: FileId {
-      if seen.has(id) {
-        any i in 0..count { inputs[i].id == id }
-      }
-    }
-
-    invariant if has_standard_input {
-      any i in 0..count { inputs[i].id is none }
-    }
-
-    invariant every i in 0..count {
-      if inputs[i].id is some(id) { seen.has(id) } else { has_standard_input }
-    }
-
-    invariant every i in 0..at {
-      if sorted[i].id is some(id) { seen.has(id) } else { has_standard_input }
-    }
-
-    invariant every i in at..inputs.size { inputs[i].may_be_partial == sorted[i].may_be_partial }
-
-    // Whole files come first, so a part is only new if its file has no other name.
-    invariant every i in 0..count {
-      every input in sorted { not inputs[i].would_cut_short(input) }
-    }
-
-    is_new = match inputs[at].id {
-      some(id) => seen.add(id)
-      none => not replace(edit has_standard_input, true)
-    }
-
-    if is_new {
-      inputs.swap(count, at)
-      count += 1
-    }
+  var files = List<Names>(), numbers = Map<FileId?, Size>()
+  for input in take inputs {
+    number = numbers.get_or_insert(input.id, files.size)
+    if number == files.size { files.push([input]) } else { files[number].push(input) }
   }
 
-  inputs.truncate(count)
-  inputs
-}
-
-spec fn Input.would_cut_short(self, other: Input) -> Bool {
-  @id == other.id and @may_be_partial and not other.may_be_partial
+  files
 }

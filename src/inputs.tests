@@ -18,7 +18,8 @@ test "standard input is kept once, like any file" {
     language: 0,
   })
 
-  expect without_repeats(all.reversed()).map(input => input.origin.argument) == [0, 1]
+  expect by_file(all.reversed()).map(names => names.map(input => input.origin.argument))
+    == [[0, 2], [1, 3]]
 }
 
 test "a file keeps its first name, unless only a later one is sure to give all of it" (
@@ -33,7 +34,7 @@ test "a file keeps its first name, unless only a later one is sure to give all o
     may_be_partial: named[argument].1,
   })
 
-  kept = without_repeats(all.reversed())
+  kept = by_file(all.reversed()).map(names => names[0])
   for inode in 0..4 {
     id = FileId { device: 1, inode }
     names = all.filter(input => input.id == id)

@@ -19,8 +19,8 @@ pub data TooManyPipes { count: Size, limit: Int }
 
 // Opens no pipe. Where room is short, it has the program use fewer cores from now on.
 pub fn make_room_for_pipes(files: [Input]) fails TooManyPipes {
-  pipes = inputs.without_repeats(files.filter(input => input.size is none))
-  count = pipes.count(pipe => pipe.path is not none)
+  pipes = inputs.by_file(files.filter(input => input.size is none))
+  count = pipes.count(names => names[0].path is not none)
   if count == 0 { return }
 
   :ok(limit, _) = Process.resource_limit(:files) else return

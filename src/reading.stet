@@ -4,9 +4,10 @@ import io
 import system { FsError }
 import tasks
 import ./breakdown { Grouping }
+import ./changes
 import ./compiled { Compiled }
 import ./counter { Counter, Utf16, has_utf16_mark }
-import ./inputs { Input }
+import ./inputs { FileId, Input, Names }
 import ./pieces
 import ./piped
 import ./scanner { Scan }
@@ -37,35 +38,68 @@ fn route_of(input: Input, pipe_count: Size) -> Route {
   }
 }
 
-pub fn count(compiled: Compiled, grouping: Grouping, take inputs: List<Input>) -> Summary {
-  pipe_count = inputs.count(input => input.size is none)
+pub fn count(compiled: Compiled, grouping: Grouping, take files: List<Names>) -> Summary {
+  pipe_count = files.count(names => names[0].size is none)
   var found = Summary(compiled.languages.size, grouping)
-  for input in inputs {
-    match route_of(input, pipe_count) {
-      :in_pieces => record(edit found, input, () => scan_large(compiled, input))
-      :through_pipe => record(edit found, input, () => piped.scan(compiled, input.language))
+  for names in files {
+    match route_of(names[0], pipe_count) {
+      :in_pieces =>
+        record(edit found, names, (language, file) => scan_large(compiled, language, file))
+      :through_pipe => record(edit found, names, (language, _) => piped.scan(compiled, language))
       :on_one_core => {}
     }
   }
 
-  inputs.retain(input => route_of(input, pipe_count) is :on_one_core)
-  found.add(count_side_by_side(compiled, grouping, inputs))
+  files.retain(names => route_of(names[0], pipe_count) is :on_one_core)
+  found.add(count_side_by_side(compiled, grouping, files))
   found
 }
 
-fn record(edit found: Summary, input: Input, scan: fn() -> Scan fails io.Error | Utf16) {
-  {
-    if input.may_be_partial and is_stdin_from_utf16_file() { fail Utf16 {} }
-    found.add_scan(scan(), () => input.origin)
-  } catch e {
-    name: Text = if input.path is none { io.stdin().name } else { input.origin.name }
-    message = match e {
-      io.Error(failure) => failure.unquoted()
-      Utf16(_) => "{name}: it's UTF-16, so convert it to UTF-8"
+// Counts a file under the first of its names that's still there.
+fn record(
+  edit found: Summary,
+  names: [Input],
+  scan: fn(Size, read io.File?) -> Scan fails io.Error | Utf16,
+) {
+  for input in names {
+    {
+      if input.may_be_partial and is_stdin_from_utf16_file() { fail Utf16 {} }
+      found.add_scan(scan(input.language, open(input)), () => input.origin)
+    } catch e {
+      has_vanished =
+        e is io.Error(failure) and changes.has_vanished(input.origin, input.top, [:file], failure)
+      if has_vanished and not input.origin.is_named() {
+        found.vanished_from.add(input.origin.argument)
+      } else {
+        name: Text = if input.path is none { io.stdin().name } else { input.origin.name }
+        message = match e {
+          io.Error(failure) => failure.unquoted()
+          Utf16(_) => "{name}: it's UTF-16, so convert it to UTF-8"
+        }
+
+        found.not_read.push(Note { origin: input.origin, message })
+      }
+
+      if has_vanished { continue }
     }
 
-    found.not_read.push(Note { origin: input.origin, message })
+    return
   }
+}
+
+// Returns none for standard input, if that can only be read in order.
+fn open(input: Input) -> io.File? {
+  path = input.path else return io.open_stdin()
+  file = io.open(path)
+
+  // A search passes over links, including one that has taken a file's name since.
+  if not input.origin.is_named()
+      and FileId.of(file.stat()) != input.id
+      and changes.look_up(input.origin, path).kind is not :file {
+    fail io.error(path, :missing)
+  }
+
+  file
 }
 
 // Looks at the start of the file itself, since the caller may have read past the mark.
@@ -77,14 +111,14 @@ fn is_stdin_from_utf16_file() -> Bool {
 
 // Each reader takes one input after another. There's a reader for every pipe, even if they have to
 // share cores, since a pipe's writer may be waiting for any of the others to be read.
-fn count_side_by_side(compiled: Compiled, grouping: Grouping, inputs: [Input]) -> Summary {
-  reader_count = max(min(cores.count(), inputs.size), inputs.count(input => input.size is none))
+fn count_side_by_side(compiled: Compiled, grouping: Grouping, files: [Names]) -> Summary {
+  reader_count = max(min(cores.count(), files.size), files.count(names => names[0].size is none))
   core_count = min(cores.count(), reader_count)
   with Shared = Progress { summary: Summary(compiled.languages.size, grouping) } {
     cores.each(core_count, _ => {
       tasks.each_index(
         reader_count.ceil_div(core_count),
-        _ => run_reader(compiled, grouping, inputs),
+        _ => run_reader(compiled, grouping, files),
       )
     })
 
@@ -92,24 +126,23 @@ fn count_side_by_side(compiled: Compiled, grouping: Grouping, inputs: [Input]) -
   }
 }
 
-fn run_reader(compiled: Compiled, grouping: Grouping, inputs: [Input]) {
+fn run_reader(compiled: Compiled, grouping: Grouping, files: [Names]) {
   var counter = Counter(compiled), part = Summary(compiled.languages.size, grouping)
-  while inputs.get(Shared.take_number()) is some(input) {
-    record(edit part, input, () => counter.scan_path(input.language, input.path))
+  while files.get(Shared.take_number()) is some(names) {
+    record(edit part, names, (language, file) => counter.scan_in_order(language, file))
   }
 
   Shared.hand_in(part)
 }
 
-fn scan_large(compiled: Compiled, input: Input) -> Scan {
-  opened = if input.path is some(path) { io.open(path) } else { io.open_stdin() }
+fn scan_large(compiled: Compiled, language: Size, opened: read io.File?) -> Scan {
   file = opened else {
     var counter = Counter(compiled)
-    return counter.scan_path(input.language, input.path)
+    return counter.scan_in_order(language, none)
   }
 
   size = file.size()
-  pieces.scan(compiled, input.language, file.handle, size) catch FsError(reason) {
+  pieces.scan(compiled, language, file.handle, size) catch FsError(reason) {
     fail file.error(reason)
   }
 }

@@ -8,6 +8,15 @@ import ./tally { Line, Tally, counted }
 // names a search has added to the argument's. Two u32s keep a long list of files small.
 pub data Origin { argument: u32, name: Text, depth: u32 = 0 }
 
+pub fn Origin.is_named(self) -> Bool { @depth == 0 }
+
+// Returns the names that a search has added, with a slash between each two.
+pub fn Origin.below_argument(self) -> Str {
+  var above = @name[..]
+  for _ in 0..@depth { above = above.cut_last('/').0 }
+  @name[above.size..].trim_prefix("/")
+}
+
 // Follows the command line, and lists a folder by name, with each subfolder's files in its place.
 pub fn Origin.is_before(self, other: Origin) -> Bool {
   if @argument != other.argument { return @argument < other.argument }
@@ -36,6 +45,8 @@ pub type Summary {
   pub warnings: List<Note> = [],
   pub not_found: List<Note> = [],  // What couldn't be looked up or listed, or has no language.
   pub not_read: List<Note> = [],
+  // The arguments in which something was found, and then gone.
+  pub vanished_from: Set<u32> = Set(),
 }
   // For each language, the rows add up to just what the plain table gives.
   claim @grouping is :by_language
@@ -80,4 +91,5 @@ pub fn Summary.add(edit self, take other: Summary) {
   @warnings.append(take other.warnings)
   @not_found.append(take other.not_found)
   @not_read.append(take other.not_read)
+  @vanished_from.add_all(other.vanished_from)
 }

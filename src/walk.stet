@@ -4,13 +4,13 @@
 // its first. So those with hard links are left for later, and if any other file turns up twice, the
 // search starts again and leaves them all.
 import cores
-import file_details
 import io
 import system { Disk }
 import tasks
 import unix { FileInfo }
 import ./agenda { Agenda }
 import ./breakdown { Grouping }
+import ./changes
 import ./compiled { Compiled }
 import ./counter { Counter }
 import ./inputs { Chooser, FileId, FileSet, Folder, Input }
@@ -28,9 +28,18 @@ pub fn count(
   named: inputs.Named,
 ) -> Summary {
   Walked { summary: found, left } = take search(compiled, chooser, grouping, named)
-  var results = reading.count(compiled, grouping, inputs.without_repeats(left))
+  var results = reading.count(compiled, grouping, inputs.by_file(left))
   results.add(found)
   results.not_found.extend(named.problems)
+
+  // What a search finds may vanish without a word, but not the whole of a folder that was named.
+  for Folder { origin, path, .. } in named.folders {
+    if not results.vanished_from.has(origin.argument) { continue }
+    _ = io.Folder.open_to_read(path) catch e {
+      results.not_found.push(Note { origin, message: e.unquoted() })
+    }
+  }
+
   results
 }
 
@@ -145,13 +154,19 @@ type Walker {
   left: List<Input> = [],
 }
 
-fn Walker.complain(edit self, origin: Origin, e: io.Error) {
-  @summary.not_found.push(Note { origin, message: e.unquoted() })
+fn Walker.give_up(edit self, origin: Origin, e: io.Error, has_vanished: Bool) {
+  if has_vanished and not origin.is_named() {
+    @summary.vanished_from.add(origin.argument)
+  } else {
+    @summary.not_found.push(Note { origin, message: e.unquoted() })
+  }
 }
 
 fn Walker.run(edit self, job: Job) {
   match job {
-    :list(folder) => @list(folder) catch e { @complain(folder.origin, e) }
+    :list(folder) => @list(folder) catch e {
+      @give_up(folder.origin, e, changes.has_vanished(folder.origin, folder.top, [:folder], e))
+    }
     :count(folder, files) => {
       opened = io.Folder.open_to_read(folder.path) catch _ {
         for file in files { @look_up(folder, system.decode_file_name(file.name)) }
@@ -172,6 +187,9 @@ fn Walker.list(edit self, folder: Folder) {
     :failed(reason) => fail io.error(folder.path, reason)
   }
 
+  // A folder that has been removed since it was opened may just look empty.
+  if entries.is_empty() { _ = changes.look_up(folder.origin, folder.path) }
+
   // This comes first, so that nothing below can depend on what's left out.
   entries.retain(entry => not @chooser.excluded.has_name(entry.name))
 
@@ -186,7 +204,7 @@ fn Walker.list(edit self, folder: Folder) {
     if entry.kind is :unknown or not trusts_listing {
       @look_up(folder, name)
     } else if entry.kind is :folder and is_searched(name) {
-      jobs.push(:list(Folder { origin: folder.origin_of(name), path: folder.path_of(name) }))
+      jobs.push(:list(folder.subfolder(name)))
     } else if entry.kind is :file and @chooser.language_of(name) is some(language) {
       if files.size == group_size { jobs.push(:count(folder, replace(edit files, []))) }
       files.push(Candidate { name: take entry.name, language })
@@ -228,16 +246,18 @@ fn Walker.try_to_count(edit self, folder: Folder, opened: io.Folder, file: Candi
 
 // Finds out what an entry is by its path, and leaves it for later if it's a file to count.
 fn Walker.look_up(edit self, folder: Folder, name: Str) {
+  // A failure would lose the rest of the folder.
+  claim succeeds
+
   (origin, path) = (folder.origin_of(name), folder.path_of(name))
-  details = (file_details.metadata(path, follow: false)
-      else fail io.error(path, :missing)) catch e {
-    return @complain(origin, e)
+  details = changes.look_up(origin, path) catch e {
+    return @give_up(origin, e, changes.has_vanished(origin, folder.top, [:file, :folder], e))
   }
 
   if details.kind is :folder and is_searched(name) {
-    Jobs.add([:list(Folder { origin, path })])
+    Jobs.add([:list(folder.subfolder(name))])
   } else if details.kind is :file and @chooser.language_of(name) is some(language) {
     id = FileId { device: details.device, inode: details.inode }
-    @left.push(Input { origin, path, id, size: details.size, language })
+    @left.push(Input { origin, path, id, size: details.size, language, top: folder.top })
   }
 }

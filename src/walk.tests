@@ -16,10 +16,13 @@ fn add_files(folder: Str, count: Size) -> List<Text> {
 
 fn count_folders(paths: [Path], grouping: Grouping, excluded: [Str] = []) -> Summary {
   compiled = Compiled(description.parse("language A\nfiles .a\nblock_comment ( )"))
-  folders = List.filled_by(paths.size, argument => Folder {
-    origin: Origin { argument: u32(argument), name: paths[argument].display() },
-    path: paths[argument],
-  })
+  folders = List.filled_by(
+    paths.size,
+    argument => Folder.named(
+      Origin { argument: u32(argument), name: paths[argument].display() },
+      paths[argument],
+    ),
+  )
 
   chooser = Chooser(compiled.languages, none, Exclusions(excluded.filter_map(Pattern.read)))
   count(compiled, chooser, grouping, inputs.Named { folders })

@@ -949,3 +949,28 @@ test "what a search finds is gone if something of another kind takes its name" w
     }
   })
 }
+
+// A disk may give a new file the number of one that's just been replaced, as ext4 does. The fake
+// never does, so this saves two files of one line, and passes the first one's number on.
+fn save_with_reused_number(first: Str, second: Str) {
+  make("spare", "x\n")
+  _ = io.swap("spare", path_of(first), durable: false)
+  io.rename("spare", path_of(second), durable: false)
+}
+
+test "a file that's saved isn't taken for another that had its number" with scenarios {
+  with_tool(() => {
+    write_file("t/1.ql", "x\n")
+    write_file("t/2.ql", "x\n")
+    answers = answers_during(
+      "-l all --csv {each("t", "t/1.ql t/2.ql")}",
+      () => {},
+      () => meddle(() => save_with_reused_number("t/1.ql", "t/2.ql")),
+    )
+
+    for answer in answers {
+      expect answer
+        == CommandResult { stdout: "language,lines,code,comment,blank\nQuill,2,2,0,0\n" }
+    }
+  })
+}

@@ -871,8 +871,8 @@ test "a file that vanishes during a search gets no message, and the rest are cou
   })
 }
 
-// Each file has its own number of lines. A folder that's changed holds just one file, so that no
-// answer can lie between the one before the change and the one after it.
+// Only the twins have as many lines as each other. A folder that's changed holds just one file, so
+// that no answer can lie between the one before the change and the one after it.
 fn make_busy_tree() {
   meddle(() => {
     for top in ["t", "u", "soft.ql", "spare"] { remove(top) }
@@ -880,6 +880,7 @@ fn make_busy_tree() {
       make(path, "x\n".repeat(code))
     }
 
+    make("t/twin.ql", "x\n")
     io.make_folders("u", durable: false)
     file_details.make_hard_link("t/linked.ql", "u/link.ql")
     file_details.make_symlink("t/a.ql", "soft.ql")
@@ -973,4 +974,49 @@ test "a file that's saved isn't taken for another that had its number" with scen
         == CommandResult { stdout: "language,lines,code,comment,blank\nQuill,2,2,0,0\n" }
     }
   })
+}
+
+// Each gives a file a new text, or a new number, and leaves one at its path at every moment.
+type Save = by_rename(Text) | in_place(Text) | reusing_number | whole_folder | both_links
+
+const saves: List<Save> = [
+  :by_rename("t/a.ql"),
+  :by_rename("t/sub/c.ql"),
+  :by_rename("t/linked.ql"),
+  :by_rename("u/link.ql"),
+  :by_rename("soft.ql"),
+  :in_place("t/sub/c.ql"),
+  :in_place("t/linked.ql"),
+  :reusing_number,
+  :whole_folder,
+  :both_links,
+]
+
+fn Save.make(self) {
+  text = "// new\n"
+  match self {
+    :by_rename(name) => {
+      make("spare", text)
+      io.rename("spare", path_of(name), durable: false)
+    }
+    :in_place(name) => io.open_to_write(path_of(name)).resize(2)
+    :reusing_number => save_with_reused_number("t/a.ql", "t/twin.ql")
+    :whole_folder => {
+      make("spare/c.ql", text)
+      _ = io.swap("spare", "t/sub", durable: false)
+      remove("spare")
+    }
+    :both_links => {
+      Save.by_rename("t/linked.ql").make()
+      file_details.make_hard_link("t/linked.ql", "spare")
+      io.rename("spare", "u/link.ql", durable: false)
+    }
+  }
+}
+
+test "whatever is saved during a run, each file is counted by its old text or its new"
+    with scenarios {
+  save = each(saves)
+  paths = each("t", "t t/b.ql", "t/a.ql t/twin.ql t/sub/c.ql", "t/linked.ql u/link.ql", "t u")
+  expect_before_or_after(paths, () => save.make())
 }

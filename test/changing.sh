@@ -1,0 +1,42 @@
+#!/bin/sh
+set -e
+# While real files are saved, made and removed, the built program, $PROGRAM, has to count each file
+# that stays exactly once, and say nothing. It runs in an empty folder.
+
+printf 'language Quill\n  files .ql\n' > languages
+for folder in $(seq 20); do
+  mkdir -p "tree/$folder"
+  for file in $(seq 50); do echo x > "tree/$folder/$file.ql"; done
+done
+
+# Small, middling and large files are read in different ways. Each of these has one line.
+mkdir sizes
+echo x > sizes/small.ql
+truncate -s 2M sizes/middling.ql
+truncate -s 9M sizes/large.ql
+
+# Repeats a command until the file named `busy` is removed.
+keep_doing() { timeout 100 sh -c "while [ -e busy ]; do $1; done" & }
+: > busy
+trap 'rm busy; wait' EXIT
+keep_doing 'sed -i s/x/x/ tree/[0-9]*/*.ql'
+keep_doing 'for file in sizes/*.ql; do cp $file new; mv new $file; done'
+keep_doing 'mkdir tree/out; touch tree/build.tmp tree/out/a.ql; rm -r tree/build.tmp tree/out'
+
+# Takes the number of lines to expect in every run, and the paths to count.
+expect_lines() {
+  expected="0: Total $1 $1 0 0: "
+  shift
+  for cores in 1 4; do
+    for run in $(seq 30); do
+      code=0
+      STET_CORES=$cores "$PROGRAM" -l languages "$@" > out 2> err || code=$?
+      found="$code: $(tail -n 1 out | tr -s ' '): $(head -n 3 err)"
+      [ "$found" = "$expected" ] || { echo "$1 $2 $3: expected $expected, got $found"; exit 1; }
+    done
+  done
+}
+
+expect_lines 1000 tree
+expect_lines 1000 tree/[0-9]*/*.ql
+expect_lines 1003 tree sizes

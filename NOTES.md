@@ -22,6 +22,8 @@
     there are.
 12. A search gives the same rows, warnings and exit code as if what it passes over weren't there.
 13. Without `--exclude`, every answer is what it was before there was that option, and as quick.
+14. A file that should be counted, and is at its path throughout a run, is counted exactly once,
+    whatever is saved, made or removed meanwhile. One that's replaced has its old text or its new.
 
 ## Other rules
 - Only LF ends a line, and a last line without one still counts. A CR is whitespace, as are a space, a
@@ -66,6 +68,8 @@
   name is then counted under that one.
 - A named path that's gone before it's read is reported like one that was always missing. That includes
   a folder that goes after it's been listed, if any of its files were still to be read.
+- A file that's written in place is counted as it stands when it's read, even if that's half written.
+  One that's cut short during the read is read again, and reported if that happens 20 times running.
 - A file that fails partway through adds nothing to the counts.
 - Languages are listed with the most code first, and then by name. Those with no lines are left out.
 - Under `--by`, paths with the most code over all their languages come first, and ties go by the bytes

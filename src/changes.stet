@@ -5,6 +5,9 @@ import system { FileKind }
 import unix
 import ./summary { Origin }
 
+// How often to try a step that a change can spoil, so that one that never stops can't hang a run.
+pub const max_attempts = 20
+
 // Returns what's at a path now. A link there is only followed if it was named.
 pub fn look_up(origin: Origin, path: Path) -> unix.Metadata {
   file_details.metadata(path, follow: origin.is_named()) else fail io.error(path, :missing)

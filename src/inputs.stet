@@ -158,7 +158,8 @@ fn stat_of_streamed_input() -> system.Stat? {
   io.stat("/dev/stdin") catch _ { none }
 }
 
-// The names of one file, in the order to try them.
+// Names that led to one file when they were looked up, in the order to try them. That may since
+// have changed, and a file that was replaced meanwhile may even have passed its id to another.
 pub type Names = List<Input> where it.size > 0
 
 // Arguments can overlap, as `src src/a.ql` do, and no line may be counted twice. This puts each

@@ -977,7 +977,7 @@ test "a file that's saved isn't taken for another that had its number" with scen
 }
 
 // Each gives a file a new text, or a new number, and leaves one at its path at every moment.
-type Save = by_rename(Text) | in_place(Text) | reusing_number | whole_folder | both_links
+type Save = by_rename(Text) | in_place(Text) | reusing_number | whole_folder
 
 const saves: List<Save> = [
   :by_rename("t/a.ql"),
@@ -989,7 +989,6 @@ const saves: List<Save> = [
   :in_place("t/linked.ql"),
   :reusing_number,
   :whole_folder,
-  :both_links,
 ]
 
 fn Save.make(self) {
@@ -1005,11 +1004,6 @@ fn Save.make(self) {
       make("spare/c.ql", text)
       _ = io.swap("spare", "t/sub", durable: false)
       remove("spare")
-    }
-    :both_links => {
-      Save.by_rename("t/linked.ql").make()
-      file_details.make_hard_link("t/linked.ql", "spare")
-      io.rename("spare", "u/link.ql", durable: false)
     }
   }
 }

@@ -55,51 +55,96 @@ pub fn count(compiled: Compiled, grouping: Grouping, take files: List<Names>) ->
   found
 }
 
-// Counts a file under the first of its names that's still there.
+// Counts a file once. If its names have come to lead to several files, it counts each of those.
 fn record(
   edit found: Summary,
-  names: [Input],
+  names: Names,
   scan: fn(Size, read io.File?) -> Scan fails io.Error | Utf16,
 ) {
-  for input in names {
-    {
-      if input.may_be_partial and is_stdin_from_utf16_file() { fail Utf16 {} }
-      found.add_scan(scan(input.language, open(input)), () => input.origin)
-    } catch e {
-      has_vanished =
-        e is io.Error(failure) and changes.has_vanished(input.origin, input.top, [:file], failure)
-      if has_vanished and not input.origin.is_named() {
-        found.vanished_from.add(input.origin.argument)
-      } else {
-        name: Text = if input.path is none { io.stdin().name } else { input.origin.name }
-        message = match e {
-          io.Error(failure) => failure.unquoted()
-          Utf16(_) => "{name}: it's UTF-16, so convert it to UTF-8"
-        }
-
-        found.not_read.push(Note { origin: input.origin, message })
-      }
-
-      if has_vanished { continue }
-    }
-
-    return
-  }
+  var left = record_first(edit found, names[0], names[1..], scan)
+  while not left.is_empty() { left = record_first(edit found, left[0], left[1..], scan) }
 }
 
-// Returns none for standard input, if that can only be read in order.
-fn open(input: Input) -> io.File? {
-  path = input.path else return io.open_stdin()
-  file = io.open(path)
+// Counts what a name leads to, and returns those of the other names that this hasn't dealt with.
+fn record_first(
+  edit found: Summary,
+  input: Input,
+  others: [Input],
+  scan: fn(Size, read io.File?) -> Scan fails io.Error | Utf16,
+) -> List<Input> {
+  (file, id) = open(input) catch e {
+    has_vanished = changes.has_vanished(input.origin, input.top, [:file], e)
+    if has_vanished and not input.origin.is_named() {
+      found.vanished_from.add(input.origin.argument)
+    } else {
+      found.not_read.push(Note { origin: input.origin, message: e.unquoted() })
+    }
 
-  // A search passes over links, including one that has taken a file's name since.
+    return others.filter(other => has_vanished or not leads_to(other, input.id))
+  }
+
+  // While the file is open, no other can be given its id.
+  left = others.filter(other => not leads_to(other, id) and not (is_gone(other) and is_gone(input)))
+  {
+    if input.may_be_partial and is_stdin_from_utf16_file() { fail Utf16 {} }
+    found.add_scan(scan_until_whole(input, file, scan), () => input.origin)
+  } catch e {
+    name: Text = if input.path is none { io.stdin().name } else { input.origin.name }
+    message = match e {
+      io.Error(failure) => failure.unquoted()
+      Utf16(_) => "{name}: it's UTF-16, so convert it to UTF-8"
+    }
+
+    found.not_read.push(Note { origin: input.origin, message })
+  }
+
+  left
+}
+
+// There's no file for standard input, if that can only be read in order.
+fn open(input: Input) -> (io.File?, FileId?) {
+  path = input.path else return (io.open_stdin(), input.id)
+  file = io.open(path)
+  stat = file.stat()
+  id = FileId.of(stat)
+
+  // A search passes over a link or a folder that has taken a file's name.
   if not input.origin.is_named()
-      and FileId.of(file.stat()) != input.id
+      and (id != input.id or stat.kind is not :file)
       and changes.look_up(input.origin, path).kind is not :file {
     fail io.error(path, :missing)
   }
 
-  file
+  (file, id)
+}
+
+// True if a name that was grouped with this file still leads to it.
+fn leads_to(name: Input, id: FileId?) -> Bool {
+  path = name.path else return name.id == id
+  now = changes.look_up(name.origin, path) catch e {
+    return not changes.has_vanished(name.origin, name.top, [:file], e)
+  }
+
+  FileId { device: now.device, inode: now.inode } == id
+}
+
+fn is_gone(name: Input) -> Bool {
+  name.path is some(path) and not (io.exists(path) catch _ { true })
+}
+
+// Starts again if the file is cut short while it's read, as when it's saved in place.
+fn scan_until_whole(
+  input: Input,
+  file: read io.File?,
+  scan: fn(Size, read io.File?) -> Scan fails io.Error | Utf16,
+) -> Scan {
+  if file is not none and input.size is not none {
+    for _ in 1..changes.max_attempts {
+      return scan(input.language, file) catch io.Error { reason: :busy, .. } { continue }
+    }
+  }
+
+  scan(input.language, file)
 }
 
 // Looks at the start of the file itself, since the caller may have read past the mark.

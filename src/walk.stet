@@ -180,15 +180,27 @@ fn Walker.run(edit self, job: Job) {
 
 fn is_searched(folder_name: Str) -> Bool { not folder_name.starts_with(".") }
 
-fn Walker.list(edit self, folder: Folder) {
-  opened = io.Folder.open_to_read(folder.path)
-  var entries = match take FileInfo.read_folder(opened.handle) {
-    :ok(all) => all
-    :failed(reason) => fail io.error(folder.path, reason)
-  }
+// A folder that's removed or replaced once it's open may look empty, so this checks that it's still
+// at its path afterward.
+fn open_and_list(folder: Folder) -> (io.Folder, List<unix.Entry>) {
+  var attempts = 0
+  loop {
+    opened = io.Folder.open_to_read(folder.path)
+    entries = match take FileInfo.read_folder(opened.handle) {
+      :ok(all) => all
+      :failed(reason) => fail io.error(folder.path, reason)
+    }
 
-  // A folder that has been removed since it was opened may just look empty.
-  if entries.is_empty() { _ = changes.look_up(folder.origin, folder.path) }
+    now = changes.look_up(folder.origin, folder.path)
+    if now.kind is not :folder { fail io.error(folder.path, :not_folder) }
+    is_replaced = FileInfo.stat_of(opened.handle) is :ok(listed) and not listed.is_same_file(now)
+    attempts += 1
+    if not is_replaced or attempts == changes.max_attempts { return (opened, entries) }
+  }
+}
+
+fn Walker.list(edit self, folder: Folder) {
+  var (opened, entries) = open_and_list(folder)
 
   // This comes first, so that nothing below can depend on what's left out.
   entries.retain(entry => not @chooser.excluded.has_name(entry.name))

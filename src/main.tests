@@ -1014,3 +1014,15 @@ test "whatever is saved during a run, each file is counted by its old text or it
   paths = each("t", "t t/b.ql", "t/a.ql t/twin.ql t/sub/c.ql", "t/linked.ql u/link.ql", "t u")
   expect_before_or_after(paths, () => save.make())
 }
+
+test "a file that's saved is counted once, though it's both named and found" with scenarios {
+  with_tool(() => {
+    write_file("t/1.ql", "x\n")
+    answers =
+      answers_during("-l all --csv t t/1.ql", () => {}, () => meddle(() => make("t/1.ql", "x\n")))
+    for answer in answers {
+      expect answer
+        == CommandResult { stdout: "language,lines,code,comment,blank\nQuill,1,1,0,0\n" }
+    }
+  })
+}

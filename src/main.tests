@@ -875,7 +875,7 @@ test "a file that vanishes during a search gets no message, and the rest are cou
 // that no answer can lie between the one before the change and the one after it.
 fn make_busy_tree() {
   meddle(() => {
-    for top in ["t", "u", "soft.ql", "spare"] { remove(top) }
+    for top in ["t", "u", "soft", "soft.ql", "spare"] { remove(top) }
     for code, path in ["t/build.tmp", "t/a.ql", "t/b.ql", "t/sub/c.ql", "t/linked.ql"] {
       make(path, "x\n".repeat(code))
     }
@@ -884,6 +884,7 @@ fn make_busy_tree() {
     io.make_folders("u", durable: false)
     file_details.make_hard_link("t/linked.ql", "u/link.ql")
     file_details.make_symlink("t/a.ql", "soft.ql")
+    file_details.make_symlink("t/sub", "soft")
   })
 }
 
@@ -911,6 +912,11 @@ const busy_arguments: List<Text> = [
   "t/a.ql t/b.ql t/a.ql",
   "soft.ql t",
   "t/linked.ql u/link.ql",
+  "t t/b.ql",
+  "t/a.ql t/twin.ql t/sub/c.ql",
+  "t/sub/../a.ql soft.ql",
+  "soft t",
+  "u soft/c.ql t/linked.ql t/sub",
 ]
 
 // Wherever in a run the change comes, the whole answer has to be that of a run before it or after.
@@ -1011,8 +1017,7 @@ fn Save.make(self) {
 test "whatever is saved during a run, each file is counted by its old text or its new"
     with scenarios {
   save = each(saves)
-  paths = each("t", "t t/b.ql", "t/a.ql t/twin.ql t/sub/c.ql", "t/linked.ql u/link.ql", "t u")
-  expect_before_or_after(paths, () => save.make())
+  expect_before_or_after(each(busy_arguments), () => save.make())
 }
 
 test "a file that's saved is counted once, though it's both named and found" with scenarios {

@@ -40,3 +40,22 @@ expect_lines() {
 expect_lines 1000 tree
 expect_lines 1000 tree/[0-9]*/*.ql
 expect_lines 1003 tree sizes
+expect_lines 1000 tree tree/1
+expect_lines 1000 tree ./tree tree/[0-9]*/*.ql
+ln -s sizes linked
+ln -s sizes/small.ql small.ql
+expect_lines 3 sizes/* small.ql linked sizes
+
+# The file on standard input is saved once the program is seen to be reading a slow folder. That's
+# named last, so it's searched first.
+mkdir given slow
+truncate -s 1M $(seq -f slow/%g.ql 1000)
+for paths in '- given' 'given -' '- given/a.ql' '/dev/stdin given' 'given /dev/stdin'; do
+  echo x > given/a.ql
+  : > out
+  STET_CORES=1 "$PROGRAM" -l languages --as Quill --csv $paths slow < given/a.ql > out 2>&1 &
+  until [ -s out ] || [ ! -e /proc/$! ] || ls -l /proc/$!/fd 2>&1 | grep -q /slow/; do :; done
+  sed -i s/x/x/ given/a.ql
+  wait $!
+  printf 'language,lines,code,comment,blank\nQuill,1001,1001,0,0\n' | diff - out
+done

@@ -56,6 +56,9 @@
 - A named file whose language is unknown is an error. The other files are still counted.
 - A file that's reached more than once, even by a hard link, is counted once, under its first name.
   That includes the file or pipe on standard input.
+- Two names are one file if they lead to the same place, or are hard links when the first is read. So a
+  save that parts two links, before they're read, makes two files. A file on standard input that's
+  replaced before the command looks it up is no longer the one at its old path.
 - If the file on standard input has been partly read, or is open for writing too, `-` stands for the
   rest of it. But if it has another name as well, it's counted whole under that one.
 - All the pipes that are named are read at once, however few cores there are, so one program can write

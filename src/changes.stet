@@ -1,25 +1,57 @@
 // Tells what has become of a path since it was found, as other programs may be changing the files.
 import file_details
 import io
-import system { FileKind }
+import system { Disk, FileKind }
 import unix
 import ./summary { Origin }
+import ./syntax
 
 // How often to try a step that a change can spoil, so that one that never stops can't hang a run.
 pub const max_attempts = 20
+
+// What an argument names, and the place that it led to as the run began. A pipe has none.
+pub data Top { path: Path, place: Text? = none }
 
 // Returns what's at a path now. A link there is only followed if it was named.
 pub fn look_up(origin: Origin, path: Path) -> unix.Metadata {
   file_details.metadata(path, follow: origin.is_named()) else fail io.error(path, :missing)
 }
 
+// Returns where a path leads, which saving a file there doesn't change. That's its absolute path
+// with no links, and no slash at the end. There's none for a file that's open but has been removed.
+pub fn place_of(path: Path) -> Text? {
+  // The system opens the file and then asks for its name, so a save in between spoils one answer.
+  for _ in 0..max_attempts {
+    if Disk.real_path(path) is :ok(place) and Disk.real_path(path) == :ok(place) {
+      return place.trim_suffix("/")
+    }
+  }
+
+  none
+}
+
+// Has the place of each folder as it's spelled, since thousands of arguments may be in one.
+pub data Places { of_folders: Map<Text, Text> = Map() }
+
+pub fn Places.find(edit self, path: Path) -> Text? {
+  spelled = path.display()
+  name = syntax.last_name(spelled.trim_suffix("/"))
+  is_link = (file_details.metadata(path, follow: false)?.kind == :link) catch _ { true }
+  if is_link or name is "" | "." | ".." { return place_of(path) }
+
+  folder = spelled.trim_suffix("/").trim_suffix(name)
+  if @of_folders.get(folder) is some(above) { return "{above}{name}" }
+  place = try place_of(path)
+  if syntax.last_name(place) == name { @of_folders[folder] = place.trim_suffix(name) }
+  place
+}
+
 // True if a failure only means that there's no longer anything of these kinds where a search of
-// `top` found it. A link may have taken its name, or that of a folder on the way. What was named
-// has no `top`.
-pub fn has_vanished(origin: Origin, top: read Path?, kinds: [FileKind], failure: io.Error) -> Bool {
+// `top` found it. A link may have taken its name, or that of a folder on the way.
+pub fn has_vanished(origin: Origin, top: Top, kinds: [FileKind], failure: io.Error) -> Bool {
   if failure.reason is :missing | :not_folder { return true }
-  searched = top else return false
-  now = io.Folder.open_to_read(searched).stat(origin.below_argument()) catch e {
+  if origin.is_named() { return false }
+  now = io.Folder.open_to_read(top.path).stat(origin.below_argument()) catch e {
     return e.reason is :missing | :not_folder | :link
   }
 

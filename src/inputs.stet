@@ -2,6 +2,7 @@
 import cli
 import io
 import system { Stdin }
+import ./changes { Places, Top }
 import ./exclusions { Exclusions }
 import ./summary { Note, Origin }
 import ./syntax { Language, Patterns }
@@ -40,20 +41,26 @@ pub fn FileSet.add(edit self, id: FileId) -> Bool {
 // device has no size.
 pub data Input {
   origin: Origin,
+  top: Frozen<Top>,
   path: Path?,
   id: FileId?,
   size: Size?,
   language: Size,
   may_be_partial: Bool = false,  // It's a file on standard input, whose start may have been read.
-  top: Frozen<Path>? = none,     // The named folder in which a search found it.
 }
 
-pub data Folder { origin: Origin, path: Path, top: Frozen<Path> }
+// A file's names all have one place, apart from its hard links.
+pub fn Input.place(self) -> Text? {
+  place = try @top.place
+  if @origin.is_named() { place } else { "{place}/{@origin.below_argument()}" }
+}
 
-pub fn Folder.named(origin: Origin, path: Path) -> Folder {
+pub data Folder { origin: Origin, path: Path, top: Frozen<Top> }
+
+pub fn Folder.named(origin: Origin, path: Path, place: Text?) -> Folder {
   claim result.origin == origin
 
-  Folder { origin, path, top: Frozen.of(path) }
+  Folder { origin, path, top: Frozen.of(Top { path, place }) }
 }
 
 pub fn Folder.origin_of(self, entry: Str) -> Origin {
@@ -91,7 +98,7 @@ pub fn named_by(arguments: [cli.FileOrDash], chooser: Chooser) -> Named {
     result.count_from(index) == if is_left_out(arguments[index], chooser.excluded) { 0 } else { 1 }
   }
 
-  var named = Named {}
+  var named = Named {}, places = Places {}
   for index, argument in arguments {
     invariant every other: Int {
       named.count_from(other)
@@ -104,7 +111,7 @@ pub fn named_by(arguments: [cli.FileOrDash], chooser: Chooser) -> Named {
 
     if is_left_out(argument, chooser.excluded) { continue }
     origin = Origin { argument: u32(index), name: argument.text() }
-    named.add(origin, argument.path(), chooser) catch e {
+    named.add(origin, argument.path(), chooser, edit places) catch e {
       named.problems.push(Note { origin, message: e.unquoted() })
     }
   }
@@ -123,7 +130,9 @@ fn is_left_out(argument: cli.FileOrDash, excluded: Exclusions) -> Bool {
   argument.path() is not none and excluded.has_path(system.raw_name_bytes(argument.text()))
 }
 
-fn Named.add(edit self, origin: Origin, given: Path?, chooser: Chooser) {
+const standard_input: Path = "/dev/stdin"
+
+fn Named.add(edit self, origin: Origin, given: Path?, chooser: Chooser, edit places: Places) {
   claim every argument: Int {
     @count_from(argument)
       == (old self).count_from(argument)
@@ -133,7 +142,10 @@ fn Named.add(edit self, origin: Origin, given: Path?, chooser: Chooser) {
   var id: FileId? = none, size: Size? = none, may_be_partial = false
   if given is some(path) {
     stat = io.stat(path) else fail io.error(path, :missing)
-    if stat.kind is :folder { return @folders.push(Folder.named(origin, path)) }
+    if stat.kind is :folder {
+      return @folders.push(Folder.named(origin, path, places.find(path)))
+    }
+
     id = FileId.of(stat)
     if stat.kind is :file { size = stat.size }
   } else if Stdin.stat_file() is :ok(stat) {
@@ -145,7 +157,10 @@ fn Named.add(edit self, origin: Origin, given: Path?, chooser: Chooser) {
   }
 
   if chooser.language_of(syntax.last_name(origin.name)) is some(language) {
-    @files.push(Input { origin, path: given, id, size, language, may_be_partial })
+    path = given else standard_input
+    place = if size is not none or may_be_partial { places.find(path) } else { none }
+    top = Frozen.of(Top { path, place })
+    @files.push(Input { origin, top, path: given, id, size, language, may_be_partial })
   } else {
     @problems.push(Note { origin, message: "{origin.name}: its language is unknown, so use --as" })
   }
@@ -155,7 +170,7 @@ fn Named.add(edit self, origin: Origin, given: Path?, chooser: Chooser) {
 // device, or a file that's been partly read or is open for writing too.
 fn stat_of_streamed_input() -> system.Stat? {
   // It can still be read on a system that doesn't let it be looked up.
-  io.stat("/dev/stdin") catch _ { none }
+  io.stat(standard_input) catch _ { none }
 }
 
 // Names that led to one file when they were looked up, in the order to try them. That may since
@@ -165,15 +180,19 @@ pub type Names = List<Input> where it.size > 0
 // Arguments can overlap, as `src src/a.ql` do, and no line may be counted twice. This puts each
 // file's names together, beginning with the first that's sure to give all of it, if any is.
 pub fn by_file(take inputs: List<Input>) -> List<Names> {
-  // No file is in two groups, no name is dropped, and none is made up.
+  // No place is in two groups, even if a file was saved there between two look-ups. Nor is any id,
+  // if none was.
   claim every j in 0..result.size {
     every i in 0..j {
       every one in result[i] {
-        every other in result[j] { one.id != other.id }
+        every other in result[j] {
+          not one.shares_place_with(other) and (one.id != other.id or shows_a_save(old inputs))
+        }
       }
     }
   }
 
+  // No name is dropped, and none is made up.
   claim every input in old inputs {
     any names in result { names.has(input) }
   }
@@ -187,11 +206,27 @@ pub fn by_file(take inputs: List<Input>) -> List<Names> {
 
   inputs.sort_with((a, b) => a.origin.is_before(b.origin))
   inputs.sort_by(input => input.may_be_partial)
-  var files = List<Names>(), numbers = Map<FileId?, Size>()
+  var files = List<Names>(), numbers = Map<FileId?, Size>(), first_ids = Map<Text, FileId?>()
   for input in take inputs {
-    number = numbers.get_or_insert(input.id, files.size)
+    id = if input.place() is some(place) {
+      first_ids.get_or_insert(place, input.id)
+    } else {
+      input.id
+    }
+
+    number = numbers.get_or_insert(id, files.size)
     if number == files.size { files.push([input]) } else { files[number].push(input) }
   }
 
   files
+}
+
+spec fn Input.shares_place_with(self, other: Input) -> Bool {
+  @place() is not none and @place() == other.place()
+}
+
+spec fn shows_a_save(inputs: [Input]) -> Bool {
+  any one in inputs {
+    any other in inputs { one.shares_place_with(other) and one.id != other.id }
+  }
 }

@@ -12,6 +12,7 @@ test "standard input is kept once, like any file" {
   named = [("-", none), ("a", some(7)), ("-", none), ("b", some(7))]
   all = List.filled_by(named.size, argument => Input {
     origin: Origin { argument: u32(argument), name: named[argument].0 },
+    top: Frozen.of(Top { path: standard_input }),
     path: none,
     id: named[argument].1.map(inode => FileId { device: 1, inode }),
     size: none,
@@ -27,6 +28,7 @@ test "a file keeps its first name, unless only a later one is sure to give all o
 ) {
   all = List.filled_by(named.size, argument => Input {
     origin: Origin { argument: u32(argument), name: "" },
+    top: Frozen.of(Top { path: standard_input }),
     path: none,
     id: FileId { device: 1, inode: named[argument].0 % 4 },
     size: none,

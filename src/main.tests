@@ -925,16 +925,19 @@ fn expect_before_or_after(paths: Str, change: concurrent fn() fails io.Error) {
   with_tool(() => {
     make_busy_tree()
     before = run_command(command)
-    by_parent = run_command(command.replace(" t/sub", "")).stdout
     meddle(change)
     after = run_command(command)
     for answer in answers_during(command, make_busy_tree, () => meddle(change)) {
-      // The search of its parent may read a named folder that's gone by its own turn.
-      is_gone_late =
-        paths.contains("t/sub") and answer == (CommandResult { ..after, stdout: by_parent })
-      if answer != before and not is_gone_late { expect answer == after }
+      if answer != before {
+        expect with_sorted_messages(answer) == with_sorted_messages(after)
+      }
     }
   })
+}
+
+// A path that was missing from the start is reported before one that went later.
+fn with_sorted_messages(answer: CommandResult) -> CommandResult {
+  CommandResult { ..answer, stderr: answer.stderr.lines().sorted().join("\n") }
 }
 
 test "whatever is removed during a run, the answer is the one from before or after" with scenarios {

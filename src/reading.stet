@@ -84,7 +84,7 @@ fn record_first(
   }
 
   // While the file is open, no other can be given its id.
-  left = others.filter(other => not leads_to(other, id) and not (is_gone(other) and is_gone(input)))
+  left = others.filter(other => not leads_to(other, id) and not share_a_place(input, other))
   {
     if input.may_be_partial and is_stdin_from_utf16_file() { fail Utf16 {} }
     found.add_scan(scan_until_whole(input, file, scan), () => input.origin)
@@ -128,8 +128,15 @@ fn leads_to(name: Input, id: FileId?) -> Bool {
   FileId { device: now.device, inode: now.inode } == id
 }
 
-fn is_gone(name: Input) -> Bool {
-  name.path is some(path) and not (io.exists(path) catch _ { true })
+// True if two names lead to one place, where the file may have been saved or removed since.
+fn share_a_place(one: Input, other: Input) -> Bool {
+  place_now(one) is some(place) and place_now(other) == place
+}
+
+// A link may have been changed since the run began. But a file that's gone is where it was.
+fn place_now(name: Input) -> Text? {
+  path = name.path else return name.place()
+  changes.place_of(path) else name.place()
 }
 
 // Starts again if the file is cut short while it's read, as when it's saved in place.

@@ -1,8 +1,8 @@
 // Searches folders on all cores, and counts most files as soon as they're found.
 //
 // The cores come to files in no fixed order, yet a file with several names has to be counted under
-// its first. So those with hard links are left for later, and if any other file turns up twice, the
-// search starts again and leaves them all.
+// its first. So those with hard links are left for later, and all of them are if arguments overlap.
+// If an id turns up twice even so, the search starts again and leaves them all.
 import cores
 import io
 import system { Disk }
@@ -47,9 +47,28 @@ fn search(compiled: Compiled, chooser: Chooser, grouping: Grouping, named: input
   start = Walked { summary: Summary(compiled.languages.size, grouping), left: named.files }
   if named.folders.is_empty() { return start }
 
-  search_once(compiled, chooser, named.folders, start, may_count: true)
+  search_once(compiled, chooser, named.folders, start, may_count: not overlaps(named, chooser))
     else search_once(compiled, chooser, named.folders, start, may_count: false)
     else panic("a search that counts nothing can't count anything twice")
+}
+
+// True if a search would come to a place that another argument names. Ids can't show that, as the
+// file there may be saved in between.
+fn overlaps(named: inputs.Named, chooser: Chooser) -> Bool {
+  folders = named.folders.filter_map(folder => folder.top.place)
+  tops = Set.of(folders)
+  tops.size < folders.size
+    or folders.any(place => is_found_from(tops, place, :folder, chooser))
+    or named.files.any(
+      file => file.top.place is some(place) and is_found_from(tops, place, :file, chooser)
+    )
+}
+
+fn is_found_from(tops: Set<Text>, place: Str, kind: system.FileKind, chooser: Chooser) -> Bool {
+  (above, some(name)) = place.cut_last('/') else return false
+  (kind is :file or is_searched(name))
+    and not chooser.excluded.has_name(system.raw_name_bytes(name))
+    and (tops.has(above) or is_found_from(tops, above, :folder, chooser))
 }
 
 // A file in a folder, which is named by the system's bytes.
@@ -270,6 +289,6 @@ fn Walker.look_up(edit self, folder: Folder, name: Str) {
     Jobs.add([:list(folder.subfolder(name))])
   } else if details.kind is :file and @chooser.language_of(name) is some(language) {
     id = FileId { device: details.device, inode: details.inode }
-    @left.push(Input { origin, path, id, size: details.size, language, top: folder.top })
+    @left.push(Input { origin, top: folder.top, path, id, size: details.size, language })
   }
 }

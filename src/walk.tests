@@ -21,6 +21,7 @@ fn count_folders(paths: [Path], grouping: Grouping, excluded: [Str] = []) -> Sum
     argument => Folder.named(
       Origin { argument: u32(argument), name: paths[argument].display() },
       paths[argument],
+      changes.place_of(paths[argument]),
     ),
   )
 

@@ -1,9 +1,9 @@
 # Notes
 
 ## Open questions
-- **Should `--exclude` leave out a named pipe too?** It does, like any path, so the pipe isn't opened
-  and rule 9 is about the pipes that remain. But its writer is left waiting. If that program has yet to
-  write to a pipe that's counted, the command waits too, as it would if the first weren't named.
+- **Is a description that's given as a pipe one of the "pipes that are named"?** It's taken not to be,
+  so `-l <(make-languages) <(make-code)` still works. It's read to its end before anything else, so a
+  program that writes both has to write the description first.
 
 ## Rules that must always hold
 1. Every line is counted exactly once, under one language, as code, comment or blank.
@@ -15,7 +15,8 @@
 7. Each file is counted once, however many times it's reached.
 8. A file that's marked as UTF-16 never adds to the counts, and is never left out silently, however
    it's given, unless `--exclude` leaves it out.
-9. However many pipes are named, they're all counted or the command is refused at once.
+9. However many pipes are named, `-` included, one that isn't counted never leaves the command waiting.
+   If there's a pipe to count, they're all read or the command is refused at once.
 10. Every counted line is in exactly one row. For each language, the rows add up to just what the
     plain table gives.
 11. The same command on the same files gives the same rows in the same order, however many cores
@@ -64,6 +65,9 @@
 - All the pipes that are named are read at once, however few cores there are, so one program can write
   to them in any order. They have to fit within the system's limit on open files, beside any files that
   the caller left open and a margin of about a dozen. Near the limit, fewer cores are used.
+- A pipe that this user may not read won't be counted, so it's refused beside one that will. Each
+  argument that names an uncounted pipe gets a message, and nothing else is reported. For this rule,
+  standard input is a pipe if it's a socket or can't be looked up, and a device isn't one.
 - A named device counts as a pipe toward that limit, and a pipe that's named twice counts once. There
   can be any number of ordinary files.
 - What a search finds, and is gone before it's read, was never there. So is what has given its name, or
@@ -100,8 +104,8 @@
 - A search passes over each file and subfolder whose name matches. A named path is left out if its last
   part matches, ignoring any number of `/` at its end. `-` and the description never are, but the
   description is like any other file if it's also named as a path or found in a search.
-- What's left out isn't looked up or opened, and gets no row, warning or message. A pipe that's left
-  out takes no room under the limit on open files.
+- What's left out isn't opened, and is only looked up if it's named beside a pipe to count. With no
+  pipe to count, one that's left out takes no room under the limit on open files.
 - Patterns match names as they're spelled, and not what those lead to. So `--exclude vendor` still counts
   `vendor/.`, a named link to `vendor`, and a file in it that has a hard link elsewhere. A name that's
   left out is never a file's first name.

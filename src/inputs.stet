@@ -168,7 +168,7 @@ fn Named.add(edit self, origin: Origin, given: Path?, chooser: Chooser, edit pla
 
 // Standard input can have other names even if it has to be read in order. It's then a pipe, a
 // device, or a file that's been partly read or is open for writing too.
-fn stat_of_streamed_input() -> system.Stat? {
+pub fn stat_of_streamed_input() -> system.Stat? {
   // It can still be read on a system that doesn't let it be looked up.
   io.stat(standard_input) catch _ { none }
 }

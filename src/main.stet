@@ -12,6 +12,7 @@ import ./open_files
 import ./report
 import ./summary
 import ./syntax
+import ./unread_pipes
 import ./walk
 
 // Counts the lines of code, comment and blank space in each language.
@@ -79,6 +80,14 @@ fn complain(outcome: Outcome, message: Str) -> Outcome {
 fn count(compiled: Compiled, chosen: Size?, options: Options) -> Outcome {
   chooser = inputs.Chooser(compiled.languages, chosen, Exclusions(options.exclude))
   named = inputs.named_by(options.paths, chooser)
+  unread = unread_pipes.among(options.paths, named.files)
+  for name in unread {
+    print_message(
+      "codecount: {name}: this pipe won't be counted, so its writer could hold up the others"
+    )
+  }
+
+  if not unread.is_empty() { return :could_not_start }
   open_files.make_room_for_pipes(named.files) catch e {
     return complain(
       :could_not_start,

@@ -38,12 +38,12 @@ expect_lines 1 --exclude vendor vendor/.
 # Standard input is counted even if it comes from a file that's left out.
 expect_lines 1 --as Quill --exclude a.ql vendor/a.ql vendor - < vendor/a.ql
 
-# Pipes that are left out aren't waited for, and take no room under the limit on open files.
+# With no pipe to count, those that are left out aren't waited for, and take no room under the limit
+# on open files.
 mkdir pipes
-(cd pipes; mkfifo live.ql $(seq -f %g.old.ql 100))
-timeout 20 sh -c 'echo a > pipes/live.ql' &
+(cd pipes; mkfifo $(seq -f %g.old.ql 100))
+echo a > pipes/live.ql
 (ulimit -n 64; expect_lines 1 --exclude .old.ql pipes/*)
-wait
 
 # 50,000 files, of which 10,000 have a pattern each, and 10,000 are in a folder that's left out.
 for folder in 0 1 2 3 vendor; do mkdir -p "tree/$folder"; done

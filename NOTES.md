@@ -19,8 +19,8 @@
    If there's a pipe to count, they're all read or the command is refused at once.
 10. Every counted line is in exactly one row. For each language, the rows add up to just what the
     plain table gives.
-11. The same command on the same files gives the same rows in the same order, however many cores
-    there are.
+11. The same command on the same files gives the same rows in the same order, and the same exit code,
+    however many cores there are, under any limit on open files.
 12. A search gives the same rows, warnings and exit code as if what it passes over weren't there.
 13. Without `--exclude`, every answer is what it was before there was that option, and as quick.
 14. A file that should be counted, and is at its path throughout a run, is counted exactly once,
@@ -64,7 +64,8 @@
   rest of it. But if it has another name as well, it's counted whole under that one.
 - All the pipes that are named are read at once, however few cores there are, so one program can write
   to them in any order. They have to fit within the system's limit on open files, beside any files that
-  the caller left open and a margin of about a dozen. Near the limit, fewer cores are used.
+  the caller left open and a margin of about a dozen.
+- Near the limit on open files, fewer cores are used, whether or not there are pipes.
 - A pipe that this user may not read won't be counted, so it's refused beside one that will. Each
   argument that names an uncounted pipe gets a message, and nothing else is reported. For this rule,
   standard input is a pipe if it's a socket or can't be looked up, and a device isn't one.

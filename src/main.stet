@@ -88,7 +88,7 @@ fn count(compiled: Compiled, chosen: Size?, options: Options) -> Outcome {
   }
 
   if not unread.is_empty() { return :could_not_start }
-  open_files.make_room_for_pipes(named.files) catch e {
+  open_files.make_room(named.files) catch e {
     return complain(
       :could_not_start,
       "can't have {e.count.with_noun("pipe", "pipes")} open at once, so raise the limit on open files"

@@ -37,7 +37,8 @@ for paths in tree 'linked tree/1' 'linked/1*/*' hard sizes -; do
       answer 1 > expected
       if ((limit >= 16)); then grep -q 'exit 0' expected; fi
       for cores in 2 4 128; do
-        answer $cores | cmp -s expected - || {
+        answer $cores > found
+        cmp -s expected found || {
           echo "$paths differs on $cores cores, with a limit of $limit beside $inherited inherited"
           exit 1
         }

@@ -202,12 +202,52 @@ pub fn by_file(take inputs: List<Input>) -> List<Names> {
   }
 
   // A part of a file never comes before the whole.
-  claim every names in result { names.map(input => input.may_be_partial).is_sorted() }
+  claim every names in result { has_parts_last(names) }
 
   inputs.sort_with((a, b) => a.origin.is_before(b.origin))
+  prove every name in inputs { (old inputs).has(name) }
   inputs.sort_by(input => input.may_be_partial)
+  prove every name in inputs { (old inputs).has(name) }
   var files = List<Names>(), numbers = Map<FileId?, Size>(), first_ids = Map<Text, FileId?>()
-  for input in take inputs {
+  spec sorted = inputs
+  prove has_parts_last(sorted)
+  for at, input in take inputs {
+    invariant every id: FileId? {
+      if numbers.get(id) is some(number) { number < files.size }
+    }
+
+    // Each name is in the group of the first id that was seen at its place, or else of its own.
+    invariant every number in 0..files.size {
+      every name in files[number] {
+        if name.place() is some(place) {
+          first_ids.get(place) is some(id) and numbers.get(id) == number
+        } else {
+          numbers.get(name.id) == number
+        }
+      }
+    }
+
+    invariant every place: Text {
+      if first_ids.get(place) is some(id) {
+        any name in old inputs { name.place() == place and name.id == id }
+      }
+    }
+
+    invariant every i in 0..at {
+      any names in files { names.has(sorted[i]) }
+    }
+
+    invariant every names in files {
+      every name in names { (old inputs).has(name) }
+    }
+
+    invariant every names in files { has_parts_last(names) }
+    invariant every names in files {
+      every name in names {
+        every i in at..sorted.size { sorted[i].may_be_partial or not name.may_be_partial }
+      }
+    }
+
     id = if input.place() is some(place) {
       first_ids.get_or_insert(place, input.id)
     } else {
@@ -223,6 +263,12 @@ pub fn by_file(take inputs: List<Input>) -> List<Names> {
 
 spec fn Input.shares_place_with(self, other: Input) -> Bool {
   @place() is not none and @place() == other.place()
+}
+
+spec fn has_parts_last(names: [Input]) -> Bool {
+  every j in 0..names.size {
+    every i in 0..j { names[j].may_be_partial or not names[i].may_be_partial }
+  }
 }
 
 spec fn shows_a_save(inputs: [Input]) -> Bool {

@@ -78,6 +78,7 @@
   a folder that goes after it's been listed, if any of its files were still to be read.
 - A file that's written in place is counted as it stands when it's read, even if that's half written.
   One that's cut short during the read is read again, and reported if that happens 20 times running.
+- A folder that's replaced while it's listed is listed again, and reported after 1,000 times running.
 - A file that fails partway through adds nothing to the counts.
 - Languages are listed with the most code first, and then by name. Those with no lines are left out.
 - Under `--by`, paths with the most code over all their languages come first, and ties go by the bytes

@@ -1,13 +1,14 @@
 // Tells what has become of a path since it was found, as other programs may be changing the files.
 import file_details
 import io
-import system { Disk, FileKind }
-import unix
+import system { FileKind }
+import unix { FileInfo }
 import ./summary { Origin }
 import ./syntax
 
-// How often to try a step that a change can spoil, so that one that never stops can't hang a run.
-pub const max_attempts = 20
+// A step is tried again if what it looked at was replaced meanwhile, but a program that never stops
+// doing that mustn't hang the run.
+pub const max_attempts = 1000
 
 // What an argument names, and the place that it led to as the run began. A pipe has none.
 pub data Top { path: Path, place: Text? = none }
@@ -20,10 +21,16 @@ pub fn look_up(origin: Origin, path: Path) -> unix.Metadata {
 // Returns where a path leads, which saving a file there doesn't change. That's its absolute path
 // with no links, and no slash at the end. There's none for a file that's open but has been removed.
 pub fn place_of(path: Path) -> Text? {
-  // The system opens the file and then asks for its name, so a save in between spoils one answer.
   for _ in 0..max_attempts {
-    if Disk.real_path(path) is :ok(place) and Disk.real_path(path) == :ok(place) {
-      return place.trim_suffix("/")
+    // The system can only say where an open file is now, so it has to be still at the path after.
+    file = io.open(path) catch _ { return none }
+    answer = FileInfo.real_path_of(file.handle)
+    is_still_there = (io.stat(path) is some(now) and now.is_same_file(file.stat())) catch _ {
+      return none
+    }
+
+    if is_still_there {
+      return if answer is :ok(place) { place.trim_suffix("/") } else { none }
     }
   }
 

@@ -986,7 +986,7 @@ test "a file that's saved isn't taken for another that had its number" with scen
 }
 
 // Each gives a file a new text, or a new number, and leaves one at its path at every moment.
-type Save = by_rename(Text) | in_place(Text) | reusing_number | whole_folder
+type Save = by_rename(Text) | by_swap(Text) | in_place(Text) | reusing_number | whole_folder
 
 const saves: List<Save> = [
   :by_rename("t/a.ql"),
@@ -994,6 +994,7 @@ const saves: List<Save> = [
   :by_rename("t/linked.ql"),
   :by_rename("u/link.ql"),
   :by_rename("soft.ql"),
+  :by_swap("t/a.ql"),
   :in_place("t/sub/c.ql"),
   :in_place("t/linked.ql"),
   :reusing_number,
@@ -1006,6 +1007,10 @@ fn Save.make(self) {
     :by_rename(name) => {
       make("spare", text)
       io.rename("spare", path_of(name), durable: false)
+    }
+    :by_swap(name) => {
+      make("spare", text)
+      _ = io.swap("spare", path_of(name), durable: false)
     }
     :in_place(name) => io.open_to_write(path_of(name)).resize(2)
     :reusing_number => save_with_reused_number("t/a.ql", "t/twin.ql")

@@ -135,9 +135,12 @@ fn share_a_place(one: Input, other: Input) -> Bool {
 
 // A link may have been changed since the run began. But a file that's gone is where it was.
 fn place_now(name: Input) -> Text? {
-  path = name.path else return name.place()
-  changes.place_of(path) else name.place()
+  first_place = try name.place()
+  path = name.path else return first_place
+  changes.place_of(path) else first_place
 }
+
+const max_reads = 20
 
 // Starts again if the file is cut short while it's read, as when it's saved in place.
 fn scan_until_whole(
@@ -146,7 +149,7 @@ fn scan_until_whole(
   scan: fn(Size, read io.File?) -> Scan fails io.Error | Utf16,
 ) -> Scan {
   if file is not none and input.size is not none {
-    for _ in 1..changes.max_attempts {
+    for _ in 1..max_reads {
       return scan(input.language, file) catch io.Error { reason: :busy, .. } { continue }
     }
   }

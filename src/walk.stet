@@ -202,8 +202,7 @@ fn is_searched(folder_name: Str) -> Bool { not folder_name.starts_with(".") }
 // A folder that's removed or replaced once it's open may look empty, so this checks that it's still
 // at its path afterward.
 fn open_and_list(folder: Folder) -> (io.Folder, List<unix.Entry>) {
-  var attempts = 0
-  loop {
+  for _ in 0..changes.max_attempts {
     opened = io.Folder.open_to_read(folder.path)
     entries = match take FileInfo.read_folder(opened.handle) {
       :ok(all) => all
@@ -213,9 +212,10 @@ fn open_and_list(folder: Folder) -> (io.Folder, List<unix.Entry>) {
     now = changes.look_up(folder.origin, folder.path)
     if now.kind is not :folder { fail io.error(folder.path, :not_folder) }
     is_replaced = FileInfo.stat_of(opened.handle) is :ok(listed) and not listed.is_same_file(now)
-    attempts += 1
-    if not is_replaced or attempts == changes.max_attempts { return (opened, entries) }
+    if not is_replaced { return (opened, entries) }
   }
+
+  fail io.error(folder.path, :changed)
 }
 
 fn Walker.list(edit self, folder: Folder) {

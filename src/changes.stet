@@ -40,13 +40,22 @@ pub fn place_of(path: Path) -> Text? {
 // Has the place of each folder as it's spelled, since thousands of arguments may be in one.
 pub data Places { of_folders: Map<Text, Text> = Map() }
 
-pub fn Places.find(edit self, path: Path) -> Text? {
+// Returns what a named path leads to, and its place if it's a file or a folder.
+pub fn Places.look_up(edit self, path: Path) -> (unix.Metadata, Text?) {
   spelled = path.display()
-  name = syntax.last_name(spelled.trim_suffix("/"))
-  is_link = (file_details.metadata(path, follow: false)?.kind == :link) catch _ { true }
-  if is_link or name is "" | "." | ".." { return place_of(path) }
+  trimmed = spelled.trim_suffix("/")
+  name = syntax.last_name(trimmed)
+  if name is not "" | "." | ".."
+      and file_details.metadata(path, follow: false) is some(entry)
+      and (entry.kind is :folder or (entry.kind is :file and trimmed == spelled)) {
+    return (entry, @place_in(trimmed.trim_suffix(name), name, path))
+  }
 
-  folder = spelled.trim_suffix("/").trim_suffix(name)
+  target = file_details.metadata(path, follow: true) else fail io.error(path, :missing)
+  (target, if target.kind is :file | :folder { place_of(path) } else { none })
+}
+
+fn Places.place_in(edit self, folder: Str, name: Str, path: Path) -> Text? {
   if @of_folders.get(folder) is some(above) { return "{above}{name}" }
   place = try place_of(path)
   if syntax.last_name(place) == name { @of_folders[folder] = place.trim_suffix(name) }

@@ -139,27 +139,25 @@ fn Named.add(edit self, origin: Origin, given: Path?, chooser: Chooser, edit pla
         + if succeeds and argument == origin.argument { 1 } else { 0 }
   }
 
-  var id: FileId? = none, size: Size? = none, may_be_partial = false
+  var id: FileId? = none, size: Size? = none, place: Text? = none, may_be_partial = false
   if given is some(path) {
-    stat = io.stat(path) else fail io.error(path, :missing)
-    if stat.kind is :folder {
-      return @folders.push(Folder.named(origin, path, places.find(path)))
-    }
-
-    id = FileId.of(stat)
-    if stat.kind is :file { size = stat.size }
+    (details, found_place) = places.look_up(path)
+    place = found_place
+    if details.kind is :folder { return @folders.push(Folder.named(origin, path, place)) }
+    id = FileId { device: details.device, inode: details.inode }
+    if details.kind is :file { size = details.size }
   } else if Stdin.stat_file() is :ok(stat) {
     id = FileId.of(stat)
     size = stat.size
+    place = changes.place_of(standard_input)
   } else if stat_of_streamed_input() is some(stat) {
     id = FileId.of(stat)
     may_be_partial = stat.kind is :file
+    if may_be_partial { place = changes.place_of(standard_input) }
   }
 
   if chooser.language_of(syntax.last_name(origin.name)) is some(language) {
-    path = given else standard_input
-    place = if size is not none or may_be_partial { places.find(path) } else { none }
-    top = Frozen.of(Top { path, place })
+    top = Frozen.of(Top { path: given else standard_input, place })
     @files.push(Input { origin, top, path: given, id, size, language, may_be_partial })
   } else {
     @problems.push(Note { origin, message: "{origin.name}: its language is unknown, so use --as" })

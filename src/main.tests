@@ -813,6 +813,7 @@ test "what's named and can't be counted is reported beside a search" with scenar
   with_sources(() => {
     (paths, message) = each(
       ("src src/gone.ql src/lib", "src/gone.ql: no such file or folder"),
+      ("src src/a.ql/", "src/a.ql/: no such file or folder"),
       ("old/ src", "old/: no such file or folder"),
       ("- src", "-: its language is unknown, so use --as"),
     )

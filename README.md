@@ -27,11 +27,31 @@ An input that begins with a UTF-16 byte-order mark, FF FE or FE FF, isn't counte
 to convert it to UTF-8. UTF-16 with no mark isn't noticed. It's read as bytes, so nearly all its lines
 count as code.
 
-Named pipes are all read at once. If they can't all be open, none is opened, and a message says to
-raise the limit on open files.
+Named pipes are all read at once, since one program may be writing to them all. So the command is
+refused, with no pipe opened and no table, in two cases:
+- It has a pipe to count, and also names one that it won't count under any name, because that one is
+  left out, has no known language or may not be read. A message names it. Standard input is such a
+  pipe too, if it's given as `-`.
+- The pipes can't all be open. A message says to raise the limit on open files.
+
+Near that limit it uses fewer cores, so their number never changes the rows or the exit code.
 
 The exit code is 0 if everything was counted, even with warnings, 1 if some file couldn't be, 2 for a
-bad option or description or too many pipes, and 3 if the table was lost.
+bad option or description or for pipes that are refused, and 3 if the table was lost.
+
+## Files that change during a run
+
+A file that's at its path throughout a run is counted exactly once, whatever is saved, made or removed
+meanwhile. If it's replaced, as editors and `sed -i` do, it's counted by its old text or its new. One
+that's written in place is counted as it stands when it's read, which may be half written.
+
+What comes or goes during a run may or may not be counted. If a search finds a file or a subfolder
+that's gone before it's read, there's no message, and the exit code doesn't change. A path that you
+name is reported if it's gone before it's read, with exit code 1, and the rest is counted.
+
+This relies on the system to list a name that stays in its folder, and to give each argument's real
+path, for which Linux needs /proc. A folder that's mounted in two places has two real paths, so a file
+that's saved during the run may be counted in both.
 
 ## Seeing where the lines are
 
@@ -76,9 +96,10 @@ out if its last part matches, ignoring any `/` at its end, so naming `vendor/our
 Standard input, given as `-`, and the description are never left out.
 
 What's left out isn't read. It gets no row, warning or message, and doesn't change the exit code, even
-if it's missing, unreadable, UTF-16 or of no known language. A pipe that's left out isn't opened, so
-anything that writes to it is left waiting. It's no mistake if a pattern matches nothing, or if nothing
-remains to count.
+if it's missing, unreadable, UTF-16 or of no known language. The exception is a named pipe that's left
+out beside one that's counted, which is refused as described above. With no pipe to count, it's just
+not opened, so anything that writes to it is left waiting. It's no mistake if a pattern matches nothing,
+or if nothing remains to count.
 
 A pattern that's empty, is `.` or `..`, or has `/` or `*` in it is a bad option. Write one that begins
 with a dash as `--exclude=-old`.
@@ -144,9 +165,10 @@ that is proved. The same goes for the other jobs here:
 |-|-|-|
 | Descriptions | Once a description has been read, none of its markers is left out, and each `embed` leads to the language that it names. | Reading it, refusing a bad one, and doubled escapes. |
 | A file of 8 MB or more, which is read in pieces | Adding the next piece gives the same counts as reading straight on. | That every piece is added, in order. |
-| Standard input and pipes | Each block that's passed on is counted as the definition says. | That every block is passed on, in order and without a UTF-8 byte-order mark, that no pipe is left waiting for another, and that too many are refused. |
+| Standard input and pipes | Each block that's passed on is counted as the definition says. | That every block is passed on, in order and without a UTF-8 byte-order mark, that no pipe is left waiting for another, and refusing too many, or one that won't be counted. |
 | UTF-16 in those inputs | Reading a large file's first piece fails if it has the mark. | That its other pieces then add nothing, refusing standard input and pipes, and reading a refused pipe to its end. |
-| Counting each file once | Every search is checked for repeats as it runs, and its counts are thrown away if it noted one. Files that are listed before they're read are each kept once, and partly read standard input never replaces its whole file. | Finding files and their languages, telling that two names are one file or that standard input is partly read, searching again after a repeat, and choosing a file's first name. |
+| Counting each file once | Every search is checked for repeats as it runs, and its counts are thrown away if it noted one. Where files are listed before they're read, no name is lost, names with one real path are grouped together, and so are names with one inode unless a save was seen. Partly read standard input comes after its whole file. | Finding files, their languages and their real paths, noticing that arguments overlap or that standard input is partly read, searching again after a repeat, choosing a file's first name, and reading each group's file just once. |
+| Files that change during a run | Only the grouping above. | All the rest: that each is counted once, and what's reported when one is gone. |
 | `--exclude` | A name matches if it's one of the patterns or ends with one that begins with a dot, and not otherwise. A path that you name is left out exactly when its last part matches, and `-` never is. | Reading and refusing patterns, that a search passes over what matches, and that what's left out has no effect on the answer. |
 | Totals | Adding results together loses and repeats no line or warning. | That each file's results are added once, and that a file which fails is reported and adds nothing. |
 | Rows | For each language, the rows add up to its counts in the plain table. Sorting loses no row, and puts the most code first, with ties going by path and by the language's name. | Which path a file's lines go to, how it's spelled, and that any number of cores gives the same rows. |
@@ -162,9 +184,11 @@ All of these proofs have the same limits:
 The tests compare the fast code with a slow, plain counter, directly or a stage at a time, on invented
 languages whose markers overlap, with the chunks cut at random. They compare the rows of `--by` with a
 plain model, on arguments that overlap, and a search under `--exclude` with one of a tree that lacks
-those files. Simulations have cores race over searches, pieces and pipes while reads fail. The scripts
-in test/ run the built program on real pipes and links, under low limits on open files, on inputs of
-over a gigabyte, and on a tree of 200,000 files.
+those files. Simulations have cores race over searches, pieces and pipes while reads fail. Others save
+or remove something before each file operation of a run in turn, and expect the answer from before or
+after. The scripts in test/ run the built program on real pipes and links, on files that are being
+saved, on any number of cores under low limits on open files, on inputs of over a gigabyte, and on a
+tree of 200,000 files.
 
 ## Speed
 
@@ -194,4 +218,5 @@ comment. 4 GB of one comment takes 1.4 s and 4 MB.
 
 A long file or line is never held whole in memory. Each embedded language that's open at once takes 16
 bytes, and warnings are kept until the end. Files with hard links are listed before they're read. If
-arguments overlap, all files are, and the tree above then takes 3 s and 100 MB.
+arguments overlap, all files are. The tree of tiny files then takes 1.2 s and 120 MB, or 2 s and 180 MB
+if all of it is named twice.

@@ -22,7 +22,7 @@
 11. The same command on the same files gives the same rows in the same order, and the same exit code,
     however many cores there are, under any limit on open files.
 12. A search gives the same rows, warnings and exit code as if what it passes over weren't there.
-13. Without `--exclude`, every answer is what it was before there was that option, and as quick.
+13. Without `--exclude`, every answer is what it would be if there were no such option, and as quick.
 14. A file that should be counted, and is at its path throughout a run, is counted exactly once,
     whatever is saved, made or removed meanwhile. One that's replaced has its old text or its new.
 

@@ -1040,3 +1040,132 @@ test "a file that's saved is counted once, though it's both named and found" wit
     }
   })
 }
+
+const multiline_quill = """
+  language Quill
+    files .ql
+    line_comment //
+    block_comment /* */ nested
+    string " " escape \\
+  """
+
+test "a marker in a string starts no comment, and a nested comment lasts until its own close"
+    with scenarios {
+  with_tool(() => {
+    write_file("langs", multiline_quill)
+    write_file("a.ql", lines([
+      `s = "/* not a comment"`,
+      `t = "a \" /* nor this"`,
+      "/* one",
+      "   /* two */",
+      "",
+      "   x = 1 */",
+      "/* c */ y = 2",
+      `// "no string`,
+      "// three",
+    ]))
+
+    expect run_command("-l langs a.ql") == CommandResult {
+      stdout: printed([
+        "Quill         9     3        5      1",
+        "Total         9     3        5      1",
+      ]),
+    }
+  })
+}
+
+test "a warning names the outermost comment that's open, and the next file is still code"
+    with scenarios {
+  with_tool(() => {
+    write_file("langs", multiline_quill)
+    write_file("a.ql", "x\n/* a\n/* b\n")
+    write_file("b.ql", "y\nz\n")
+    expect run_command("-l langs --by file --csv a.ql b.ql") == CommandResult {
+      stdout: csv_by_path(["b.ql,Quill,2,2,0,0", "a.ql,Quill,3,1,2,0"]),
+      stderr: "a.ql:2: warning: comment is still open at the end of the file (expected `*/` 2 times)\n",
+    }
+  })
+}
+
+test "spaces in markers, escapes and one-line strings work with CR LF" with scenarios {
+  with_tool(() => {
+    write_file("langs", lines([
+      "language B",
+      "  files .b",
+      `  line_comment REM{space}`,
+      "  line_comment %",
+      `  escape \`,
+      "  string ' ' escape '",
+      `  string " " one_line`,
+    ]))
+
+    write_file("x.b", "REM one\r\nREMARK\r\n\r\n'it''s\r\n% inside'\r\n\\' x\r\n\"open\r\n% two")
+    expect run_command("-l langs --csv x.b")
+      == CommandResult { stdout: "language,lines,code,comment,blank\nB,8,5,2,1\n" }
+  })
+}
+
+test "the longest file pattern that fits decides the language, and its case matters"
+    with scenarios {
+  with_tool(() => {
+    write_file("langs", "language Zed\n  files .a\nlanguage Ash\n  files .b.a only.a\n")
+    write_file("d/x.a", "1\n2\n")
+    write_file("d/x.b.a", "1\n")
+    write_file("d/only.a", "1\n\n")
+    write_file("d/y.A", "1\n")
+    expect run_command("-l langs --csv d")
+      == CommandResult { stdout: "language,lines,code,comment,blank\nAsh,3,2,0,1\nZed,2,2,0,0\n" }
+  })
+}
+
+test "a CR ends no line, and a Unicode space or a later byte-order mark is code" with scenarios {
+  with_tool(() => {
+    write_file("langs", multiline_quill)
+    write_file("a.ql", "// a\rx\ry\r")
+    write_file("b.ql", "\u{a0}\n\u{feff}// b\n \t\u{c}\n")
+    expect run_command("-l langs --by file --csv a.ql b.ql")
+      == CommandResult { stdout: csv_by_path(["b.ql,Quill,3,2,0,1", "a.ql,Quill,1,0,1,0"]) }
+  })
+}
+
+test "the longest marker wins, so /**/ opens a comment if /** is described" with scenarios {
+  with_tool(() => {
+    write_file("langs", "language J\n  block_comment /* */\n  block_comment /** */\n")
+    expect run_command("-l langs --as J --csv -", input: "x\n/**/\na\n/* c */\ny\n")
+      == CommandResult { stdout: "language,lines,code,comment,blank\nJ,5,2,3,0\n" }
+  })
+}
+
+test "a second description replaces the first" with scenarios {
+  with_tool(() => {
+    write_file("one", "language A\n  files .a\n")
+    write_file("two", "language B\n  files .b\n")
+    write_file("src/x.a", "x\n")
+    write_file("src/y.b", "x\n")
+    write_file("src/.cache/z.b", "x\nx\n")
+    write_file("src/.old/w.b", "x\n")
+    expect run_command("-l one -l two --by folder --csv src src/.cache")
+      == CommandResult { stdout: csv_by_path(["src/.cache/,B,2,2,0,0", "src/,B,1,1,0,0"]) }
+  })
+}
+
+test "two languages can embed each other, and the one that's left open gets a warning"
+    with scenarios {
+  with_tool(() => {
+    write_file("langs", lines([
+      "language Page",
+      "  files .page",
+      "  block_comment <!-- -->",
+      "  embed Moth <moth> </moth>",
+      "language Moth",
+      "  line_comment --",
+      `  embed Page page{ }page`,
+    ]))
+
+    write_file("a.page", "<moth>\n-- one\npage\{\n<!-- two -->\n\n}page\nx\n")
+    expect run_command("-l langs --csv a.page") == CommandResult {
+      stdout: "language,lines,code,comment,blank\nMoth,4,3,1,0\nPage,3,1,1,1\n",
+      stderr: "a.page:1: warning: embedded Moth is still open at the end of the file (expected `</moth>`)\n",
+    }
+  })
+}

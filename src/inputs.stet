@@ -2,6 +2,7 @@
 import cli
 import io
 import system { Stdin }
+import unix
 import ./changes { Places, Top }
 import ./exclusions { Exclusions }
 import ./summary { Note, Origin }
@@ -10,6 +11,10 @@ import ./syntax { Language, Patterns }
 pub data FileId { device: Int, inode: Int }
 
 pub fn FileId.of(stat: system.Stat) -> FileId { FileId { device: stat.device, inode: stat.inode } }
+
+pub fn FileId.of_metadata(details: unix.Metadata) -> FileId {
+  FileId { device: details.device, inode: details.inode }
+}
 
 // Has a bit for each file, since the inodes in a tree tend to be close together.
 pub type FileSet { words: Map<(Int, Int), u64> }
@@ -37,16 +42,70 @@ pub fn FileSet.add(edit self, id: FileId) -> Bool {
   word != before
 }
 
-// A file to count, or standard input if there's no path. Only that can lack an id. A pipe or a
-// device has no size.
+pub type Source = path(Path) | standard_input
+
+pub const standard_input_path: Path = "/dev/stdin"
+
+pub type Kind =
+  | file(size: Size)
+  | rest_of_file  // A file on standard input that's been partly read, or is open for writing too.
+  | pipe          // Its writer may be waiting for it to be read.
+  | other         // A device, for example.
+
+// A stream can only be read in order, and its size isn't known.
+pub table Kind.is_stream(self) -> Bool {
+  :file(_)                         => false
+  :rest_of_file or :pipe or :other => true
+}
+
+// What a name led to when it was looked up. Only standard input can lack an id.
+pub data Target { kind: Kind, id: FileId? }
+
+pub fn Target.of(details: unix.Metadata) -> Target {
+  kind: Kind = match details.kind {
+    :file => :file(details.size)
+    :pipe => :pipe
+    else => :other
+  }
+
+  Target { kind, id: FileId.of_metadata(details) }
+}
+
+fn Target.of_standard_input() -> Target {
+  if Stdin.stat_file() is :ok(stat) {
+    return Target { kind: :file(stat.size), id: FileId.of(stat) }
+  }
+
+  // It can still be read on a system that doesn't let it be looked up, and may well be a pipe.
+  stat = (io.stat(standard_input_path) catch _ { none })
+    else return Target { kind: :pipe, id: none }
+  kind: Kind = match stat.kind {
+    :file => :rest_of_file
+    :pipe | :socket => :pipe  // Some shells make their pipes from sockets.
+    else => :other
+  }
+
+  Target { kind, id: FileId.of(stat) }
+}
+
+// One name of something to count, which an argument gave or a search found.
 pub data Input {
   origin: Origin,
   top: Frozen<Top>,
-  path: Path?,
+  source: Source,
+  kind: Kind,
   id: FileId?,
-  size: Size?,
   language: Size,
-  may_be_partial: Bool = false,  // It's a file on standard input, whose start may have been read.
+}
+
+pub fn Input.new(
+  take origin: Origin,
+  take top: Frozen<Top>,
+  take source: Source,
+  target: Target,
+  language: Size,
+) -> Input {
+  Input { origin, top, source, kind: target.kind, id: target.id, language }
 }
 
 // A file's names all have one place, apart from its hard links.
@@ -83,8 +142,17 @@ pub fn Chooser.new(languages: [Language], chosen: Size?, take excluded: Exclusio
 
 pub fn Chooser.language_of(self, file_name: Str) -> Size? { @chosen else @patterns.find(file_name) }
 
-// `problems` has a note for each thing that was named and can't be counted.
-pub data Named { files: List<Input> = [], folders: List<Folder> = [], problems: List<Note> = [] }
+pub data Named {
+  files: List<Input> = [],
+  folders: List<Folder> = [],
+  problems: List<Note> = [],       // One for each thing that was named and can't be counted.
+  standard_input: Target? = none,  // It's here if `-` was named, even if that can't be counted.
+}
+
+// Returns the streams to count, each with all its names.
+pub fn Named.streams(self) -> List<Names> {
+  by_file(@files.filter(input => input.kind.is_stream()))
+}
 
 spec fn Named.count_from(self, argument: Int) -> Int {
   @files.count(file => file.origin.argument == argument)
@@ -130,8 +198,6 @@ fn is_left_out(argument: cli.FileOrDash, excluded: Exclusions) -> Bool {
   argument.path() is not none and excluded.has_path(system.raw_name_bytes(argument.text()))
 }
 
-const standard_input: Path = "/dev/stdin"
-
 fn Named.add(edit self, origin: Origin, given: Path?, chooser: Chooser, edit places: Places) {
   claim every argument: Int {
     @count_from(argument)
@@ -139,36 +205,38 @@ fn Named.add(edit self, origin: Origin, given: Path?, chooser: Chooser, edit pla
         + if succeeds and argument == origin.argument { 1 } else { 0 }
   }
 
-  var id: FileId? = none, size: Size? = none, place: Text? = none, may_be_partial = false
-  if given is some(path) {
-    (details, found_place) = places.look_up(path)
-    place = found_place
-    if details.kind is :folder { return @folders.push(Folder.named(origin, path, place)) }
-    id = FileId { device: details.device, inode: details.inode }
-    if details.kind is :file { size = details.size }
-  } else if Stdin.stat_file() is :ok(stat) {
-    id = FileId.of(stat)
-    size = stat.size
-    place = changes.place_of(standard_input)
-  } else if stat_of_streamed_input() is some(stat) {
-    id = FileId.of(stat)
-    may_be_partial = stat.kind is :file
-    if may_be_partial { place = changes.place_of(standard_input) }
+  path = given else {
+    target = Target.of_standard_input()
+    @standard_input = target
+    is_file = target.kind is :file(_) | :rest_of_file
+    place = if is_file { changes.place_of(standard_input_path) } else { none }
+    top = Top { path: standard_input_path, place }
+    return @add_file(origin, top, :standard_input, target, chooser)
+  }
+
+  (details, place) = places.look_up(path)
+  if details.kind is :folder { return @folders.push(Folder.named(origin, path, place)) }
+  @add_file(origin, Top { path, place }, :path(path), Target.of(details), chooser)
+}
+
+fn Named.add_file(
+  edit self,
+  origin: Origin,
+  take top: Top,
+  take source: Source,
+  target: Target,
+  chooser: Chooser,
+) {
+  claim every argument: Int {
+    @count_from(argument)
+      == (old self).count_from(argument) + if argument == origin.argument { 1 } else { 0 }
   }
 
   if chooser.language_of(syntax.last_name(origin.name)) is some(language) {
-    top = Frozen.of(Top { path: given else standard_input, place })
-    @files.push(Input { origin, top, path: given, id, size, language, may_be_partial })
+    @files.push(Input(origin, Frozen.of(top), source, target, language))
   } else {
     @problems.push(Note { origin, message: "{origin.name}: its language is unknown, so use --as" })
   }
-}
-
-// Standard input can have other names even if it has to be read in order. It's then a pipe, a
-// device, or a file that's been partly read or is open for writing too.
-pub fn stat_of_streamed_input() -> system.Stat? {
-  // It can still be read on a system that doesn't let it be looked up.
-  io.stat(standard_input) catch _ { none }
 }
 
 // Names that led to one file when they were looked up, in the order to try them. That may since
@@ -204,7 +272,7 @@ pub fn by_file(take inputs: List<Input>) -> List<Names> {
 
   inputs.sort_with((a, b) => a.origin.is_before(b.origin))
   prove every name in inputs { (old inputs).has(name) }
-  inputs.sort_by(input => input.may_be_partial)
+  inputs.sort_by(input => input.kind is :rest_of_file)
   prove every name in inputs { (old inputs).has(name) }
   var files = List<Names>(), numbers = Map<FileId?, Size>(), first_ids = Map<Text, FileId?>()
   spec sorted = inputs
@@ -242,7 +310,9 @@ pub fn by_file(take inputs: List<Input>) -> List<Names> {
     invariant every names in files { has_parts_last(names) }
     invariant every names in files {
       every name in names {
-        every i in at..sorted.size { sorted[i].may_be_partial or not name.may_be_partial }
+        every i in at..sorted.size {
+          sorted[i].kind is :rest_of_file or name.kind is not :rest_of_file
+        }
       }
     }
 
@@ -265,7 +335,9 @@ spec fn Input.shares_place_with(self, other: Input) -> Bool {
 
 spec fn has_parts_last(names: [Input]) -> Bool {
   every j in 0..names.size {
-    every i in 0..j { names[j].may_be_partial or not names[i].may_be_partial }
+    every i in 0..j {
+      names[j].kind is :rest_of_file or names[i].kind is not :rest_of_file
+    }
   }
 }
 

@@ -12,10 +12,10 @@ test "standard input is kept once, like any file" {
   named = [("-", none), ("a", some(7)), ("-", none), ("b", some(7))]
   all = List.filled_by(named.size, argument => Input {
     origin: Origin { argument: u32(argument), name: named[argument].0 },
-    top: Frozen.of(Top { path: standard_input }),
-    path: none,
+    top: Frozen.of(Top { path: standard_input_path }),
+    source: :standard_input,
     id: named[argument].1.map(inode => FileId { device: 1, inode }),
-    size: none,
+    kind: :pipe,
     language: 0,
   })
 
@@ -28,19 +28,18 @@ test "a file keeps its first name, unless only a later one is sure to give all o
 ) {
   all = List.filled_by(named.size, argument => Input {
     origin: Origin { argument: u32(argument), name: "" },
-    top: Frozen.of(Top { path: standard_input }),
-    path: none,
+    top: Frozen.of(Top { path: standard_input_path }),
+    source: :standard_input,
     id: FileId { device: 1, inode: named[argument].0 % 4 },
-    size: none,
+    kind: if named[argument].1 { :rest_of_file } else { :file(0) },
     language: 0,
-    may_be_partial: named[argument].1,
   })
 
   kept = by_file(all.reversed()).map(names => names[0])
   for inode in 0..4 {
     id = FileId { device: 1, inode }
     names = all.filter(input => input.id == id)
-    best = names.first_where(input => not input.may_be_partial) else names.first()
+    best = names.first_where(input => input.kind is not :rest_of_file) else names.first()
     expect kept.first_where(input => input.id == id)?.origin == best?.origin
   }
 }

@@ -80,7 +80,8 @@ fn complain(outcome: Outcome, message: Str) -> Outcome {
 fn count(compiled: Compiled, chosen: Size?, options: Options) -> Outcome {
   chooser = inputs.Chooser(compiled.languages, chosen, Exclusions(options.exclude))
   named = inputs.named_by(options.paths, chooser)
-  unread = unread_pipes.among(options.paths, named.files)
+  streams = named.streams()
+  unread = unread_pipes.among(options.paths, named, streams)
   for name in unread {
     print_message(
       "codecount: {name}: this pipe won't be counted, so its writer could hold up the others"
@@ -88,7 +89,7 @@ fn count(compiled: Compiled, chosen: Size?, options: Options) -> Outcome {
   }
 
   if not unread.is_empty() { return :could_not_start }
-  open_files.make_room(named.files) catch e {
+  open_files.make_room(streams) catch e {
     return complain(
       :could_not_start,
       "can't have {e.count.with_noun("pipe", "pipes")} open at once, so raise the limit on open files"

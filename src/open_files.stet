@@ -3,7 +3,7 @@
 import cores
 import io
 import unix { Process }
-import ./inputs { Input }
+import ./inputs { Names }
 
 // The runtime opens three more files once it has to wait, and may open standard input again.
 // Following a link takes two for a moment.
@@ -18,9 +18,9 @@ const usual_open_files = 7
 pub data TooManyPipes { count: Size, limit: Int }
 
 // Opens no pipe. Where room is short, it has the program use fewer cores from now on.
-pub fn make_room(files: [Input]) fails TooManyPipes {
-  pipes = inputs.by_file(files.filter(input => input.size is none))
-  count = pipes.count(names => names[0].path is not none)
+pub fn make_room(streams: [Names]) fails TooManyPipes {
+  // A device is held open as a pipe is. Standard input is open already.
+  count = streams.count(names => names[0].source is :path(_))
   :ok(limit, _) = Process.resource_limit(:files) else return
   room = free_files(limit) - count - spare_files
   if count > 0 and room < 0 { fail TooManyPipes { count, limit } }

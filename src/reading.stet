@@ -30,19 +30,23 @@ const large_size = 8 * 1024 * 1024
 
 type Route = on_one_core | in_pieces | through_pipe
 
-// Several pipes are read at the same time, since one program may be writing to them all.
-fn route_of(input: Input, pipe_count: Size) -> Route {
-  match input.size {
-    some(size) => if size >= large_size { :in_pieces } else { :on_one_core }
-    none => if input.path is none and pipe_count == 1 { :through_pipe } else { :on_one_core }
+// Standard input only gets several cores if it's the only stream. Otherwise they're all read side
+// by side, since one program may be writing to them all.
+fn route_of(input: Input, stream_count: Size) -> Route {
+  if input.kind is :file(size) {
+    return if size >= large_size { :in_pieces } else { :on_one_core }
   }
+
+  if input.source is :standard_input and stream_count == 1 { :through_pipe } else { :on_one_core }
 }
 
+fn count_streams(files: [Names]) -> Size { files.count(names => names[0].kind.is_stream()) }
+
 pub fn count(compiled: Compiled, grouping: Grouping, take files: List<Names>) -> Summary {
-  pipe_count = files.count(names => names[0].size is none)
+  stream_count = count_streams(files)
   var found = Summary(compiled.languages.size, grouping)
   for names in files {
-    match route_of(names[0], pipe_count) {
+    match route_of(names[0], stream_count) {
       :in_pieces =>
         record(edit found, names, (language, file) => scan_large(compiled, language, file))
       :through_pipe => record(edit found, names, (language, _) => piped.scan(compiled, language))
@@ -50,7 +54,7 @@ pub fn count(compiled: Compiled, grouping: Grouping, take files: List<Names>) ->
     }
   }
 
-  files.retain(names => route_of(names[0], pipe_count) is :on_one_core)
+  files.retain(names => route_of(names[0], stream_count) is :on_one_core)
   found.add(count_side_by_side(compiled, grouping, files))
   found
 }
@@ -86,10 +90,10 @@ fn record_first(
   // While the file is open, no other can be given its id.
   left = others.filter(other => not leads_to(other, id) and not share_a_place(input, other))
   {
-    if input.may_be_partial and is_stdin_from_utf16_file() { fail Utf16 {} }
+    if input.kind is :rest_of_file and is_stdin_from_utf16_file() { fail Utf16 {} }
     found.add_scan(scan_until_whole(input, file, scan), () => input.origin)
   } catch e {
-    name: Text = if input.path is none { io.stdin().name } else { input.origin.name }
+    name: Text = if input.source is :standard_input { io.stdin().name } else { input.origin.name }
     message = match e {
       io.Error(failure) => failure.unquoted()
       Utf16(_) => "{name}: it's UTF-16, so convert it to UTF-8"
@@ -103,7 +107,7 @@ fn record_first(
 
 // There's no file for standard input, if that can only be read in order.
 fn open(input: Input) -> (io.File?, FileId?) {
-  path = input.path else return (io.open_stdin(), input.id)
+  :path(path) = input.source else return (io.open_stdin(), input.id)
   file = io.open(path)
   stat = file.stat()
   id = FileId.of(stat)
@@ -120,12 +124,12 @@ fn open(input: Input) -> (io.File?, FileId?) {
 
 // True if a name that was grouped with this file still leads to it.
 fn leads_to(name: Input, id: FileId?) -> Bool {
-  path = name.path else return name.id == id
+  :path(path) = name.source else return name.id == id
   now = changes.look_up(name.origin, path) catch e {
     return not changes.has_vanished(name.origin, name.top, [:file], e)
   }
 
-  FileId { device: now.device, inode: now.inode } == id
+  FileId.of_metadata(now) == id
 }
 
 // True if two names lead to one place, where the file may have been saved or removed since.
@@ -136,7 +140,7 @@ fn share_a_place(one: Input, other: Input) -> Bool {
 // A link may have been changed since the run began. But a file that's gone is where it was.
 fn place_now(name: Input) -> Text? {
   first_place = try name.place()
-  path = name.path else return first_place
+  :path(path) = name.source else return first_place
   changes.place_of(path) else first_place
 }
 
@@ -148,7 +152,7 @@ fn scan_until_whole(
   file: read io.File?,
   scan: fn(Size, read io.File?) -> Scan fails io.Error | Utf16,
 ) -> Scan {
-  if file is not none and input.size is not none {
+  if file is not none and input.kind is :file(_) {
     for _ in 1..max_reads {
       return scan(input.language, file) catch io.Error { reason: :busy, .. } { continue }
     }
@@ -160,14 +164,14 @@ fn scan_until_whole(
 // Looks at the start of the file itself, since the caller may have read past the mark.
 fn is_stdin_from_utf16_file() -> Bool {
   // The rest can still be read if this user may not open the file.
-  start = io.open("/dev/stdin").read_exact(0, 2) catch _ { none }
+  start = io.open(inputs.standard_input_path).read_exact(0, 2) catch _ { none }
   start is some(bytes) and has_utf16_mark(bytes)
 }
 
 // Each reader takes one input after another. There's a reader for every pipe, even if they have to
 // share cores, since a pipe's writer may be waiting for any of the others to be read.
 fn count_side_by_side(compiled: Compiled, grouping: Grouping, files: [Names]) -> Summary {
-  reader_count = max(min(cores.count(), files.size), files.count(names => names[0].size is none))
+  reader_count = max(min(cores.count(), files.size), count_streams(files))
   core_count = min(cores.count(), reader_count)
   with Shared = Progress { summary: Summary(compiled.languages.size, grouping) } {
     cores.each(core_count, _ => {

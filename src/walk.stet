@@ -13,7 +13,7 @@ import ./breakdown { Grouping }
 import ./changes
 import ./compiled { Compiled }
 import ./counter { Counter }
-import ./inputs { Chooser, FileId, FileSet, Folder, Input }
+import ./inputs { Chooser, FileId, FileSet, Folder, Input, Target }
 import ./reading
 import ./summary { Note, Origin, Summary }
 
@@ -271,7 +271,7 @@ fn Walker.try_to_count(edit self, folder: Folder, opened: io.Folder, file: Candi
 
   scan = @counter.scan_whole(file.language, handle, details.size) else return false
   @summary.add_scan(scan, () => folder.origin_of(system.decode_file_name(file.name)))
-  @counted.push(FileId { device: details.device, inode: details.inode })
+  @counted.push(FileId.of_metadata(details))
   true
 }
 
@@ -288,7 +288,6 @@ fn Walker.look_up(edit self, folder: Folder, name: Str) {
   if details.kind is :folder and is_searched(name) {
     Jobs.add([:list(folder.subfolder(name))])
   } else if details.kind is :file and @chooser.language_of(name) is some(language) {
-    id = FileId { device: details.device, inode: details.inode }
-    @left.push(Input { origin, top: folder.top, path, id, size: details.size, language })
+    @left.push(Input(origin, folder.top, :path(path), Target.of(details), language))
   }
 }

@@ -3,8 +3,8 @@ import cli
 import io
 import system { Stdin }
 import unix
-import ./changes { Places, Top }
 import ./exclusions { Exclusions }
+import ./real_paths { Resolver }
 import ./summary { Note, Origin }
 import ./syntax { Language, Patterns }
 
@@ -88,6 +88,9 @@ fn Target.of_standard_input() -> Target {
   Target { kind, id: FileId.of(stat) }
 }
 
+// What an argument names, and its real path as the run began. Only a file or a folder has one.
+pub data Top { path: Path, real_path: Text? = none }
+
 // One name of something to count, which an argument gave or a search found.
 pub data Input {
   origin: Origin,
@@ -108,18 +111,18 @@ pub fn Input.new(
   Input { origin, top, source, kind: target.kind, id: target.id, language }
 }
 
-// A file's names all have one place, apart from its hard links.
-pub fn Input.place(self) -> Text? {
-  place = try @top.place
-  if @origin.is_named() { place } else { "{place}/{@origin.below_argument()}" }
+// A file's names all have one real path, apart from its hard links.
+pub fn Input.real_path(self) -> Text? {
+  real_path = try @top.real_path
+  if @origin.is_named() { real_path } else { "{real_path}/{@origin.below_argument()}" }
 }
 
 pub data Folder { origin: Origin, path: Path, top: Frozen<Top> }
 
-pub fn Folder.named(origin: Origin, path: Path, place: Text?) -> Folder {
+pub fn Folder.named(origin: Origin, path: Path, real_path: Text?) -> Folder {
   claim result.origin == origin
 
-  Folder { origin, path, top: Frozen.of(Top { path, place }) }
+  Folder { origin, path, top: Frozen.of(Top { path, real_path }) }
 }
 
 pub fn Folder.origin_of(self, entry: Str) -> Origin {
@@ -166,7 +169,7 @@ pub fn named_by(arguments: [cli.FileOrDash], chooser: Chooser) -> Named {
     result.count_from(index) == if is_left_out(arguments[index], chooser.excluded) { 0 } else { 1 }
   }
 
-  var named = Named {}, places = Places {}
+  var named = Named {}, resolver = Resolver {}
   for index, argument in arguments {
     invariant every other: Int {
       named.count_from(other)
@@ -179,7 +182,7 @@ pub fn named_by(arguments: [cli.FileOrDash], chooser: Chooser) -> Named {
 
     if is_left_out(argument, chooser.excluded) { continue }
     origin = Origin { argument: u32(index), name: argument.text() }
-    named.add(origin, argument.path(), chooser, edit places) catch e {
+    named.add(origin, argument.path(), chooser, edit resolver) catch e {
       named.problems.push(Note { origin, message: e.unquoted() })
     }
   }
@@ -198,7 +201,7 @@ fn is_left_out(argument: cli.FileOrDash, excluded: Exclusions) -> Bool {
   argument.path() is not none and excluded.has_path(system.raw_name_bytes(argument.text()))
 }
 
-fn Named.add(edit self, origin: Origin, given: Path?, chooser: Chooser, edit places: Places) {
+fn Named.add(edit self, origin: Origin, given: Path?, chooser: Chooser, edit resolver: Resolver) {
   claim every argument: Int {
     @count_from(argument)
       == (old self).count_from(argument)
@@ -209,14 +212,14 @@ fn Named.add(edit self, origin: Origin, given: Path?, chooser: Chooser, edit pla
     target = Target.of_standard_input()
     @standard_input = target
     is_file = target.kind is :file(_) | :rest_of_file
-    place = if is_file { changes.place_of(standard_input_path) } else { none }
-    top = Top { path: standard_input_path, place }
+    real_path = if is_file { real_paths.of(standard_input_path) } else { none }
+    top = Top { path: standard_input_path, real_path }
     return @add_file(origin, top, :standard_input, target, chooser)
   }
 
-  (details, place) = places.look_up(path)
-  if details.kind is :folder { return @folders.push(Folder.named(origin, path, place)) }
-  @add_file(origin, Top { path, place }, :path(path), Target.of(details), chooser)
+  (details, real_path) = resolver.resolve(path)
+  if details.kind is :folder { return @folders.push(Folder.named(origin, path, real_path)) }
+  @add_file(origin, Top { path, real_path }, :path(path), Target.of(details), chooser)
 }
 
 fn Named.add_file(
@@ -246,13 +249,13 @@ pub type Names = List<Input> where it.size > 0
 // Arguments can overlap, as `src src/a.ql` do, and no line may be counted twice. This puts each
 // file's names together, beginning with the first that's sure to give all of it, if any is.
 pub fn by_file(take inputs: List<Input>) -> List<Names> {
-  // No place is in two groups, even if a file was saved there between two look-ups. Nor is any id,
-  // if none was.
+  // No real path is in two groups, even if a file was saved there between two look-ups. Nor is any
+  // id, if none was.
   claim every j in 0..result.size {
     every i in 0..j {
       every one in result[i] {
         every other in result[j] {
-          not one.shares_place_with(other) and (one.id != other.id or shows_a_save(old inputs))
+          not one.shares_real_path_with(other) and (one.id != other.id or shows_a_save(old inputs))
         }
       }
     }
@@ -282,20 +285,20 @@ pub fn by_file(take inputs: List<Input>) -> List<Names> {
       if numbers.get(id) is some(number) { number < files.size }
     }
 
-    // Each name is in the group of the first id that was seen at its place, or else of its own.
+    // Each name is in the group of the first id that was seen at its real path, or else of its own.
     invariant every number in 0..files.size {
       every name in files[number] {
-        if name.place() is some(place) {
-          first_ids.get(place) is some(id) and numbers.get(id) == number
+        if name.real_path() is some(real_path) {
+          first_ids.get(real_path) is some(id) and numbers.get(id) == number
         } else {
           numbers.get(name.id) == number
         }
       }
     }
 
-    invariant every place: Text {
-      if first_ids.get(place) is some(id) {
-        any name in old inputs { name.place() == place and name.id == id }
+    invariant every real_path: Text {
+      if first_ids.get(real_path) is some(id) {
+        any name in old inputs { name.real_path() == real_path and name.id == id }
       }
     }
 
@@ -316,8 +319,8 @@ pub fn by_file(take inputs: List<Input>) -> List<Names> {
       }
     }
 
-    id = if input.place() is some(place) {
-      first_ids.get_or_insert(place, input.id)
+    id = if input.real_path() is some(real_path) {
+      first_ids.get_or_insert(real_path, input.id)
     } else {
       input.id
     }
@@ -329,8 +332,8 @@ pub fn by_file(take inputs: List<Input>) -> List<Names> {
   files
 }
 
-spec fn Input.shares_place_with(self, other: Input) -> Bool {
-  @place() is not none and @place() == other.place()
+spec fn Input.shares_real_path_with(self, other: Input) -> Bool {
+  @real_path() is not none and @real_path() == other.real_path()
 }
 
 spec fn has_parts_last(names: [Input]) -> Bool {
@@ -343,6 +346,6 @@ spec fn has_parts_last(names: [Input]) -> Bool {
 
 spec fn shows_a_save(inputs: [Input]) -> Bool {
   any one in inputs {
-    any other in inputs { one.shares_place_with(other) and one.id != other.id }
+    any other in inputs { one.shares_real_path_with(other) and one.id != other.id }
   }
 }

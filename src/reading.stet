@@ -10,6 +10,7 @@ import ./counter { Counter, Utf16, has_utf16_mark }
 import ./inputs { FileId, Input, Names }
 import ./pieces
 import ./piped
+import ./real_paths
 import ./scanner { Scan }
 import ./summary { Note, Summary }
 
@@ -88,7 +89,7 @@ fn record_first(
   }
 
   // While the file is open, no other can be given its id.
-  left = others.filter(other => not leads_to(other, id) and not share_a_place(input, other))
+  left = others.filter(other => not leads_to(other, id) and not share_a_real_path(input, other))
   {
     if input.kind is :rest_of_file and is_stdin_from_utf16_file() { fail Utf16 {} }
     found.add_scan(scan_until_whole(input, file, scan), () => input.origin)
@@ -115,7 +116,7 @@ fn open(input: Input) -> (io.File?, FileId?) {
   // A search passes over a link or a folder that has taken a file's name.
   if not input.origin.is_named()
       and (id != input.id or stat.kind is not :file)
-      and changes.look_up(input.origin, path).kind is not :file {
+      and changes.metadata_now(input.origin, path).kind is not :file {
     fail io.error(path, :missing)
   }
 
@@ -125,23 +126,23 @@ fn open(input: Input) -> (io.File?, FileId?) {
 // True if a name that was grouped with this file still leads to it.
 fn leads_to(name: Input, id: FileId?) -> Bool {
   :path(path) = name.source else return name.id == id
-  now = changes.look_up(name.origin, path) catch e {
+  now = changes.metadata_now(name.origin, path) catch e {
     return not changes.has_vanished(name.origin, name.top, [:file], e)
   }
 
   FileId.of_metadata(now) == id
 }
 
-// True if two names lead to one place, where the file may have been saved or removed since.
-fn share_a_place(one: Input, other: Input) -> Bool {
-  place_now(one) is some(place) and place_now(other) == place
+// True if two names lead to one real path, where the file may have been saved or removed since.
+fn share_a_real_path(one: Input, other: Input) -> Bool {
+  real_path_now(one) is some(real_path) and real_path_now(other) == real_path
 }
 
 // A link may have been changed since the run began. But a file that's gone is where it was.
-fn place_now(name: Input) -> Text? {
-  first_place = try name.place()
-  :path(path) = name.source else return first_place
-  changes.place_of(path) else first_place
+fn real_path_now(name: Input) -> Text? {
+  first_real_path = try name.real_path()
+  :path(path) = name.source else return first_real_path
+  real_paths.of(path) else first_real_path
 }
 
 const max_reads = 20

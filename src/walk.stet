@@ -52,20 +52,21 @@ fn search(compiled: Compiled, chooser: Chooser, grouping: Grouping, named: input
     else panic("a search that counts nothing can't count anything twice")
 }
 
-// True if a search would come to a place that another argument names. Ids can't show that, as the
-// file there may be saved in between.
+// True if a search would come to a real path that another argument names. Ids can't show that, as
+// the file there may be saved in between.
 fn overlaps(named: inputs.Named, chooser: Chooser) -> Bool {
-  folders = named.folders.filter_map(folder => folder.top.place)
+  folders = named.folders.filter_map(folder => folder.top.real_path)
   tops = Set.of(folders)
   tops.size < folders.size
-    or folders.any(place => is_found_from(tops, place, :folder, chooser))
+    or folders.any(real_path => is_found_from(tops, real_path, :folder, chooser))
     or named.files.any(
-      file => file.top.place is some(place) and is_found_from(tops, place, :file, chooser)
+      file => file.top.real_path is some(real_path)
+        and is_found_from(tops, real_path, :file, chooser)
     )
 }
 
-fn is_found_from(tops: Set<Text>, place: Str, kind: system.FileKind, chooser: Chooser) -> Bool {
-  (above, some(name)) = place.cut_last('/') else return false
+fn is_found_from(tops: Set<Text>, real_path: Str, kind: system.FileKind, chooser: Chooser) -> Bool {
+  (above, some(name)) = real_path.cut_last('/') else return false
   (kind is :file or is_searched(name))
     and not chooser.excluded.has_name(system.raw_name_bytes(name))
     and (tops.has(above) or is_found_from(tops, above, :folder, chooser))
@@ -188,7 +189,7 @@ fn Walker.run(edit self, job: Job) {
     }
     :count(folder, files) => {
       opened = io.Folder.open_to_read(folder.path) catch _ {
-        for file in files { @look_up(folder, system.decode_file_name(file.name)) }
+        for file in files { @examine(folder, system.decode_file_name(file.name)) }
         return
       }
 
@@ -209,7 +210,7 @@ fn open_and_list(folder: Folder) -> (io.Folder, List<unix.Entry>) {
       :failed(reason) => fail io.error(folder.path, reason)
     }
 
-    now = changes.look_up(folder.origin, folder.path)
+    now = changes.metadata_now(folder.origin, folder.path)
     if now.kind is not :folder { fail io.error(folder.path, :not_folder) }
     is_replaced = FileInfo.stat_of(opened.handle) is :ok(listed) and not listed.is_same_file(now)
     if not is_replaced { return (opened, entries) }
@@ -233,7 +234,7 @@ fn Walker.list(edit self, folder: Folder) {
   for entry in take entries {
     name = entry.text()
     if entry.kind is :unknown or not trusts_listing {
-      @look_up(folder, name)
+      @examine(folder, name)
     } else if entry.kind is :folder and is_searched(name) {
       jobs.push(:list(folder.subfolder(name)))
     } else if entry.kind is :file and @chooser.language_of(name) is some(language) {
@@ -249,7 +250,7 @@ fn Walker.list(edit self, folder: Folder) {
 fn Walker.count(edit self, folder: Folder, opened: io.Folder, files: [Candidate]) {
   for file in files {
     if not @try_to_count(folder, opened, file) {
-      @look_up(folder, system.decode_file_name(file.name))
+      @examine(folder, system.decode_file_name(file.name))
     }
   }
 }
@@ -276,12 +277,12 @@ fn Walker.try_to_count(edit self, folder: Folder, opened: io.Folder, file: Candi
 }
 
 // Finds out what an entry is by its path, and leaves it for later if it's a file to count.
-fn Walker.look_up(edit self, folder: Folder, name: Str) {
+fn Walker.examine(edit self, folder: Folder, name: Str) {
   // A failure would lose the rest of the folder.
   claim succeeds
 
   (origin, path) = (folder.origin_of(name), folder.path_of(name))
-  details = changes.look_up(origin, path) catch e {
+  details = changes.metadata_now(origin, path) catch e {
     return @give_up(origin, e, changes.has_vanished(origin, folder.top, [:file, :folder], e))
   }
 

@@ -3,6 +3,7 @@ import unix { FileControl }
 import ./breakdown { Heading }
 import ./description
 import ./exclusions { Exclusions, Pattern }
+import ./real_paths
 import ./tally
 
 with Fs, Disk, FileInfo, FileControl = FakeDisk.new()
@@ -21,7 +22,7 @@ fn count_folders(paths: [Path], grouping: Grouping, excluded: [Str] = []) -> Sum
     argument => Folder.named(
       Origin { argument: u32(argument), name: paths[argument].display() },
       paths[argument],
-      changes.place_of(paths[argument]),
+      real_paths.of(paths[argument]),
     ),
   )
 

@@ -7,10 +7,9 @@ import ./breakdown { Grouping }
 import ./changes
 import ./compiled { Compiled }
 import ./counter { Counter, Utf16, has_utf16_mark }
-import ./inputs { FileId, Input, Names }
+import ./inputs { Input, Names }
 import ./pieces
 import ./piped
-import ./real_paths
 import ./scanner { Scan }
 import ./summary { Note, Summary }
 
@@ -60,106 +59,38 @@ pub fn count(compiled: Compiled, grouping: Grouping, take files: List<Names>) ->
   found
 }
 
-// Counts a file once. If its names have come to lead to several files, it counts each of those.
+// Counts a file once, or reports why it can't.
 fn record(
   edit found: Summary,
   names: Names,
   scan: fn(Size, read io.File?) -> Scan fails io.Error | Utf16,
 ) {
-  var left = record_first(edit found, names[0], names[1..], scan)
-  while not left.is_empty() { left = record_first(edit found, left[0], left[1..], scan) }
-}
+  changes.open_each_file(names, edit found, (input, file, edit summary) => {
+    scanned = scan_open_file(input, file, scan) catch e {
+      message = match e {
+        io.Error(failure) => failure.unquoted()
+        Utf16(_) => utf16_message(input)
+      }
 
-// Counts what a name leads to, and returns those of the other names that this hasn't dealt with.
-fn record_first(
-  edit found: Summary,
-  input: Input,
-  others: [Input],
-  scan: fn(Size, read io.File?) -> Scan fails io.Error | Utf16,
-) -> List<Input> {
-  (file, id) = open(input) catch e {
-    has_vanished = changes.has_vanished(input.origin, input.top, [:file], e)
-    if has_vanished and not input.origin.is_named() {
-      found.vanished_from.add(input.origin.argument)
-    } else {
-      found.not_read.push(Note { origin: input.origin, message: e.unquoted() })
+      return summary.not_read.push(Note { origin: input.origin, message })
     }
 
-    return others.filter(other => has_vanished or not leads_to(other, input.id))
-  }
-
-  // While the file is open, no other can be given its id.
-  left = others.filter(other => not leads_to(other, id) and not share_a_real_path(input, other))
-  {
-    if input.kind is :rest_of_file and is_stdin_from_utf16_file() { fail Utf16 {} }
-    found.add_scan(scan_until_whole(input, file, scan), () => input.origin)
-  } catch e {
-    name: Text = if input.source is :standard_input { io.stdin().name } else { input.origin.name }
-    message = match e {
-      io.Error(failure) => failure.unquoted()
-      Utf16(_) => "{name}: it's UTF-16, so convert it to UTF-8"
-    }
-
-    found.not_read.push(Note { origin: input.origin, message })
-  }
-
-  left
+    summary.add_scan(scanned, () => input.origin)
+  })
 }
 
-// There's no file for standard input, if that can only be read in order.
-fn open(input: Input) -> (io.File?, FileId?) {
-  :path(path) = input.source else return (io.open_stdin(), input.id)
-  file = io.open(path)
-  stat = file.stat()
-  id = FileId.of(stat)
-
-  // A search passes over a link or a folder that has taken a file's name.
-  if not input.origin.is_named()
-      and (id != input.id or stat.kind is not :file)
-      and changes.metadata_now(input.origin, path).kind is not :file {
-    fail io.error(path, :missing)
-  }
-
-  (file, id)
-}
-
-// True if a name that was grouped with this file still leads to it.
-fn leads_to(name: Input, id: FileId?) -> Bool {
-  :path(path) = name.source else return name.id == id
-  now = changes.metadata_now(name.origin, path) catch e {
-    return not changes.has_vanished(name.origin, name.top, [:file], e)
-  }
-
-  FileId.of_metadata(now) == id
-}
-
-// True if two names lead to one real path, where the file may have been saved or removed since.
-fn share_a_real_path(one: Input, other: Input) -> Bool {
-  real_path_now(one) is some(real_path) and real_path_now(other) == real_path
-}
-
-// A link may have been changed since the run began. But a file that's gone is where it was.
-fn real_path_now(name: Input) -> Text? {
-  first_real_path = try name.real_path()
-  :path(path) = name.source else return first_real_path
-  real_paths.of(path) else first_real_path
-}
-
-const max_reads = 20
-
-// Starts again if the file is cut short while it's read, as when it's saved in place.
-fn scan_until_whole(
+fn scan_open_file(
   input: Input,
   file: read io.File?,
   scan: fn(Size, read io.File?) -> Scan fails io.Error | Utf16,
 ) -> Scan {
-  if file is not none and input.kind is :file(_) {
-    for _ in 1..max_reads {
-      return scan(input.language, file) catch io.Error { reason: :busy, .. } { continue }
-    }
-  }
+  if input.kind is :rest_of_file and is_stdin_from_utf16_file() { fail Utf16 {} }
+  changes.read_until_whole(input, file, () => scan(input.language, file))
+}
 
-  scan(input.language, file)
+fn utf16_message(input: Input) -> Text {
+  name: Text = if input.source is :standard_input { io.stdin().name } else { input.origin.name }
+  "{name}: it's UTF-16, so convert it to UTF-8"
 }
 
 // Looks at the start of the file itself, since the caller may have read past the mark.

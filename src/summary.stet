@@ -45,7 +45,7 @@ pub type Summary {
   pub warnings: List<Note> = [],
   pub not_found: List<Note> = [],  // What couldn't be looked up or listed, or has no language.
   pub not_read: List<Note> = [],
-  // The arguments in which something was found, and then gone.
+  // The arguments in which something was found, and then gone. Only src/changes.stet uses this.
   pub vanished_from: Set<u32> = Set(),
 }
   // For each language, the rows add up to just what the plain table gives.

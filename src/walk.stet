@@ -10,12 +10,12 @@ import tasks
 import unix { FileInfo }
 import ./agenda { Agenda }
 import ./breakdown { Grouping }
-import ./changes
+import ./changes { Failure }
 import ./compiled { Compiled }
 import ./counter { Counter }
 import ./inputs { Chooser, FileId, FileSet, Folder, Input, Target }
 import ./reading
-import ./summary { Note, Origin, Summary }
+import ./summary { Summary }
 
 // What has been counted, and the files that are still to be. Those may have repeats.
 data Walked { summary: Summary, left: List<Input> = [] }
@@ -31,15 +31,7 @@ pub fn count(
   var results = reading.count(compiled, grouping, inputs.by_file(left))
   results.add(found)
   results.not_found.extend(named.problems)
-
-  // What a search finds may vanish without a word, but not the whole of a folder that was named.
-  for Folder { origin, path, .. } in named.folders {
-    if not results.vanished_from.has(origin.argument) { continue }
-    _ = io.Folder.open_to_read(path) catch e {
-      results.not_found.push(Note { origin, message: e.unquoted() })
-    }
-  }
-
+  changes.report_lost_folders(named.folders, edit results)
   results
 }
 
@@ -174,18 +166,10 @@ type Walker {
   left: List<Input> = [],
 }
 
-fn Walker.give_up(edit self, origin: Origin, e: io.Error, has_vanished: Bool) {
-  if has_vanished and not origin.is_named() {
-    @summary.vanished_from.add(origin.argument)
-  } else {
-    @summary.not_found.push(Note { origin, message: e.unquoted() })
-  }
-}
-
 fn Walker.run(edit self, job: Job) {
   match job {
     :list(folder) => @list(folder) catch e {
-      @give_up(folder.origin, e, changes.has_vanished(folder.origin, folder.top, [:folder], e))
+      Failure(:listing, folder.origin, folder.top, e).add_to(edit @summary)
     }
     :count(folder, files) => {
       opened = io.Folder.open_to_read(folder.path) catch _ {
@@ -200,27 +184,8 @@ fn Walker.run(edit self, job: Job) {
 
 fn is_searched(folder_name: Str) -> Bool { not folder_name.starts_with(".") }
 
-// A folder that's removed or replaced once it's open may look empty, so this checks that it's still
-// at its path afterward.
-fn open_and_list(folder: Folder) -> (io.Folder, List<unix.Entry>) {
-  for _ in 0..changes.max_attempts {
-    opened = io.Folder.open_to_read(folder.path)
-    entries = match take FileInfo.read_folder(opened.handle) {
-      :ok(all) => all
-      :failed(reason) => fail io.error(folder.path, reason)
-    }
-
-    now = changes.metadata_now(folder.origin, folder.path)
-    if now.kind is not :folder { fail io.error(folder.path, :not_folder) }
-    is_replaced = FileInfo.stat_of(opened.handle) is :ok(listed) and not listed.is_same_file(now)
-    if not is_replaced { return (opened, entries) }
-  }
-
-  fail io.error(folder.path, :changed)
-}
-
 fn Walker.list(edit self, folder: Folder) {
-  var (opened, entries) = open_and_list(folder)
+  var (opened, entries) = changes.open_and_list(folder)
 
   // This comes first, so that nothing below can depend on what's left out.
   entries.retain(entry => not @chooser.excluded.has_name(entry.name))
@@ -283,7 +248,7 @@ fn Walker.examine(edit self, folder: Folder, name: Str) {
 
   (origin, path) = (folder.origin_of(name), folder.path_of(name))
   details = changes.metadata_now(origin, path) catch e {
-    return @give_up(origin, e, changes.has_vanished(origin, folder.top, [:file, :folder], e))
+    return Failure(:examining, origin, folder.top, e).add_to(edit @summary)
   }
 
   if details.kind is :folder and is_searched(name) {

@@ -4,6 +4,7 @@ import ./breakdown { Heading }
 import ./description
 import ./exclusions { Exclusions, Pattern }
 import ./real_paths
+import ./summary { Origin }
 import ./tally
 
 with Fs, Disk, FileInfo, FileControl = FakeDisk.new()

@@ -5,7 +5,7 @@
 // If an id turns up twice even so, the search starts again and leaves them all.
 import cores
 import io
-import system { Disk }
+import system { Disk, FileKind }
 import tasks
 import unix { FileInfo }
 import ./agenda { Agenda }
@@ -57,11 +57,34 @@ fn overlaps(named: inputs.Named, chooser: Chooser) -> Bool {
     )
 }
 
-fn is_found_from(tops: Set<Text>, real_path: Str, kind: system.FileKind, chooser: Chooser) -> Bool {
+// A file of no known language is taken to be found, which at worst leaves all the files for later.
+fn is_found_from(tops: Set<Text>, real_path: Str, kind: FileKind, chooser: Chooser) -> Bool {
   (above, some(name)) = real_path.cut_last('/') else return false
-  (kind is :file or is_searched(name))
-    and not chooser.excluded.has_name(system.raw_name_bytes(name))
+  treatment_of(system.raw_name_bytes(name), kind, chooser) is not :pass_over
     and (tops.has(above) or is_found_from(tops, above, :folder, chooser))
+}
+
+type Treatment =
+  | pass_over
+  | examine  // It depends on the entry's kind, so that has to be looked up.
+  | search
+  | count(language: Size)
+  | no_language  // It's a file that would be counted if its name gave it a language.
+
+// Decides what a search does with an entry of a folder. Listing a folder, examining an entry and
+// looking for overlaps all have to agree on that, so they all ask here.
+fn treatment_of(name: [u8], kind: FileKind, chooser: Chooser) -> Treatment {
+  // This comes first, so that what's left out is never looked up.
+  if chooser.excluded.has_name(name) { return :pass_over }
+  match kind {
+    :unknown => :examine
+    :folder => if name.starts_with(".") { :pass_over } else { :search }
+    :file => {
+      language = chooser.language_of(system.decode_file_name(name)) else return :no_language
+      :count(language)
+    }
+    :link | :pipe | :socket | :char_device | :block_device => :pass_over
+  }
 }
 
 // A file in a folder, which is named by the system's bytes.
@@ -173,7 +196,7 @@ fn Walker.run(edit self, job: Job) {
     }
     :count(folder, files) => {
       opened = io.Folder.open_to_read(folder.path) catch _ {
-        for file in files { @examine(folder, system.decode_file_name(file.name)) }
+        for file in files { @examine(folder, file.name) }
         return
       }
 
@@ -182,29 +205,25 @@ fn Walker.run(edit self, job: Job) {
   }
 }
 
-fn is_searched(folder_name: Str) -> Bool { not folder_name.starts_with(".") }
-
 fn Walker.list(edit self, folder: Folder) {
-  var (opened, entries) = changes.open_and_list(folder)
-
-  // This comes first, so that nothing below can depend on what's left out.
-  entries.retain(entry => not @chooser.excluded.has_name(entry.name))
+  (opened, entries) = changes.open_and_list(folder)
 
   // The listing says what each entry is. But if the folder lets none of them be looked up, each has
-  // to be reported.
-  first = entries.first() else return
+  // to be reported, so this tries the first that may be.
+  first = entries.first_where(entry => treatment_of(entry.name, :unknown, @chooser) is :examine)
+    else return
   trusts_listing = @may_count and FileInfo.stat(opened.handle.entry(first.name), false) is :ok(_)
 
   var jobs = List<Job>(), files = List<Candidate>()
   for entry in take entries {
-    name = entry.text()
-    if entry.kind is :unknown or not trusts_listing {
-      @examine(folder, name)
-    } else if entry.kind is :folder and is_searched(name) {
-      jobs.push(:list(folder.subfolder(name)))
-    } else if entry.kind is :file and @chooser.language_of(name) is some(language) {
-      if files.size == group_size { jobs.push(:count(folder, replace(edit files, []))) }
-      files.push(Candidate { name: take entry.name, language })
+    match treatment_of(entry.name, if trusts_listing { entry.kind } else { :unknown }, @chooser) {
+      :examine => @examine(folder, entry.name)
+      :search => jobs.push(:list(folder.subfolder(entry.text())))
+      :count(language) => {
+        if files.size == group_size { jobs.push(:count(folder, replace(edit files, []))) }
+        files.push(Candidate { name: take entry.name, language })
+      }
+      :pass_over | :no_language => {}
     }
   }
 
@@ -214,9 +233,7 @@ fn Walker.list(edit self, folder: Folder) {
 
 fn Walker.count(edit self, folder: Folder, opened: io.Folder, files: [Candidate]) {
   for file in files {
-    if not @try_to_count(folder, opened, file) {
-      @examine(folder, system.decode_file_name(file.name))
-    }
+    if not @try_to_count(folder, opened, file) { @examine(folder, file.name) }
   }
 }
 
@@ -242,18 +259,20 @@ fn Walker.try_to_count(edit self, folder: Folder, opened: io.Folder, file: Candi
 }
 
 // Finds out what an entry is by its path, and leaves it for later if it's a file to count.
-fn Walker.examine(edit self, folder: Folder, name: Str) {
+fn Walker.examine(edit self, folder: Folder, entry: [u8]) {
   // A failure would lose the rest of the folder.
   claim succeeds
 
+  name = system.decode_file_name(entry)
   (origin, path) = (folder.origin_of(name), folder.path_of(name))
   details = changes.metadata_now(origin, path) catch e {
     return Failure(:examining, origin, folder.top, e).add_to(edit @summary)
   }
 
-  if details.kind is :folder and is_searched(name) {
-    Jobs.add([:list(folder.subfolder(name))])
-  } else if details.kind is :file and @chooser.language_of(name) is some(language) {
-    @left.push(Input(origin, folder.top, :path(path), Target.of(details), language))
+  match treatment_of(entry, details.kind, @chooser) {
+    :search => Jobs.add([:list(folder.subfolder(name))])
+    :count(language) =>
+      @left.push(Input(origin, folder.top, :path(path), Target.of(details), language))
+    :pass_over | :no_language | :examine => {}
   }
 }

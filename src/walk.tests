@@ -9,6 +9,25 @@ import ./tally
 
 with Fs, Disk, FileInfo, FileControl = FakeDisk.new()
 
+fn treatment(name: Str, kind: FileKind) -> Treatment {
+  languages = description.parse("language A\nfiles .a") catch e { panic("{e.line_number}") }
+  treatment_of(name, kind, Chooser(languages, none, Exclusions(["old.a"].filter_map(Pattern.read))))
+}
+
+test treatment {
+  "x.a", :file      => :count(0)
+  ".x.a", :file     => :count(0)
+  "x.b", :file      => :no_language
+  "x.a", :link      => :pass_over
+  "x.a", :pipe      => :pass_over
+  "x", :folder      => :search
+  ".x", :folder     => :pass_over
+  ".x", :unknown    => :examine
+  "old.a", :file    => :pass_over
+  "old.a", :folder  => :pass_over
+  "old.a", :unknown => :pass_over
+}
+
 // Each file has two lines and leaves a comment open, so its warning shows that it was counted.
 fn add_files(folder: Str, count: Size) -> List<Text> {
   names = List.filled_by(count, number => "{folder}/{number.zero_pad(2)}.a")

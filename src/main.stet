@@ -5,6 +5,7 @@ import io
 import printf
 import ./breakdown { Grouping }
 import ./compiled { Compiled }
+import ./counting
 import ./description
 import ./exclusions { Exclusions, Pattern }
 import ./inputs
@@ -13,7 +14,6 @@ import ./report
 import ./summary
 import ./syntax
 import ./unread_pipes
-import ./walk
 
 // Counts the lines of code, comment and blank space in each language.
 data Options {
@@ -97,7 +97,7 @@ fn count(compiled: Compiled, chosen: Size?, options: Options) -> Outcome {
     )
   }
 
-  results = walk.count(compiled, chooser, options.grouping(), named)
+  results = counting.count_all(compiled, chooser, options.grouping(), named)
 
   for warning in summary.in_order(results.warnings) { print_message(warning) }
   var outcome = Outcome.all_counted

@@ -13,29 +13,14 @@ import ./breakdown { Grouping }
 import ./changes { Failure }
 import ./compiled { Compiled }
 import ./counter { Counter }
-import ./inputs { Chooser, FileId, FileSet, Folder, Input, Target }
-import ./reading
+import ./inputs { Chooser, FileId, FileSet, Folder, Input, Named, Target }
 import ./summary { Summary }
 
 // What has been counted, and the files that are still to be. Those may have repeats.
-data Walked { summary: Summary, left: List<Input> = [] }
+pub data Walked { summary: Summary, left: List<Input> = [] }
 
-// Counts all that the command line names.
-pub fn count(
-  compiled: Compiled,
-  chooser: Chooser,
-  grouping: Grouping,
-  named: inputs.Named,
-) -> Summary {
-  Walked { summary: found, left } = take search(compiled, chooser, grouping, named)
-  var results = reading.count(compiled, grouping, inputs.by_file(left))
-  results.add(found)
-  results.not_found.extend(named.problems)
-  changes.report_lost_folders(named.folders, edit results)
-  results
-}
-
-fn search(compiled: Compiled, chooser: Chooser, grouping: Grouping, named: inputs.Named) -> Walked {
+// Searches the named folders. The named files are passed on among those that are left.
+pub fn search(compiled: Compiled, chooser: Chooser, grouping: Grouping, named: Named) -> Walked {
   start = Walked { summary: Summary(compiled.languages.size, grouping), left: named.files }
   if named.folders.is_empty() { return start }
 
@@ -46,7 +31,7 @@ fn search(compiled: Compiled, chooser: Chooser, grouping: Grouping, named: input
 
 // True if a search would come to a real path that another argument names. Ids can't show that, as
 // the file there may be saved in between.
-fn overlaps(named: inputs.Named, chooser: Chooser) -> Bool {
+fn overlaps(named: Named, chooser: Chooser) -> Bool {
   folders = named.folders.filter_map(folder => folder.top.real_path)
   tops = Set.of(folders)
   tops.size < folders.size

@@ -1,6 +1,7 @@
 import system { FakeDisk, Fs }
 import unix { FileControl }
 import ./breakdown { Heading }
+import ./counting
 import ./description
 import ./exclusions { Exclusions, Pattern }
 import ./real_paths
@@ -47,7 +48,7 @@ fn count_folders(paths: [Path], grouping: Grouping, excluded: [Str] = []) -> Sum
   )
 
   chooser = Chooser(compiled.languages, none, Exclusions(excluded.filter_map(Pattern.read)))
-  count(compiled, chooser, grouping, inputs.Named { folders })
+  counting.count_all(compiled, chooser, grouping, Named { folders })
 }
 
 // Returns the names of the files that were counted, and expects each to have added just its lines,

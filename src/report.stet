@@ -74,38 +74,57 @@ spec fn may_precede(a: Row, b: Row, rows: [Row], languages: [Language]) -> Bool 
     and first.name <= second.name
 }
 
+// The columns and the rows, which the table and the CSV each print in their own way.
+type Sheet { languages: [Language], has_paths: Bool, rows: List<Row> }
+
+fn Sheet.new(languages: [Language], results: Summary) -> Sheet {
+  rows = in_order(rows_of(results), languages)
+  Sheet { languages, has_paths: results.grouping is not :by_language, rows }
+}
+
+const number_headings: List<Text> = ["Lines", "Code", "Comment", "Blank"]
+
 fn numbers(counts: Counts) -> List<Text> {
   ["{counts.lines()}", "{counts.code}", "{counts.comment}", "{counts.blank}"]
 }
 
-pub fn counts_table(languages: [Language], results: Summary) -> Text {
-  has_paths = results.grouping is not :by_language
-  labels: List<Text> = if has_paths { ["Path", "Language"] } else { ["Language"] }
-  var lines: List<List<Text>> = [labels + ["Lines", "Code", "Comment", "Blank"]], total = Counts {}
-  for row in in_order(rows_of(results), languages) {
-    var cells: List<Text> = [languages[row.language].name]
-    if has_paths {
-      cells.insert(0, printf.replace_control_chars(system.decode_file_name(row.path)))
-    }
+fn Sheet.label_headings(self) -> List<Text> {
+  if @has_paths { ["Path", "Language"] } else { ["Language"] }
+}
 
-    lines.push(cells + numbers(row.counts))
+fn Sheet.labels(self, row: Row, show_path: fn([u8]) -> Text) -> List<Text> {
+  name = @languages[row.language].name
+  if @has_paths { [show_path(row.path), name] } else { [name] }
+}
+
+pub fn counts_table(languages: [Language], results: Summary) -> Text {
+  sheet = Sheet(languages, results)
+  headings = sheet.label_headings()
+  var lines: List<List<Text>> = [headings + number_headings], total = Counts {}
+  for row in sheet.rows {
+    lines.push(sheet.labels(row, safe_for_terminal) + numbers(row.counts))
     total.add(row.counts)
   }
 
-  total_labels: List<Text> = if has_paths { ["Total", ""] } else { ["Total"] }
+  var total_labels: List<Text> = ["Total"]
+  total_labels.grow_to(headings.size, "")
   lines.push(total_labels + numbers(total))
   unicode.format_table(
     lines,
-    labels.map(_ => unicode.Align.left) + [:right, :right, :right, :right],
+    headings.map(_ => unicode.Align.left) + number_headings.map(_ => unicode.Align.right),
   )
 }
 
+fn safe_for_terminal(path: [u8]) -> Text {
+  printf.replace_control_chars(system.decode_file_name(path))
+}
+
 pub fn counts_csv(languages: [Language], results: Summary) -> Text {
-  has_paths = results.grouping is not :by_language
-  var csv: Text = "{if has_paths { "path," } else { "" }}language,lines,code,comment,blank\n"
-  for row in in_order(rows_of(results), languages) {
-    if has_paths { csv.add("{csv_field(replace_invalid_bytes(row.path))},") }
-    csv.add("{csv_field(languages[row.language].name)},{numbers(row.counts).join(",")}\n")
+  sheet = Sheet(languages, results)
+  var csv: Text = "{(sheet.label_headings() + number_headings).join(",").lower_ascii()}\n"
+  for row in sheet.rows {
+    for label in sheet.labels(row, replace_invalid_bytes) { csv.add("{csv_field(label)},") }
+    csv.add("{numbers(row.counts).join(",")}\n")
   }
 
   csv

@@ -16,13 +16,31 @@ fn with_tool(scene: fn()) {
   })
 }
 
-fn printed(rows: [Str]) -> Text { "Language  Lines  Code  Comment  Blank\n{rows.join("\n")}\n" }
+// Changes the machine's files as another program would.
+fn change_files(change: fn() fails io.Error) {
+  change() catch e { panic("{e}") }
+}
 
-const quill_only =
-  printed(["Quill         3     1        1      1", "Total         3     1        1      1"])
+// From now on, these paths can't even be looked up.
+fn deny(paths: List<Text>) {
+  main_host().edit_disk(disk => { disk.denied = paths })
+}
+
+fn lines(rows: [Str]) -> Text { "{rows.join("\n")}\n" }
+
+const table_header = "Language  Lines  Code  Comment  Blank"
+const csv_header = "language,lines,code,comment,blank"
+const path_csv_header = "path,{csv_header}"
+
+const quill_only = lines([
+  table_header,
+  "Quill         3     1        1      1",
+  "Total         3     1        1      1",
+])
 
 test "languages are listed with the most code first" with scenarios {
-  stdout = printed([
+  stdout = lines([
+    table_header,
     "Moth          2     2        0      0",
     "Quill         3     1        1      1",
     "Total         5     3        1      1",
@@ -80,7 +98,8 @@ test "UTF-8 isn't taken for UTF-16, even if it begins with ÿþ or its own mark"
     write_file("c.ql", "ÿþ = 1\n// one\n")
     write_file("d.ql", "\u{feff}// two\n\nx\n")
     expect run_command("-l all c.ql d.ql") == CommandResult {
-      stdout: printed([
+      stdout: lines([
+        table_header,
         "Quill         5     2        2      1",
         "Total         5     2        2      1",
       ]),
@@ -131,7 +150,8 @@ test "a # can begin a marker, or come later in a file pattern" with scenarios {
     write_file("src/Make#file", "#[ a\nb ]#\n\ny\n")
     write_file("src/y.b", "x\n")
     expect run_command("-l langs src") == CommandResult {
-      stdout: printed([
+      stdout: lines([
+        table_header,
         "A             6     2        3      1",
         "Total         6     2        3      1",
       ]),
@@ -159,7 +179,8 @@ test "a shared line goes to the language of its first code" with scenarios {
   with_tool(() => {
     write_file("c.page", "<% a = 1 %>\n<%\nb = 2 %> text\n<%\n/* one */ %>\n<!-- two -->\n")
     expect run_command("-l all c.page") == CommandResult {
-      stdout: printed([
+      stdout: lines([
+        table_header,
         "Page          5     4        1      0",
         "Quill         1     1        0      0",
         "Total         6     5        1      0",
@@ -174,7 +195,8 @@ test "a string or a block comment hides an embedded language's close, but not a 
     write_file("langs", samples.replace(" one_line", ""))
     write_file("c.page", "<%\ns = \"%>\n \n\"\n/* %>\n\n*/\n// one %>\n// text\n")
     expect run_command("-l langs c.page") == CommandResult {
-      stdout: printed([
+      stdout: lines([
+        table_header,
         "Page          3     3        0      0",
         "Quill         6     2        2      2",
         "Total         9     5        2      2",
@@ -214,7 +236,7 @@ test "a file or a subfolder that can't be read is reported" with scenarios {
     write_file("src/a.ql", "a\n// b\n\n")
     write_file("src/b.ql", "b\n")
     write_file("src/locked/c.ql", "c\n")
-    main_host().edit_disk(disk => { disk.denied = ["src/b.ql", "src/locked"] })
+    deny(["src/b.ql", "src/locked"])
     expect run_command("-l all src") == CommandResult {
       exit_code: 1,
       stdout: quill_only,
@@ -225,11 +247,7 @@ test "a file or a subfolder that can't be read is reported" with scenarios {
 
 test "a file that's found and then can't be opened is reported" with scenarios {
   with_tool(() => {
-    main_host().edit_disk(disk => {
-      with Fs, Disk, FileInfo, FileControl = edit disk {
-        file_details.chmod("b.moth", 0) catch e { panic("{e}") }
-      }
-    })
+    change_files(() => file_details.chmod("b.moth", 0))
 
     expect run_command("-l all b.moth a.ql") == CommandResult {
       exit_code: 1,
@@ -258,11 +276,7 @@ test "a file with hard links is counted in the language of its first name" with 
   with_tool(() => {
     write_file("src/z.moth", "\u{feff}a\n// b\n\n")
     write_file("src/a/empty.ql", "")
-    main_host().edit_disk(disk => {
-      with Fs, Disk, FileInfo, FileControl = edit disk {
-        file_details.make_hard_link("src/z.moth", "src/a/z.ql") catch e { panic("{e}") }
-      }
-    })
+    change_files(() => file_details.make_hard_link("src/z.moth", "src/a/z.ql"))
 
     expect run_command("-l all src") == CommandResult { stdout: quill_only }
   })
@@ -289,17 +303,13 @@ test "however the arguments overlap, each file is counted once" (named: Argument
       write_file("{folder}/{number}.ql", "a\n".repeat(1 << number))
     }
 
-    main_host().edit_disk(disk => {
-      with Fs, Disk, FileInfo, FileControl = edit disk {
-        file_details.make_hard_link("src/deep/3.ql", "other/link.ql") catch e { panic("{e}") }
-      }
-    })
+    change_files(() => file_details.make_hard_link("src/deep/3.ql", "other/link.ql"))
 
     var reached: u8 = 0
     for argument in named { reached |= argument.files }
     counts = "{"{reached}".pad_start(10)}{"{reached}".pad_start(6)}        0      0"
     expect run_command("-l all {named.map(argument => argument.path).join(" ")}")
-      == CommandResult { stdout: printed(["Quill{counts}", "Total{counts}"]) }
+      == CommandResult { stdout: lines([table_header, "Quill{counts}", "Total{counts}"]) }
   })
 }
 
@@ -316,8 +326,6 @@ fn with_app(scene: fn()) {
     scene()
   })
 }
-
-fn lines(rows: [Str]) -> Text { "{rows.join("\n")}\n" }
 
 test "--by file gives a row to each language in each file" with scenarios {
   with_app(() => {
@@ -450,7 +458,7 @@ test "--csv prints the rows of a breakdown, with no total" with scenarios {
   with_app(() => {
     expect run_command("-l all --by folder --depth 2 --csv app") == CommandResult {
       stdout: lines([
-        "path,language,lines,code,comment,blank",
+        path_csv_header,
         "app/web/,Quill,5,4,1,0",
         "app/web/,Page,3,3,0,0",
         "app/vendor/x/,Quill,5,3,2,0",
@@ -466,7 +474,7 @@ test "--csv prints the languages by themselves, and keeps the messages and the e
   with_app(() => {
     expect run_command("-l all --csv app gone.ql") == CommandResult {
       exit_code: 1,
-      stdout: "language,lines,code,comment,blank\nQuill,15,10,4,1\nPage,3,3,0,0\n",
+      stdout: lines([csv_header, "Quill,15,10,4,1", "Page,3,3,0,0"]),
       stderr: "codecount: gone.ql: no such file or folder\n",
     }
   })
@@ -474,9 +482,9 @@ test "--csv prints the languages by themselves, and keeps the messages and the e
 
 test "--csv prints its header even if there are no rows" with scenarios {
   with_app(() => {
-    (options, start) = each(("", ""), ("--by file", "path,"), ("--by folder", "path,"))
+    (options, header) = each(("", csv_header), ("--by {each("file", "folder")}", path_csv_header))
     expect run_command("-l all --csv {options} app/empty.ql")
-      == CommandResult { stdout: "{start}language,lines,code,comment,blank\n" }
+      == CommandResult { stdout: lines([header]) }
   })
 }
 
@@ -488,7 +496,7 @@ test "--csv quotes the paths and the languages that need it" with scenarios {
     write_file("d/a b.ql", "// c\n")
     expect run_command("-l all --by file --csv d") == CommandResult {
       stdout: lines([
-        "path,language,lines,code,comment,blank",
+        path_csv_header,
         `"d/a,b.ql",Quill,2,2,0,0`,
         `"d/say ""hi"".ql",Quill,2,1,0,1`,
         "\"d/two\nlines.ql\",Quill,1,1,0,0",
@@ -519,7 +527,8 @@ table Argument | path: Str {
 type ModelArguments = List<Argument> where 1 <= it.size <= 4
 type ModelDepth = Int where 0 <= it <= 4
 
-// Works down from each argument, in the ticket's words. With no depth, it goes by file.
+// Works down from each argument in turn, and gives each file that it hasn't yet seen to the folder
+// that's at most `depth` below that argument. With no depth, each file has its own row.
 fn model_csv(named: [Argument], depth: Int?) -> Text {
   var seen = Set<Int>(), rows = Map<Text, (Int, Int)>()
   for argument in named {
@@ -544,7 +553,7 @@ fn model_csv(named: [Argument], depth: Int?) -> Text {
     }
   }
 
-  var expected = "path,language,lines,code,comment,blank\n"
+  var expected = lines([path_csv_header])
   for path in rows.keys().sorted().sorted_by(path => -rows[path].0) {
     (code, comments) = rows[path]
     expected.add("{path},Quill,{code + comments},{code},{comments},0\n")
@@ -563,11 +572,7 @@ test "however the arguments overlap, the rows are those of a plain model" (
     }
 
     write_file("u/empty.ql", "")
-    main_host().edit_disk(disk => {
-      with Fs, Disk, FileInfo, FileControl = edit disk {
-        file_details.make_hard_link("t/a/b/c/0.ql", "u/link.ql") catch e { panic("{e}") }
-      }
-    })
+    change_files(() => file_details.make_hard_link("t/a/b/c/0.ql", "u/link.ql"))
 
     by = if depth is some(levels) { "folder --depth {levels}" } else { "file" }
     expect run_command("-l all --csv --by {by} {named.map(argument => argument.path).join(" ")}")
@@ -582,7 +587,8 @@ test "--exclude passes over a subfolder at any depth" with scenarios {
     write_file("src/lib/b.ql", "y\n\n")
     write_file("src/lib/vendor/deep/w.page", "<p>\n")
     expect run_command("-l all --exclude vendor {each("src", "src src/lib")}") == CommandResult {
-      stdout: printed([
+      stdout: lines([
+        table_header,
         "Quill         4     2        1      1",
         "Total         4     2        1      1",
       ]),
@@ -649,11 +655,11 @@ test "a named path that's left out gets no row, warning or message" with scenari
     write_file("vendor/v.ql", "v\nv\n")
     write_file("wide/old.ql", concat([[0xff, 0xfe], "a\n"]))
     write_file("locked/old.ql", "x\n")
-    main_host().edit_disk(disk => { disk.denied = ["locked"] })
+    deny(["locked"])
     patterns = "--exclude vendor --exclude .txt --exclude old.ql"
     paths = "a.ql gone.txt langs.txt notes.txt old.ql vendor/ wide/old.ql locked/old.ql"
     expect run_command("-l langs.txt --by file --csv {patterns} {paths}")
-      == CommandResult { stdout: "path,language,lines,code,comment,blank\na.ql,Quill,1,1,0,0\n" }
+      == CommandResult { stdout: lines([path_csv_header, "a.ql,Quill,1,1,0,0"]) }
   })
 }
 
@@ -680,7 +686,7 @@ test "it's no mistake if nothing remains to count" with scenarios {
   with_tool(() => {
     write_file("vendor/v.ql", "v\n")
     expect run_command("-l all --exclude vendor ./vendor", input: "x\n")
-      == CommandResult { stdout: printed(["Total         0     0        0      0"]) }
+      == CommandResult { stdout: lines([table_header, "Total         0     0        0      0"]) }
   })
 }
 
@@ -715,20 +721,16 @@ fn make_troubled_tree(is_made: fn(Str) -> Bool) {
   if is_made("t/wide.min.ql") { write_file("t/wide.min.ql", concat([[0xff, 0xfe], "a\n"])) }
   if is_made("t/locked") {
     write_file("t/locked/a.ql", "a\n")
-    main_host().edit_disk(disk => { disk.denied = ["t/locked"] })
+    deny(["t/locked"])
   }
 
   // This name comes before the file's other one, and gives it another language.
   if is_made("t/link.moth") {
-    main_host().edit_disk(disk => {
-      with Fs, Disk, FileInfo, FileControl = edit disk {
-        file_details.make_hard_link("t/z.page", "t/link.moth") catch e { panic("{e}") }
-      }
-    })
+    change_files(() => file_details.make_hard_link("t/z.page", "t/link.moth"))
   }
 }
 
-// In the ticket's words.
+// A path is passed over if any name in it is a pattern, or ends with one that begins with a dot.
 fn is_passed_over(path: Str, patterns: [Str]) -> Bool {
   path.split('/').any(name => patterns.any(pattern => {
     if pattern.starts_with(".") { name.ends_with(pattern) } else { name == pattern }
@@ -757,9 +759,7 @@ test "if no entry of a folder can be looked up, those that are left out aren't r
     with scenarios {
   with_tool(() => {
     for name in ["a.min.ql", "b.ql", "vendor/c.ql", "z.min.ql"] { write_file("src/{name}", "x\n") }
-    main_host().edit_disk(disk => {
-      disk.denied = ["src/a.min.ql", "src/b.ql", "src/vendor", "src/z.min.ql"]
-    })
+    deny(["src/a.min.ql", "src/b.ql", "src/vendor", "src/z.min.ql"])
 
     command = "-l all --exclude vendor --exclude .min.ql a.ql src"
     expect run_command("--exclude b.ql {command}") == CommandResult { stdout: quill_only }
@@ -779,13 +779,11 @@ fn with_sources(scene: fn()) {
   })
 }
 
-fn csv_by_path(rows: [Str]) -> Text { "path,language,lines,code,comment,blank\n{lines(rows)}" }
-
 test "a file is counted once however its path is spelled" with scenarios {
   with_sources(() => {
     paths = "./src/a.ql src src/lib/../a.ql src/lib/b.ql src/lib/"
     expect run_command("-l all --by file --csv {paths}") == CommandResult {
-      stdout: csv_by_path(["./src/a.ql,Quill,3,2,1,0", "src/lib/b.ql,Quill,2,1,0,1"]),
+      stdout: lines([path_csv_header, "./src/a.ql,Quill,3,2,1,0", "src/lib/b.ql,Quill,2,1,0,1"]),
     }
   })
 }
@@ -796,7 +794,7 @@ test "files with the same name and text in different folders are all counted" wi
     for path in paths { write_file(path, "x\n") }
     rows = paths.map(path => "{path},Quill,1,1,0,0").join("\n")
     expect run_command("-l all --by file --csv t t/1")
-      == CommandResult { stdout: csv_by_path([rows]) }
+      == CommandResult { stdout: lines([path_csv_header, rows]) }
   })
 }
 
@@ -804,8 +802,9 @@ test "temporary files are passed over when arguments overlap" with scenarios {
   with_sources(() => {
     write_file("src/build.tmp", "")
     write_file("src/lib/sedAb12Cd", "z\n\n")
-    expect run_command("-l all --by folder --csv src src/lib")
-      == CommandResult { stdout: csv_by_path(["src/,Quill,3,2,1,0", "src/lib/,Quill,2,1,0,1"]) }
+    expect run_command("-l all --by folder --csv src src/lib") == CommandResult {
+      stdout: lines([path_csv_header, "src/,Quill,3,2,1,0", "src/lib/,Quill,2,1,0,1"]),
+    }
   })
 }
 
@@ -820,7 +819,7 @@ test "what's named and can't be counted is reported beside a search" with scenar
 
     expect run_command("-l all --csv {paths}", input: "x\n") == CommandResult {
       exit_code: 1,
-      stdout: "language,lines,code,comment,blank\nQuill,5,3,1,1\n",
+      stdout: lines([csv_header, "Quill,5,3,1,1"]),
       stderr: "codecount: {message}\n",
     }
   })
@@ -832,13 +831,8 @@ test "standard input is counted beside files that are left out or missing" with 
     expect run_command(
       "-l all --as Quill --by file --csv --exclude .gen.ql a.gen.ql gone.gen.ql -",
       input: "x\n// c\n",
-    ) == CommandResult { stdout: csv_by_path(["-,Quill,2,1,1,0"]) }
+    ) == CommandResult { stdout: lines([path_csv_header, "-,Quill,2,1,1,0"]) }
   })
-}
-
-// Plays another program that changes the files.
-fn meddle(change: fn() fails io.Error) {
-  change() catch e { panic("{e}") }
 }
 
 // Runs the command with the change before each of its file operations in turn.
@@ -866,8 +860,7 @@ test "a file that vanishes during a search gets no message, and the rest are cou
     )
 
     for answer in answers {
-      expect answer
-        == CommandResult { stdout: "language,lines,code,comment,blank\nQuill,2,2,0,0\n" }
+      expect answer == CommandResult { stdout: lines([csv_header, "Quill,2,2,0,0"]) }
     }
   })
 }
@@ -875,7 +868,7 @@ test "a file that vanishes during a search gets no message, and the rest are cou
 // Only the twins have as many lines as each other. A folder that's changed holds just one file, so
 // that no answer can lie between the one before the change and the one after it.
 fn make_busy_tree() {
-  meddle(() => {
+  change_files(() => {
     for top in ["t", "u", "soft", "soft.ql", "spare"] { remove(top) }
     for code, path in ["t/build.tmp", "t/a.ql", "t/b.ql", "t/sub/c.ql", "t/linked.ql"] {
       make(path, "x\n".repeat(code))
@@ -926,9 +919,9 @@ fn expect_before_or_after(paths: Str, change: concurrent fn() fails io.Error) {
   with_tool(() => {
     make_busy_tree()
     before = run_command(command)
-    meddle(change)
+    change_files(change)
     after = run_command(command)
-    for answer in answers_during(command, make_busy_tree, () => meddle(change)) {
+    for answer in answers_during(command, make_busy_tree, () => change_files(change)) {
       if answer != before {
         expect with_sorted_messages(answer) == with_sorted_messages(after)
       }
@@ -976,12 +969,11 @@ test "a file that's saved isn't taken for another that had its number" with scen
     answers = answers_during(
       "-l all --csv {each("t", "t/1.ql t/2.ql")}",
       () => {},
-      () => meddle(() => save_with_reused_number("t/1.ql", "t/2.ql")),
+      () => change_files(() => save_with_reused_number("t/1.ql", "t/2.ql")),
     )
 
     for answer in answers {
-      expect answer
-        == CommandResult { stdout: "language,lines,code,comment,blank\nQuill,2,2,0,0\n" }
+      expect answer == CommandResult { stdout: lines([csv_header, "Quill,2,2,0,0"]) }
     }
   })
 }
@@ -1032,11 +1024,13 @@ test "whatever is saved during a run, each file is counted by its old text or it
 test "a file that's saved is counted once, though it's both named and found" with scenarios {
   with_tool(() => {
     write_file("t/1.ql", "x\n")
-    answers =
-      answers_during("-l all --csv t t/1.ql", () => {}, () => meddle(() => make("t/1.ql", "x\n")))
+    answers = answers_during(
+      "-l all --csv t t/1.ql",
+      () => {},
+      () => change_files(() => make("t/1.ql", "x\n")),
+    )
     for answer in answers {
-      expect answer
-        == CommandResult { stdout: "language,lines,code,comment,blank\nQuill,1,1,0,0\n" }
+      expect answer == CommandResult { stdout: lines([csv_header, "Quill,1,1,0,0"]) }
     }
   })
 }
@@ -1066,7 +1060,8 @@ test "a marker in a string starts no comment, and a nested comment lasts until i
     ]))
 
     expect run_command("-l langs a.ql") == CommandResult {
-      stdout: printed([
+      stdout: lines([
+        table_header,
         "Quill         9     3        5      1",
         "Total         9     3        5      1",
       ]),
@@ -1081,7 +1076,7 @@ test "a warning names the outermost comment that's open, and the next file is st
     write_file("a.ql", "x\n/* a\n/* b\n")
     write_file("b.ql", "y\nz\n")
     expect run_command("-l langs --by file --csv a.ql b.ql") == CommandResult {
-      stdout: csv_by_path(["b.ql,Quill,2,2,0,0", "a.ql,Quill,3,1,2,0"]),
+      stdout: lines([path_csv_header, "b.ql,Quill,2,2,0,0", "a.ql,Quill,3,1,2,0"]),
       stderr: "a.ql:2: warning: comment is still open at the end of the file (expected `*/` 2 times)\n",
     }
   })
@@ -1101,7 +1096,7 @@ test "spaces in markers, escapes and one-line strings work with CR LF" with scen
 
     write_file("x.b", "REM one\r\nREMARK\r\n\r\n'it''s\r\n% inside'\r\n\\' x\r\n\"open\r\n% two")
     expect run_command("-l langs --csv x.b")
-      == CommandResult { stdout: "language,lines,code,comment,blank\nB,8,5,2,1\n" }
+      == CommandResult { stdout: lines([csv_header, "B,8,5,2,1"]) }
   })
 }
 
@@ -1114,7 +1109,7 @@ test "the longest file pattern that fits decides the language, and its case matt
     write_file("d/only.a", "1\n\n")
     write_file("d/y.A", "1\n")
     expect run_command("-l langs --csv d")
-      == CommandResult { stdout: "language,lines,code,comment,blank\nAsh,3,2,0,1\nZed,2,2,0,0\n" }
+      == CommandResult { stdout: lines([csv_header, "Ash,3,2,0,1", "Zed,2,2,0,0"]) }
   })
 }
 
@@ -1123,8 +1118,9 @@ test "a CR ends no line, and a Unicode space or a later byte-order mark is code"
     write_file("langs", multiline_quill)
     write_file("a.ql", "// a\rx\ry\r")
     write_file("b.ql", "\u{a0}\n\u{feff}// b\n \t\u{c}\n")
-    expect run_command("-l langs --by file --csv a.ql b.ql")
-      == CommandResult { stdout: csv_by_path(["b.ql,Quill,3,2,0,1", "a.ql,Quill,1,0,1,0"]) }
+    expect run_command("-l langs --by file --csv a.ql b.ql") == CommandResult {
+      stdout: lines([path_csv_header, "b.ql,Quill,3,2,0,1", "a.ql,Quill,1,0,1,0"]),
+    }
   })
 }
 
@@ -1132,7 +1128,7 @@ test "the longest marker wins, so /**/ opens a comment if /** is described" with
   with_tool(() => {
     write_file("langs", "language J\n  block_comment /* */\n  block_comment /** */\n")
     expect run_command("-l langs --as J --csv -", input: "x\n/**/\na\n/* c */\ny\n")
-      == CommandResult { stdout: "language,lines,code,comment,blank\nJ,5,2,3,0\n" }
+      == CommandResult { stdout: lines([csv_header, "J,5,2,3,0"]) }
   })
 }
 
@@ -1144,8 +1140,9 @@ test "a second description replaces the first" with scenarios {
     write_file("src/y.b", "x\n")
     write_file("src/.cache/z.b", "x\nx\n")
     write_file("src/.old/w.b", "x\n")
-    expect run_command("-l one -l two --by folder --csv src src/.cache")
-      == CommandResult { stdout: csv_by_path(["src/.cache/,B,2,2,0,0", "src/,B,1,1,0,0"]) }
+    expect run_command("-l one -l two --by folder --csv src src/.cache") == CommandResult {
+      stdout: lines([path_csv_header, "src/.cache/,B,2,2,0,0", "src/,B,1,1,0,0"]),
+    }
   })
 }
 
@@ -1164,7 +1161,7 @@ test "two languages can embed each other, and the one that's left open gets a wa
 
     write_file("a.page", "<moth>\n-- one\npage\{\n<!-- two -->\n\n}page\nx\n")
     expect run_command("-l langs --csv a.page") == CommandResult {
-      stdout: "language,lines,code,comment,blank\nMoth,4,3,1,0\nPage,3,1,1,1\n",
+      stdout: lines([csv_header, "Moth,4,3,1,0", "Page,3,1,1,1"]),
       stderr: "a.page:1: warning: embedded Moth is still open at the end of the file (expected `</moth>`)\n",
     }
   })

@@ -282,37 +282,6 @@ test "a file with hard links is counted in the language of its first name" with 
   })
 }
 
-// Each file has a different power of two of lines, so the total says just which were counted.
-table Tree       | path: Str          | files: u8 {
-  top            | "src"              | 0b01111
-  top_again      | "./src/"           | 0b01111
-  subfolder      | "src/deep"         | 0b01100
-  through_parent | "src/deep/../deep" | 0b01100
-  first_file     | "src/0.ql"         | 0b00001
-  deep_file      | "src/deep/2.ql"    | 0b00100
-  linked_file    | "src/deep/3.ql"    | 0b01000
-  hard_link      | "other/link.ql"    | 0b01000
-  other_folder   | "other"            | 0b11000
-}
-
-type Arguments = List<Tree> where 1 <= it.size <= 4
-
-test "however the arguments overlap, each file is counted once" (named: Arguments) with scenarios {
-  with_tool(() => {
-    for number, folder in ["src", "src", "src/deep", "src/deep", "other"] {
-      write_file("{folder}/{number}.ql", "a\n".repeat(1 << number))
-    }
-
-    change_files(() => file_details.make_hard_link("src/deep/3.ql", "other/link.ql"))
-
-    var reached: u8 = 0
-    for argument in named { reached |= argument.files }
-    counts = "{"{reached}".pad_start(10)}{"{reached}".pad_start(6)}        0      0"
-    expect run_command("-l all {named.map(argument => argument.path).join(" ")}")
-      == CommandResult { stdout: lines([table_header, "Quill{counts}", "Total{counts}"]) }
-  })
-}
-
 fn with_app(scene: fn()) {
   with_tool(() => {
     write_file("app/main.ql", "// start\nrun()\n")
@@ -509,33 +478,47 @@ test "--csv quotes the paths and the languages that need it" with scenarios {
   })
 }
 
-// Each of these has as many lines of code as its position, and a comment. The last is a hard link
-// to the first.
-const model_files: List<Text> = [
-  "t/a/b/c/0.ql", "t/1.ql", "t/a/2.ql", "t/a-b/3.ql", "t/a/b/4.ql", "t/a/b/5.ql", "u/link.ql",
+// A file's number is its position here.
+const tree_files: List<Text> = [
+  "t/a/b/c/0.ql", "t/1.ql", "t/a/2.ql", "t/a-b/3.ql", "t/a/b/4.ql", "t/a/b/5.ql", "u/6.ql",
 ]
 
-table Argument | path: Str {
-  whole        | "t"
-  dotted       | "./t/"
-  inner        | "t/a"
-  innermost    | "t/a/b/"
-  one_file     | "t/a/b/4.ql"
-  linked       | "u"
+// This is another name for file 0.
+const tree_link = "u/link.ql"
+
+fn make_tree(text_of: fn(Int) -> Text) {
+  for number, file in tree_files { write_file(file, text_of(number)) }
+  write_file("u/empty.ql", "")
+  change_files(() => file_details.make_hard_link("t/a/b/c/0.ql", tree_link))
 }
 
-type ModelArguments = List<Argument> where 1 <= it.size <= 4
+// `files` has a bit for the number of each file that the argument reaches.
+table Argument   | path: Str      | leads_to: Str  | files: u8 {
+  top            | "t"            | "t"            | 0b0111111
+  top_again      | "./t/"         | "t"            | 0b0111111
+  inner          | "t/a"          | "t/a"          | 0b0110101
+  through_parent | "t/a/../a"     | "t/a"          | 0b0110101
+  innermost      | "t/a/b/"       | "t/a/b"        | 0b0110001
+  top_file       | "t/1.ql"       | "t/1.ql"       | 0b0000010
+  deep_file      | "t/a/b/4.ql"   | "t/a/b/4.ql"   | 0b0010000
+  linked_file    | "t/a/b/c/0.ql" | "t/a/b/c/0.ql" | 0b0000001
+  hard_link      | "u/link.ql"    | "u/link.ql"    | 0b0000001
+  other_folder   | "u"            | "u"            | 0b1000001
+}
+
+type Arguments = List<Argument> where 1 <= it.size <= 4
 type ModelDepth = Int where 0 <= it <= 4
 
 // Works down from each argument in turn, and gives each file that it hasn't yet seen to the folder
-// that's at most `depth` below that argument. With no depth, each file has its own row.
+// that's at most `depth` below that argument. With no depth, each file has its own row. A file
+// has as many lines of code as its number, and a comment.
 fn model_csv(named: [Argument], depth: Int?) -> Text {
   var seen = Set<Int>(), rows = Map<Text, (Int, Int)>()
   for argument in named {
     spelled = argument.path.trim_suffix("/")
-    for position, file in model_files {
-      below = "{file}/".strip_prefix("{spelled.trim_prefix("./")}/") else continue
-      code = position % (model_files.size - 1)
+    for position, file in tree_files + [tree_link] {
+      below = "{file}/".strip_prefix("{argument.leads_to}/") else continue
+      code = position % tree_files.size
       if seen.has(code) { continue }
       seen.add(code)
 
@@ -562,18 +545,24 @@ fn model_csv(named: [Argument], depth: Int?) -> Text {
   expected
 }
 
+test "however the arguments overlap, each file is counted once" (named: Arguments) with scenarios {
+  with_tool(() => {
+    // Each file has a different power of two of lines, so the total says just which were counted.
+    make_tree(number => "a\n".repeat(1 << number))
+    var reached: u8 = 0
+    for argument in named { reached |= argument.files }
+    counts = "{"{reached}".pad_start(10)}{"{reached}".pad_start(6)}        0      0"
+    expect run_command("-l all {named.map(argument => argument.path).join(" ")}")
+      == CommandResult { stdout: lines([table_header, "Quill{counts}", "Total{counts}"]) }
+  })
+}
+
 test "however the arguments overlap, the rows are those of a plain model" (
-  named: ModelArguments,
+  named: Arguments,
   depth: ModelDepth?,
 ) with scenarios {
   with_tool(() => {
-    for code, file in model_files[..model_files.size - 1] {
-      write_file(file, "{"a\n".repeat(code)}// b\n")
-    }
-
-    write_file("u/empty.ql", "")
-    change_files(() => file_details.make_hard_link("t/a/b/c/0.ql", "u/link.ql"))
-
+    make_tree(number => "{"a\n".repeat(number)}// b\n")
     by = if depth is some(levels) { "folder --depth {levels}" } else { "file" }
     expect run_command("-l all --csv --by {by} {named.map(argument => argument.path).join(" ")}")
       == CommandResult { stdout: model_csv(named, depth) }

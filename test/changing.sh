@@ -2,6 +2,7 @@
 set -e
 # While real files are saved, made and removed, the built program, $PROGRAM, has to count each file
 # that stays exactly once, and say nothing. It runs in an empty folder.
+. "$(dirname "$0")/helpers.sh"
 
 printf 'language Quill\n  files .ql\n' > languages
 for folder in $(seq 20); do
@@ -24,27 +25,20 @@ keep_doing 'for file in sizes/*.ql; do cp $file new; mv new $file; done'
 keep_doing 'mkdir tree/out; touch tree/build.tmp tree/out/a.ql; rm -r tree/build.tmp tree/out'
 
 # Takes the number of lines to expect in every run, and the paths to count.
-expect_lines() {
-  expected="0: Total $1 $1 0 0: "
-  shift
+check() {
   for cores in 1 4; do
-    for run in $(seq 30); do
-      code=0
-      STET_CORES=$cores "$PROGRAM" -l languages "$@" > out 2> err || code=$?
-      found="$code: $(tail -n 1 out | tr -s ' '): $(head -n 3 err)"
-      [ "$found" = "$expected" ] || { echo "$1 $2 $3: expected $expected, got $found"; exit 1; }
-    done
+    for attempt in $(seq 30); do STET_CORES=$cores expect_code_lines "$@"; done
   done
 }
 
-expect_lines 1000 tree
-expect_lines 1000 tree/[0-9]*/*.ql
-expect_lines 1003 tree sizes
-expect_lines 1000 tree tree/1
-expect_lines 1000 tree ./tree tree/[0-9]*/*.ql
+check 1000 tree
+check 1000 tree/[0-9]*/*.ql
+check 1003 tree sizes
+check 1000 tree tree/1
+check 1000 tree ./tree tree/[0-9]*/*.ql
 ln -s sizes linked
 ln -s sizes/small.ql small.ql
-expect_lines 3 sizes/* small.ql linked sizes
+check 3 sizes/* small.ql linked sizes
 
 # The file on standard input is saved once the program is seen to be reading a slow folder. That's
 # named last, so it's searched first.

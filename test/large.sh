@@ -1,35 +1,24 @@
 #!/bin/sh
 set -e
 # Runs large inputs through the built program, $PROGRAM. It runs in an empty folder.
+. "$(dirname "$0")/helpers.sh"
 
-cat > languages <<'END'
-language Quill
-  files .ql
-  line_comment //
-  block_comment /* */ nested
-  string " " escape \
-  embed Quill <% %>
-END
-
-# Takes the numbers that the total should have, and the path to count.
-expect_total() {
-  "$PROGRAM" -l languages --as Quill "$2" > out 2> err
-  found=$(tail -n 1 out | tr -s ' ')
-  [ "$found" = "Total $1" ] || { echo "expected $1, got $found"; head err; exit 1; }
-}
+describe_quill
+echo '  embed Quill <% %>' >> languages
 
 repeat() { yes "$2" | head -n "$1"; }
 
 # Over a gigabyte of ordinary lines, and then one line of 300 MB.
 repeat 60000000 'total = price("/* per item") + tax;
   // A comment, with "a quote.
-' | expect_total '60000000 20000000 20000000 20000000' -
-head -c 300000000 /dev/zero | expect_total '1 1 0 0' -
+' | expect_total 0 '60000000 20000000 20000000 20000000' --as Quill -
+head -c 300000000 /dev/zero | expect_total 0 '1 1 0 0' --as Quill -
 
 # Comments and embedded languages that are a million deep.
-{ repeat 1000000 '/*'; repeat 1000000 '*/'; echo code; } | expect_total '2000001 1 2000000 0' -
+{ repeat 1000000 '/*'; repeat 1000000 '*/'; echo code; } |
+  expect_total 0 '2000001 1 2000000 0' --as Quill -
 [ ! -s err ]
-{ repeat 1000000 '<%'; echo '%>'; } | expect_total '1000001 1000001 0 0' -
+{ repeat 1000000 '<%'; echo '%>'; } | expect_total 0 '1000001 1000001 0 0' --as Quill -
 [ "$(wc -l < err)" -eq 1 ]
 grep -q '999999 times' err
 
@@ -41,9 +30,9 @@ grep -q '999999 times' err
   repeat 1000000 '/* a'; repeat 1000000 'a */'
   echo '<% /*'; repeat 1000000 'comment'
 } > pieces
-expect_total '5000004 2000004 3000000 0' pieces
+expect_total 0 '5000004 2000004 3000000 0' --as Quill pieces
 [ "$(cut -d : -f 2 err | paste -s -d ,)" = 1,4000004 ]
-expect_total '5000004 2000004 3000000 0' - < pieces
+expect_total 0 '5000004 2000004 3000000 0' --as Quill - < pieces
 [ "$(cut -d : -f 2 err | paste -s -d ,)" = 1,4000004 ]
 
 # Files that are read at the same time don't affect one another, and their warnings stay in order.
@@ -52,10 +41,10 @@ for number in $(seq 10000 14999); do
   printf 'code\n/* open\n' > "many/$number.ql"
   echo "many/$number.ql:2"
 done > expected
-expect_total '10000 5000 5000 0' many
+expect_total 0 '10000 5000 5000 0' --as Quill many
 cut -d : -f 1,2 err | cmp - expected
 
 # A marker of 5,001 bytes, which the text almost matches at every position.
 long=$(printf '%5000s' '' | tr ' ' =)
 echo "line_comment ${long}x" >> languages
-{ repeat 1000 "$long$long"; echo "${long}x"; } | expect_total '1001 1000 1 0' -
+{ repeat 1000 "$long$long"; echo "${long}x"; } | expect_total 0 '1001 1000 1 0' --as Quill -

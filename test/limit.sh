@@ -2,6 +2,8 @@
 set -e
 # However many pipes are named, and whatever else takes up the limit on open files, the built
 # program, $PROGRAM, has to count them all or refuse before opening any. It runs in an empty folder.
+. "$(dirname "$0")/helpers.sh"
+time_limit=20
 
 printf 'language Quill\n  files .ql\n' > languages
 mkdir pipes folder
@@ -18,14 +20,13 @@ check() {
   pipes=$(seq -f "$folder/%g" "$count")
   order=$(seq -f pipes/%g "$count" | "$arrange")
   timeout 30 sh -c 'for pipe; do echo code > "$pipe"; done' - $order &
-  code=0
-  echo code | (
+  found=$(echo code | (
     for number in $(seq 20 $((19 + inherited))); do eval "exec $number< languages"; done
     ulimit -n "$limit"
-    STET_CORES=$cores exec timeout 20 "$PROGRAM" -l languages --as Quill $pipes "$@"
-  ) > out 2> err || code=$?
+    STET_CORES=$cores run --as Quill $pipes "$@"
+  ))
 
-  found="$code: $(tail -n 1 out | tr -s ' '): $(head -n 3 err)"
+  found="$found: $(head -n 3 err)"
   case $found in
     "0: Total $lines $lines 0 0: ") found=counted ;;
     "2: : codecount: "*"raise the limit on open files"*)
@@ -73,12 +74,10 @@ count=0 check counted 200 folder/*
 
 # A pipe from the shell is already open, and is opened again by its name.
 for count in 20 40; do
-  code=0
   (
     for number in $(seq 20 $((19 + count))); do eval "exec $number< <(echo code)"; done
     ulimit -n 64
-    exec timeout 20 "$PROGRAM" -l languages --as Quill $(seq -f /dev/fd/%g 20 $((19 + count)))
-  ) > out 2> err || code=$?
-  echo "$code: $(tail -n 1 out | tr -s ' ')"
+    run --as Quill $(seq -f /dev/fd/%g 20 $((19 + count)))
+  )
 done > found
 printf '0: Total 20 20 0 0\n2: \n' | diff - found

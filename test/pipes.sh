@@ -2,11 +2,10 @@
 set -e
 # The built program, $PROGRAM, has to finish with the right counts however many pipes and cores it
 # has, and in whatever order one program writes to those pipes. It runs in an empty folder.
+. "$(dirname "$0")/helpers.sh"
+time_limit=20
 
-cat > languages <<'EOF'
-language Quill
-  block_comment /* */
-EOF
+describe_quill
 
 # This is more than a pipe holds. It leaves a comment open, so each input shows up in the warnings.
 { yes 'some code, on a line of fifty bytes or thereabouts' | head -n 40000; echo '/*'; } > text
@@ -36,19 +35,14 @@ for cores in 1 2 3; do
         fi
 
         write_pipes "$order" 1 $rest &
-        code=0
-        $feed | STET_CORES=$cores timeout 20 "$PROGRAM" -l languages --as Quill \
-          "$first" text $rest > out 2> err || code=$?
+        found=$($feed | STET_CORES=$cores run --as Quill "$first" text $rest)
         wait
 
         inputs=$((count + 1))
         expected="0: Total $((40001 * inputs)) $((40000 * inputs)) $inputs 0"
         expected="$expected: $(printf '%s:40001 ' "$first" text $rest)"
-        found="$code: $(tail -n 1 out | tr -s ' '): $(cut -d : -f 1,2 err | tr '\n' ' ')"
-        if [ "$found" != "$expected" ]; then
-          echo "$count pipes written $order, on $cores cores: expected $expected, got $found"
-          exit 1
-        fi
+        found="$found: $(cut -d : -f 1,2 err | tr '\n' ' ')"
+        expect_same "$count pipes written $order, on $cores cores" "$expected" "$found"
       done
     done
   done

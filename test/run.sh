@@ -1,25 +1,9 @@
 #!/bin/sh
 set -e
 # Tries the built program, $PROGRAM, on real files and pipes. It runs in an empty folder.
+. "$(dirname "$0")/helpers.sh"
 
-# Takes an exit code, the numbers that the total should have, and the program's arguments.
-expect_total() {
-  expected="$1: Total $2"
-  shift 2
-  code=0
-  "$PROGRAM" -l languages "$@" > out 2> err || code=$?
-  found="$code: $(tail -n 1 out | tr -s ' ')"
-  [ "$found" = "$expected" ] || { echo "$*: expected $expected, got $found"; cat err; exit 1; }
-}
-
-cat > languages <<'END'
-language Quill
-  files .ql
-  line_comment //
-  block_comment /* */ nested
-  string " " escape \
-END
-
+describe_quill
 printf 'a = "/*"\n// b\n\n' > a.ql
 expect_total 0 '3 1 1 1' a.ql
 expect_total 1 '3 1 1 1' a.ql missing.ql
@@ -86,16 +70,14 @@ yes code | head -n 500000 | tee both | STET_CORES=2 expect_total 0 '1000000 1000
 
 # Even on one core.
 yes code | head -n 500000 | timeout 20 tee both |
-  STET_CORES=1 timeout 20 "$PROGRAM" -l languages --as Quill - both > out
-[ "$(tail -n 1 out | tr -s ' ')" = 'Total 1000000 1000000 0 0' ]
+  STET_CORES=1 time_limit=20 expect_total 0 '1000000 1000000 0 0' --as Quill - both
 
 # Pipes that can't all be open at once are refused, and don't leave it waiting for their writer.
 mkdir pipes
 (cd pipes; mkfifo $(seq 100))
 timeout 20 sh -c 'for pipe in pipes/*; do echo code > "$pipe"; done' &
-code=0
-(ulimit -n 64; timeout 10 "$PROGRAM" -l languages --as Quill pipes/* > out 2> err) || code=$?
+found=$(ulimit -n 64; time_limit=10 run --as Quill pipes/*)
 kill $! 2> /dev/null || true
-[ "$code" = 2 ] || { echo "100 pipes under a limit of 64: expected 2, got $code"; exit 1; }
+expect_same '100 pipes under a limit of 64' '2: ' "$found"
 [ ! -s out ]
 grep -q 'raise the limit on open files' err

@@ -2,6 +2,8 @@
 set -e
 # If the built program, $PROGRAM, has a pipe to count and is given one that it won't count, it has to
 # refuse at once, since one program may be writing to both. It runs in an empty folder.
+. "$(dirname "$0")/helpers.sh"
+time_limit=10
 
 printf 'language Quill\n  files .ql\n' > languages
 mkfifo a.gen.ql k.ql u.zz
@@ -10,10 +12,8 @@ mkfifo a.gen.ql k.ql u.zz
 expect_refusal() {
   pipe=$1
   shift
-  code=0
-  timeout 10 "$PROGRAM" -l languages "$@" > out 2> err || code=$?
-  found="$code: $(cat out): $(cut -d : -f 1,2 err)"
-  [ "$found" = "2: : codecount: $pipe" ] || { echo "$*: expected a refusal, got $found"; exit 1; }
+  expect_same "$*" '2: ' "$(run "$@")"
+  expect_same "$*" ": codecount: $pipe" "$(cat out): $(cut -d : -f 1,2 err)"
 }
 
 # Nothing writes to the pipes that are counted, just as if their writer were waiting for the others.
@@ -65,12 +65,10 @@ check_mix() {
     timeout 10 sh -c 'for pipe; do [ $pipe = 0.ql ] || echo x > $pipe; done' - $counted &
   fi
 
-  code=0
-  echo x | timeout 10 $modest "$PROGRAM" -l languages --exclude .gen.ql "$@" > out 2> err || code=$?
+  found=$(echo x | launcher=$modest run --exclude .gen.ql "$@")
   wait
-  found="$code: $(tail -n 1 out | tr -s ' ')"
-  if [ "$code" = 2 ]; then found="$found$(cut -d : -f 1,2 err | tr '\n' ';')"; fi
-  [ "$found" = "$expected" ] || { echo "$*: expected $expected, got $found"; exit 1; }
+  case $found in 2:*) found="$found$(cut -d : -f 1,2 err | tr '\n' ';')" ;; esac
+  expect_same "$*" "$expected" "$found"
 }
 
 for first in $names; do

@@ -2,6 +2,8 @@
 set -e
 # However a file that's marked as UTF-16 is given, the built program, $PROGRAM, has to report it
 # once and count none of it. It has to count any other file. It runs in an empty folder.
+. "$(dirname "$0")/helpers.sh"
+time_limit=20
 
 cat > languages <<'EOF'
 language Quill
@@ -19,9 +21,8 @@ mkfifo pipe.ql
 check() {
   name=$1
   shift
-  code=0
-  timeout 20 "$PROGRAM" -l languages other.ql "$@" > out 2> err || code=$?
-  found="$code: $(tail -n 1 out | tr -s ' '): $(sed 's/.*: warning: .*/warning/' err)"
+  found=$(run other.ql "$@")
+  found="$found: $(sed 's/.*: warning: .*/warning/' err)"
   if [ "$lines" = refused ]; then
     expected="1: Total 1 1 0 0: codecount: $name: it's UTF-16, so convert it to UTF-8"
   elif [ "$lines" = 1 ]; then
@@ -30,10 +31,7 @@ check() {
     expected="0: Total $((lines + 1)) $lines 1 0: warning"
   fi
 
-  if [ "$found" != "$expected" ]; then
-    printf '%s\n' "$* with $start and $more more lines: expected $expected, got $found"
-    exit 1
-  fi
+  expect_same "$* with $start and $more more lines" "$expected" "$found"
 }
 
 # Takes a way to write the file, which has to reach its end whether or not the file is refused.

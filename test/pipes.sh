@@ -1,13 +1,33 @@
 #!/bin/sh
 set -e
-# The built program, $PROGRAM, has to finish with the right counts however many pipes and cores it
-# has, and in whatever order one program writes to those pipes. It runs in an empty folder.
+# The built program, $PROGRAM, has to finish with the right counts however a pipe's text arrives,
+# however many pipes and cores it has, and in whatever order one program writes to those pipes. It
+# runs in an empty folder.
 . "$(dirname "$0")/helpers.sh"
 time_limit=20
 
 describe_quill
 
-# This is more than a pipe holds. It leaves a comment open, so each input shows up in the warnings.
+# A pipe can deliver a byte-order mark or a marker in pieces.
+{ printf '\357'; sleep 0.2; printf '\273\277/'; sleep 0.2; printf '* a\n'; } |
+  expect_total 0 '1 0 1 0' --as Quill -
+grep -q ':1: warning: comment is still open' err
+
+# A pipe can end just where a block does, and a marker can lie across two blocks.
+printf '%131071s\n' '' | expect_total 0 '1 0 0 1' --as Quill -
+printf '%131071s/* a\n*/\n' '' | expect_total 0 '2 0 2 0' --as Quill -
+
+# One program can write to two pipes at once.
+mkfifo both
+yes code | head -n 500000 | tee both |
+  STET_CORES=2 expect_total 0 '1000000 1000000 0 0' --as Quill - both
+
+# Even on one core.
+yes code | head -n 500000 | timeout 20 tee both |
+  STET_CORES=1 expect_total 0 '1000000 1000000 0 0' --as Quill - both
+
+# The rest of the cases use this text, which is more than a pipe holds. It leaves a comment open, so
+# each input shows up in the warnings.
 { yes 'some code, on a line of fifty bytes or thereabouts' | head -n 40000; echo '/*'; } > text
 mkfifo 1 2 3 4 5 6 7
 

@@ -1,10 +1,37 @@
 #!/bin/sh
 set -e
-# However a file is given on standard input, and however else it's reached, the built program,
-# $PROGRAM, has to count each of its lines once. It runs in an empty folder.
+# However a file or a pipe is given on standard input, and however else it's reached, the built
+# program, $PROGRAM, has to count each of its lines once. It runs in an empty folder.
 . "$(dirname "$0")/helpers.sh"
 
 describe_quill
+printf 'a = "/*"\n// b\n\n' > a.ql
+mkdir tree
+cp a.ql tree/a.ql
+cp a.ql "tree/$(printf 'not\377utf8').ql"
+ln tree/a.ql tree/hard.ql
+ln -s ../a.ql tree/soft.ql
+ln -s . tree/loop
+mkfifo tree/pipe.ql
+
+# A file that standard input is redirected from is still counted only once.
+expect_total 0 '3 1 1 1' --as Quill a.ql - < a.ql
+expect_total 0 '3 1 1 1' --as Quill - /dev/stdin - < a.ql
+expect_total 0 '6 2 2 2' --as Quill tree - < tree/a.ql
+expect_total 0 '3 1 1 1' --as Quill a.ql - <> a.ql
+
+# So is a pipe that has another name. Two readers would cut some line in two.
+yes 'code here' | head -n 3000000 |
+  expect_total 0 '3000000 3000000 0 0' --as Quill - /dev/stdin
+{ echo '/*'; yes a | head -n 3000000; } |
+  expect_total 0 '3000001 0 3000001 0' --as Quill /dev/stdin -
+grep -q '^/dev/stdin:1: warning' err
+
+# The rest of a file that's been partly read doesn't stand for the whole of it, or add to it.
+{ read -r _; expect_total 0 '2 0 1 1' --as Quill -; } < a.ql
+{ read -r _; expect_total 0 '3 1 1 1' --as Quill - a.ql; } < a.ql
+
+# Then each way of giving a file, beside each other name for it.
 mkdir folder linked
 ln -s folder/file soft
 

@@ -61,7 +61,12 @@ for cores in 1 4 64; do
   done
 done
 
-folder=pipes arrange=tac inherited=0
+# Pipes that can't all be open at once are refused, and don't leave it waiting for their writer.
+folder=pipes arrange=cat inherited=0
+cores=$(nproc) limit=64 count=100 time_limit=10 check refused 0
+[ ! -s out ]
+
+arrange=tac
 for cores in 1 4 256; do
   limit=1024 count=900 check counted 200 folder
   limit=1024 count=1500 check refused 0

@@ -25,8 +25,8 @@
 These are the ones that neither SPEC.md nor README.md gives.
 
 ### Lines and markers
-- Only LF ends a line, and a last line without one still counts. Whitespace is a space, a tab, a CR, a
-  vertical tab or a form feed. Any other byte is visible, and files needn't be valid UTF-8.
+- A last line without an LF still counts. Whitespace is a space, a tab, a CR, a vertical tab or a form
+  feed. Any other byte is visible, and files needn't be valid UTF-8.
 - A line of whitespace is blank even in a string or a comment.
 - A UTF-8 byte-order mark at the start of a file or a description is ignored.
 - Markers, names and file patterns match exactly, including their case. A marker matches even in the
@@ -48,8 +48,7 @@ These are the ones that neither SPEC.md nor README.md gives.
   message and no warnings. The bytes of the mark mean nothing special later in a file.
 
 ### Which files are counted
-- In a folder, only regular files of a known language are counted. Symbolic links, and subfolders whose
-  names begin with a dot, are passed over unless they're named on the command line.
+- A search counts only regular files. A folder is hidden if its name begins with a dot, but no file is.
 - A file that's reached more than once, even by a hard link or on standard input, is counted under its
   first name, and at the depth that it has under that name. So is a pipe.
 - Two names are one file if they have the same real path, or are hard links when the first is read. So a

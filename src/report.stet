@@ -123,15 +123,20 @@ pub fn counts_csv(languages: [Language], results: Summary) -> Text {
   sheet = Sheet(languages, results)
   var csv: Text = "{(sheet.label_headings() + number_headings).join(",").lower_ascii()}\n"
   for row in sheet.rows {
-    for label in sheet.labels(row, replace_invalid_bytes) { csv.add("{csv_field(label)},") }
-    csv.add("{numbers(row.counts).join(",")}\n")
+    for label in take sheet.labels(row, replace_invalid_bytes) {
+      csv.add(csv_field(label))
+      csv.push(',')
+    }
+
+    csv.add(numbers(row.counts).join(","))
+    csv.push('\n')
   }
 
   csv
 }
 
 // The csv library would also quote a field that begins with a byte-order mark.
-fn csv_field(text: Str) -> Text {
+fn csv_field(take text: Text) -> Text {
   needs_quotes = text.bytes.any(byte => byte is ',' | '"' | '\r' | '\n')
   if needs_quotes { "\"{text.replace("\"", "\"\"")}\"" } else { text }
 }
